@@ -1,0 +1,39 @@
+const android = "12/03/2024, 14:05 - "
+const iphone = "[12/03/2024 14:05:09] "
+
+fn shown(line: Str) -> Text {
+  content = read(line, stamps.read(line) else panic("the test's line has a stamp"))
+  "{content.kind.name}|{sender(content.label) else "nobody"}|{content.text}"
+}
+
+test "a message has a sender, and its text may have more colons" {
+  expect shown("{android}Ndèye: Rappel: 15:00 🙏🏿") == "message|Ndèye|Rappel: 15:00 🙏🏿"
+  expect shown("{android}Awa\u{a0}:  salut ") == "message|Awa| salut "
+  expect shown("{android}Awa:") == "message|Awa|"
+  expect shown("{android}Moussa \"Baye\" Diop: waaw") == "message|Moussa \"Baye\" Diop|waaw"
+  expect shown("{iphone}\u{202a}+221 77 000 00 00\u{202c}: allô")
+    == "message|+221 77 000 00 00|allô"
+}
+
+test "an Android notice names nobody, even if it says who acted or quotes a colon" {
+  notice = each(
+    "Messages and calls are end-to-end encrypted.",
+    "Vous avez ajouté Fatou",
+    "Awa changed the subject from \"Famille\" to \"Tabaski: 2024\"",
+    "Awa a créé le groupe « Tabaski : 2024 »",
+  )
+  expect shown("{android}{notice}") == "notice|nobody|{notice}"
+}
+
+test "an iPhone notice is told by its mark" {
+  expect shown("{iphone}Famille: \u{200e}Awa left") == "notice|Famille|\u{200e}Awa left"
+  expect shown("\u{200e}{iphone}Awa: \u{200e}<attached: 1.jpg>")
+    == "message|Awa|\u{200e}<attached: 1.jpg>"
+}
+
+test "a placeholder is media in any language, but typed words aren't" {
+  expect shown("{android}Awa: <Médias omis>") == "media|Awa|<Médias omis>"
+  expect shown("\u{200e}{iphone}Awa: \u{200e}image omitted") == "media|Awa|\u{200e}image omitted"
+  expect shown("{iphone}Awa: image omitted") == "message|Awa|image omitted"
+  expect shown("{android}Awa: <3") == "message|Awa|<3"
+}
