@@ -1,0 +1,202 @@
+// Separates real headers from lines that only look like them, by the flow of their times.
+//
+// No line can be judged alone. If the time jumps forward and then back, either the jump was a date
+// that someone typed, or what follows it was pasted. So every way of reading the lines gets a cost
+// for how surprising it is, and the cheapest one wins. Time that runs forward costs only the length
+// of its silences, so an export with nothing pasted is always split at every header.
+import ./candidates { Candidate }
+import ./stamps { Order }
+
+// Costs are in points, and this many make something half as likely.
+pub const halving = 16
+
+// What it costs to take a line as a header.
+const late_delivery = 6 * halving  // It's a few minutes before the last header.
+const going_back_after_notice = 14 * halving
+const change_of_style = 6 * halving
+const change_of_order = 10 * halving
+
+// What it costs to take a line as part of the message before it.
+const pasting = 8 * halving
+const pasting_a_repeat = 2 * halving
+const pasting_into_notice = 32 * halving   // The phone writes notices, so they hold no pasted text.
+const pasting_another_order = 4 * halving  // Its style suggested this export's order.
+const not_being_older = 8 * halving
+const another_older_line = 1
+const another_newer_line = halving
+
+const max_lateness_minutes = 5
+const minutes_per_day = 24 * 60
+
+// How many ways of reading the lines so far are kept in the running.
+const beam_width = 32
+
+pub data Header { candidate: Size, order: Order }
+pub data Flow { headers: List<Header>, cost: Int }
+
+// A line that's taken as a header, and the position in the trail of the header before it.
+data Step { header: Header, minute: Int, previous: Size? }
+
+// A way of reading the lines so far. All those since its last step are part of that message.
+data Route { last_step: Size, cost: Int, is_ahead: Bool = false }
+
+// A candidate's time in each order, worked out once for all the routes.
+data Line { candidate: read Candidate, minutes: [Int?; 3] }
+
+// `trail` has every step that any route has taken, so that routes can share their past.
+type Search { lines: [Candidate], trail: List<Step> = [], routes: List<Route> = [] }
+
+// Returns the likeliest headers, each with a date in one of `orders`. An export's first candidate
+// has no message to be part of, so this returns none if that has no date in any of them.
+pub fn follow(lines: [Candidate], orders: [Order]) -> Flow? {
+  var search = Search { lines }
+  first = try lines.first()
+  for order in orders {
+    minute = first.minute(order) else continue
+    step = Step { header: Header { candidate: 0, order }, minute, previous: none }
+    search.routes.push(search.record(step, 0))
+  }
+
+  for at in 1..lines.size { search.advance(at, orders) }
+
+  best = try search.routes.min_by(route => route.cost)
+  Flow { headers: search.headers_of(best), cost: best.cost }
+}
+
+// Extends every route by taking the line as text, and the best one by taking it as a header.
+fn Search.advance(edit self, at: Size, orders: [Order]) {
+  line = Line.of(@lines[at])
+  before = Line.of(@lines[at - 1])
+
+  var routes = @routes.map(route => @with_text(route, at, line, before))
+  for order in orders {
+    minute = line.minutes[Int(order)] else continue
+    source = @best_with_header(line.candidate, order, minute) else continue
+    step = Step { header: Header { candidate: at, order }, minute, previous: source.last_step }
+    routes.push(@record(step, source.cost))
+  }
+
+  routes.sort_by(route => route.cost)
+  routes.truncate(beam_width)
+  @routes = routes
+}
+
+// Adds a step to the trail, and returns the route that ends with it.
+fn Search.record(edit self, step: Step, cost: Int) -> Route {
+  @trail.push(step)
+  Route { last_step: @trail.size - 1, cost }
+}
+
+fn Search.headers_of(self, route: Route) -> List<Header> {
+  var headers = List<Header>(), next: Size? = route.last_step
+  while next is some(position) {
+    headers.push(@trail[position].header)
+    next = @trail[position].previous
+  }
+
+  headers.reversed()
+}
+
+// Returns the route that's cheapest with this line as its next header, with that cost added.
+fn Search.best_with_header(self, line: Candidate, order: Order, minute: Int) -> Route? {
+  extended = @routes.filter_map(route => {
+    last = @trail[route.last_step]
+    cost = try header_cost(line, order, minute, last, @lines[last.header.candidate])
+    some(Route { ..route, cost: route.cost + cost })
+  })
+
+  extended.min_by(route => route.cost)
+}
+
+// Returns the route with this line added to its last message.
+fn Search.with_text(self, route: Route, at: Size, line: Line, before: Line) -> Route {
+  last = @trail[route.last_step]
+  holder = @lines[last.header.candidate]
+  is_ahead = not line.could_be_older_than(last)
+  is_first_inside = last.header.candidate == at - 1
+
+  var cost = opening_cost(line, last, holder, is_ahead)
+  if not is_first_inside and line.runs_on_from(before, last.header.order) {
+    cost = min(cost, continuing_cost(line, before, last.header.order, route, is_ahead))
+  }
+
+  if line.candidate.is_repeat { cost = min(cost, pasting_a_repeat) }
+  if is_first_inside and holder.is_notice { cost += pasting_into_notice }
+  Route { last_step: route.last_step, cost: route.cost + cost, is_ahead }
+}
+
+// Returns the cost of taking a line as the next header, or none if it's too old to be one.
+fn header_cost(line: Candidate, order: Order, minute: Int, last: Step, holder: Candidate) -> Int? {
+  var cost = silence(minute, last.minute)
+  if minute < last.minute {
+    if last.minute - minute <= max_lateness_minutes {
+      cost += late_delivery
+    } else if holder.is_notice {
+      // The notice about encryption comes first, but often has a later date than what follows.
+      cost += going_back_after_notice
+    } else {
+      return none
+    }
+  }
+
+  if line.stamp.style != holder.stamp.style { cost += change_of_style }
+  if order != last.header.order { cost += change_of_order }
+  cost
+}
+
+// Returns the cost of taking a line as the start of something pasted or typed into `holder`.
+fn opening_cost(line: Line, last: Step, holder: Candidate, is_ahead: Bool) -> Int {
+  order = last.header.order
+  distance = silence(line.nearest_minute(order), last.minute)
+  is_foreign = line.candidate.stamp.style != holder.stamp.style
+
+  // With another style and no sender, it's most likely an appointment that someone typed.
+  if is_foreign and line.candidate.is_notice { return another_older_line + distance }
+  if is_ahead { return pasting + not_being_older + distance }
+  if is_foreign or holder.opens_paste { return another_older_line + distance }
+  pasting + distance + if line.minutes[Int(order)] is none { pasting_another_order } else { 0 }
+}
+
+// Returns the cost of taking a line as more of what the line before it belongs to.
+fn continuing_cost(line: Line, before: Line, order: Order, route: Route, is_ahead: Bool) -> Int {
+  distance = silence(line.nearest_minute(order), before.nearest_minute(order))
+  if not is_ahead { return another_older_line + distance }
+  distance + if route.is_ahead { another_newer_line } else { not_being_older }
+}
+
+// In a chat, a silence of twice the length is about half as likely.
+fn silence(minute: Int, other: Int) -> Int { halving * (minute - other).abs().bit_width() }
+
+fn Line.of(candidate: Candidate) -> Line {
+  minutes = [
+    candidate.minute(:day_first),
+    candidate.minute(:month_first),
+    candidate.minute(:year_first),
+  ]
+  Line { candidate, minutes }
+}
+
+// Returns its time in this order, or else in the order that does give it a date.
+fn Line.nearest_minute(self, order: Order) -> Int {
+  @minutes[Int(order)]
+    else @minutes[0]
+    else @minutes[1]
+    else @minutes[2]
+    else panic("every stamp has a date in some order")
+}
+
+// Pasted text may date from when the phone had another language, so any order will do, unless this
+// export's order puts the line within the day after the last header, which would be a coincidence.
+fn Line.could_be_older_than(self, last: Step) -> Bool {
+  if @minutes[Int(last.header.order)] is some(own) and 0 <= own - last.minute <= minutes_per_day {
+    return false
+  }
+
+  @minutes.any(minute => minute is some(known) and known < last.minute)
+}
+
+// A paste has a flow of its own, so a line that breaks it begins another.
+fn Line.runs_on_from(self, before: Line, order: Order) -> Bool {
+  @candidate.stamp.style == before.candidate.stamp.style
+    and @nearest_minute(order) >= before.nearest_minute(order) - max_lateness_minutes
+}

@@ -1,0 +1,105 @@
+// Takes an export in which each line is marked "H " if it's a real header, or else ". ", and checks
+// that just those lines are found.
+fn check(marked: Str, order: Order = :day_first) {
+  lines = marked.lines()
+  found = candidates.find(lines.map(line => line[2..]))
+  flow = follow(found, [order]) else panic("the first line has a date")
+  expect flow.headers.map(header => lines[found[header.candidate].line])
+    == lines.filter(line => line.starts_with("H "))
+}
+
+test "older messages stay in the message that they were pasted into" {
+  check("""
+    H 20/03/2024, 10:00 - Awa: Salut
+    H 20/03/2024, 10:05 - Moussa: Regarde
+    . 14/01/2023, 09:00 - Fatou: un
+    . 14/01/2023, 09:01 - Awa: deux
+    . 14/01/2023, 09:02 - Fatou: trois
+    H 20/03/2024, 10:05 - Awa: Waaw
+    H 21/03/2024, 08:00 - Fatou: Et ça
+    . 20/03/2024, 10:00 - Awa: Salut
+    """)
+}
+
+test "a paste from another chat can fall in this chat's last silence" {
+  check("""
+    H 14/03/2024, 10:00 - Awa: Salut
+    H 20/03/2024, 10:05 - Moussa: Du groupe
+    . 16/03/2024, 09:00 - Fatou: un
+    . 16/03/2024, 09:01 - Ibou: deux
+    . 17/03/2024, 09:02 - Fatou: trois
+    """)
+}
+
+test "a paste from before the language was changed isn't read as a later date" {
+  check("""
+    H 20/03/2024 10:00 - Awa: Regarde
+    . 2/11/24, 9:00 AM - Fatou: the 11th of February, and not the 2nd of November
+    . 2/13/24, 9:00 AM - Fatou: no such month
+    H 20/12/2024 10:00 - Awa: Encore
+    . 1/12/24, 9:00 PM - Fatou: older in either order
+    """)
+}
+
+test "dates in the future don't swallow the messages after them" {
+  check("""
+    H 20/03/2024, 10:00 - Awa: Programme
+    . 16/06/2024, 09:00 - Tabaski: chez Maam
+    . 23/08/2024, 09:00 - Magal: Touba
+    H 20/03/2024, 10:30 - Moussa: Noté
+    H 20/03/2024, 10:31 - Fatou: Et aussi
+    . 25/03/2024 16:00 - baptême
+    """)
+}
+
+test "a message can arrive a few minutes late, but a repeat or the rest of a paste is pasted" {
+  check("""
+    H [20/03/2024 10:04:00] Awa: un
+    H [20/03/2024 10:05:00] Moussa: deux
+    H [20/03/2024 10:02:00] Fatou: envoyé sans réseau
+    H [20/03/2024 10:06:00] Awa: tu as dit
+    . [20/03/2024 10:05:00] Moussa: deux
+    H [20/03/2024 10:09:00] Awa: [20/03/2024 10:07:00] Ibou: copié
+    . [20/03/2024 10:08:00] Ibou: aussi
+    H [20/03/2024 10:20:00] Awa: plus vieux
+    . [20/03/2024 10:14:00] Ibou: six minutes
+    """)
+}
+
+test "the same line can be sent several times in a minute" {
+  check("H 20/03/2024, 10:00 - Awa: <Media omitted>\n".repeat(4))
+}
+
+test "a notice holds no pasted text, so time may go back after it" {
+  check("""
+    H 20/03/2024, 10:00 - Messages and calls are end-to-end encrypted.
+    H 14/01/2016, 09:00 - Awa created group "Famille"
+    H 19/03/2024, 09:00 - Awa: Salut
+    . 13/01/2020, 10:00 - Messages and calls are end-to-end encrypted.
+    . 13/01/2020, 10:00 - Ibou: collé
+    """)
+}
+
+test "the clock style may change while time runs on" {
+  check("""
+    H 03/04/2024, 10:00 - Awa: un
+    H 3/4/24, 10:05 AM - Moussa: deux
+    H 03/04/2024, 10:09 - Awa: trois
+    H 20/4/24, 1:05 PM - Moussa: quatre
+    H 21/4/24, 1:05 PM - Awa: cinq
+    """)
+}
+
+test "a thousand pasted lines don't outvote the chat" {
+  var marked = "H 13/03/2024, 10:00 - Awa: Salut\nH 20/03/2024, 10:00 - Awa: Tout notre chat\n"
+  for i in 0..1000 {
+    marked.add(". 14/01/2023, {i / 60}:{(i % 60).zero_pad(2)} - Fatou: {i}\n")
+  }
+
+  check("{marked}H 20/03/2024, 10:01 - Moussa: Merci\n")
+}
+
+test "there's no flow in an order that the first line has no date in" {
+  expect follow(candidates.find(["13/03/2024, 10:00 - Awa: Salut"]), [:month_first]) is none
+  expect follow([], [:day_first]) is none
+}
