@@ -139,9 +139,9 @@ fn header_cost(line: Candidate, order: Order, minute: Int, last: Step, holder: C
     }
   }
 
-  if line.stamp.style != holder.stamp.style { cost += change_of_style }
-  if order != last.header.order { cost += change_of_order }
-  cost
+  // A change of language alters the style along with the order, so that's charged once.
+  if order != last.header.order { return cost + change_of_order }
+  cost + if line.stamp.style != holder.stamp.style { change_of_style } else { 0 }
 }
 
 // Returns the cost of taking a line as the start of something pasted or typed into `holder`.

@@ -1,0 +1,88 @@
+// Chooses one date order for a whole export, or says why none can be chosen.
+import time { Date }
+import ./candidates { Candidate }
+import ./flow
+import ./stamps { Order, Stamp }
+
+pub data Header { line: Size, stamp: Stamp, date: Date }
+
+// An export's headers, as they are in one date order.
+pub type Reading { pub readonly order: Order, pub readonly headers: List<Header>, cost: Int }
+  // All the dates of an export are read in one order.
+  claim every header in @headers { header.stamp.date(@order) == header.date }
+
+// The dates that an export would run between in one order.
+pub data Span { order: Order, first: Date, last: Date }
+
+pub type Undecided =
+  | no_headers
+  | ambiguous(List<Span>)
+  | order_changes(line: Size)
+  | impossible(Order)  // The user gave this order, and the first header has no date in it.
+
+// How much cheaper a reading has to be than another, to rule it out: 16 times as likely.
+const clear_lead = 4 * flow.halving
+
+pub fn decide(lines: [Candidate]) -> Reading fails Undecided {
+  if lines.is_empty() { fail Undecided.no_headers }
+  readings = Order.all.filter_map(order => in_order(lines, order))
+  if change_of_order(lines, readings) is some(line) { fail Undecided.order_changes(line) }
+  winner(readings) else fail Undecided.ambiguous(readings.map(reading => reading.span()))
+}
+
+// Returns none if the export's first header has no date in this order.
+pub fn in_order(lines: [Candidate], order: Order) -> Reading? {
+  claim if result is some(reading) { reading.order == order }
+
+  found = try flow.follow(lines, [order])
+  var headers = List<Header>()
+  for header in found.headers {
+    line = lines[header.candidate]
+    date = line.stamp.date(order) else panic("a flow's headers have dates in its order")
+    headers.push(Header { line: line.line, stamp: line.stamp, date })
+  }
+
+  Reading { order, headers, cost: found.cost }
+}
+
+pub fn Reading.span(self) -> Span {
+  dates = @headers.map(header => header.date)
+  first = dates.min() else panic("a reading has a header")
+  Span { order: @order, first, last: dates.max() else panic("a reading has a header") }
+}
+
+// True if the dates are all like 05/05, so that the order makes no difference.
+pub fn Reading.fits_either_order(self) -> Bool {
+  @order != :year_first and @headers.all(header => header.date.day == header.date.month)
+}
+
+fn winner(readings: [Reading]) -> Reading? {
+  // A reading wins only if every other one says the same, or explains fewer lines as headers. So
+  // shorter silences alone never decide.
+  claim if result is some(chosen) {
+    readings.has(chosen) and every other in readings {
+      other.headers == chosen.headers or other.headers.size < chosen.headers.size
+    }
+  }
+
+  claim if readings.size == 1 { result == readings[0] }
+
+  readings.first_where(reading => readings.all(other => {
+    other.headers == reading.headers or rules_out(reading.headers.size, reading.cost, other)
+  }))
+}
+
+// More headers aren't enough by themselves, since the wrong order can turn a paste into later
+// dates.
+fn rules_out(header_count: Size, cost: Int, other: Reading) -> Bool {
+  header_count > other.headers.size and cost + clear_lead <= other.cost
+}
+
+// Returns the line where the order changes, if that rules out every reading in one order. Such a
+// reading would misdate the rest of the file, or take it all for pasted text.
+fn change_of_order(lines: [Candidate], readings: [Reading]) -> Size? {
+  mixed = try flow.follow(lines, Order.all)
+  if not readings.all(other => rules_out(mixed.headers.size, mixed.cost, other)) { return none }
+  changed = try mixed.headers.first_where(header => header.order != mixed.headers[0].order)
+  lines[changed.candidate].line
+}
