@@ -3,7 +3,8 @@ import ./contents
 import ./stamps { Order, Stamp }
 
 pub data Candidate {
-  line: Size,  // Its position among the export's lines.
+  line: Size,    // Its position among the export's lines.
+  offset: Size,  // The byte at which that line begins.
   stamp: Stamp,
   is_notice: Bool,
   is_repeat: Bool,    // An earlier line is exactly the same.
@@ -12,20 +13,24 @@ pub data Candidate {
 
 // Takes an export's lines with their line endings.
 pub fn find(lines: [Str]) -> List<Candidate> {
-  var found = List<Candidate>(), seen = Set<Text>()
+  var found = List<Candidate>(), seen = Set<Text>(), end: Size = 0
   for at, whole_line in lines {
+    offset = end
+    end += whole_line.size
     line = without_ending(whole_line)
     stamp = stamps.read(line) else continue
     content = contents.read(line, stamp)
+    visible = line.trim_prefix("\u{feff}")
     found.push(Candidate {
       line: at,
+      offset,
       stamp,
       is_notice: content.kind == :notice,
-      is_repeat: seen.has(line),
+      is_repeat: seen.has(visible),
       opens_paste: stamps.read(content.text) is not none,
     })
 
-    seen.add(line)
+    seen.add(visible)
   }
 
   found

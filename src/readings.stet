@@ -4,7 +4,7 @@ import ./candidates { Candidate }
 import ./flow
 import ./stamps { Order, Stamp }
 
-pub data Header { line: Size, stamp: Stamp, date: Date }
+pub data Header { line: Size, offset: Size, stamp: Stamp, date: Date }
 
 // An export's headers, as they are in one date order.
 pub type Reading { pub readonly order: Order, pub readonly headers: List<Header>, cost: Int }
@@ -39,7 +39,7 @@ pub fn in_order(lines: [Candidate], order: Order) -> Reading? {
   for header in found.headers {
     line = lines[header.candidate]
     date = line.stamp.date(order) else panic("a flow's headers have dates in its order")
-    headers.push(Header { line: line.line, stamp: line.stamp, date })
+    headers.push(Header { line: line.line, offset: line.offset, stamp: line.stamp, date })
   }
 
   Reading { order, headers, cost: found.cost }

@@ -1,0 +1,115 @@
+// Cuts an export into uniform message records.
+import json { Json }
+import time { Date, TimeOfDay }
+import ./candidates { Candidate, without_ending }
+import ./contents { Kind }
+import ./readings { Header, Reading, Undecided }
+import ./stamps { Order }
+
+pub data Message {
+  date: Date?,  // Only a preamble has no date and time.
+  time: TimeOfDay?,
+  kind: Kind,
+  sender: Text?,
+  text: Text,
+  export: Text,
+  line: Int,
+  pasted_lines: List<Int> = [],  // The lines in its text that look like headers.
+  header: Text,                  // What the export has before the text.
+  ending: Text,                  // The line ending that it has after the text.
+}
+
+pub Message is Json { writes_null = true }
+
+pub data Export { name: Text, reading: Reading, messages: List<Message> }
+
+// Reads an export in the order that's given, or else in the one that its times decide.
+pub fn read(name: Str, text: Str, given: Order? = none) -> Export fails Undecided {
+  // Every byte of the export is in one of its records, in the same order.
+  claim if succeeds {
+    result.messages.flat_map(message => as_written(message)) == text.bytes
+  }
+
+  found = candidates.find(text.split_inclusive('\n'))
+  reading = match given {
+    some(order) if not found.is_empty() =>
+      readings.in_order(found, order) else fail Undecided.impossible(order)
+    else => readings.decide(found)
+  }
+
+  Export { name, messages: split(name, text, reading.headers, found), reading }
+}
+
+spec fn as_written(message: Message) -> List<u8> {
+  message.header.bytes + message.text.bytes + message.ending.bytes
+}
+
+fn split(name: Str, text: Str, headers: [Header], found: [Candidate]) -> List<Message> {
+  claim result.flat_map(message => as_written(message)) == text.bytes
+
+  var messages = List<Message>(), start = start_of(headers, 0, text)
+  if start > 0 { messages.push(preamble(name, text[..start])) }
+
+  for at, header in headers {
+    end = start_of(headers, at + 1, text)
+    pasted_lines = lines_between(found, start, end)
+    messages.push(message_at(name, text[start..end], header, pasted_lines))
+    start = end
+  }
+
+  messages
+}
+
+// Returns where a header begins, or the end of the text after the last one.
+fn start_of(headers: [Header], at: Size, text: Str) -> Size {
+  if at < headers.size { headers[at].offset } else { text.size }
+}
+
+// Returns the numbers of the candidate lines that begin strictly between two offsets.
+fn lines_between(found: [Candidate], start: Size, end: Size) -> List<Int> {
+  first = found.partition_point(line => line.offset <= start)
+  last = found.partition_point(line => line.offset < end)
+  found[first..last].map(line => line.line + 1)
+}
+
+// Takes all of the export from this header up to the next.
+fn message_at(export: Str, written: Str, header: Header, pasted_lines: [Int]) -> Message {
+  claim as_written(result) == written.bytes
+  claim result.ending == "" or result.ending == "\n" or result.ending == "\r\n"
+  claim result.date == header.date and result.time == header.stamp.time
+
+  body = without_ending(written)
+  first_line = without_ending(written[..min(written.bytes.find_or_end('\n') + 1, written.size)])
+  content = contents.read(first_line, header.stamp)
+  header_size = header.stamp.size + content.label.size
+
+  Message {
+    date: header.date,
+    time: header.stamp.time,
+    kind: content.kind,
+    sender: contents.sender(content.label),
+    text: body[header_size..],
+    export,
+    line: header.line + 1,
+    pasted_lines,
+    header: body[..header_size],
+    ending: written[body.size..],
+  }
+}
+
+fn preamble(export: Str, written: Str) -> Message {
+  claim as_written(result) == written.bytes
+
+  text = without_ending(written)
+  Message {
+    date: none,
+    time: none,
+    kind: :preamble,
+    sender: none,
+    text,
+    export,
+    line: 1,
+    header: "",
+    ending: written[text.size..],
+  }
+}
