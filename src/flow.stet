@@ -116,7 +116,7 @@ fn Search.with_text(self, route: Route, at: Size, line: Line, before: Line) -> R
   is_first_inside = last.header.candidate == at - 1
 
   var cost = opening_cost(line, last, holder, is_ahead)
-  if not is_first_inside and line.runs_on_from(before, last.header.order) {
+  if not is_first_inside and line.runs_on_from(before, last) {
     cost = min(cost, continuing_cost(line, before, last.header.order, route, is_ahead))
   }
 
@@ -195,8 +195,12 @@ fn Line.could_be_older_than(self, last: Step) -> Bool {
   @minutes.any(minute => minute is some(known) and known < last.minute)
 }
 
-// A paste has a flow of its own, so a line that breaks it begins another.
-fn Line.runs_on_from(self, before: Line, order: Order) -> Bool {
+// A paste has a flow of its own, so a line that breaks it begins another. So does one that has
+// caught up with the last header, since that's how the chat resumes.
+fn Line.runs_on_from(self, before: Line, last: Step) -> Bool {
+  minute = @nearest_minute(last.header.order)
+  minute_before = before.nearest_minute(last.header.order)
   @candidate.stamp.style == before.candidate.stamp.style
-    and @nearest_minute(order) >= before.nearest_minute(order) - max_lateness_minutes
+    and minute >= minute_before - max_lateness_minutes
+    and not (minute_before < last.minute <= minute)
 }

@@ -21,6 +21,19 @@ test "older messages stay in the message that they were pasted into" {
     """)
 }
 
+test "a message between two quotations isn't taken for more of the first" {
+  check(
+    """
+      H 5/24/20, 10:00 - Awa: un
+      H 5/25/20, 10:00 - Ibou: deux
+      . 5/24/20, 10:00 - Awa: un
+      H 6/1/20, 12:00 - Fatou: the 6th of January in the other order
+      . 5/25/20, 10:00 - Ibou: deux
+      """,
+    :month_first,
+  )
+}
+
 test "a paste from another chat can fall in this chat's last silence" {
   check("""
     H 14/03/2024, 10:00 - Awa: Salut

@@ -4,7 +4,7 @@ import ./candidates { Candidate }
 import ./flow
 import ./stamps { Order, Stamp }
 
-pub data Header { line: Size, offset: Size, stamp: Stamp, date: Date }
+pub data Header { line: Size, offset: Size, stamp: Stamp, date: Date, is_repeat: Bool }
 
 // An export's headers, as they are in one date order.
 pub type Reading { pub readonly order: Order, pub readonly headers: List<Header>, cost: Int }
@@ -39,7 +39,13 @@ pub fn in_order(lines: [Candidate], order: Order) -> Reading? {
   for header in found.headers {
     line = lines[header.candidate]
     date = line.stamp.date(order) else panic("a flow's headers have dates in its order")
-    headers.push(Header { line: line.line, offset: line.offset, stamp: line.stamp, date })
+    headers.push(Header {
+      line: line.line,
+      offset: line.offset,
+      stamp: line.stamp,
+      date,
+      is_repeat: line.is_repeat,
+    })
   }
 
   Reading { order, headers, cost: found.cost }
@@ -61,28 +67,44 @@ fn winner(readings: [Reading]) -> Reading? {
   // shorter silences alone never decide.
   claim if result is some(chosen) {
     readings.has(chosen) and every other in readings {
-      other.headers == chosen.headers or other.headers.size < chosen.headers.size
+      other.headers == chosen.headers or other.support() < chosen.support()
     }
   }
 
   claim if readings.size == 1 { result == readings[0] }
 
-  readings.first_where(reading => readings.all(other => {
-    other.headers == reading.headers or rules_out(reading.headers.size, reading.cost, other)
-  }))
+  readings.first_where(reading => {
+    readings.all(other => other.headers == reading.headers or reading.rules_out(other))
+  })
 }
 
+// How many different lines it explains as headers. A repeated line may be a quotation, and is no
+// new evidence.
+fn Reading.support(self) -> Int { @headers.count(header => not header.is_repeat) }
+
 // More headers aren't enough by themselves, since the wrong order can turn a paste into later
-// dates.
-fn rules_out(header_count: Size, cost: Int, other: Reading) -> Bool {
-  header_count > other.headers.size and cost + clear_lead <= other.cost
+// dates. Either the flow or the calendar has to agree.
+fn Reading.rules_out(self, other: Reading) -> Bool {
+  @support() > other.support()
+    and (@cost + clear_lead <= other.cost or @has_own_date_outside(other.order))
+}
+
+// True if a header in the export's own style has no date in this order.
+fn Reading.has_own_date_outside(self, order: Order) -> Bool {
+  @headers.any(header => {
+    header.stamp.style == @headers[0].stamp.style and header.stamp.date(order) is none
+  })
 }
 
 // Returns the line where the order changes, if that rules out every reading in one order. Such a
 // reading would misdate the rest of the file, or take it all for pasted text.
 fn change_of_order(lines: [Candidate], readings: [Reading]) -> Size? {
   mixed = try flow.follow(lines, Order.all)
-  if not readings.all(other => rules_out(mixed.headers.size, mixed.cost, other)) { return none }
+  support = mixed.headers.count(header => not lines[header.candidate].is_repeat)
+  for other in readings {
+    if support <= other.support() or mixed.cost + clear_lead > other.cost { return none }
+  }
+
   changed = try mixed.headers.first_where(header => header.order != mixed.headers[0].order)
   lines[changed.candidate].line
 }

@@ -18,6 +18,11 @@ test "a date that the calendar lacks decides the dates before it too" {
   expect decided("2024-03-04 2024-03-05") == "year first: 2024-03-04 2024-03-05"
 }
 
+test "the calendar decides a quiet chat, though the other order has shorter silences" {
+  monthly = List.filled_by(12, i => "01/{i + 1}/24").join(" ")
+  expect decided("{monthly} 13/12/24").starts_with("day first: 2024-01-01 2024-02-01")
+}
+
 test "with no day above 12, the order in which time runs forward wins" {
   expect decided("11/01/24 12/01/24 01/02/24") == "day first: 2024-01-11 2024-01-12 2024-02-01"
   expect decided("01/11/24 01/12/24 02/01/24") == "month first: 2024-01-11 2024-01-12 2024-02-01"
@@ -37,6 +42,16 @@ test "an export that runs forward in both orders is undecidable" {
 
 test "the wrong order doesn't win by turning a paste into a later date" {
   expect decided("02/03/24 03/03/24 04/02/24") fails Undecided.ambiguous(_)
+}
+
+test "a quoted line is no evidence for the wrong order" {
+  lines = [
+    "01/01/20, 09:00 - Maam: un",
+    "08/01/20, 11:00 - Awa: deux",
+    "15/01/20, 13:00 - Ibou: tu as dit",
+    "08/01/20, 11:00 - Awa: deux",
+  ]
+  expect decide(candidates.find(lines)).order == :day_first
 }
 
 test "there's nothing to decide if both orders give the same dates" {

@@ -1,0 +1,138 @@
+// Makes up a family's chat, writes it as each phone would, and compares what's read with what was
+// said. Nothing here calls the reader's own code to work out an answer.
+import time { Date }
+import ./exports
+import ./readings
+import ./stamps { Order }
+
+table Phone       | order: Order {
+  french          | :day_first
+  american        | :month_first
+  wolof           | :day_first
+  canadian        | :year_first
+  french_iphone   | :day_first
+  american_iphone | :month_first
+}
+
+table Pause   | length: Duration {
+  same_minute | 0s
+  minutes     | 3m
+  hours       | 7h
+  day         | 24h
+  week        | 170h
+  month       | 744h
+  year        | 8000h
+}
+
+table Person | label: Str {
+  awa        | "Awa"
+  ndeye      | "Ndèye 🌺"
+  number     | "+221 77 000 00 00"
+}
+
+table Words | text: Str {
+  greeting  | "Nanga def?"
+  colon     | "Rappel: 15:00 à Thiès"
+  verses    | "un 🙏🏿\n\n  deux\n"
+  media     | "<Media omitted>"
+}
+
+data Turn { pause: Pause, person: Person, words: Words }
+data Said { at: Moment, sender: Text, text: Text }
+
+// Something to paste under a turn: messages from an earlier year, as some phone exported them.
+data Paste { phone: Phone, days_before_chat: Age, count: Count }
+type Age = Int where 400 <= it <= 2000
+type Count = Int where 1 <= it <= 4
+type DayOfYear = Int where 0 <= it < 366
+
+fn header(phone: Phone, at: Moment) -> Text {
+  date = time.date(at)
+  clock = time.time_of_day(at)
+  (day, month, minute) = (date.day.zero_pad(2), date.month.zero_pad(2), clock.minute.zero_pad(2))
+  (hour, half_hour, is_am) = (clock.hour.zero_pad(2), (clock.hour + 11) % 12 + 1, clock.hour < 12)
+  short = "{date.month}/{date.day}/{date.year % 100}"
+  half = if is_am { "AM" } else { "PM" }
+  wolof_half = if is_am { "Sub" } else { "Ngo" }
+  match phone {
+    :french => "{day}/{month}/{date.year} à {hour}:{minute} - "
+    :american => "{short}, {half_hour}:{minute}\u{202f}{half} - "
+    :wolof => "{day}-{month}-{date.year}, {half_hour}:{minute} {wolof_half} - "
+    :canadian => "{date.year}-{month}-{day} {hour} h {minute} - "
+    :french_iphone => "[{day}/{month}/{date.year} {hour}:{minute}:00] "
+    :american_iphone => "[{short}, {half_hour}:{minute}:00 {half}] "
+  }
+}
+
+fn start_on(day: DayOfYear) -> Moment {
+  (Date.of(2020, 1, 1) else panic("that's a date")).start_of_day() + 24h * day + 9h
+}
+
+fn chat(day: DayOfYear, turns: [Turn]) -> List<Said> {
+  var said: List<Said> = [Said { at: start_on(day), sender: "Maam", text: "Salaam" }]
+  for turn in turns.first_items(40) {  // Two-digit years run out after 2069.
+    at = said[said.size - 1].at + turn.pause.length
+    said.push(Said { at, sender: turn.person.label, text: turn.words.text })
+  }
+
+  said
+}
+
+// Checks that the chat is read exactly in its true order, and that it's never read in another.
+fn check(phone: Phone, said: [Said]) {
+  text = said.map(one => "{header(phone, one.at)}{one.sender}: {one.text}\n").join("")
+  expect heard(exports.read("chat.txt", text, phone.order)) == said
+
+  export = exports.read("chat.txt", text) catch readings.Undecided(why) {
+    expect why is :ambiguous(_)
+    expect said.count(one => time.date(one.at).day > 12) == 0
+    return
+  }
+
+  expect heard(export) == said
+}
+
+fn heard(export: exports.Export) -> List<Said> {
+  export.messages.map(message => Said {
+    at: (message.date else panic("it has a date")).at(message.time else panic("it has a time")),
+    sender: message.sender else panic("it has a sender"),
+    text: message.text,
+  })
+}
+
+test "a chat with nothing pasted is read exactly" (phone: Phone, day: DayOfYear, turns: [Turn]) {
+  check(phone, chat(day, turns))
+}
+
+test "messages from earlier years stay pasted, in any phone's style" (
+  phone: Phone,
+  day: DayOfYear,
+  turns: [(Turn, Paste?)],
+) {
+  var said = chat(day, turns.map(((turn, _)) => turn))
+  for at in 1..said.size {
+    paste = turns[at - 1].1 else continue
+    for i in 0..paste.count {
+      sent = start_on(day) - 24h * paste.days_before_chat + 5h * i
+      said[at].text.add("\n{header(paste.phone, sent)}Ibou: vieux {at} {i}")
+    }
+  }
+
+  check(phone, said)
+}
+
+test "a line quoted from the same chat stays pasted" (
+  phone: Phone,
+  day: DayOfYear,
+  turns: [(Turn, u8?)],
+) {
+  var said = chat(day, turns.map(((turn, _)) => turn))
+  for at in 1..said.size {
+    quoted = said[Int(turns[at - 1].1 else continue) % at]
+    if quoted.at == said[at].at { continue }  // It isn't older, and may as well be sent again.
+    line = "\n{header(phone, quoted.at)}{quoted.sender}: {quoted.text.cut('\n').0}"
+    said[at].text.add(line)
+  }
+
+  check(phone, said)
+}
