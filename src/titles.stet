@@ -1,0 +1,75 @@
+// Works out which conversation an export belongs to, from the name that the phone gave its file.
+import unicode
+import ./stamps
+
+// Exports are only put together if the phone named them after the same chat. Any two files could be
+// called chat.txt.
+pub data Title { text: Text, is_from_phone: Bool }
+
+const phone_prefixes: List<Text> = [
+  "WhatsApp Chat with ",
+  "WhatsApp Chat - ",
+  "Discussion WhatsApp avec ",
+  "Chat de WhatsApp con ",
+]
+
+pub fn of_path(path: Str) -> Title {
+  names = path.split('/').filter(name => name != "" and name != ".")
+  var name = without_extension(names.last() else path)
+
+  // An iPhone calls every export _chat.txt, and puts the chat's name on its folder.
+  if name == "_chat" and names.size > 1 { name = names[names.size - 2] }
+
+  tidy = tidied(name)
+  for prefix in phone_prefixes {
+    chat = tidy.strip_prefix(prefix) else continue
+    return Title { text: without_copy_number(chat), is_from_phone: true }
+  }
+
+  Title { text: tidy, is_from_phone: false }
+}
+
+// Returns a file name for each title, without its extension. No two are alike, even on a disk that
+// ignores case.
+pub fn file_stems(titles: [Title]) -> List<Text> {
+  claim result.size == titles.size
+
+  var stems = List<Text>(), taken = Set<Text>()
+  for title in titles {
+    // A name that begins with a dot would be hidden.
+    visible = title.text.trim_start_chars(".")
+    base = if visible.is_empty() { "chat" } else { visible }
+    var stem = "{base}", number = 1
+    while taken.has(unicode.name_key(stem)) {
+      number += 1
+      stem = "{base}-{number}"
+    }
+
+    taken.add(unicode.name_key(stem))
+    stems.push(stem)
+  }
+
+  stems
+}
+
+fn without_extension(name: Str) -> Str { name.strip_suffix(".txt") else name.trim_suffix(".TXT") }
+
+// Evens out the spaces, direction marks and accents, which differ between phones and disks.
+fn tidied(name: Str) -> Text {
+  var tidy = ""
+  for c in name.chars {
+    if not stamps.is_mark(c) {
+      tidy.push_char(if stamps.is_padding(c) { ' ' } else { c })
+    }
+  }
+
+  unicode.nfc(tidy.trim())
+}
+
+// Removes the " (1)" that a second copy gets. A longer number, such as a year, is part of the name.
+fn without_copy_number(name: Str) -> Str {
+  (before, some(after)) = name.cut_last('(') else return name
+  number = after.strip_suffix(")") else return name
+  is_copy = number.size <= 2 and number.to_u64() is not none and not before.is_blank()
+  if is_copy { before.trim_end() } else { name }
+}
