@@ -3,28 +3,26 @@
 import time { Date }
 import ./contents { Kind }
 import ./exports { Export, Message }
-import ./titles { Title }
 
-pub data Conversation { title: Title, sources: List<Text>, messages: List<Message> }
+pub data Conversation { title: Text, messages: List<Message> }
 
 // What stays the same about a message, however the phone exports it. Some exports have no seconds.
 data Identity { date: Date?, minute: Int?, kind: Kind, sender: Text?, text: Text }
 
-// Returns the conversations in the order that their first exports were given.
-pub fn gather(take all: List<Export>) -> List<Conversation> {
-  var groups = List<(Title, List<Export>)>()
-  for export in take all {
-    title = titles.of_path(export.name)
-    if title.is_from_phone and groups.find_where(group => group.0 == title) is some(at) {
-      groups[at].1.push(export)
-    } else {
-      groups.push((title, [export]))
+pub fn merge(title: Str, take group: List<Export>) -> Conversation {
+  group.sort_by(export => export.reading.span().first)
+
+  var messages = List<Message>(), places = List<Moment>()
+  for export in group {
+    own_places = places_in_time(export.messages)
+    for at in positions_missing_from(messages, export.messages) {
+      messages.push(export.messages[at])
+      places.push(own_places[at])
     }
   }
 
-  var conversations = List<Conversation>()
-  for (title, group) in take groups { conversations.push(merge(title, group)) }
-  conversations
+  positions = List.filled_by(messages.size, at => at).sorted_by(at => places[at])
+  Conversation { title, messages: positions.map(at => messages[at]) }
 }
 
 // Returns the positions of the incoming messages that `known` lacks. Each known message stands for
@@ -50,26 +48,6 @@ pub fn positions_missing_from(known: [Message], incoming: [Message]) -> List<Siz
   }
 
   missing
-}
-
-fn merge(take title: Title, take group: List<Export>) -> Conversation {
-  group.sort_by(export => export.reading.span().first)
-
-  var messages = List<Message>(), places = List<Moment>()
-  for export in group {
-    own_places = places_in_time(export.messages)
-    for at in positions_missing_from(messages, export.messages) {
-      messages.push(export.messages[at])
-      places.push(own_places[at])
-    }
-  }
-
-  positions = List.filled_by(messages.size, at => at).sorted_by(at => places[at])
-  Conversation {
-    title,
-    sources: group.map(export => export.name),
-    messages: positions.map(at => messages[at]),
-  }
 }
 
 // Returns, for each message, the earliest time from there on. Sorting by that keeps an export's own

@@ -1,8 +1,7 @@
-// Shows each conversation as its title and its texts.
-fn gathered(files: [(Str, Str)]) -> List<Text> {
-  var all = List<Export>()
-  for (name, text) in files { all.push(exports.read(name, text)) }
-  gather(all).map(chat => "{chat.title.text}: {chat.messages.map(one => one.text).join("|")}")
+fn merged(texts: [Str]) -> Text {
+  var group = List<Export>()
+  for text in texts { group.push(exports.read("chat.txt", text)) }
+  merge("Awa", group).messages.map(message => message.text).join("|")
 }
 
 const french = """
@@ -19,15 +18,8 @@ const english = """
   """
 
 test "overlapping exports in two languages become one conversation, whichever is given first" {
-  older = ("Discussion WhatsApp avec Awa.txt", french)
-  newer = ("WhatsApp Chat - Awa/_chat.txt", english)
-  expect gathered([older, newer]) == ["Awa: un|<Médias omis>|waaw|waaw|trois"]
-  expect gathered([newer, older]) == ["Awa: un|<Médias omis>|waaw|waaw|trois"]
-}
-
-test "files that merely share a name stay apart" {
-  expect gathered([("a/chat.txt", french), ("b/chat.txt", french)]).size == 2
-  expect gathered([("WhatsApp Chat with Awa.txt", french), ("Awa.txt", french)]).size == 2
+  expect merged([french, english]) == "un|<Médias omis>|waaw|waaw|trois"
+  expect merged([english, french]) == "un|<Médias omis>|waaw|waaw|trois"
 }
 
 test "messages that differ in sender, minute, text or caption are all kept" {
@@ -51,6 +43,5 @@ test "an export's own order is kept, and another's messages fall into place" {
     18/03/2024 10:00 - Awa: trois
     """
   second = "15/03/2024 10:00 - Awa: deux"
-  expect gathered([("WhatsApp Chat with A.txt", first), ("WhatsApp Chat with A (1).txt", second)])
-    == ["A: avant|chiffrés|un|en retard|deux|trois"]
+  expect merged([first, second]) == "avant|chiffrés|un|en retard|deux|trois"
 }

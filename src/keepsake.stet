@@ -28,7 +28,7 @@ pub fn page(conversation: Conversation) -> Html {
     entries.push(entry(message, inks.get_or_insert(message.sender else "", next_ink)))
   }
 
-  title = conversation.title.text
+  title = conversation.title
   """
     <!doctype html>
     <html lang="en">

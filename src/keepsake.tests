@@ -1,13 +1,13 @@
 import ./conversations
 import ./exports
 
-fn page_of(name: Str, text: Str) -> Text {
-  page(conversations.gather([exports.read(name, text)])[0]).into_text()
+fn page_of(title: Str, text: Str) -> Text {
+  page(conversations.merge(title, [exports.read("chat.txt", text)])).into_text()
 }
 
 test "each day has one heading, and each message its name, time and text" {
   html = page_of(
-    "WhatsApp Chat with Famille.txt",
+    "Famille",
     """
 
       3/13/24, 9:00 AM - Vous avez ajouté Ndèye
@@ -32,7 +32,7 @@ test "each day has one heading, and each message its name, time and text" {
 }
 
 test "markup in a title, a name or a message is shown and never run" {
-  html = page_of("<script>.txt", "<script>\n13/03/24, 10:00 - <script>: <script>")
+  html = page_of("<script>", "<script>\n13/03/24, 10:00 - <script>: <script>")
   expect not html.contains("<script>")
   expect html.count("&lt;script&gt;") == 5
   expect html.contains("1 message, 13 March 2024<") and html.contains("Undated text")

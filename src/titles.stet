@@ -6,6 +6,9 @@ import ./stamps
 // called chat.txt.
 pub data Title { text: Text, is_from_phone: Bool }
 
+// `stem` names its output files, and `paths` has the positions of its exports.
+pub data Chat { title: Title, stem: Text, paths: List<Size> }
+
 const phone_prefixes: List<Text> = [
   "WhatsApp Chat with ",
   "WhatsApp Chat - ",
@@ -13,7 +16,23 @@ const phone_prefixes: List<Text> = [
   "Chat de WhatsApp con ",
 ]
 
-pub fn of_path(path: Str) -> Title {
+// Goes by the paths alone, so that a chat's files keep their name whether or not another chat's
+// export can be read.
+pub fn chats(paths: [Text]) -> List<Chat> {
+  var found = List<Chat>(), taken = Set<Text>()
+  for at, path in paths {
+    title = of_path(path)
+    if title.is_from_phone and found.find_where(chat => chat.title == title) is some(known) {
+      found[known].paths.push(at)
+    } else {
+      found.push(Chat { stem: free_stem(title.text, edit taken), title, paths: [at] })
+    }
+  }
+
+  found
+}
+
+fn of_path(path: Str) -> Title {
   names = path.split('/').filter(name => name != "" and name != ".")
   var name = without_extension(names.last() else path)
 
@@ -29,27 +48,18 @@ pub fn of_path(path: Str) -> Title {
   Title { text: tidy, is_from_phone: false }
 }
 
-// Returns a file name for each title, without its extension. No two are alike, even on a disk that
-// ignores case.
-pub fn file_stems(titles: [Title]) -> List<Text> {
-  claim result.size == titles.size
-
-  var stems = List<Text>(), taken = Set<Text>()
-  for title in titles {
-    // A name that begins with a dot would be hidden.
-    visible = title.text.trim_start_chars(".")
-    base = if visible.is_empty() { "chat" } else { visible }
-    var stem = "{base}", number = 1
-    while taken.has(unicode.name_key(stem)) {
-      number += 1
-      stem = "{base}-{number}"
-    }
-
-    taken.add(unicode.name_key(stem))
-    stems.push(stem)
+// Returns a name that no earlier chat has, even on a disk that ignores case.
+fn free_stem(title: Str, edit taken: Set<Text>) -> Text {
+  visible = title.trim_start_chars(".")  // A name that begins with a dot would be hidden.
+  base = if visible.is_empty() { "chat" } else { visible }
+  var stem = "{base}", number = 1
+  while taken.has(unicode.name_key(stem)) {
+    number += 1
+    stem = "{base}-{number}"
   }
 
-  stems
+  taken.add(unicode.name_key(stem))
+  stem
 }
 
 fn without_extension(name: Str) -> Str { name.strip_suffix(".txt") else name.trim_suffix(".TXT") }
