@@ -1,0 +1,117 @@
+// These tests run the real main on a simulated machine.
+import server/scenarios {
+  CommandResult, check_concurrent, read_file, remove_file, run_command, start_command, write_file,
+}
+
+const march = "13/03/2024 10:00 - Awa: Jërëjëf 🙏🏿\n01/02/2023 09:00 - Ibou: collé\n"
+const april = "14/04/2024 10:00 - Ibou: Waaw\n"
+const short = "03/04/2024 10:00 - Awa: Salut\n"
+
+fn with_tool(scene: fn()) {
+  files = [("awa.txt", march), ("later/awa.txt", april), ("short.txt", short)]
+  scenarios.run(main, autostart: false, files: files.map(x => (x.0, x.1.bytes)), scene)
+}
+
+fn saved(path: Str) -> Text { read_file(path) else panic("{path} wasn't saved") }
+
+test "an export becomes records and a keepsake" with scenarios {
+  with_tool(() => {
+    expect run_command("--out o awa.txt") == CommandResult {
+      stdout: "awa.txt: day first, 2024-03-13 to 2024-03-13, 1 record; kept as pasted text: line 2\n"
+        + "saved 1 record in o/awa.jsonl, and o/awa.html\n",
+    }
+
+    expect saved("o/awa.jsonl")
+      == `{"date":"2024-03-13","time":"10:00:00","kind":"message","sender":"Awa",`
+        + `"text":"Jërëjëf 🙏🏿\n01/02/2023 09:00 - Ibou: collé","export":"awa.txt","line":1,`
+        + `"pasted_lines":[2],"header":"13/03/2024 10:00 - Awa: ","ending":"\n"}`
+        + "\n"
+    expect saved("o/awa.html").contains(">Jërëjëf 🙏🏿\n01/02/2023 09:00 - Ibou: collé</p>")
+  })
+}
+
+test "an undecidable export is reported and not saved, until the user gives its order"
+    with scenarios {
+  with_tool(() => {
+    result = run_command("--out o short.txt awa.txt")
+    expect result.exit_code == 1
+    expect result.stderr
+      == "chatkeep: short.txt: the date order is undecidable: day first gives 2024-04-03 to "
+        + "2024-04-03, and month first gives 2024-03-04 to 2024-03-04. If you know which is "
+        + "right, give the file with --day-first or --month-first\n"
+    expect read_file("o/short.jsonl") is none and read_file("o/short.html") is none
+    expect read_file("o/awa.html") is not none
+
+    expect run_command("--out o short.txt awa.txt --month-first ./short.txt").exit_code == 0
+    expect saved("o/short.jsonl").starts_with(`{"date":"2024-03-04"`)
+  })
+}
+
+test "each way that a run can go wrong has its message and exit code" with scenarios {
+  with_tool(() => {
+    write_file("mixed.txt", march + "03/14/2024 10:00 - Awa: x\n")
+    write_file("list.txt", "riz\n")
+    write_file("latin.txt", concat([april, [0xe9]]))
+    write_file("a.zip", concat(["PK\u{3}\u{4}", [0xff]]))
+    (arguments, code, message) = each(
+      ("mixed.txt", 1, "mixed.txt: the date order is undecidable: it seems to change at line 3."),
+      ("list.txt", 1, "list.txt: no line begins with a date and time"),
+      ("latin.txt", 1, "latin.txt: line 2 isn't UTF-8 text"),
+      ("a.zip", 1, "a.zip: this is a zip file."),
+      ("--month-first awa.txt", 1, "awa.txt: its first header has no date with the month first"),
+      ("gone.txt list.txt", 2, "gone.txt: no such file or folder"),
+      ("--day-first awa.txt --month-first awa.txt", 2, "awa.txt: it's given two date orders"),
+      ("", 2, "give at least one export"),
+    )
+    result = run_command("--out o {arguments}")
+    expect result.exit_code == code and result.stdout == ""
+    expect result.stderr.starts_with("chatkeep: {message}")
+  })
+}
+
+test "saved messages are only replaced by exports that still have them" with scenarios {
+  with_tool(() => {
+    expect run_command("--out o awa.txt").exit_code == 0
+    before = (saved("o/awa.jsonl"), saved("o/awa.html"))
+
+    result = run_command("--out o later/awa.txt")
+    expect result.exit_code == 1
+    expect result.stderr.contains("o/awa.jsonl: not replaced, since it has 1 record that")
+    expect (saved("o/awa.jsonl"), saved("o/awa.html")) == before
+
+    write_file("awa.txt", march + april)
+    expect run_command("--out o awa.txt").exit_code == 0
+    expect saved("o/awa.html").contains("Jërëjëf") and saved("o/awa.html").contains("Waaw")
+  })
+}
+
+test "a keepsake is safe even if its records were removed or damaged" with scenarios {
+  with_tool(() => {
+    expect run_command("--out o awa.txt").exit_code == 0
+    before = saved("o/awa.html")
+    match each(none, some(""), some("\{")) {
+      some(damage) => write_file("o/awa.jsonl", damage)
+      none => remove_file("o/awa.jsonl")
+    }
+
+    expect run_command("--out o later/awa.txt").exit_code == 1
+    expect saved("o/awa.html") == before
+  })
+}
+
+test "two runs at once don't overwrite each other's messages" with scenarios {
+  with_tool(() => check_concurrent("--out o awa.txt", "--out o later/awa.txt"))
+}
+
+test "whatever fails during a save, the old messages stay and a second run finishes"
+    with scenarios {
+  with_tool(() => {
+    expect run_command("--out o awa.txt").exit_code == 0
+    write_file("awa.txt", march + april)
+    simulate(() => { _ = start_command("--out o awa.txt").wait_for_exit(1m) })
+
+    expect saved("o/awa.jsonl").contains("Jërëjëf") and saved("o/awa.html").contains("Jërëjëf")
+    expect run_command("--out o awa.txt").exit_code == 0
+    expect saved("o/awa.jsonl").contains("Waaw") and saved("o/awa.html").contains("Waaw")
+  })
+}

@@ -1,0 +1,45 @@
+// Words what happened to an export, for the person at the terminal.
+import ./exports { Export }
+import ./readings { Undecided }
+
+const max_lines_listed = 8
+
+pub fn reading(export: Export) -> Text {
+  span = export.reading.span()
+  order = if export.reading.fits_either_order() { "either order" } else { span.order.label }
+  count = export.messages.size.with_noun("record", "records")
+  summary = "{order}, {span.first} to {span.last}, {count}"
+
+  pasted = export.messages.flat_map(message => message.pasted_lines)
+  if pasted.is_empty() { return summary }
+  listed = pasted.first_items(max_lines_listed).map(line => "{line}").join(", ")
+  more = if pasted.size > max_lines_listed {
+    " and {pasted.size - max_lines_listed} more"
+  } else {
+    ""
+  }
+
+  "{summary}; kept as pasted text: {if pasted.size == 1 { "line" } else { "lines" }} {listed}{more}"
+}
+
+pub fn undecided(why: Undecided) -> Text {
+  match why {
+    :no_headers => "no line begins with a date and time, so this isn't a chat export that's known"
+    :ambiguous(spans) => {
+      choices = spans.map(span => "{span.order.label} gives {span.first} to {span.last}")
+      "the date order is undecidable: {choices.join(", and ")}. "
+        + "If you know which is right, give the file with --day-first or --month-first"
+    }
+    :order_changes(line) => "the date order is undecidable: it seems to change at line {line + 1}. "
+      + "Split the file there, or give it with --day-first, --month-first or --year-first"
+    :impossible(order) => "its first header has no date with the {order.label}"
+  }
+}
+
+// Takes bytes that aren't UTF-8.
+pub fn not_text(bytes: [u8]) -> Text {
+  if bytes.starts_with("PK\u{3}\u{4}") { return "this is a zip file. Unzip it, and give the .txt" }
+  at = bytes.split('\n').list().find_where(line => line.utf8() is none)
+    else panic("the bytes that aren't UTF-8 are on some line")
+  "line {at + 1} isn't UTF-8 text"
+}
