@@ -11,7 +11,7 @@ import ./stamps { Order }
 pub const halving = 16
 
 // What it costs to take a line as a header.
-const late_delivery = 6 * halving  // It's a few minutes before the last header.
+const late_delivery = 4 * halving  // It's a few minutes before the last header.
 const going_back_after_notice = 14 * halving
 const change_of_style = 6 * halving
 const change_of_order = 10 * halving
@@ -201,6 +201,6 @@ fn Line.runs_on_from(self, before: Line, last: Step) -> Bool {
   minute = @nearest_minute(last.header.order)
   minute_before = before.nearest_minute(last.header.order)
   @candidate.stamp.style == before.candidate.stamp.style
-    and minute >= minute_before - max_lateness_minutes
+    and minute >= minute_before
     and not (minute_before < last.minute <= minute)
 }

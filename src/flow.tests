@@ -79,6 +79,17 @@ test "a message can arrive a few minutes late, but a repeat or the rest of a pas
     """)
 }
 
+test "late messages are kept apart even if they come in a row, or the next reply is at once" {
+  check("""
+    H 20/03/2024, 10:09 - Awa: un
+    H 20/03/2024, 10:04 - Fatou: en retard
+    H 20/03/2024, 10:09 - Awa: deux
+    H 20/03/2024, 10:07 - Ibou: en retard
+    H 20/03/2024, 10:06 - Fatou: plus encore
+    H 20/03/2024, 10:30 - Awa: trois
+    """)
+}
+
 test "the same line can be sent several times in a minute" {
   check("H 20/03/2024, 10:00 - Awa: <Media omitted>\n".repeat(4))
 }
