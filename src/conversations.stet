@@ -36,10 +36,19 @@ pub fn positions_missing_from(known: [Message], incoming: [Message]) -> List<Siz
   }
 
   var unmatched = Map<Identity, Int>()
-  for message in known { unmatched.increment(identity(message)) }
+  for message in known {
+    invariant every key, _ in unmatched { known.any(other => identity(other) == key) }
+
+    unmatched.increment(identity(message))
+  }
 
   var missing = List<Size>()
   for at, message in incoming {
+    invariant every key, _ in unmatched { known.any(other => identity(other) == key) }
+    invariant every done in 0..at {
+      missing.has(done) or known.any(other => identity(other) == identity(incoming[done]))
+    }
+
     if edit unmatched.get(identity(message)) is some(count) and count > 0 {
       count -= 1
     } else {

@@ -30,6 +30,15 @@ pub fn read(name: Str, text: Str, given: Order? = none) -> Export fails Undecide
     result.messages.flat_map(message => as_written(message)) == text.bytes
   }
 
+  // Every record's date is that of its header, in the one order of the whole export.
+  claim if succeeds {
+    every message in result.messages {
+      message.date is none or any header in result.reading.headers {
+        message.line == header.line + 1 and message.date == header.stamp.date(result.reading.order)
+      }
+    }
+  }
+
   found = candidates.find(text.split_inclusive('\n'))
   reading = match given {
     some(order) if not found.is_empty() =>
@@ -44,13 +53,24 @@ spec fn as_written(message: Message) -> List<u8> {
   message.header.bytes + message.text.bytes + message.ending.bytes
 }
 
+spec fn is_dated_by(headers: [Header], message: Message) -> Bool {
+  message.date is none or any header in headers {
+    message.line == header.line + 1 and message.date == header.date
+  }
+}
+
 fn split(name: Str, text: Str, headers: [Header], found: [Candidate]) -> List<Message> {
   claim result.flat_map(message => as_written(message)) == text.bytes
+  claim every message in result { is_dated_by(headers, message) }
 
   var messages = List<Message>(), start = start_of(headers, 0, text)
   if start > 0 { messages.push(preamble(name, text[..start])) }
 
   for at, header in headers {
+    invariant start == start_of(headers, at, text) and start <= text.size
+    invariant messages.flat_map(message => as_written(message)) == text.bytes[..start]
+    invariant every message in messages { is_dated_by(headers, message) }
+
     end = start_of(headers, at + 1, text)
     pasted_lines = lines_between(found, start, end)
     messages.push(message_at(name, text[start..end], header, pasted_lines))
@@ -77,6 +97,7 @@ fn message_at(export: Str, written: Str, header: Header, pasted_lines: [Int]) ->
   claim as_written(result) == written.bytes
   claim result.ending == "" or result.ending == "\n" or result.ending == "\r\n"
   claim result.date == header.date and result.time == header.stamp.time
+  claim result.line == header.line + 1
 
   body = without_ending(written)
   first_line = without_ending(written[..min(written.bytes.find_or_end('\n') + 1, written.size)])
@@ -98,7 +119,7 @@ fn message_at(export: Str, written: Str, header: Header, pasted_lines: [Int]) ->
 }
 
 fn preamble(export: Str, written: Str) -> Message {
-  claim as_written(result) == written.bytes
+  claim as_written(result) == written.bytes and result.date is none
 
   text = without_ending(written)
   Message {

@@ -24,6 +24,16 @@ pub type Undecided =
 const clear_lead = 4 * flow.halving
 
 pub fn decide(lines: [Candidate]) -> Reading fails Undecided {
+  // An order is only chosen if each other one gives the same headers and dates, or explains fewer
+  // lines.
+  claim if succeeds {
+    every order in Order.all {
+      if in_order(lines, order) is some(other) {
+        other.headers == result.headers or other.support() < result.support()
+      }
+    }
+  }
+
   if lines.is_empty() { fail Undecided.no_headers }
   readings = Order.all.filter_map(order => in_order(lines, order))
   if change_of_order(lines, readings) is some(line) { fail Undecided.order_changes(line) }
