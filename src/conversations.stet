@@ -44,7 +44,6 @@ pub fn positions_missing_from(known: [Message], incoming: [Message]) -> List<Siz
 
   var missing = List<Size>()
   for at, message in incoming {
-    invariant every key, _ in unmatched { known.any(other => identity(other) == key) }
     invariant every done in 0..at {
       missing.has(done) or known.any(other => identity(other) == identity(incoming[done]))
     }

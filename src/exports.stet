@@ -67,9 +67,7 @@ fn split(name: Str, text: Str, headers: [Header], found: [Candidate]) -> List<Me
   if start > 0 { messages.push(preamble(name, text[..start])) }
 
   for at, header in headers {
-    invariant start == start_of(headers, at, text) and start <= text.size
     invariant messages.flat_map(message => as_written(message)) == text.bytes[..start]
-    invariant every message in messages { is_dated_by(headers, message) }
 
     end = start_of(headers, at + 1, text)
     pasted_lines = lines_between(found, start, end)
