@@ -1,0 +1,37 @@
+#!/bin/sh
+# Runs the built program, $PROGRAM, on two overlapping exports in different languages, of 100,000
+# messages each. That's more than WhatsApp puts in one export.
+set -eu
+
+# Writes messages FROM to TO, one an hour. Every fiftieth has an old message pasted into it.
+write_export() {
+  awk -v style="$1" -v from="$2" -v to="$3" 'BEGIN {
+    for (i = from; i <= to; i++) {
+      hour = i % 24; days = int(i / 24)
+      day = days % 28 + 1; month = int(days / 28) % 12 + 1; year = 2008 + int(days / 336)
+      if (style == "french") printf "%02d/%02d/%d %02d:30 - ", day, month, year, hour
+      else printf "%d/%d/%02d, %d:30 %s - ", month, day, year % 100, (hour + 11) % 12 + 1, \
+        (hour < 12 ? "AM" : "PM")
+      printf "Ndèye: Jërëjëf 🙏🏿 %d\n", i
+      if (i % 50 == 0) printf "25/12/2005 09:00 - Ibou: collé %d\n", i
+    }
+  }'
+}
+
+write_export french 1 100000 > "Discussion WhatsApp avec Famille.txt"
+write_export english 50001 150000 > "WhatsApp Chat with Famille.txt"
+
+"$PROGRAM" --out saved ./*.txt > report
+grep -q 'avec Famille.txt: day first, 2008-01-01 to .*, 100,*000 records' report
+grep -q 'with Famille.txt: month first, .*, 100,*000 records' report
+test "$(wc -l < saved/Famille.jsonl)" -eq 150000
+test "$(grep -c '\\n25/12/2005 09:00 - Ibou: collé' saved/Famille.jsonl)" -eq 3000
+test "$(grep -c 'Jërëjëf 🙏🏿' saved/Famille.html)" -eq 150000
+
+# A run with only the later export would lose the earlier one's messages, so it's refused.
+cp saved/Famille.jsonl before
+code=0
+"$PROGRAM" --out saved "WhatsApp Chat with Famille.txt" > report 2> errors || code=$?
+test "$code" -eq 1
+grep -q '50,*000 records that these exports lack' errors
+cmp before saved/Famille.jsonl
