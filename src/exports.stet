@@ -19,7 +19,11 @@ pub data Message {
   ending: Text,                  // The line ending that it has after the text.
 }
 
-pub Message is Json { writes_null = true }
+// Later runs read saved records back, to check that none would be lost.
+pub Message is Json {
+  writes_null = true
+  is_saved = true
+}
 
 pub data Export { name: Text, reading: Reading, messages: List<Message> }
 
