@@ -1,4 +1,56 @@
 # chatkeep
 
-Reads the chat exports of a shared phone, and writes uniform message records and a keepsake for each
-conversation. SPEC.md has the brief, and NOTES.md the rules.
+Reads the WhatsApp exports of a shared phone, whatever language it was in. For each export it works
+out the date order, and which lines are real headers and not pasted older messages. For each
+conversation it saves uniform records (`NAME.jsonl`) and a keepsake to open in a browser or print
+(`NAME.html`).
+
+## Running it
+
+    stet build
+    tmp/main --out tmp/keepsakes examples/*.txt
+
+The two exports of Famille Diop, one in French and one in English, become one conversation. Tonton's
+could be from 3 April or 4 March, so it's reported and not saved. If you know which, say so:
+
+    tmp/main --out tmp/keepsakes examples/*.txt --day-first examples/*Tonton.txt
+
+`--month-first` and `--year-first` work the same way, each for one export. The command exits with 0
+if everything was saved, 1 if an export or a conversation was left unsaved, and 2 for a wrong option
+or a file that couldn't be read or written.
+
+Telling pasted lines from headers is a judgment, so the report gives the lines that were kept as
+pasted text. Look at them if there are more than you expect.
+
+## Records
+
+Each line of `NAME.jsonl` is one JSON object.
+
+| Field | What it holds |
+|-|-|
+| `date`, `time` | `2024-03-11` and `19:10:00`, by the phone's clock. Null for a preamble |
+| `kind` | `message`, `media` (a placeholder), `notice`, or `preamble` (text before the first header) |
+| `sender` | The name in the header, or null if it has none |
+| `text` | The text, exactly as exported |
+| `export`, `line` | Where it came from |
+| `pasted_lines` | The export's lines in this text that look like headers |
+| `header`, `ending` | What the export has before and after the text |
+
+## What's proved
+
+- Every byte of an export that's read is in one of its records, in order, and a record's JSON reads
+  back as that record.
+- Every record's date is its header's, read in the one order of the whole export.
+- The command only picks an order if each other order gives the same headers and dates, or explains
+  fewer lines as headers.
+- When exports are compared, a message only counts as already there if one has the same date, minute,
+  kind, sender and text (or for media, the same caption).
+- A conversation's files aren't written until the check for lost messages has passed.
+
+## What's only tested
+
+- Recognizing timestamps, senders and notices, and that no sender is made up.
+- Which lines are headers, and that the order picked is the true one. Generated chats in six phone
+  styles, with pastes and quotations, are compared with what was said.
+- Merging a chat's exports, the check for lost messages itself, and the keepsake's contents.
+- Saves that are interrupted, two runs at once, and exports of 100,000 messages.
