@@ -38,19 +38,20 @@ Each line of `NAME.jsonl` is one JSON object.
 
 ## What's proved
 
-- Every byte of an export that's read is in one of its records, in order, and a record's JSON reads
-  back as that record.
-- Every record's date is its header's, read in the one order of the whole export.
-- The command only picks an order if each other order gives the same headers and dates, or explains
-  fewer lines as headers.
-- When exports are compared, a message only counts as already there if one has the same date, minute,
-  kind, sender and text (or for media, the same caption).
+- Every byte of an export that's read is in the header, text or ending of one of its records, in
+  order, and a record's JSON reads back as that record.
+- Every date in an export's records is its header's, read in the one order of the whole export.
+- The command only picks an order if each other order gives the same headers and dates, or finds
+  fewer headers, not counting repeated lines.
+- When exports are compared, a message only counts as already there if the same one is.
 - A conversation's files aren't written until the check for lost messages has passed.
 
 ## What's only tested
 
-- Recognizing timestamps, senders and notices, and that no sender is made up.
+- Recognizing timestamps, senders and notices, where a header ends, and that no sender is made up.
 - Which lines are headers, and that the order picked is the true one. Generated chats in six phone
   styles, with pastes and quotations, are compared with what was said.
+- What makes two messages the same: their date, minute, kind, sender and text, or for media their
+  caption.
 - Merging a chat's exports, the check for lost messages itself, and the keepsake's contents.
 - Saves that are interrupted, two runs at once, and exports of 100,000 messages.
