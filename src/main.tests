@@ -30,6 +30,100 @@ test "an export becomes records and a keepsake" with scenarios {
   })
 }
 
+// Runs the command on one export, and checks its report.
+fn check_report(export: Str, summary: Str, records: Int) {
+  with_tool(() => {
+    write_file("chat.txt", "{export}\n")
+    expect run_command("--out o chat.txt") == CommandResult {
+      stdout: "chat.txt: {summary}\nsaved {records} records in o/chat.jsonl, and o/chat.html\n",
+    }
+  })
+}
+
+test "two photos and a late message get a record each" with scenarios {
+  check_report(
+    """
+      13/03/2024 14:53 - Maison: <Médias omis>
+      13/03/2024 14:53 - Maison: <Médias omis>
+      13/03/2024 14:57 - Ndèye: Belles photos
+      13/03/2024 14:54 - Maam: Amiin
+      """,
+    "day first, 2024-03-13 to 2024-03-13, 4 records",
+    4,
+  )
+}
+
+test "a word that's said twice in a minute doesn't swallow the next message" with scenarios {
+  check_report(
+    """
+      3/13/24, 5:00 AM - Ndèye: Amiin
+      3/13/24, 5:00 AM - Ibou: Bonne fête 🎉
+      3/13/24, 5:00 AM - Ndèye: Amiin
+      3/13/24, 5:04 AM - Ibou: On part
+      à la mosquée
+      3/13/24, 5:01 AM - Maam: Attendez-moi
+      3/14/24, 9:00 AM - Ibou: Jërëjëf
+      """,
+    "month first, 2024-03-13 to 2024-03-14, 6 records",
+    6,
+  )
+}
+
+test "a photo that's sent again after a late message gets its record" with scenarios {
+  check_report(
+    """
+      13/03/2024 à 07:28 - Maison: <Médias omis>
+      13/03/2024 à 07:23 - Maam: Nanga def ?
+      13/03/2024 à 07:28 - Maison: <Médias omis>
+      13/03/2024 à 08:34 - Ndèye: Waaw
+      """,
+    "day first, 2024-03-13 to 2024-03-13, 4 records",
+    4,
+  )
+}
+
+test "a paste elsewhere doesn't cost the photos their records" with scenarios {
+  check_report(
+    """
+      13/03/2024 09:00 - Ibou: Vous vous souvenez ?
+      28/06/2023 09:40 - Maam: Déwénati mes enfants
+      14/03/2024 14:53 - Maison: <Médias omis>
+      14/03/2024 14:53 - Maison: <Médias omis>
+      14/03/2024 14:55 - Ndèye: Belles photos
+      14/03/2024 14:54 - Maam: Amiin
+      14/03/2024 14:56 - Ibou: Waaw
+      """,
+    "day first, 2024-03-13 to 2024-03-14, 6 records; kept as pasted text: line 2",
+    6,
+  )
+}
+
+test "a repeat that's older than the header before it stays text" with scenarios {
+  check_report(
+    """
+      13/03/2024 10:05 - Moussa: Je viens à midi
+      13/03/2024 10:06 - Awa: Tu as dit
+      13/03/2024 10:05 - Moussa: Je viens à midi
+      13/03/2024 10:08 - Moussa: Waaw
+      """,
+    "day first, 2024-03-13 to 2024-03-13, 3 records; kept as pasted text: line 3",
+    3,
+  )
+}
+
+test "a typed future date stays text" with scenarios {
+  check_report(
+    """
+      13/03/2024 10:00 - Awa: Programme
+      20/03/2024 15:00 - Baptême: chez Maam
+      13/03/2024 10:05 - Ibou: Noté
+      13/03/2024 10:06 - Ndèye: Waaw
+      """,
+    "day first, 2024-03-13 to 2024-03-13, 3 records; kept as pasted text: line 2",
+    3,
+  )
+}
+
 test "an undecidable export is reported and not saved, until the user gives its order"
     with scenarios {
   with_tool(() => {
