@@ -1,5 +1,6 @@
 // Makes up a family's chat, writes it as each phone would, and compares what's read with what was
 // said. Nothing here calls the reader's own code to work out an answer.
+import random
 import time { Date }
 import ./exports
 import ./readings
@@ -135,4 +136,66 @@ test "a line quoted from the same chat stays pasted" (
   }
 
   check(phone, said)
+}
+
+// How much later a message is dated than the header before it.
+table Shift    | minutes: Int {
+  same         | 0
+  one_later    | 1
+  four_later   | 4
+  six_later    | 6
+  hours_later  | 420
+  one_earlier  | -1
+  four_earlier | -4
+  five_earlier | -5
+}
+
+// Adds a message as the export's reader should see it. It gets a record of its own, unless it's
+// older than the header before it and repeats an earlier line.
+fn deliver(edit said: List<Said>, phone: Phone, shift: Shift, sender: Str, text: Str) {
+  last = said.size - 1
+  at = said[last].at + 1m * shift.minutes
+  is_repeat = said.any(one => {
+    one.at == at and one.sender == sender and one.text.cut('\n').0 == text.cut('\n').0
+  })
+
+  if shift.minutes < 0 and is_repeat {
+    said[last].text.add("\n{header(phone, at)}{sender}: {text}")
+  } else {
+    said.push(Said { at, sender, text })
+  }
+}
+
+test "a long busy chat has a record for each message, with or without old pastes" (
+  phone: Phone,
+  day: DayOfYear,
+  has_pastes: Bool,
+  seed: u64,
+) {
+  var rng = random.new(seed), said = chat(day, [])
+  for at in 0..40 {
+    person = Person.all[rng.below(Person.all.size)]
+    words = Words.all[rng.below(Words.all.size)]
+    deliver(edit said, phone, Shift.all[rng.below(Shift.all.size)], person.label, words.text)
+    for _ in 0..rng.below(3) { deliver(edit said, phone, :same, person.label, words.text) }
+
+    if has_pastes and rng.below(8) == 0 {
+      stamp = header(Phone.all[rng.below(Phone.all.size)], start_on(day) - 24h * (400 + at))
+      said[said.size - 1].text.add("\n{stamp}Ibou: vieux")
+    }
+  }
+
+  check(phone, said)
+}
+
+test "every short run of photos and late messages has a record for each" {
+  set_time_limit(120s)
+  var said: List<Said> = [Said { at: start_on(12), sender: "Maison", text: "<Médias omis>" }]
+  for at in 0..4 {
+    shift = each(Shift.same, :four_later, :four_earlier)
+    (sender, text) = each(("Maison", "<Médias omis>"), ("Ndèye", "message {at}"))
+    deliver(edit said, :french, shift, sender, text)
+  }
+
+  check(:french, said)
 }
