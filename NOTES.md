@@ -1,13 +1,10 @@
 # Notes
 
 ## Open questions
-- SPEC.md shows no export. The command reads the text that WhatsApp's "Export chat" writes on
-  Android and iPhone. It has never been tried on the family's own files.
-- Is an export undecidable when both date orders run forward, but one leaves shorter silences?
-  01/03, 02/03, 03/03 could be three days running, or a tontine's monthly reminder. It is reported
-  as undecidable, since a wrong date in a keepsake is worse than a question.
-- Should the keepsake's headings and the reports be in French or Wolof? They're in English, like
-  SPEC.md.
+- When the time jumps forward and then back by more than five minutes, was a future date typed, or
+  was a message from that silence pasted? The lines can be the same, so the likelier reading wins.
+  If the chat only resumes after a long pause, a typed date in the export's own style can still
+  become a header and hold the messages up to that date.
 
 ## Rules that must always hold
 1. Nothing that we wrote is lost or changed: every accent, emoji and line break is kept.
@@ -18,22 +15,21 @@
 5. Nobody is named as a sender unless the export's header names them. The command never guesses who
    was holding the phone.
 6. Running the command again never costs us a message that it had already saved.
+7. A message that arrives up to five minutes late never turns the messages around it into pasted
+   text, however often someone sent the same thing in a minute.
 
 ## Other rules
 
 ### Headers
+- The formats are those of WhatsApp's "Export chat" on Android and iPhone.
 - An export has to be UTF-8. A header is an unindented date with a year, then a time, either in
   brackets or followed by a dash. Digits may be in any script.
 - The words for the half of the day are AM/PM (with any dots), ص/م, Sub/Ngo and subaka/kikiiɗe.
 - A two-digit year is from 1970 to 2069. A year only comes first if it has four digits.
 - An export's first line that looks like a header is one.
-- A line that's up to five minutes older than the last header is a message that arrived late, unless
-  it repeats an earlier line or continues a paste. One that's older still is pasted text, and so are
-  messages sent while the phone's clock was set back.
-- A notice holds no pasted text, so the header after one may be older by any amount.
-- A line dated in the future is text if the chat plainly carries on from before it. A pasted or
-  typed line in the export's own style that fits the flow can't be told from a header, and becomes
-  one. In a short export, such lines can also tip the date order.
+- README.md gives the rule for which lines are headers, and its limits.
+- A typed or pasted line that becomes a header can tip the date order of a short export.
+- An export that runs forward in both orders is undecidable, even if one leaves shorter silences.
 - The clock style may change within a file. If the date order does, the export is undecidable.
 - A sender is everything before the first ": ", unless a quotation is open there. An iPhone's notice
   keeps the name in its header, which may be the group's.
@@ -48,7 +44,8 @@
 - If one of a conversation's exports can't be read or decided, its others are still saved.
 
 ### Saving
-- Saved files are only replaced if the new records include all the old ones. To correct a wrong date
-  order, remove the conversation's two files first.
+- Saved files are only replaced if the new records include all the old ones. So a conversation that was
+  misread has to be redone as README.md says.
+- Headings and reports are in English.
 - A keepsake is made afresh whenever its records are, so edit a copy. One whose records are missing
   or damaged is left alone.

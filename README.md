@@ -19,8 +19,35 @@ could be from 3 April or 4 March, so it's reported and not saved. If you know wh
 if everything was saved, 1 if an export or a conversation was left unsaved, and 2 for a wrong option
 or a file that couldn't be read or written.
 
-Telling pasted lines from headers is a judgment, so the report gives the lines that were kept as
-pasted text. Look at them if there are more than you expect.
+## Which lines are headers
+
+Where nothing is pasted, a line in the export's own style that looks like a header is one if it's
+either:
+
+- no older than the header before it, even if it repeats an earlier line; or
+- up to five minutes older, and repeats no earlier line.
+
+That also holds when something is pasted elsewhere in the export. Three things stay as text: pastes,
+a repeat that's older than the header before it, and a typed future date from which the chat goes
+back by more than five minutes.
+
+An export doesn't mark what was pasted, so the rule has limits:
+
+- A pasted or typed line that fits the rule gets a record of its own. So does a typed future date
+  that the chat never goes back from.
+- A photo that arrives late stays text if its sender already has one with that time, since it's an
+  older repeat. A message that's more than five minutes late stays text too, as do those sent while
+  the phone's clock was set back. The five minutes are counted without seconds.
+- A late message can be taken for more of a paste, if it comes straight after one from the last few
+  hours of another chat, or after a message whose text begins with a pasted header.
+- When the time goes back by more than five minutes, either a future date was typed or an older
+  message was pasted. The likelier reading wins, and it can be the wrong one. The same goes for a
+  line in another style.
+- A notice holds no pasted text, so the line after one can be a header however old it is, and even
+  if it's a repeat.
+
+The report gives the lines that were kept as pasted text. Look at them if there are more than you
+expect.
 
 ## Records
 
@@ -50,7 +77,7 @@ Each line of `NAME.jsonl` is one JSON object.
 
 - Recognizing timestamps, senders and notices, where a header ends, and that no sender is made up.
 - Which lines are headers, and that the order picked is the true one. Generated chats in six phone
-  styles, with pastes and quotations, are compared with what was said.
+  styles, with pastes, quotations, repeats and late messages, are compared with what was said.
 - What makes two messages the same: their date, minute, kind, sender and text, or for media their
   caption.
 - Merging a chat's exports, the check for lost messages itself, and the keepsake's contents.

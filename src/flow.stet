@@ -1,9 +1,11 @@
 // Separates real headers from lines that only look like them, by the flow of their times.
 //
-// No line can be judged alone. If the time jumps forward and then back, either the jump was a date
-// that someone typed, or what follows it was pasted. So every way of reading the lines gets a cost
-// for how surprising it is, and the cheapest one wins. Time that runs forward costs only the length
-// of its silences, so an export with nothing pasted is always split at every header.
+// A line that follows on from the header before it is a header too, whatever that costs. It can
+// only be text as more of a paste, or as a typed future date that the chat then goes back from.
+//
+// Those can't be judged from one line. If the time jumps forward and then back, either the jump was
+// a date that someone typed, or what follows it was pasted. So every way of reading the lines that
+// keeps the rule gets a cost for how surprising it is, and the cheapest one wins.
 import ./candidates { Candidate }
 import ./stamps { Order }
 
@@ -34,11 +36,22 @@ const beam_width = 32
 pub data Header { candidate: Size, order: Order }
 pub data Flow { headers: List<Header>, cost: Int }
 
-// A line that's taken as a header, and the position in the trail of the header before it.
-data Step { header: Header, minute: Int, previous: Size? }
+// A line that's taken as a header.
+data Step {
+  header: Header,
+  minute: Int,
+  latest_minute: Int,  // The latest of any header up to this one.
+  previous: Size?,     // The position in the trail of the header before it.
+}
 
 // A way of reading the lines so far. All those since its last step are part of that message.
-data Route { last_step: Size, cost: Int, is_ahead: Bool = false }
+data Route {
+  last_step: Size,
+  cost: Int,
+  is_ahead: Bool = false,
+  has_new_text: Bool = false,  // One of those lines is no repeat.
+  typed_future: Int? = none,   // The earliest of them that the chat still has to go back from.
+}
 
 // A candidate's time in each order, worked out once for all the routes.
 data Line { candidate: read Candidate, minutes: [Int?; 3] }
@@ -53,32 +66,45 @@ pub fn follow(lines: [Candidate], orders: [Order]) -> Flow? {
   first = try lines.first()
   for order in orders {
     minute = first.minute(order) else continue
-    step = Step { header: Header { candidate: 0, order }, minute, previous: none }
+    header = Header { candidate: 0, order }
+    step = Step { header, minute, latest_minute: minute, previous: none }
     search.routes.push(search.record(step, 0))
   }
 
+  if search.routes.is_empty() { return none }
   for at in 1..lines.size { search.advance(at, orders) }
 
-  best = try search.routes.min_by(route => route.cost)
+  best = cheapest_complete(search.routes)
   Flow { headers: search.headers_of(best), cost: best.cost }
 }
 
-// Extends every route by taking the line as text, and the best one by taking it as a header.
+// Extends each route that can take the line as text, and the best one by taking it as a header.
 fn Search.advance(edit self, at: Size, orders: [Order]) {
   line = Line.of(@lines[at])
   before = Line.of(@lines[at - 1])
 
-  var routes = @routes.map(route => @with_text(route, at, line, before))
+  var routes = @routes.filter_map(route => @with_text(route, at, line, before))
   for order in orders {
     minute = line.minutes[Int(order)] else continue
     source = @best_with_header(line.candidate, order, minute) else continue
-    step = Step { header: Header { candidate: at, order }, minute, previous: source.last_step }
+    header = Header { candidate: at, order }
+    latest_minute = max(minute, @trail[source.last_step].latest_minute)
+    step = Step { header, minute, latest_minute, previous: source.last_step }
     routes.push(@record(step, source.cost))
   }
 
+  // The chat may never go back, so a route that isn't waiting for that has to stay in the running.
   routes.sort_by(route => route.cost)
+  complete = cheapest_complete(routes)
   routes.truncate(beam_width)
+  if routes.all(route => route.typed_future is not none) { routes.push(complete) }
   @routes = routes
+}
+
+// Takes routes in order of cost, and returns the first that the export could end on.
+fn cheapest_complete(routes: [Route]) -> Route {
+  routes.first_where(route => route.typed_future is none)
+    else panic("a line that follows on can be a header, and any other can be text")
 }
 
 // Adds a step to the trail, and returns the route that ends with it.
@@ -100,6 +126,10 @@ fn Search.headers_of(self, route: Route) -> List<Header> {
 // Returns the route that's cheapest with this line as its next header, with that cost added.
 fn Search.best_with_header(self, line: Candidate, order: Order, minute: Int) -> Route? {
   extended = @routes.filter_map(route => {
+    if route.typed_future is some(future) and future - minute <= max_lateness_minutes {
+      return none
+    }
+
     last = @trail[route.last_step]
     cost = try header_cost(line, order, minute, last, @lines[last.header.candidate])
     some(Route { ..route, cost: route.cost + cost })
@@ -108,27 +138,59 @@ fn Search.best_with_header(self, line: Candidate, order: Order, minute: Int) -> 
   extended.min_by(route => route.cost)
 }
 
-// Returns the route with this line added to its last message.
-fn Search.with_text(self, route: Route, at: Size, line: Line, before: Line) -> Route {
+// Returns the route with this line added to its last message, or none if it has to be a header.
+fn Search.with_text(self, route: Route, at: Size, line: Line, before: Line) -> Route? {
   last = @trail[route.last_step]
   holder = @lines[last.header.candidate]
   is_ahead = not line.could_be_older_than(last)
   is_first_inside = last.header.candidate == at - 1
+  follows_on = @follows_on(line, last)
+
+  // A quotation of this chat is all repeats, so a new line isn't more of one.
+  is_more_text = not is_first_inside
+    and line.runs_on_from(before, last)
+    and (route.has_new_text or line.candidate.is_repeat)
+
+  var typed_future = route.typed_future
+  if follows_on {
+    minute = line.nearest_minute(last.header.order)
+    if minute > last.minute {
+      typed_future = min(minute, typed_future else minute)
+    } else if minute == last.minute or not (is_more_text or holder.opens_paste) {
+      return none
+    }
+  }
 
   var cost = opening_cost(line, last, holder, is_ahead)
-  if not is_first_inside and line.runs_on_from(before, last) {
+  if is_more_text {
     cost = min(cost, continuing_cost(line, before, last.header.order, route, is_ahead))
   }
 
-  if line.candidate.is_repeat { cost = min(cost, pasting_a_repeat) }
+  if line.candidate.is_repeat and not follows_on { cost = min(cost, pasting_a_repeat) }
   if is_first_inside and holder.is_notice { cost += pasting_into_notice }
-  Route { last_step: route.last_step, cost: route.cost + cost, is_ahead }
+  has_new_text = route.has_new_text or not line.candidate.is_repeat
+  Route { ..route, cost: route.cost + cost, is_ahead, has_new_text, typed_future }
+}
+
+// True if the line is in the export's own style, and is either no older than the last header, or
+// else a late message that repeats nothing.
+fn Search.follows_on(self, line: Line, last: Step) -> Bool {
+  minute = line.minutes[Int(last.header.order)] else return false
+  style = line.candidate.stamp.style
+  if style != @lines[last.header.candidate].stamp.style and style != @lines[0].stamp.style {
+    return false
+  }
+
+  // A repeat that's later than every header quotes a typed date, and wasn't sent twice.
+  if line.candidate.is_repeat { return last.minute <= minute <= last.latest_minute }
+  last.minute - minute <= max_lateness_minutes
 }
 
 // Returns the cost of taking a line as the next header, or none if it's too old to be one.
 fn header_cost(line: Candidate, order: Order, minute: Int, last: Step, holder: Candidate) -> Int? {
   var cost = silence(minute, last.minute)
   if minute < last.minute {
+    if line.is_repeat and not holder.is_notice { return none }
     if last.minute - minute <= max_lateness_minutes {
       cost += late_delivery
     } else if holder.is_notice {

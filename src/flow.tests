@@ -94,6 +94,46 @@ test "the same line can be sent several times in a minute" {
   check("H 20/03/2024, 10:00 - Awa: <Media omitted>\n".repeat(4))
 }
 
+test "each late message is measured from the header before it" {
+  check("""
+    H 20/03/2024, 10:00 - Awa: <Media omitted>
+    H 20/03/2024, 10:00 - Awa: <Media omitted>
+    H 20/03/2024, 10:09 - Ibou: un
+    H 20/03/2024, 10:04 - Fatou: en retard
+    H 20/03/2024, 10:00 - Maam: plus encore
+    H 20/03/2024, 10:09 - Ibou: un
+    H 20/03/2024, 10:09 - Awa: tu as dit
+    . 20/03/2024, 10:00 - Maam: plus encore
+    """)
+}
+
+test "a late message isn't more of a quotation, but a paste can run into the last five minutes" {
+  check("""
+    H 20/03/2024, 10:05 - Moussa: Je viens
+    H 20/03/2024, 10:06 - Awa: tu as dit
+    . 20/03/2024, 10:05 - Moussa: Je viens
+    H 20/03/2024, 10:05 - Fatou: en retard
+    H 20/03/2024, 10:20 - Awa: du groupe
+    . 20/03/2024, 10:12 - Ibou: <Media omitted>
+    . 20/03/2024, 10:12 - Ibou: <Media omitted>
+    . 20/03/2024, 10:17 - Maam: Amiin
+    H 20/03/2024, 10:21 - Moussa: Waaw
+    """)
+}
+
+test "a typed future date stays text among photos, and when it's quoted" {
+  check("""
+    H 13/03/2024, 10:00 - Awa: <Media omitted>
+    H 13/03/2024, 10:00 - Awa: <Media omitted>
+    . 20/03/2024, 15:00 - Baptême: chez Maam
+    H 13/03/2024, 10:00 - Awa: <Media omitted>
+    H 13/03/2024, 10:05 - Ibou: Noté
+    H 13/03/2024, 10:02 - Fatou: tu as dit
+    . 13/03/2024, 10:00 - Awa: <Media omitted>
+    . 20/03/2024, 15:00 - Baptême: chez Maam
+    """)
+}
+
 test "a notice holds no pasted text, so time may go back after it" {
   check("""
     H 20/03/2024, 10:00 - Messages and calls are end-to-end encrypted.
@@ -104,6 +144,14 @@ test "a notice holds no pasted text, so time may go back after it" {
     """)
 }
 
+test "nor does a notice hold a repeat" {
+  check("""
+    H 20/03/2024, 10:00 - Awa: <Media omitted>
+    H 20/03/2024, 10:02 - Awa added Ibou
+    H 20/03/2024, 10:00 - Awa: <Media omitted>
+    """)
+}
+
 test "the clock style may change while time runs on" {
   check("""
     H 03/04/2024, 10:00 - Awa: un
@@ -111,6 +159,7 @@ test "the clock style may change while time runs on" {
     H 03/04/2024, 10:09 - Awa: trois
     H 20/4/24, 1:05 PM - Moussa: quatre
     H 21/4/24, 1:05 PM - Awa: cinq
+    H 21/04/2024, 13:03 - Fatou: en retard
     """)
 }
 
