@@ -121,6 +121,17 @@ test "a late message isn't more of a quotation, but a paste can run into the las
     """)
 }
 
+test "a repeat is text just if it's older than the header before it, to the second" {
+  times = ["10:04:59", "10:05:00", "10:05:10", "10:05:40", "10:06:00"]
+  (sent, replied) = (each(times), each(times))
+  check("""
+    H [20/03/2024 {sent}] Moussa: Je viens
+    H [20/03/2024 {replied}] Awa: tu as dit
+    {if sent < replied { "." } else { "H" }} [20/03/2024 {sent}] Moussa: Je viens
+    H [20/03/2024 10:08:00] Moussa: Waaw
+    """)
+}
+
 test "a typed future date stays text among photos, and when it's quoted" {
   check("""
     H 13/03/2024, 10:00 - Awa: <Media omitted>
