@@ -37,7 +37,8 @@ An export doesn't mark what was pasted, so the rule has limits:
   that the chat never goes back from.
 - A photo that arrives late stays text if its sender already has one with that time, since it's an
   older repeat. A message that's more than five minutes late stays text too, as do those sent while
-  the phone's clock was set back. The five minutes are counted without seconds.
+  the phone's clock was set back. The five minutes are counted without seconds, but a repeat is
+  older even by a second.
 - A late message can be taken for more of a paste, if it comes straight after one from the last few
   hours of another chat, or after a message whose text begins with a pasted header.
 - When the time goes back by more than five minutes, either a future date was typed or an older

@@ -176,21 +176,26 @@ fn Search.with_text(self, route: Route, at: Size, line: Line, before: Line) -> R
 // else a late message that repeats nothing.
 fn Search.follows_on(self, line: Line, last: Step) -> Bool {
   minute = line.minutes[Int(last.header.order)] else return false
+  holder = @lines[last.header.candidate]
   style = line.candidate.stamp.style
-  if style != @lines[last.header.candidate].stamp.style and style != @lines[0].stamp.style {
-    return false
-  }
+  if style != holder.stamp.style and style != @lines[0].stamp.style { return false }
+  if is_older_repeat(line.candidate, minute, last, holder) { return false }
 
   // A repeat that's later than every header quotes a typed date, and wasn't sent twice.
-  if line.candidate.is_repeat { return last.minute <= minute <= last.latest_minute }
+  if line.candidate.is_repeat { return minute <= last.latest_minute }
   last.minute - minute <= max_lateness_minutes
+}
+
+fn is_older_repeat(line: Candidate, minute: Int, last: Step, holder: Candidate) -> Bool {
+  line.is_repeat and (minute, line.stamp.time.second) < (last.minute, holder.stamp.time.second)
 }
 
 // Returns the cost of taking a line as the next header, or none if it's too old to be one.
 fn header_cost(line: Candidate, order: Order, minute: Int, last: Step, holder: Candidate) -> Int? {
+  if is_older_repeat(line, minute, last, holder) and not holder.is_notice { return none }
+
   var cost = silence(minute, last.minute)
   if minute < last.minute {
-    if line.is_repeat and not holder.is_notice { return none }
     if last.minute - minute <= max_lateness_minutes {
       cost += late_delivery
     } else if holder.is_notice {
