@@ -50,6 +50,18 @@ An export doesn't mark what was pasted, so the rule has limits:
 The report gives the lines that were kept as pasted text. Look at them if there are more than you
 expect.
 
+## Redoing a conversation
+
+If a saved conversation has real messages inside someone else's, or the wrong date order, running
+the command again won't replace it. The corrected records differ from the saved ones, so it says
+that the saved file has records "that these exports lack". To redo it:
+
+1. Move both `NAME.jsonl` and `NAME.html` out of the folder, or give a new folder with `--out`.
+2. Run the command again with all of that conversation's exports. Each saved record's `export`
+   says which one it came from.
+3. Keep the old files until you've checked the new ones. If an export is gone, keep them for good,
+   since they may be the only copy of its messages.
+
 ## Records
 
 Each line of `NAME.jsonl` is one JSON object.

@@ -179,6 +179,29 @@ test "saved messages are only replaced by exports that still have them" with sce
   })
 }
 
+test "a conversation that was saved with a swallowed message is redone once it's moved away"
+    with scenarios {
+  with_tool(() => {
+    write_file("awa.txt", short + april)
+    expect run_command("--out o awa.txt").exit_code == 0
+    redone = (saved("o/awa.jsonl"), saved("o/awa.html"))
+
+    misread = `{"date":"2024-04-03","time":"10:00:00","kind":"message","sender":"Awa",`
+      + `"text":"Salut\n14/04/2024 10:00 - Ibou: Waaw","export":"awa.txt","line":1,`
+      + `"pasted_lines":[2],"header":"03/04/2024 10:00 - Awa: ","ending":"\n"}`
+      + "\n"
+    write_file("o/awa.jsonl", misread)
+    result = run_command("--out o awa.txt")
+    expect result.exit_code == 1 and result.stderr.contains("1 record that these exports lack")
+    expect saved("o/awa.jsonl") == misread
+
+    remove_file("o/awa.jsonl")
+    remove_file("o/awa.html")
+    expect run_command("--out o awa.txt").exit_code == 0
+    expect (saved("o/awa.jsonl"), saved("o/awa.html")) == redone
+  })
+}
+
 test "a keepsake is safe even if its records were removed or damaged" with scenarios {
   with_tool(() => {
     expect run_command("--out o awa.txt").exit_code == 0
