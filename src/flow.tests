@@ -121,6 +121,17 @@ test "a late message isn't more of a quotation, but a paste can run into the las
     """)
 }
 
+test "a late message isn't more of a quotation that comes after an old paste" {
+  check("""
+    H 20/03/2024, 10:05 - Moussa: Je viens
+    H 20/03/2024, 10:09 - Awa: Regarde
+    . 14/01/2023, 09:00 - Ibou: vieux
+    . 20/03/2024, 10:05 - Moussa: Je viens
+    H 20/03/2024, 10:06 - Fatou: en retard
+    H 20/03/2024, 10:12 - Moussa: Waaw
+    """)
+}
+
 test "a repeat is text just if it's older than the header before it, to the second" {
   times = ["10:04:59", "10:05:00", "10:05:10", "10:05:40", "10:06:00"]
   (sent, replied) = (each(times), each(times))

@@ -166,7 +166,7 @@ fn deliver(edit said: List<Said>, phone: Phone, shift: Shift, sender: Str, text:
   }
 }
 
-test "a long busy chat has a record for each message, with or without old pastes" (
+test "a long busy chat has a record for each message, with or without pastes" (
   phone: Phone,
   day: DayOfYear,
   has_pastes: Bool,
@@ -179,9 +179,16 @@ test "a long busy chat has a record for each message, with or without old pastes
     deliver(edit said, phone, Shift.all[rng.below(Shift.all.size)], person.label, words.text)
     for _ in 0..rng.below(3) { deliver(edit said, phone, :same, person.label, words.text) }
 
-    if has_pastes and rng.below(8) == 0 {
+    last = said.size - 1
+    if has_pastes and rng.below(4) == 0 {
       stamp = header(Phone.all[rng.below(Phone.all.size)], start_on(day) - 24h * (400 + at))
-      said[said.size - 1].text.add("\n{stamp}Ibou: vieux")
+      said[last].text.add("\n{stamp}Ibou: vieux")
+    }
+
+    quoted = said[max(last - rng.below(6), 0)]
+    if has_pastes and rng.below(3) == 0 and quoted.at < said[last].at {
+      line = "\n{header(phone, quoted.at)}{quoted.sender}: {quoted.text.cut('\n').0}"
+      said[last].text.add(line)
     }
   }
 
