@@ -49,8 +49,8 @@ data Route {
   last_step: Size,
   cost: Int,
   is_ahead: Bool = false,
-  has_new_text: Bool = false,  // One of those lines is no repeat.
-  typed_future: Int? = none,   // The earliest of them that the chat still has to go back from.
+  is_quoting: Bool = false,   // The last of those lines quotes something from before the message.
+  typed_future: Int? = none,  // The earliest of them that the chat still has to go back from.
 }
 
 // A candidate's time in each order, worked out once for all the routes.
@@ -149,7 +149,7 @@ fn Search.with_text(self, route: Route, at: Size, line: Line, before: Line) -> R
   // A quotation of this chat is all repeats, so a new line isn't more of one.
   is_more_text = not is_first_inside
     and line.runs_on_from(before, last)
-    and (route.has_new_text or line.candidate.is_repeat)
+    and (line.candidate.is_repeat or not route.is_quoting)
 
   var typed_future = route.typed_future
   if follows_on {
@@ -168,8 +168,11 @@ fn Search.with_text(self, route: Route, at: Size, line: Line, before: Line) -> R
 
   if line.candidate.is_repeat and not follows_on { cost = min(cost, pasting_a_repeat) }
   if is_first_inside and holder.is_notice { cost += pasting_into_notice }
-  has_new_text = route.has_new_text or not line.candidate.is_repeat
-  Route { ..route, cost: route.cost + cost, is_ahead, has_new_text, typed_future }
+
+  // A repeat in the same minute as a pasted line was sent twice in that other chat.
+  is_quoting = line.candidate.is_repeat
+    and (is_first_inside or route.is_quoting or line.minutes != before.minutes)
+  Route { ..route, cost: route.cost + cost, is_ahead, is_quoting, typed_future }
 }
 
 // True if the line is in the export's own style, and is either no older than the last header, or
