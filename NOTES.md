@@ -44,8 +44,8 @@
 - If one of a conversation's exports can't be read or decided, its others are still saved.
 
 ### Saving
-- Saved files are only replaced if the new records include all the old ones. So a conversation that was
-  misread has to be redone as README.md says.
-- Headings and reports are in English.
+- Saved files are only replaced if the new records include all the old ones. So a conversation that
+  was misread has to be redone as README.md says.
 - A keepsake is made afresh whenever its records are, so edit a copy. One whose records are missing
   or damaged is left alone.
+- A keepsake's headings, and the reports, are in English.

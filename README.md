@@ -34,7 +34,7 @@ back by more than five minutes.
 An export doesn't mark what was pasted, so the rule has limits:
 
 - A pasted or typed line that fits the rule gets a record of its own. So does a typed future date
-  that the chat never goes back from.
+  that the chat never goes back from, unless it quotes one that was kept as text.
 - A photo that arrives late stays text if its sender already has one with that time, since it's an
   older repeat. A message that's more than five minutes late stays text too, as do those sent while
   the phone's clock was set back. The five minutes are counted without seconds, but a repeat is
