@@ -9,6 +9,29 @@ pub data Conversation { title: Text, messages: List<Message> }
 // What stays the same about a message, however the phone exports it. Some exports have no seconds.
 data Identity { date: Date?, minute: Int?, kind: Kind, sender: Text?, text: Text }
 
+// The same for the claims, which mustn't take `identity`'s word for it.
+pub spec data Said { date: Date?, minute: Int?, kind: Kind, sender: Text?, words: List<u8> }
+
+pub spec fn said_in(message: Message) -> Said {
+  text = message.text.bytes
+  caption = text[min(text.find_or_end('\n') + 1, text.size)..]
+  Said {
+    date: message.date,
+    minute: if message.time is some(clock) { some(60 * clock.hour + clock.minute) } else { none },
+    kind: message.kind,
+    sender: message.sender,
+    words: (if message.kind == :media { caption } else { text }).replace("\r\n", "\n"),
+  }
+}
+
+pub spec fn copies(messages: [Message], said: Said) -> Int {
+  messages.count(message => said_in(message) == said)
+}
+
+spec fn Identity.said(self) -> Said {
+  Said { date: @date, minute: @minute, kind: @kind, sender: @sender, words: @text.bytes }
+}
+
 pub fn merge(title: Str, take group: List<Export>) -> Conversation {
   group.sort_by(export => export.reading.span().first)
 
@@ -30,22 +53,32 @@ pub fn merge(title: Str, take group: List<Export>) -> Conversation {
 pub fn positions_missing_from(known: [Message], incoming: [Message]) -> List<Size> {
   claim every at in result { at < incoming.size }
 
-  // A message is only left out if the same one is already known.
-  claim every at, message in incoming {
-    result.has(at) or known.any(other => identity(other) == identity(message))
+  // A message is missing just as many times as `incoming` has more copies of it than `known`.
+  claim every said: Said {
+    copies(result.map(at => incoming[at]), said)
+      == max(copies(incoming, said) - copies(known, said), 0)
   }
 
   var unmatched = Map<Identity, Int>()
-  for message in known {
-    invariant every key, _ in unmatched { known.any(other => identity(other) == key) }
+  for at, message in known {
+    invariant every key: Identity {
+      (unmatched.get(key) else 0) == copies(known[..at], key.said())
+    }
 
     unmatched.increment(identity(message))
   }
 
   var missing = List<Size>()
   for at, message in incoming {
-    invariant every done in 0..at {
-      missing.has(done) or known.any(other => identity(other) == identity(incoming[done]))
+    invariant every done in missing { done < at }
+    invariant every key: Identity {
+      (unmatched.get(key) else 0)
+        == max(copies(known, key.said()) - copies(incoming[..at], key.said()), 0)
+    }
+
+    invariant every said: Said {
+      copies(missing.map(done => incoming[done]), said)
+        == max(copies(incoming[..at], said) - copies(known, said), 0)
     }
 
     if edit unmatched.get(identity(message)) is some(count) and count > 0 {
@@ -77,6 +110,8 @@ fn places_in_time(messages: [Message]) -> List<Moment> {
 }
 
 fn identity(message: Message) -> Identity {
+  claim result.said() == said_in(message)
+
   // A media placeholder is in the phone's language, so only the caption after it is compared.
   words = if message.kind == :media { message.text.cut('\n').1 else "" } else { message.text[..] }
   Identity {

@@ -45,3 +45,34 @@ test "an export's own order is kept, and another's messages fall into place" {
   second = "15/03/2024 10:00 - Awa: deux"
   expect merged([first, second]) == "avant|chiffrés|un|en retard|deux|trois"
 }
+
+// The first message, and others that differ from it in just one thing.
+const variations: List<Text> = [
+  "13/03/2024 10:00 - Awa: waaw",
+  "14/03/2024 10:00 - Awa: waaw",
+  "13/03/2024 11:00 - Awa: waaw",
+  "13/03/2024 10:00 - Ibou: waaw",
+  "13/03/2024 10:00 - Awa: waaw\n",
+  "13/03/2024 10:00 - Awa: <Médias omis>\nwaaw",
+]
+
+test "each known message stands for just one that's the same" (known: [u8], incoming: [u8]) {
+  var messages = List<Message>()
+  for line in variations {
+    messages.push(exports.read("chat.txt", "{line}\n").messages[0])
+  }
+
+  known_ones = known.map(n => Int(n) % messages.size)
+  incoming_ones = incoming.map(n => Int(n) % messages.size)
+
+  // It's the later copies that are missing.
+  expected = List.filled_by(incoming.size, at => at).filter(at => {
+    which = incoming_ones[at]
+    incoming_ones[..at].count(n => n == which) >= known_ones.count(n => n == which)
+  })
+
+  expect positions_missing_from(
+    known_ones.map(n => messages[n]),
+    incoming_ones.map(n => messages[n]),
+  ) == expected
+}
