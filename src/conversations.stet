@@ -28,24 +28,59 @@ pub spec fn copies(messages: [Message], said: Said) -> Int {
   messages.count(message => said_in(message) == said)
 }
 
+// True if `whole` has each of these messages at least as many times.
+pub spec fn includes(whole: [Message], messages: [Message]) -> Bool {
+  every said: Said { copies(messages, said) <= copies(whole, said) }
+}
+
+spec fn has_no_extra(messages: [Message], group: [Export], said: Said) -> Bool {
+  copies(messages, said) == 0
+    or any export in group { copies(export.messages, said) == copies(messages, said) }
+}
+
 spec fn Identity.said(self) -> Said {
   Said { date: @date, minute: @minute, kind: @kind, sender: @sender, words: @text.bytes }
 }
 
 pub fn merge(title: Str, take group: List<Export>) -> Conversation {
+  // No export loses a message, however often it was said.
+  claim every export in old group { includes(result.messages, export.messages) }
+
+  // An overlap is kept once: a message is there no more often than in one of the exports.
+  claim every said: Said { has_no_extra(result.messages, old group, said) }
+
+  // Each record is one of an export's, unchanged.
+  claim every message in result.messages {
+    any export in old group { export.messages.has(message) }
+  }
+
   group.sort_by(export => export.reading.span().first)
 
   var messages = List<Message>(), places = List<Moment>()
-  for export in group {
-    own_places = places_in_time(export.messages)
-    for at in positions_missing_from(messages, export.messages) {
-      messages.push(export.messages[at])
-      places.push(own_places[at])
+  for done, export in group {
+    invariant every earlier in group[..done] { includes(messages, earlier.messages) }
+    invariant every said: Said { has_no_extra(messages, group, said) }
+    invariant every message in messages {
+      any source in group { source.messages.has(message) }
     }
+
+    own_places = places_in_time(export.messages)
+    missing = positions_missing_from(messages, export.messages)
+    messages.append(missing.map(at => export.messages[at]))
+    places.append(missing.map(at => own_places[at]))
   }
 
-  positions = List.filled_by(messages.size, at => at).sorted_by(at => places[at])
-  Conversation { title, messages: positions.map(at => messages[at]) }
+  Conversation { title, messages: sorted_by_place(messages, places) }
+}
+
+fn sorted_by_place(messages: [Message], places: [Moment]) -> List<Message> {
+  claim every said: Said { copies(result, said) == copies(messages, said) }
+  claim every message in result { messages.has(message) }
+
+  var positions = List.filled_by(messages.size, at => at)
+  prove positions.map(at => messages[at]) == messages
+  positions.sort_by(at => places[at])
+  positions.map(at => messages[at])
 }
 
 // Returns the positions of the incoming messages that `known` lacks. Each known message stands for

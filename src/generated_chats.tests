@@ -2,6 +2,7 @@
 // said. Nothing here calls the reader's own code to work out an answer.
 import random
 import time { Date }
+import ./conversations
 import ./exports
 import ./readings
 import ./stamps { Order }
@@ -79,10 +80,14 @@ fn chat(day: DayOfYear, turns: [Turn]) -> List<Said> {
   said
 }
 
+fn exported(phone: Phone, said: [Said]) -> Text {
+  said.map(one => "{header(phone, one.at)}{one.sender}: {one.text}\n").join("")
+}
+
 // Checks that the chat is read exactly in its true order, and that it's never read in another.
 fn check(phone: Phone, said: [Said]) {
-  text = said.map(one => "{header(phone, one.at)}{one.sender}: {one.text}\n").join("")
-  expect heard(exports.read("chat.txt", text, phone.order)) == said
+  text = exported(phone, said)
+  expect heard(exports.read("chat.txt", text, phone.order).messages) == said
 
   export = exports.read("chat.txt", text) catch readings.Undecided(why) {
     expect why is :ambiguous(_)
@@ -90,11 +95,11 @@ fn check(phone: Phone, said: [Said]) {
     return
   }
 
-  expect heard(export) == said
+  expect heard(export.messages) == said
 }
 
-fn heard(export: exports.Export) -> List<Said> {
-  export.messages.map(message => Said {
+fn heard(messages: [exports.Message]) -> List<Said> {
+  messages.map(message => Said {
     at: (message.date else panic("it has a date")).at(message.time else panic("it has a time")),
     sender: message.sender else panic("it has a sender"),
     text: message.text,
@@ -205,4 +210,28 @@ test "every short run of photos and late messages has a record for each" {
   }
 
   check(:french, said)
+}
+
+// The part of a chat that was on the phone when it was saved, between two of its messages' times.
+data Saving { phone: Phone, one_end: u8, other_end: u8 }
+
+fn Saving.has(self, said: [Said], one: Said) -> Bool {
+  (a, b) = (said[Int(@one_end) % said.size].at, said[Int(@other_end) % said.size].at)
+  min(a, b) <= one.at <= max(a, b)
+}
+
+test "a chat that was saved several times is put together with each message once, in order" (
+  day: DayOfYear,
+  turns: [Turn],
+  savings: [Saving],
+) {
+  said = chat(day, turns)
+  var group = List<exports.Export>()
+  for saving in savings {
+    text = exported(saving.phone, said.filter(one => saving.has(said, one)))
+    group.push(exports.read("chat.txt", text, saving.phone.order))
+  }
+
+  expect heard(conversations.merge("Famille", group).messages)
+    == said.filter(one => savings.any(saving => saving.has(said, one)))
 }
