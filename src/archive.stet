@@ -6,6 +6,8 @@ import ./conversations { Conversation }
 import ./exports { Message }
 import ./keepsake
 
+part proofs/archive
+
 pub type Refusal =
   | would_lose(messages: Int)
   | not_ours(name: Text)  // A file in the way, which the saved records don't account for.
@@ -14,8 +16,26 @@ pub fn records_name(stem: Str) -> Text { "{stem}.jsonl" }
 pub fn keepsake_name(stem: Str) -> Text { "{stem}.html" }
 
 pub fn save(folder: Path, stem: Str, conversation: Conversation) fails Refusal | io.Error {
+  claim never uses files except [files.read, io.make_folders, io.lock, io.save]
+  claim before io.read(_, _) { io.lock returned _ }
+
   // Nothing is written until the check has passed.
   claim before io.save(_, _, _) { check_nothing_is_lost returned _ }
+  claim before io.save(_, _, _) {
+    may_be_replaced(folder, stem, conversation.messages, keepsake.page(conversation).text())
+  }
+
+  // All that's written is this conversation's two files.
+  claim before io.save(path, contents, _) {
+    path == records_path(folder, stem) and are_records_of(contents, conversation.messages)
+      or path == keepsake_path(folder, stem) and contents == keepsake.page(conversation).text()
+  }
+
+  // Unless it fails, both are.
+  claim if succeeds {
+    (any io.save(path, _, _) returned _ { path == records_path(folder, stem) })
+      and (any io.save(path, _, _) returned _ { path == keepsake_path(folder, stem) })
+  }
 
   page = keepsake.page(conversation).into_text()
   io.make_folders(folder)
@@ -23,16 +43,51 @@ pub fn save(folder: Path, stem: Str, conversation: Conversation) fails Refusal |
   check_nothing_is_lost(folder, stem, conversation.messages, page)
 
   // The records go first, since they're what lets a later run replace the keepsake.
-  io.save("{folder}/{records_name(stem)}", encode(conversation.messages))
-  io.save("{folder}/{keepsake_name(stem)}", page)
+  io.save(records_path(folder, stem), encode(conversation.messages))
+  io.save(keepsake_path(folder, stem), page)
 }
 
+// True if the file has one line for each of these messages, and nothing else.
+spec fn are_records_of(file: [u8], messages: [Message]) -> Bool {
+  lines = (file.strip_prefix("\u{feff}") else file).line_list()
+  lines.size == messages.size and every at, line in lines { json.means(line, messages[at]) }
+}
+
+// True if the records were read, and `messages` includes them all. If there are none, there mustn't
+// be a keepsake either, unless it's the very page that would replace it.
+spec fn may_be_replaced(folder: Path, stem: Str, messages: [Message], page: [u8]) -> Bool {
+  was_included(records_path(folder, stem), messages)
+    or was_missing(records_path(folder, stem)) and was_missing_or(keepsake_path(folder, stem), page)
+}
+
+spec fn was_included(path: Path, messages: [Message]) -> Bool {
+  any io.read(from, _) returned file {
+    from == path and decode(file) is some(saved) and conversations.includes(messages, saved)
+  }
+}
+
+spec fn was_missing(path: Path) -> Bool {
+  any io.read(from, _) failed error { from == path and error.reason is :missing }
+}
+
+spec fn was_missing_or(path: Path, contents: [u8]) -> Bool {
+  was_missing(path) or any io.read(from, _) returned file { from == path and file == contents }
+}
+
+fn records_path(folder: Path, stem: Str) -> Path { "{folder}/{records_name(stem)}" }
+fn keepsake_path(folder: Path, stem: Str) -> Path { "{folder}/{keepsake_name(stem)}" }
+
 fn check_nothing_is_lost(folder: Path, stem: Str, messages: [Message], page: Str) {
-  if read_if_there("{folder}/{records_name(stem)}") is some(records) {
+  claim if succeeds { may_be_replaced(folder, stem, messages, page) }
+
+  // It only says that messages would be lost if some would.
+  claim if fails Refusal.would_lose(_) { not was_included(records_path(folder, stem), messages) }
+
+  if read_if_there(records_path(folder, stem)) is some(records) {
     saved = decode(records) else fail Refusal.not_ours(records_name(stem))
     lost = conversations.positions_missing_from(messages, saved)
     if not lost.is_empty() { fail Refusal.would_lose(lost.size) }
-  } else if read_if_there("{folder}/{keepsake_name(stem)}") is some(old_page) {
+  } else if read_if_there(keepsake_path(folder, stem)) is some(old_page) {
     if old_page != page.bytes { fail Refusal.not_ours(keepsake_name(stem)) }
   }
 }
@@ -42,20 +97,38 @@ fn read_if_there(path: Path) -> List<u8>? {
 }
 
 fn encode(messages: [Message]) -> Text {
+  claim are_records_of(result, messages)
+
   var records = ""
-  for message in messages { records.add("{record(message)}\n") }
+  for at, message in messages {
+    invariant records.size == 0 or records[0] != 0xef and records[records.size - 1] == '\n'
+    invariant are_records_of(records, messages[..at])
+
+    line = record(message)
+    proof one_more_line(records, line)
+    records.add("{line}\n")
+  }
+
   records
 }
 
 fn record(message: Message) -> Text {
   // A record reads back as exactly the message that it was made from.
   claim json.try_decode<Message>(result) == message
+  claim json.spells(result, message) and result[0] != 0xef
 
   json.encode(message)
 }
 
 // Returns none unless the file is records, and has at least one.
 fn decode(records: [u8]) -> List<Message>? {
+  claim if result is some(messages) { are_records_of(records, messages) }
+
+  // What an earlier run saved is read back, and not taken for someone else's file.
+  claim every saved: List<Message> {
+    if is_utf8(records) and are_records_of(records, saved) and saved.size > 0 { result == saved }
+  }
+
   var messages = List<Message>()
   for line in (try records.utf8()).lines() { messages.push(try json.try_decode<Message>(line)) }
   if messages.is_empty() { none } else { messages }

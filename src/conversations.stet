@@ -94,6 +94,8 @@ pub fn positions_missing_from(known: [Message], incoming: [Message]) -> List<Siz
       == max(copies(incoming, said) - copies(known, said), 0)
   }
 
+  claim result.is_empty() == includes(known, incoming)
+
   var unmatched = Map<Identity, Int>()
   for at, message in known {
     invariant every key: Identity {
@@ -121,6 +123,10 @@ pub fn positions_missing_from(known: [Message], incoming: [Message]) -> List<Siz
     } else {
       missing.push(at)
     }
+  }
+
+  prove if missing.size > 0 {
+    copies(missing.map(done => incoming[done]), said_in(incoming[missing[0]])) > 0
   }
 
   missing

@@ -42,6 +42,9 @@ table Outcome  | exit_code: u8 {
 
 type Problem { outcome: Outcome, message: Text }
 
+// No file is changed in any way but the one that checks for lost messages.
+claim never uses files except [files.read, archive.save]
+
 fn main() -> u8 {
   options = cli.read<Options>("chatkeep") catch e { return cli.report(e) }
   inputs = inputs_of(options) catch problem { return report(problem) }

@@ -179,6 +179,42 @@ test "saved messages are only replaced by exports that still have them" with sce
   })
 }
 
+// An export that says "waaw" this many times in one minute, and then has a photo or doesn't.
+data Sitting { is_french: Bool, waaws: Waaws, has_photo: Bool }
+type Waaws = Int where 1 <= it <= 3
+type Runs = List<(Sitting, Sitting?)> where it.size <= 4
+
+fn Sitting.text(self) -> Text {
+  stamp = if @is_french { "13/03/2024 14:00" } else { "3/13/24, 2:00 PM" }
+  photo = if @is_french { "<Médias omis>" } else { "<Media omitted>" }
+  "{stamp} - Awa: waaw\n".repeat(@waaws) + "{stamp} - Awa: {photo}\n".repeat(Int(@has_photo))
+}
+
+test "a run replaces the files just if it has every saved message, as many times" (runs: Runs)
+    with scenarios {
+  with_tool(() => {
+    var saved_waaws = 0, saved_photos = 0
+    for (first, second) in runs {
+      sittings: List<Sitting> = if second is some(other) { [first, other] } else { [first] }
+      var arguments = "--out o"
+      for at, sitting in sittings {
+        write_file("{at}/WhatsApp Chat with Awa.txt", sitting.text())
+        arguments.add(" '{at}/WhatsApp Chat with Awa.txt'")
+      }
+
+      waaws = max(first.waaws, second?.waaws else 0)
+      photos = Int(sittings.any(sitting => sitting.has_photo))
+      would_lose = waaws < saved_waaws or photos < saved_photos
+      expect run_command(arguments).exit_code == if would_lose { 1 } else { 0 }
+      if not would_lose { (saved_waaws, saved_photos) = (waaws, photos) }
+
+      (records, page) = (saved("o/Awa.jsonl"), saved("o/Awa.html"))
+      expect (records.count(`"text":"waaw"`), page.count(">waaw<")) == (saved_waaws, saved_waaws)
+      expect (records.count(`"text":"<M`), page.count(">&lt;M")) == (saved_photos, saved_photos)
+    }
+  })
+}
+
 test "a conversation that was saved with a swallowed message is redone once it's moved away"
     with scenarios {
   with_tool(() => {
@@ -206,7 +242,7 @@ test "a keepsake is safe even if its records were removed or damaged" with scena
   with_tool(() => {
     expect run_command("--out o awa.txt").exit_code == 0
     before = saved("o/awa.html")
-    match each(none, some(""), some("\{")) {
+    match each(none, some(""), some("\{"), some(saved("o/awa.jsonl") + "\{")) {
       some(damage) => write_file("o/awa.jsonl", damage)
       none => remove_file("o/awa.jsonl")
     }
