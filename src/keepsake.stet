@@ -16,20 +16,11 @@ const weekdays: [Str; 7] = [
 ]
 
 pub fn page(conversation: Conversation) -> Html {
-  var entries = List<Html>(), inks = Map<Text, Int>(), day: Date? = none
-  for message in conversation.messages {
-    if message.kind == :preamble and is_invisible(message.text) { continue }
-    if message.date is some(date) and date != day {
-      entries.push("<h2>{weekdays[date.weekday() - 1]} {in_words(date)}</h2>\n")
-      day = date
-    }
-
-    next_ink = inks.size % ink_count
-    entries.push(entry(message, inks.get_or_insert(message.sender else "", next_ink)))
-  }
+  // The page has each message's entry, in order.
+  claim result.text().contains(markup_of(entries(conversation.messages)))
 
   title = conversation.title
-  """
+  top: Html = """
     <!doctype html>
     <html lang="en">
     <meta charset="utf-8">
@@ -37,15 +28,70 @@ pub fn page(conversation: Conversation) -> Html {
     <title>{title}</title>
     {style}
     <header><h1 dir="auto">{title}</h1><p>{summary(conversation.messages)}</p></header>
-    <main>
-    {entries}</main>
+    """
+
+  bottom: Html = """
     <footer><p>Names are as the phone saved them. They don’t tell who was holding it.</p></footer>
     </html>
 
     """
+
+  framed(top, entries(conversation.messages), bottom)
 }
 
-fn entry(message: Message, ink: Int) -> Html {
+fn framed(top: Html, parts: [Html], bottom: Html) -> Html {
+  claim result.text().contains(markup_of(parts))
+
+  whole: Html = "{top}\n<main>\n{parts}</main>\n{bottom}"
+  prove whole.text() == top.text() + "\n<main>\n" + markup_of(parts) + "</main>\n" + bottom.text()
+  prove appears_at(whole.text(), markup_of(parts), top.text().size + 8)
+  whole
+}
+
+spec fn markup_of(parts: [Html]) -> List<u8> { parts.flat_map(part => part.text().bytes) }
+
+// True if the markup has the message's whole text, and its sender's name if it has one.
+spec fn shows(markup: [u8], message: Message) -> Bool {
+  markup.contains("<p class='text' dir='auto'>" + message.text.bytes.html_escaped() + "</p>")
+    and if message.sender is some(sender) {
+      markup.contains("<b><bdi>" + sender.bytes.html_escaped() + "</bdi></b>")
+    }
+}
+
+spec fn is_blank_preamble(message: Message) -> Bool {
+  message.kind == :preamble and every c in message.text.chars { stamps.has_no_ink(c) }
+}
+
+// Returns an entry for each message. The first of a day begins with that day's heading.
+fn entries(messages: [Message]) -> List<Html> {
+  claim result.size == messages.size
+  claim every at, message in messages {
+    shows(result[at].text(), message) or is_blank_preamble(message)
+  }
+
+  var found = List<Html>(), inks = Map<Text, Int>(), day: Date? = none
+  for message in messages {
+    if message.kind == :preamble and is_invisible(message.text) {
+      found.push("")
+      continue
+    }
+
+    var heading: Html = ""
+    if message.date is some(date) and date != day {
+      heading = "<h2>{weekdays[date.weekday() - 1]} {in_words(date)}</h2>\n"
+      day = date
+    }
+
+    next_ink = inks.size % ink_count
+    found.push(entry(heading, message, inks.get_or_insert(message.sender else "", next_ink)))
+  }
+
+  found
+}
+
+fn entry(heading: Html, message: Message, ink: Int) -> Html {
+  claim shows(result.text(), message)
+
   name: Html = if message.sender is some(sender) { "<b><bdi>{sender}</bdi></b> " } else { "" }
   when: Html = if message.time is some(clock) {
     "<time>{clock.hour.zero_pad(2)}:{clock.minute.zero_pad(2)}</time>"
@@ -54,7 +100,7 @@ fn entry(message: Message, ink: Int) -> Html {
   }
 
   text: Html = "<p class='text' dir='auto'>{message.text}</p>"
-  "<article class='{message.kind.name} ink{ink}'>{name}{when}{text}</article>\n"
+  "{heading}<article class='{message.kind.name} ink{ink}'>{name}{when}{text}</article>\n"
 }
 
 fn summary(messages: [Message]) -> Text {
@@ -69,4 +115,10 @@ fn summary(messages: [Message]) -> Text {
 // With the month spelled out, nobody has to wonder about the order again.
 fn in_words(date: Date) -> Text { "{date.day} {time.month_names[date.month - 1]} {date.year}" }
 
-fn is_invisible(text: Str) -> Bool { text.chars.all(c => c.is_space() or stamps.is_padding(c)) }
+fn is_invisible(text: Str) -> Bool {
+  claim if result {
+    every c in text.chars { stamps.has_no_ink(c) }
+  }
+
+  text.chars.all(c => c.is_space() or stamps.is_padding(c))
+}

@@ -1,3 +1,4 @@
+import ./contents { Kind }
 import ./conversations
 import ./exports
 
@@ -36,4 +37,77 @@ test "markup in a title, a name or a message is shown and never run" {
   expect not html.contains("<script>")
   expect html.count("&lt;script&gt;") == 5
   expect html.contains("1 message, 13 March 2024<") and html.contains("Undated text")
+}
+
+fn unescaped(markup: Str) -> Text {
+  expect not markup.has('<') and not markup.has('\r')  // A browser would read a CR as an LF.
+  var text = "{markup}"
+  for (name, c) in [("lt", "<"), ("gt", ">"), ("quot", "\""), ("#39", "'"), ("#13", "\r")] {
+    text = text.replace("&{name};", c)
+  }
+
+  text.replace("&amp;", "&")
+}
+
+fn between(markup: Str, start: Str, end: Str) -> Text? {
+  unescaped((try markup.cut_text(start).1).cut_text(end).0)
+}
+
+// What someone reading the page learns about a message.
+data Seen { day: Text?, time: Text?, sender: Text?, text: Text? }
+
+fn seen_on(html: Str) -> List<Seen> {
+  var seen = List<Seen>(), day: Text? = none
+  for part in html.split_text("</article>") {
+    if not part.contains("<article") { continue }
+    day = between(part, "<h2>", "</h2>") else day
+    seen.push(Seen {
+      day,
+      time: between(part, "<time>", "</time>"),
+      sender: between(part, "<bdi>", "</bdi>"),
+      text: between(part, "<p class='text' dir='auto'>", "</p>"),
+    })
+  }
+
+  seen
+}
+
+table Day  | number: Int | heading: Str {
+  tabaski  | 17          | "Monday 17 June 2024"
+  next_day | 18          | "Tuesday 18 June 2024"
+  sunday   | 23          | "Sunday 23 June 2024"
+}
+
+table Words | text: Str {
+  nothing   | ""
+  spaces    | " \u{200e}\n"
+  waaw      | "waaw"
+  family    | "e\u{301} 👨🏿‍👩🏿‍👧🏿\r\n\n  ŋ\r"
+  tags      | "</p></article><h2>&lt; \"l'été\" &"
+}
+
+data Sent { day: Day, time: time.TimeOfDay, kind: Kind, sender: Words?, words: Words }
+
+test "every message reads back from the page, under its own day" (first: Sent, rest: [Sent]) {
+  var messages = List<Message>(), expected = List<Seen>()
+  for sent in [first] + rest {
+    (sender, text) = (sent.sender.map(name => "{name.text}"), "{sent.words.text}")
+    messages.push(Message {
+      date: Date.of(2024, 6, sent.day.number),
+      time: sent.time,
+      kind: sent.kind,
+      sender,
+      text,
+      export: "chat.txt",
+      line: 1,
+      header: "",
+      ending: "",
+    })
+
+    if sent.kind == :preamble and sent.words is :nothing | :spaces { continue }
+    clock = "{sent.time}"
+    expected.push(Seen { day: "{sent.day.heading}", time: "{clock[..5]}", sender, text })
+  }
+
+  expect seen_on(page(Conversation { title: "Famille", messages }).text()) == expected
 }

@@ -94,6 +94,14 @@ pub fn is_mark(c: Char) -> Bool {
 
 pub fn is_padding(c: Char) -> Bool { c is ' ' | '\u{a0}' | '\u{202f}' or is_mark(c) }
 
+// Spaces, line breaks and the controls for direction, which are all that the claims let us drop.
+// The joiner in an emoji isn't one.
+pub spec fn has_no_ink(c: Char) -> Bool {
+  c.is_space()
+    or c is '\u{61c}' | '\u{200e}' | '\u{200f}' | '\u{202a}'..='\u{202e}' | '\u{2066}'..='\u{2069}'
+    or c == '\u{feff}'
+}
+
 fn date_of(year: Number, month: Number, day: Number) -> Date? {
   if month.digits > 2 or day.digits > 2 { return none }
   full_year = match year.digits {
