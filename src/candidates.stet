@@ -39,6 +39,7 @@ pub fn find(lines: [Str]) -> List<Candidate> {
 // Removes one LF or CR LF from the end.
 pub fn without_ending(text: Str) -> Str {
   claim text == result or text == result + "\n" or text == result + "\r\n"
+  claim text.size - result.size == Int(text.ends_with("\n")) + Int(text.ends_with("\r\n"))
 
   text.strip_suffix("\r\n") else text.trim_suffix("\n")
 }

@@ -1,5 +1,4 @@
 // Reads what follows a header's stamp: who the header names, and what kind of thing they sent.
-import unicode
 import ./stamps
 
 pub type Kind =
@@ -32,6 +31,8 @@ const own_text_mark = "\u{200e}"
 // Takes a header's line without its line ending, and the stamp that it begins with.
 pub fn read(line: Str, stamp: stamps.Stamp) -> Content {
   claim result.label + result.text == line[stamp.size..]
+  claim is_label_of(line[stamp.size..], result.label)
+  claim result.kind != :preamble
 
   rest = line[stamp.size..]
   label_size = size_of_label(rest)
@@ -56,13 +57,78 @@ pub fn read(line: Str, stamp: stamps.Stamp) -> Content {
 // name is all that there is.
 pub fn sender(label: Str) -> Str? {
   claim (result is none) == label.is_empty()
+  claim if result is some(name) and (label.ends_with(": ") or label.ends_with(":")) {
+    spells_name(label, name)
+  }
 
   if label.is_empty() { return none }
-  unicode.trim_where(label.trim_suffix(" ").trim_suffix(":"), stamps.is_padding)
+  without_padding(label.trim_suffix(" ").trim_suffix(":"))
+}
+
+// True if the label runs to the first ": " after the stamp, or else to a colon that ends the line.
+// It's only empty if there's neither, or if the line has a quotation mark.
+pub spec fn is_label_of(rest: [u8], label: [u8]) -> Bool {
+  rest.starts_with(label)
+    and if label.size == 0 {
+      not (rest.contains(": ") or rest.ends_with(":")) or has_quotation_mark(rest)
+    } else {
+      (label.ends_with(": ") or label.ends_with(":") and label == rest)
+        and every at in 0..label.size - 2 { not appears_at(label, ": ", at) }
+    }
+}
+
+spec fn has_quotation_mark(text: [u8]) -> Bool {
+  text.contains("\"")
+    or text.contains("“")
+    or text.contains("”")
+    or text.contains("„")
+    or text.contains("«")
+    or text.contains("»")
+}
+
+// True if the name is in the label, unchanged, and is all that can be seen there before the colon.
+pub spec fn spells_name(label: [u8], name: [u8]) -> Bool {
+  colon = label.size - if label.ends_with(" ") { 2 } else { 1 }
+  colon >= 0 and label[..colon].contains(name) and ink_of(label[..colon]) == ink_of(name)
+}
+
+spec fn ink_of(text: [u8]) -> List<Int> {
+  utf8_chars(text).filter(code => not stamps.has_no_ink(code))
+}
+
+fn without_padding(text: Str) -> Str {
+  claim text.bytes.contains(result) and ink_of(result) == ink_of(text)
+
+  var rest = text
+  loop {
+    invariant text.bytes.ends_with(rest) and ink_of(rest) == ink_of(text)
+
+    var shorter = rest
+    c = shorter.next_char() else break
+    if not stamps.is_padding(c) { break }
+    prove utf8_chars(rest) == [Int(c)] + utf8_chars(shorter)
+    rest = shorter
+  }
+
+  spec start = text.size - rest.size
+  loop {
+    invariant appears_at(text, rest, start) and ink_of(rest) == ink_of(text)
+
+    var shorter = rest
+    c = shorter.next_back() else break
+    if not stamps.is_padding(c) { break }
+    proof utf8_chars_cut(rest, shorter.size)
+    prove utf8_chars(rest.bytes[shorter.size..]) == [Int(c)]
+    rest = shorter
+  }
+
+  rest
 }
 
 // Returns 0 if the header names nobody, as in an Android phone's notices.
 fn size_of_label(rest: Str) -> Size {
+  claim result <= rest.size and is_label_of(rest, rest.bytes[..result])
+
   (name, text) = rest.cut_text(": ")
   if is_inside_quotes(name) { return 0 }
   if text is some(after) { return rest.size - after.size }
@@ -72,6 +138,8 @@ fn size_of_label(rest: Str) -> Size {
 // A notice can quote a colon, as in `Awa changed the subject to "Tabaski: 2024"`. Its quotes are
 // then still open at the colon, unlike those of a nickname.
 fn is_inside_quotes(before_colon: Str) -> Bool {
+  claim if result { has_quotation_mark(before_colon) }
+
   quotes = ["\"", "“", "”", "„", "«", "»"].sum(quote => before_colon.count(quote))
   quotes % 2 == 1
 }

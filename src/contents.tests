@@ -37,3 +37,10 @@ test "a placeholder is media in any language, but typed words aren't" {
   expect shown("{iphone}Awa: image omitted") == "message|Awa|image omitted"
   expect shown("{android}Awa: <3") == "message|Awa|<3"
 }
+
+test "a name keeps all that can be seen of it, and loses the padding around it" {
+  name = each("Nde\u{300}ye", "👩🏿‍🍳", "Awa:)", "Awa\u{a0}Diop", "~", "عائشة", "Ibou « Baye »")
+  (before, after) = (each("", "\u{200e}\u{202a}"), each("", "\u{202f}", "\u{202c} "))
+  expect shown("{each(android, iphone)}{before}{name}{after}: Fatou: c'est moi")
+    == "message|{name}|Fatou: c'est moi"
+}

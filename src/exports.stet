@@ -43,6 +43,11 @@ pub fn read(name: Str, text: Str, given: Order? = none) -> Export fails Undecide
     }
   }
 
+  // There's one record for each header, and its sender is the one that this header names.
+  claim if succeeds {
+    are_records_of(result.reading.headers, text, result.messages)
+  }
+
   found = candidates.find(text.split_inclusive('\n'))
   reading = match given {
     some(order) if not found.is_empty() =>
@@ -63,15 +68,45 @@ spec fn is_dated_by(headers: [Header], message: Message) -> Bool {
   }
 }
 
+// True if there's a record for each header, after at most a preamble, which names nobody.
+spec fn are_records_of(headers: [Header], text: [u8], messages: [Message]) -> Bool {
+  extra = messages.size - headers.size
+  (extra == 0 or extra == 1 and messages[0].kind == :preamble and messages[0].sender is none)
+    and every at, header in headers { is_record_of(header, text, messages[at + extra]) }
+}
+
+spec fn is_record_of(header: Header, text: [u8], message: Message) -> Bool {
+  appears_at(text, message.header, header.offset)
+    and message.line == header.line + 1
+    and message.date == header.date
+    and message.time == header.stamp.time
+    and message.kind != :preamble
+    and has_its_sender(message, header.stamp.size)
+}
+
+// True if the sender is the name between the stamp and the text, or none if there's nothing there.
+spec fn has_its_sender(message: Message, stamp_size: Int) -> Bool {
+  first_line = as_written(message).line_list().first() else []
+  0 <= stamp_size <= message.header.size <= first_line.size
+    and contents.is_label_of(first_line[stamp_size..], message.header.bytes[stamp_size..])
+    and match message.sender {
+      some(name) => contents.spells_name(message.header.bytes[stamp_size..], name)
+      none => message.header.size == stamp_size
+    }
+}
+
 fn split(name: Str, text: Str, headers: [Header], found: [Candidate]) -> List<Message> {
   claim result.flat_map(message => as_written(message)) == text.bytes
   claim every message in result { is_dated_by(headers, message) }
+  claim are_records_of(headers, text, result)
 
   var messages = List<Message>(), start = start_of(headers, 0, text)
   if start > 0 { messages.push(preamble(name, text[..start])) }
 
   for at, header in headers {
     invariant messages.flat_map(message => as_written(message)) == text.bytes[..start]
+    invariant are_records_of(headers[..at], text, messages)
+    invariant at == headers.size or start == headers[at].offset
 
     end = start_of(headers, at + 1, text)
     pasted_lines = lines_between(found, start, end)
@@ -100,6 +135,7 @@ fn message_at(export: Str, written: Str, header: Header, pasted_lines: [Int]) ->
   claim result.ending == "" or result.ending == "\n" or result.ending == "\r\n"
   claim result.date == header.date and result.time == header.stamp.time
   claim result.line == header.line + 1
+  claim result.kind != :preamble and has_its_sender(result, header.stamp.size)
 
   body = without_ending(written)
   first_line = without_ending(written[..min(written.bytes.find_or_end('\n') + 1, written.size)])
@@ -122,6 +158,7 @@ fn message_at(export: Str, written: Str, header: Header, pasted_lines: [Int]) ->
 
 fn preamble(export: Str, written: Str) -> Message {
   claim as_written(result) == written.bytes and result.date is none
+  claim result.kind == :preamble and result.sender is none
 
   text = without_ending(written)
   Message {

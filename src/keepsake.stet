@@ -59,7 +59,7 @@ spec fn shows(markup: [u8], message: Message) -> Bool {
 }
 
 spec fn is_blank_preamble(message: Message) -> Bool {
-  message.kind == :preamble and every c in message.text.chars { stamps.has_no_ink(c) }
+  message.kind == :preamble and every c in message.text.chars { stamps.has_no_ink(Int(c)) }
 }
 
 // Returns an entry for each message. The first of a day begins with that day's heading.
@@ -117,7 +117,7 @@ fn in_words(date: Date) -> Text { "{date.day} {time.month_names[date.month - 1]}
 
 fn is_invisible(text: Str) -> Bool {
   claim if result {
-    every c in text.chars { stamps.has_no_ink(c) }
+    every c in text.chars { stamps.has_no_ink(Int(c)) }
   }
 
   text.chars.all(c => c.is_space() or stamps.is_padding(c))

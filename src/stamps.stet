@@ -96,10 +96,10 @@ pub fn is_padding(c: Char) -> Bool { c is ' ' | '\u{a0}' | '\u{202f}' or is_mark
 
 // Spaces, line breaks and the controls for direction, which are all that the claims let us drop.
 // The joiner in an emoji isn't one.
-pub spec fn has_no_ink(c: Char) -> Bool {
-  c.is_space()
-    or c is '\u{61c}' | '\u{200e}' | '\u{200f}' | '\u{202a}'..='\u{202e}' | '\u{2066}'..='\u{2069}'
-    or c == '\u{feff}'
+pub spec fn has_no_ink(code: Int) -> Bool {
+  is_space = code is 0x9..=0xd | 0x20 | 0x85 | 0xa0 | 0x1680 | 0x2000..=0x200a | 0x2028 | 0x2029
+    | 0x202f | 0x205f | 0x3000
+  is_space or code is 0x61c | 0x200e | 0x200f | 0x202a..=0x202e | 0x2066..=0x2069 | 0xfeff
 }
 
 fn date_of(year: Number, month: Number, day: Number) -> Date? {
