@@ -7,7 +7,10 @@
 // a date that someone typed, or what follows it was pasted. So every way of reading the lines that
 // keeps the rule gets a cost for how surprising it is, and the cheapest one wins.
 import ./candidates { Candidate }
+import ./header_rule
 import ./stamps { Order }
+
+part proofs/flow
 
 // Costs are in points, and this many make something half as likely.
 pub const halving = 16
@@ -40,8 +43,9 @@ pub data Flow { headers: List<Header>, cost: Int }
 data Step {
   header: Header,
   minute: Int,
-  latest_minute: Int,  // The latest of any header up to this one.
-  previous: Size?,     // The position in the trail of the header before it.
+  latest_minute: Int,                // The latest of any header up to this one.
+  previous: Size?,                   // The position in the trail of the header before it.
+  headers: ProofOnly<List<Header>>,  // All of them, up to this one.
 }
 
 // A way of reading the lines so far. All those since its last step are part of that message.
@@ -57,65 +61,150 @@ data Route {
 data Line { candidate: read Candidate, minutes: [Int?; 3] }
 
 // `trail` has every step that any route has taken, so that routes can share their past.
-type Search { lines: [Candidate], trail: List<Step> = [], routes: List<Route> = [] }
+type Search {
+  lines: [Candidate],
+  orders: [Order],
+  trail: List<Step> = [],
+  routes: List<Route> = [],
+}
+  claim every step in @trail { step.is_linked(@trail) }
 
 // Returns the likeliest headers, each with a date in one of `orders`. An export's first candidate
 // has no message to be part of, so this returns none if that has no date in any of them.
 pub fn follow(lines: [Candidate], orders: [Order]) -> Flow? {
-  var search = Search { lines }
+  // Whatever the costs are, the headers keep the rule, and so do the lines that are left as text.
+  claim if result is some(flow) { header_rule.is_kept(lines, flow.headers) }
+  claim if result is some(flow) {
+    every header in flow.headers { orders.has(header.order) }
+  }
+
+  claim (result is none) == every order in orders { header_rule.minute_at(lines, 0, order) is none }
+
+  var search = Search { lines, orders }
   first = try lines.first()
-  for order in orders {
+  for tried, order in orders {
+    invariant identical((search.lines, search.orders), (lines, orders)) and search.is_sound(1)
+    invariant search.routes.is_empty()
+      == every earlier in orders[..tried] { header_rule.minute_at(lines, 0, earlier) is none }
+
     minute = first.minute(order) else continue
     header = Header { candidate: 0, order }
-    step = Step { header, minute, latest_minute: minute, previous: none }
+    step = Step {
+      header,
+      minute,
+      latest_minute: minute,
+      previous: none,
+      headers: proof_only([header]),
+    }
+
     search.routes.push(search.record(step, 0))
   }
 
   if search.routes.is_empty() { return none }
-  for at in 1..lines.size { search.advance(at, orders) }
+  for at in 1..lines.size {
+    invariant identical((search.lines, search.orders), (lines, orders)) and search.is_sound(at)
+
+    search.advance(at)
+  }
 
   best = cheapest_complete(search.routes)
   Flow { headers: search.headers_of(best), cost: best.cost }
 }
 
 // Extends each route that can take the line as text, and the best one by taking it as a header.
-fn Search.advance(edit self, at: Size, orders: [Order]) {
+fn Search.advance(edit self, at: Size) {
+  proved require 0 < at < @lines.size and @is_sound(at)
+  claim identical((@lines, @orders), old (@lines, @orders)) and @is_sound(at + 1)
+
   line = Line.of(@lines[at])
   before = Line.of(@lines[at - 1])
+  prove line.is_at(@lines, at) and before.is_at(@lines, at - 1)
 
   var routes = @routes.filter_map(route => @with_text(route, at, line, before))
-  for order in orders {
+  for order in @orders {
+    invariant identical((@lines, @orders), old (@lines, @orders)) and @is_sound(at)
+    invariant every route in routes { route.is_sound(@lines, @orders, @trail, at + 1) }
+
     minute = line.minutes[Int(order)] else continue
-    source = @best_with_header(line.candidate, order, minute) else continue
-    header = Header { candidate: at, order }
-    latest_minute = max(minute, @trail[source.last_step].latest_minute)
-    step = Step { header, minute, latest_minute, previous: source.last_step }
-    routes.push(@record(step, source.cost))
+    (step, cost) = @next_step(Header { candidate: at, order }, minute) else continue
+    spec trail = @trail
+    route = @record(step, cost)
+    prove route.is_sound(@lines, @orders, @trail, at + 1)
+    proof longer_trail(@lines, @orders, trail, step, routes, at + 1)
+    proof longer_trail(@lines, @orders, trail, step, @routes, at)
+    routes.push(route)
   }
+
+  @routes = likeliest(routes)
+}
+
+// Returns the step that adds this header to the best route for it, and what they cost together.
+fn Search.next_step(self, header: Header, minute: Int) -> (Step, Int)? {
+  proved require @is_sound(header.candidate) and @orders.has(header.order)
+  proved require header_rule.minute_at(@lines, header.candidate, header.order) == minute
+  claim if result is some((step, _)) {
+    step.header == header and step.is_linked(@trail) and step.is_sound(@lines, @orders)
+  }
+
+  source = try @best_with_header(header, minute)
+  last = @trail[source.last_step]
+  step = Step {
+    header,
+    minute,
+    latest_minute: max(minute, last.latest_minute),
+    previous: source.last_step,
+    headers: proof_only(last.headers + [header]),
+  }
+
+  prove source.is_sound(@lines, @orders, @trail, header.candidate)
+  prove source.may_go_on_to(@lines, @trail, header)
+  proof one_more_header(@lines, @orders, last, source, step)
+  (step, source.cost)
+}
+
+// Returns the routes that stay in the running, in order of cost.
+fn likeliest(take routes: List<Route>) -> List<Route> {
+  claim every route in result { (old routes).has(route) }
 
   // The chat may never go back, so a route that isn't waiting for that has to stay in the running.
   routes.sort_by(route => route.cost)
   complete = cheapest_complete(routes)
   routes.truncate(beam_width)
   if routes.all(route => route.typed_future is not none) { routes.push(complete) }
-  @routes = routes
+  routes
 }
 
 // Takes routes in order of cost, and returns the first that the export could end on.
 fn cheapest_complete(routes: [Route]) -> Route {
+  claim routes.has(result) and result.typed_future is none
+
   routes.first_where(route => route.typed_future is none)
     else panic("a line that follows on can be a header, and any other can be text")
 }
 
 // Adds a step to the trail, and returns the route that ends with it.
 fn Search.record(edit self, step: Step, cost: Int) -> Route {
+  proved require step.is_linked(@trail)
+  claim identical(self, Search { ..old self, trail: @trail })
+  claim identical(@trail, old @trail + [step])
+  claim result == Route { last_step: old @trail.size, cost }
+
   @trail.push(step)
   Route { last_step: @trail.size - 1, cost }
 }
 
 fn Search.headers_of(self, route: Route) -> List<Header> {
+  proved require route.last_step < @trail.size
+  claim result == @trail[route.last_step].headers
+
   var headers = List<Header>(), next: Size? = route.last_step
   while next is some(position) {
+    invariant @trail[route.last_step].headers == match next {
+      some(rest) =>
+        (if rest < @trail.size { @trail[rest].headers } else { [] }) + headers.reversed()
+      none => headers.reversed()
+    }
+
     headers.push(@trail[position].header)
     next = @trail[position].previous
   }
@@ -124,14 +213,22 @@ fn Search.headers_of(self, route: Route) -> List<Header> {
 }
 
 // Returns the route that's cheapest with this line as its next header, with that cost added.
-fn Search.best_with_header(self, line: Candidate, order: Order, minute: Int) -> Route? {
+fn Search.best_with_header(self, header: Header, minute: Int) -> Route? {
+  proved require minute == header_rule.minute_of(@lines, header)
+  claim if result is some(best) {
+    any route in @routes {
+      best == Route { ..route, cost: best.cost } and route.may_go_on_to(@lines, @trail, header)
+    }
+  }
+
+  line = @lines[header.candidate]
   extended = @routes.filter_map(route => {
     if route.typed_future is some(future) and future - minute <= max_lateness_minutes {
       return none
     }
 
     last = @trail[route.last_step]
-    cost = try header_cost(line, order, minute, last, @lines[last.header.candidate])
+    cost = try header_cost(line, header.order, minute, last, @lines[last.header.candidate])
     some(Route { ..route, cost: route.cost + cost })
   })
 
@@ -140,6 +237,10 @@ fn Search.best_with_header(self, line: Candidate, order: Order, minute: Int) -> 
 
 // Returns the route with this line added to its last message, or none if it has to be a header.
 fn Search.with_text(self, route: Route, at: Size, line: Line, before: Line) -> Route? {
+  proved require line.is_at(@lines, at) and before.is_at(@lines, at - 1)
+  proved require route.is_sound(@lines, @orders, @trail, at)
+  claim if result is some(longer) { longer.is_sound(@lines, @orders, @trail, at + 1) }
+
   last = @trail[route.last_step]
   holder = @lines[last.header.candidate]
   is_ahead = not line.could_be_older_than(last)

@@ -194,6 +194,14 @@ test "a thousand pasted lines don't outvote the chat" {
   check("{marked}H 20/03/2024, 10:01 - Moussa: Merci\n")
 }
 
+test "a reading survives even if all the cheaper ones wait for the chat to go back" {
+  var marked = ""
+  for i in 0..beam_width + 8 { marked.add("H 13/03/2024, 10:{i.zero_pad(2)} - Awa: {i}\n") }
+  marked.add("H 13/03/2030, 10:00 - Awa: Vous vous souvenez ?\n")
+  for i in reverse 0..20 { marked.add(". 13/03/2024, 09:{i.zero_pad(2)} - Ibou: {i}\n") }
+  check(marked)
+}
+
 test "there's no flow in an order that the first line has no date in" {
   expect follow(candidates.find(["13/03/2024, 10:00 - Awa: Salut"]), [:month_first]) is none
   expect follow([], [:day_first]) is none

@@ -24,7 +24,8 @@ pub data Style {
 }
 
 // One of a date's three numbers, and how many digits it was written with.
-pub data Number { value: Int, digits: Int }
+pub data Number { value: FourDigits, digits: Int }
+pub type FourDigits = Int where 0 <= it <= 9999
 
 pub data Stamp {
   numbers: [Number; 3],
@@ -69,6 +70,7 @@ pub fn read(line: Str) -> Stamp? {
 // Returns the date that the stamp stands for in this order, or none if the calendar has no such
 // day.
 pub fn Stamp.date(self, order: Order) -> Date? {
+  claim never panics
   claim if result is some(date) {
     match order {
       :day_first => date.day == @numbers[0].value and date.month == @numbers[1].value

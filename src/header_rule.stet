@@ -1,0 +1,111 @@
+// States README.md's rule for which lines are headers, for the claims on the search in flow.stet.
+// It's only for proofs, and shares none of that search's code or constants.
+import ./candidates { Candidate }
+import ./flow { Header }
+import ./stamps { Order }
+
+// True if these headers keep the rule, and so do all the lines that are left as text.
+pub spec fn is_kept(lines: [Candidate], headers: [Header]) -> Bool {
+  is_kept_so_far(lines, headers) and may_all_be_text(lines, headers, lines.size, none)
+}
+
+// The same, apart from the lines after the last of these headers.
+pub spec fn is_kept_so_far(lines: [Candidate], headers: [Header]) -> Bool {
+  headers.size > 0
+    and headers[0].candidate == 0
+    and (every header in headers { minute_at(lines, header.candidate, header.order) is not none })
+    and every count in 1..headers.size {
+      next = headers[count]
+      may_follow(lines, headers[count - 1], next)
+        and may_all_be_text(lines, headers[..count], next.candidate, minute_of(lines, next))
+    }
+}
+
+// A header is at most five minutes older than the one before it, and isn't an older repeat. The
+// exception is after a notice, which holds no pasted text.
+pub spec fn may_follow(lines: [Candidate], before: Header, header: Header) -> Bool {
+  minute = minute_of(lines, header)
+  before.candidate < header.candidate < lines.size
+    and (lines[before.candidate].is_notice or is_in_time(lines, before, header.candidate, minute))
+}
+
+// True if the lines from the last of these headers up to `end` may all be part of its message.
+// `resumes` is the minute of the header after them, if there is one.
+pub spec fn may_all_be_text(
+  lines: [Candidate],
+  headers: [Header],
+  end: Int,
+  resumes: Int?,
+) -> Bool {
+  holder = headers.last() else return false
+  every at in holder.candidate + 1..end { may_be_text(lines, headers, at, resumes) }
+}
+
+// A line that follows on is only text if it's a typed future date that the chat goes back from by
+// more than five minutes, or if it's late and may be more of a paste.
+pub spec fn may_be_text(lines: [Candidate], headers: [Header], at: Int, resumes: Int?) -> Bool {
+  holder = headers.last() else return false
+  if not follows_on(lines, headers, at) { return true }
+
+  minute = minute_at(lines, at, holder.order) else 0
+  if minute > minute_of(lines, holder) {
+    resumes is some(next) and minute - next > 5
+  } else {
+    minute < minute_of(lines, holder) and may_be_more_of_paste(lines, holder, at)
+  }
+}
+
+// True if the line is in the export's own style, and in time to come after these headers. A repeat
+// that's later than all of them can only be quoting a typed date.
+pub spec fn follows_on(lines: [Candidate], headers: [Header], at: Int) -> Bool {
+  holder = headers.last() else return false
+  line = lines.get(at) else return false
+  holder_line = lines.get(holder.candidate) else return false
+  minute = minute_at(lines, at, holder.order) else return false
+  (line.stamp.style == lines[0].stamp.style or line.stamp.style == holder_line.stamp.style)
+    and is_in_time(lines, holder, at, minute)
+    and (not line.is_repeat or any header in headers { minute <= minute_of(lines, header) })
+}
+
+// A new line may be five minutes older than the header before it, but a repeat not even a second.
+pub spec fn is_in_time(lines: [Candidate], before: Header, at: Int, minute: Int) -> Bool {
+  line = lines.get(at) else return false
+  before_line = lines.get(before.candidate) else return false
+  lateness = minute_of(lines, before) - minute
+  if line.is_repeat {
+    60 * lateness + before_line.stamp.time.second - line.stamp.time.second <= 0
+  } else {
+    lateness <= 5
+  }
+}
+
+// True if the message begins with a pasted header, or if the line runs on from one that was kept as
+// text, and that isn't a quotation of this chat.
+pub spec fn may_be_more_of_paste(lines: [Candidate], holder: Header, at: Int) -> Bool {
+  if not (holder.candidate < at < lines.size) { return false }
+  minute = minute_at(lines, at, holder.order) else return false
+  lines[holder.candidate].opens_paste
+    or lines[at - 1].stamp.style == lines[at].stamp.style
+      and (minute_at(lines, at - 1, holder.order) else minute) <= minute
+      and is_pasted_from_elsewhere(lines, holder, at - 1)
+}
+
+// True if the line, or an earlier one of its minute in this message, repeats nothing.
+pub spec fn is_pasted_from_elsewhere(lines: [Candidate], holder: Header, at: Int) -> Bool {
+  at < lines.size and any first in holder.candidate + 1..=at {
+    not lines[first].is_repeat
+      and minute_at(lines, first, holder.order) == minute_at(lines, at, holder.order)
+  }
+}
+
+// Returns the line's time in minutes since 1970, or none if it has no date in this order.
+pub spec fn minute_at(lines: [Candidate], at: Int, order: Order) -> Int? {
+  opaque
+  line = try lines.get(at)
+  date = try line.stamp.date(order)
+  1440 * date.day_number() + 60 * line.stamp.time.hour + line.stamp.time.minute
+}
+
+pub spec fn minute_of(lines: [Candidate], header: Header) -> Int {
+  minute_at(lines, header.candidate, header.order) else 0
+}

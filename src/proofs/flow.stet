@@ -1,0 +1,92 @@
+part of flow
+
+// True if the step's `headers` lead up to it, and keep the rule.
+spec fn Step.is_sound(self, lines: [Candidate], orders: [Order]) -> Bool {
+  opaque
+  header_rule.is_kept_so_far(lines, @headers)
+    and @headers.last() == @header
+    and @header.candidate < lines.size
+    and @minute == header_rule.minute_of(lines, @header)
+    and every header in @headers {
+      orders.has(header.order) and header_rule.minute_of(lines, header) <= @latest_minute
+    }
+}
+
+// True if the route keeps the rule for the lines before `end`, provided that the chat goes back
+// from its `typed_future`.
+spec fn Route.is_sound(self, lines: [Candidate], orders: [Order], trail: [Step], end: Int) -> Bool {
+  last = trail.get(@last_step) else return false
+  last.is_sound(lines, orders) and @holds_text(lines, last, end)
+}
+
+spec fn Route.holds_text(self, lines: [Candidate], last: Step, end: Int) -> Bool {
+  last.header.candidate < end
+    and is_text_until(lines, last.headers, end, @typed_future)
+    and (@is_quoting
+      or last.header.candidate == end - 1
+      or header_rule.is_pasted_from_elsewhere(lines, last.header, end - 1))
+}
+
+spec fn is_text_until(lines: [Candidate], headers: [Header], end: Int, typed_future: Int?) -> Bool {
+  opaque
+  resumes = if typed_future is some(future) { some(future - 6) } else { none }
+  header_rule.may_all_be_text(lines, headers, end, resumes)
+}
+
+spec fn Search.is_sound(self, end: Int) -> Bool {
+  every route in @routes { route.is_sound(@lines, @orders, @trail, end) }
+}
+
+// True if following `previous` from this step gives its `headers`.
+spec fn Step.is_linked(self, trail: [Step]) -> Bool {
+  match @previous {
+    some(position) => position < trail.size and @headers == trail[position].headers + [@header]
+    none => @headers == [@header]
+  }
+}
+
+spec fn Line.is_at(self, lines: [Candidate], at: Int) -> Bool {
+  0 <= at < lines.size
+    and @candidate == lines[at]
+    and @minutes[0] == header_rule.minute_at(lines, at, :day_first)
+    and @minutes[1] == header_rule.minute_at(lines, at, :month_first)
+    and @minutes[2] == header_rule.minute_at(lines, at, :year_first)
+}
+
+spec fn Route.may_go_on_to(self, lines: [Candidate], trail: [Step], header: Header) -> Bool {
+  last = trail.get(@last_step) else return false
+  minute = header_rule.minute_of(lines, header)
+  (if @typed_future is some(future) { future - minute > 5 })
+    and if last.minute == header_rule.minute_of(lines, last.header)
+        and last.header.candidate < header.candidate {
+          header_rule.may_follow(lines, last.header, header)
+        }
+}
+
+proof fn one_more_header(
+  lines: [Candidate],
+  orders: [Order],
+  last: Step,
+  route: Route,
+  step: Step,
+) {
+  require last.is_sound(lines, orders), route.holds_text(lines, last, step.header.candidate)
+  require header_rule.may_follow(lines, last.header, step.header), orders.has(step.header.order)
+  require header_rule.minute_at(lines, step.header.candidate, step.header.order) == step.minute
+  require if route.typed_future is some(future) { future - step.minute > 5 }
+  require step.headers == last.headers + [step.header]
+  require step.latest_minute == max(step.minute, last.latest_minute)
+  claim step.is_sound(lines, orders)
+}
+
+proof fn longer_trail(
+  lines: [Candidate],
+  orders: [Order],
+  trail: [Step],
+  step: Step,
+  routes: [Route],
+  end: Int,
+) {
+  require every route in routes { route.is_sound(lines, orders, trail, end) }
+  claim every route in routes { route.is_sound(lines, orders, trail + [step], end) }
+}
