@@ -194,12 +194,18 @@ test "a thousand pasted lines don't outvote the chat" {
   check("{marked}H 20/03/2024, 10:01 - Moussa: Merci\n")
 }
 
-test "a reading survives even if all the cheaper ones wait for the chat to go back" {
+test "a reading survives even if it gets dearer than all those that wait for the chat to go back" {
   var marked = ""
   for i in 0..beam_width + 8 { marked.add("H 13/03/2024, 10:{i.zero_pad(2)} - Awa: {i}\n") }
   marked.add("H 13/03/2030, 10:00 - Awa: Vous vous souvenez ?\n")
   for i in reverse 0..20 { marked.add(". 13/03/2024, 09:{i.zero_pad(2)} - Ibou: {i}\n") }
   check(marked)
+}
+
+test "a route that the export could end on is kept, though it's outside the beam" {
+  waiting = List.filled_by(beam_width + 1, cost => Route { last_step: 0, cost, typed_future: 9 })
+  complete = Route { last_step: 1, cost: 1000 }
+  expect likeliest([complete] + waiting) == waiting[..beam_width] + [complete]
 }
 
 test "there's no flow in an order that the first line has no date in" {

@@ -4,6 +4,8 @@ import ./candidates { Candidate }
 import ./flow { Header }
 import ./stamps { Order }
 
+part proofs/header_rule
+
 // True if these headers keep the rule, and so do all the lines that are left as text.
 pub spec fn is_kept(lines: [Candidate], headers: [Header]) -> Bool {
   is_kept_so_far(lines, headers) and may_all_be_text(lines, headers, lines.size, none)
@@ -108,4 +110,27 @@ pub spec fn minute_at(lines: [Candidate], at: Int, order: Order) -> Int? {
 
 pub spec fn minute_of(lines: [Candidate], header: Header) -> Int {
   minute_at(lines, header.candidate, header.order) else 0
+}
+
+// True if nothing is pasted: every line is in the first one's style, and in time to come after the
+// one before it. Any of them may be late, and any may be sent again.
+pub spec fn has_no_paste(lines: [Candidate], order: Order) -> Bool {
+  every at, line in lines {
+    minute_at(lines, at, order) is some(minute)
+      and line.stamp.style == lines[0].stamp.style
+      and not line.opens_paste
+      and (at == 0 or is_in_time(lines, Header { candidate: at - 1, order }, at, minute))
+      and (not line.is_repeat
+        or any earlier in 0..at { minute_at(lines, earlier, order) == minute })
+  }
+}
+
+// The harm that the rule is there to prevent: with nothing pasted, no line is left as text.
+pub proof fn splits_at_every_line(lines: [Candidate], headers: [Header], order: Order) {
+  require is_kept(lines, headers), has_no_paste(lines, order)
+  require every header in headers { header.order == order }
+  claim headers.size == lines.size and every at, header in headers { header.candidate == at }
+
+  none_is_skipped(lines, headers, order, headers.size)
+  if headers.size < lines.size { next_line_follows_on(lines, headers, order, headers.size) }
 }

@@ -2,6 +2,7 @@
 import time { Date }
 import ./candidates { Candidate }
 import ./flow
+import ./header_rule
 import ./stamps { Order, Stamp }
 
 pub data Header { line: Size, offset: Size, stamp: Stamp, date: Date, is_repeat: Bool }
@@ -43,10 +44,25 @@ pub fn decide(lines: [Candidate]) -> Reading fails Undecided {
 // Returns none if the export's first header has no date in this order.
 pub fn in_order(lines: [Candidate], order: Order) -> Reading? {
   claim if result is some(reading) { reading.order == order }
+  claim if result is some(reading) { reading.keeps_rule(lines) }
+
+  // An export with nothing pasted is split at every header.
+  claim if lines.size > 0 and header_rule.has_no_paste(lines, order) {
+    result is some(reading) and reading.has_every_line(lines, order)
+  }
 
   found = try flow.follow(lines, [order])
+  prove if header_rule.has_no_paste(lines, order) {
+    found.headers.size == lines.size
+      and every at, header in found.headers { header.candidate == at }
+  } by {
+    header_rule.splits_at_every_line(lines, found.headers, order)
+  }
+
   var headers = List<Header>()
-  for header in found.headers {
+  for at, header in found.headers {
+    invariant are_made_from(lines, found.headers[..at], headers)
+
     line = lines[header.candidate]
     date = line.stamp.date(order) else panic("a flow's headers have dates in its order")
     headers.push(Header {
@@ -59,6 +75,35 @@ pub fn in_order(lines: [Candidate], order: Order) -> Reading? {
   }
 
   Reading { order, headers, cost: found.cost }
+}
+
+// True if its headers are some of these lines, which keep the rule for which lines are headers.
+pub spec fn Reading.keeps_rule(self, lines: [Candidate]) -> Bool {
+  any found: List<flow.Header> {
+    header_rule.is_kept(lines, found)
+      and (every header in found { header.order == @order })
+      and are_made_from(lines, found, @headers)
+  }
+}
+
+// True if every line is a header, with the date that it has in this order.
+pub spec fn Reading.has_every_line(self, lines: [Candidate], order: Order) -> Bool {
+  @headers.size == lines.size and every at, line in lines {
+    @headers[at].is_made_from(line) and line.stamp.date(order) == @headers[at].date
+  }
+}
+
+spec fn are_made_from(lines: [Candidate], found: [flow.Header], headers: [Header]) -> Bool {
+  found.size == headers.size and every at, header in found {
+    lines.get(header.candidate) is some(line) and headers[at].is_made_from(line)
+  }
+}
+
+spec fn Header.is_made_from(self, line: Candidate) -> Bool {
+  @line == line.line
+    and @offset == line.offset
+    and @stamp == line.stamp
+    and @is_repeat == line.is_repeat
 }
 
 pub fn Reading.span(self) -> Span {
