@@ -3,6 +3,7 @@ import json { Json }
 import time { Date, TimeOfDay }
 import ./candidates { Candidate, without_ending }
 import ./contents { Kind }
+import ./header_rule
 import ./readings { Header, Reading, Undecided }
 import ./stamps { Order }
 
@@ -48,7 +49,21 @@ pub fn read(name: Str, text: Str, given: Order? = none) -> Export fails Undecide
     are_records_of(result.reading.headers, text, result.messages)
   }
 
-  found = candidates.find(text.split_inclusive('\n'))
+  // The headers keep the rule. Their order is the one that was given, or else the one that's
+  // decided.
+  claim if succeeds { result.reading.keeps_rule(candidates_in(text)) }
+  claim if succeeds and given is some(order) { result.reading.order == order }
+  claim if succeeds and given is none { result.reading == readings.decide(candidates_in(text)) }
+  claim if given is none and readings.decide(candidates_in(text)) returns _ { succeeds }
+
+  // With nothing pasted in the order that's given, it's split at every header.
+  claim if given is some(order) and candidates_in(text) returns lines {
+    if lines.size > 0 and header_rule.has_no_paste(lines, order) {
+      succeeds and result.reading.has_every_line(lines, order)
+    }
+  }
+
+  found = candidates_in(text)
   reading = match given {
     some(order) if not found.is_empty() =>
       readings.in_order(found, order) else fail Undecided.impossible(order)
@@ -57,6 +72,8 @@ pub fn read(name: Str, text: Str, given: Order? = none) -> Export fails Undecide
 
   Export { name, messages: split(name, text, reading.headers, found), reading }
 }
+
+fn candidates_in(text: Str) -> List<Candidate> { candidates.find(text.split_inclusive('\n')) }
 
 spec fn as_written(message: Message) -> List<u8> {
   message.header.bytes + message.text.bytes + message.ending.bytes

@@ -235,3 +235,29 @@ test "a chat that was saved several times is put together with each message once
   expect heard(conversations.merge("Famille", group).messages)
     == said.filter(one => savings.any(saving => saving.has(said, one)))
 }
+
+// Returns a message for each of some days in a row, in one month.
+fn daily(month: Int, first_day: Int, last_day: Int) -> List<Said> {
+  List.filled_by(last_day - first_day + 1, days => {
+    date = Date.of(2024, month, first_day + days) else panic("that's a date")
+    Said { at: date.start_of_day() + 9h, sender: "Maam", text: "Salaam" }
+  })
+}
+
+type EarlyDay = Int where 1 <= it <= 11
+type EarlyMonth = Int where 1 <= it <= 11
+
+test "with no day above 12, a daily chat is decided once it starts on another month" (
+  phone: Phone,
+  month: EarlyMonth,
+  first_day: EarlyDay,
+  last_day: EarlyDay,
+) {
+  one_month = daily(month, first_day, 12)
+  if phone.order != :year_first {
+    expect exports.read("a", exported(phone, one_month)) fails readings.Undecided.ambiguous(_)
+  }
+
+  said = one_month + daily(month + 1, 1, last_day)
+  expect heard(exports.read("chat.txt", exported(phone, said)).messages) == said
+}

@@ -5,6 +5,8 @@ import ./flow
 import ./header_rule
 import ./stamps { Order, Stamp }
 
+part proofs/readings
+
 pub data Header { line: Size, offset: Size, stamp: Stamp, date: Date, is_repeat: Bool }
 
 // An export's headers, as they are in one date order.
@@ -35,9 +37,31 @@ pub fn decide(lines: [Candidate]) -> Reading fails Undecided {
     }
   }
 
+  claim if succeeds { result.keeps_rule(lines) }
+
+  // If nothing is pasted in the export's true order, no other dates are ever picked. So one that
+  // runs forward in two orders, with different dates, is undecidable.
+  claim every order in Order.all {
+    if succeeds and header_rule.has_no_paste(lines, order) { result.has_every_line(lines, order) }
+  }
+
+  // It's decided if the calendar rules out the other orders.
+  claim every order in Order.all {
+    if header_rule.has_no_paste(lines, order) and only_has_dates_in(lines, order) {
+      succeeds and result.order == order
+    }
+  }
+
   if lines.is_empty() { fail Undecided.no_headers }
   readings = Order.all.filter_map(order => in_order(lines, order))
   if change_of_order(lines, readings) is some(line) { fail Undecided.order_changes(line) }
+  prove every reading in readings { in_order(lines, reading.order) == reading }
+  prove every reading in readings {
+    every other in readings { wins_if_due(lines, reading, other) }
+  } by {
+    calendar_decides(lines, reading, other)
+  }
+
   winner(readings) else fail Undecided.ambiguous(readings.map(reading => reading.span()))
 }
 
@@ -51,7 +75,10 @@ pub fn in_order(lines: [Candidate], order: Order) -> Reading? {
     result is some(reading) and reading.has_every_line(lines, order)
   }
 
+  claim if result is some(reading) { reading.has_due_support(lines) }
+
   found = try flow.follow(lines, [order])
+  proof support_is_bounded(lines, found.headers, order)
   prove if header_rule.has_no_paste(lines, order) {
     found.headers.size == lines.size
       and every at, header in found.headers { header.candidate == at }
@@ -62,6 +89,8 @@ pub fn in_order(lines: [Candidate], order: Order) -> Reading? {
   var headers = List<Header>()
   for at, header in found.headers {
     invariant are_made_from(lines, found.headers[..at], headers)
+    invariant headers.count(done => not done.is_repeat)
+      == new_lines_among(lines, found.headers[..at])
 
     line = lines[header.candidate]
     date = line.stamp.date(order) else panic("a flow's headers have dates in its order")
@@ -75,6 +104,15 @@ pub fn in_order(lines: [Candidate], order: Order) -> Reading? {
   }
 
   Reading { order, headers, cost: found.cost }
+}
+
+// True if each other order leaves some line without a date, and not just a repeated one.
+pub spec fn only_has_dates_in(lines: [Candidate], order: Order) -> Bool {
+  every other in Order.all { other == order or has_no_date_in(lines, other) }
+}
+
+pub spec fn has_no_date_in(lines: [Candidate], order: Order) -> Bool {
+  any line in lines { not line.is_repeat and line.stamp.date(order) is none }
 }
 
 // True if its headers are some of these lines, which keep the rule for which lines are headers.
@@ -128,9 +166,20 @@ fn winner(readings: [Reading]) -> Reading? {
 
   claim if readings.size == 1 { result == readings[0] }
 
+  // There is a winner if the calendar rules out all the others.
+  claim if any reading in readings {
+    every other in readings { other == reading or reading.wins_by_calendar(other) }
+  } {
+    result is not none
+  }
+
   readings.first_where(reading => {
     readings.all(other => other.headers == reading.headers or reading.rules_out(other))
   })
+}
+
+spec fn Reading.wins_by_calendar(self, other: Reading) -> Bool {
+  @support() > other.support() and @has_own_date_outside(other.order)
 }
 
 // How many different lines it explains as headers. A repeated line may be a quotation, and is no
@@ -154,7 +203,10 @@ fn Reading.has_own_date_outside(self, order: Order) -> Bool {
 // Returns the line where the order changes, if that rules out every reading in one order. Such a
 // reading would misdate the rest of the file, or take it all for pasted text.
 fn change_of_order(lines: [Candidate], readings: [Reading]) -> Size? {
+  claim if any reading in readings { reading.support() == new_lines(lines) } { result is none }
+
   mixed = try flow.follow(lines, Order.all)
+  proof support_is_bounded(lines, mixed.headers, :day_first)
   support = mixed.headers.count(header => not lines[header.candidate].is_repeat)
   for other in readings {
     if support <= other.support() or mixed.cost + clear_lead > other.cost { return none }

@@ -1,0 +1,72 @@
+part of readings
+
+// Headers are different lines, so no more of them pass a test than the lines do.
+proof fn at_most_the_lines(
+  lines: [Candidate],
+  found: [flow.Header],
+  count: Int,
+  passes: fn(Candidate) -> Bool,
+) {
+  require header_rule.is_kept_so_far(lines, found), 0 < count <= found.size
+  require every header in found { header.candidate < lines.size }
+  decreases count
+  claim found[..count].count(
+    header => header.candidate < lines.size and passes(lines[header.candidate])
+  ) <= lines[..found[count - 1].candidate + 1].count(passes)
+
+  if count > 1 {
+    at_most_the_lines(lines, found, count - 1, passes)
+    (before, at) = (found[count - 2].candidate, found[count - 1].candidate)
+    prove before < at
+    prove lines[..before + 1].count(passes) <= lines[..at].count(passes)
+  }
+}
+
+proof fn support_is_bounded(lines: [Candidate], found: [flow.Header], order: Order) {
+  require header_rule.is_kept_so_far(lines, found)
+  require every header in found { header.candidate < lines.size }
+  claim new_lines_among(lines, found) <= new_lines(lines)
+  claim if (every header in found { header.order == order }) and has_no_date_in(lines, order) {
+    new_lines_among(lines, found) < new_lines(lines)
+  }
+
+  at_most_the_lines(lines, found, found.size, line => not line.is_repeat)
+  if (every header in found { header.order == order }) and has_no_date_in(lines, order) {
+    at_most_the_lines(lines, found, found.size, line => is_new_and_dated(line, order))
+    count_same(
+      found,
+      header => header.candidate < lines.size and is_new_and_dated(lines[header.candidate], order),
+      header => header.candidate < lines.size and not lines[header.candidate].is_repeat,
+    )
+    prove lines.count(line => is_new_and_dated(line, order)) < new_lines(lines)
+  }
+}
+
+spec fn is_new_and_dated(line: Candidate, order: Order) -> Bool {
+  not line.is_repeat and line.stamp.date(order) is not none
+}
+
+spec fn new_lines(lines: [Candidate]) -> Int { lines.count(line => not line.is_repeat) }
+
+spec fn new_lines_among(lines: [Candidate], found: [flow.Header]) -> Int {
+  found.count(header => header.candidate < lines.size and not lines[header.candidate].is_repeat)
+}
+
+// A reading explains all the new lines if nothing is pasted, and fewer if one has no date.
+spec fn Reading.has_due_support(self, lines: [Candidate]) -> Bool {
+  @support() <= new_lines(lines) - Int(has_no_date_in(lines, @order))
+    and if header_rule.has_no_paste(lines, @order) {
+      @support() == new_lines(lines) and @has_every_line(lines, @order)
+    }
+}
+
+spec fn wins_if_due(lines: [Candidate], reading: Reading, other: Reading) -> Bool {
+  if header_rule.has_no_paste(lines, reading.order) and has_no_date_in(lines, other.order) {
+    reading.wins_by_calendar(other)
+  }
+}
+
+proof fn calendar_decides(lines: [Candidate], reading: Reading, other: Reading) {
+  require reading.has_due_support(lines), other.has_due_support(lines)
+  claim wins_if_due(lines, reading, other)
+}
