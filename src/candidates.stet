@@ -13,8 +13,41 @@ pub data Candidate {
 
 // Takes an export's lines with their line endings.
 pub fn find(lines: [Str]) -> List<Candidate> {
+  // They're just the lines that begin with a stamp, in order.
+  claim every at, line in lines {
+    (stamps.read(without_ending(line)) is not none) == any one in result { one.line == at }
+  }
+
+  claim every at in 1..result.size { result[at - 1].line < result[at].line }
+  claim every one in result {
+    one.line < lines.size
+      and one.offset == lines[..one.line].sum(line => line.size)
+      and stamps.read(without_ending(lines[one.line])) == one.stamp
+  }
+
+  // A line is a repeat just if an earlier one is the same.
+  claim are_repeats_marked(lines, result)
+
   var found = List<Candidate>(), seen = Set<Text>(), end: Size = 0
   for at, whole_line in lines {
+    invariant end == lines[..at].sum(line => line.size)
+    invariant every one in found { one.line < at }
+    invariant every done in 0..at {
+      (stamps.read(without_ending(lines[done])) is not none)
+        == any one in found { one.line == done }
+    }
+
+    invariant every one in found {
+      one.offset == lines[..one.line].sum(line => line.size)
+        and stamps.read(without_ending(lines[one.line])) == one.stamp
+    }
+
+    invariant every text: Text {
+      seen.has(text) == any one in found { wording(lines, one) == text }
+    }
+
+    invariant are_repeats_marked(lines, found)
+
     offset = end
     end += whole_line.size
     line = without_ending(whole_line)
@@ -34,6 +67,20 @@ pub fn find(lines: [Str]) -> List<Candidate> {
   }
 
   found
+}
+
+spec fn are_repeats_marked(lines: [Str], found: [Candidate]) -> Bool {
+  every at, one in found {
+    one.is_repeat == any earlier in 0..at { wording(lines, found[earlier]) == wording(lines, one) }
+  }
+}
+
+// Returns the candidate's line without its ending, or the byte-order mark that begins a file.
+spec fn wording(lines: [Str], candidate: Candidate) -> [u8] {
+  if candidate.line >= lines.size { return [] }
+  whole = lines[candidate.line].bytes
+  line = whole.strip_suffix("\r\n") else whole.strip_suffix("\n") else whole
+  line.strip_prefix("\u{feff}") else line
 }
 
 // Removes one LF or CR LF from the end.

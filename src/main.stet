@@ -46,13 +46,23 @@ type Problem { outcome: Outcome, message: Text }
 claim never uses files except [files.read, archive.save]
 
 fn main() -> u8 {
+  // It only exits with 0 if every export that it read was saved.
+  claim if result == 0 { is_all_saved() }
+
   options = cli.read<Options>("chatkeep") catch e { return cli.report(e) }
   inputs = inputs_of(options) catch problem { return report(problem) }
 
   var exit_code: u8 = 0
   for chat in titles.chats(inputs.map(input => "{input.file.text()}")) {
+    invariant if exit_code == 0 { is_all_saved() }
+
     var group = List<Export>()
     for at in chat.paths {
+      invariant if exit_code == 0 {
+        read_export never failed
+          and after read_export(_) returned export { group.has(export) or was_saved(export) }
+      }
+
       group.push(read_export(inputs[at])) catch problem {
         exit_code = max(exit_code, report(problem))
       }
@@ -63,6 +73,16 @@ fn main() -> u8 {
   }
 
   exit_code
+}
+
+spec fn is_all_saved() -> Bool {
+  read_export never failed and after read_export(_) returned export { was_saved(export) }
+}
+
+spec fn was_saved(export: Export) -> Bool {
+  any archive.save(_, _, conversation) returned _ {
+    conversations.includes(conversation.messages, export.messages)
+  }
 }
 
 // Lists each file once, so that `*.txt --day-first short.txt` does what it seems to.
@@ -111,6 +131,10 @@ fn read_export(input: Input) -> Export fails Problem {
 }
 
 fn save(out: cli.File, chat: titles.Chat, take group: List<Export>) fails Problem {
+  claim if succeeds {
+    every export in old group { was_saved(export) }
+  }
+
   conversation = conversations.merge(chat.title.text, group)
   folder = out.text().trim_suffix("/")
   records = "{folder}/{archive.records_name(chat.stem)}"

@@ -124,6 +124,31 @@ test "a typed future date stays text" with scenarios {
   )
 }
 
+test "the report says when the order makes no difference, and lists only the first pastes"
+    with scenarios {
+  pastes = "\n01/01/2020 09:00 - Ibou: collé".repeat(10)
+  check_report(
+    "05/05/2024 10:00 - Awa: un{pastes}\n06/06/2024 10:00 - Awa: deux",
+    "either order, 2024-05-05 to 2024-06-06, 2 records; "
+      + "kept as pasted text: lines 2, 3, 4, 5, 6, 7, 8, 9 and 2 more",
+    2,
+  )
+}
+
+test "a conversation's other exports are saved, even if one is undecidable" with scenarios {
+  with_tool(() => {
+    write_file("a/WhatsApp Chat with Awa.txt", short)
+    write_file("b/WhatsApp Chat with Awa.txt", april)
+    both = "--out o 'a/WhatsApp Chat with Awa.txt' 'b/WhatsApp Chat with Awa.txt'"
+    expect run_command(both).exit_code == 1
+    expect saved("o/Awa.jsonl").contains("Waaw") and not saved("o/Awa.jsonl").contains("Salut")
+
+    expect run_command("{both} --day-first 'a/WhatsApp Chat with Awa.txt'").exit_code == 0
+    expect saved("o/Awa.jsonl").starts_with(`{"date":"2024-04-03"`)
+    expect saved("o/Awa.jsonl").contains("Waaw")
+  })
+}
+
 test "an undecidable export is reported and not saved, until the user gives its order"
     with scenarios {
   with_tool(() => {
@@ -153,6 +178,7 @@ test "each way that a run can go wrong has its message and exit code" with scena
       ("latin.txt", 1, "latin.txt: line 2 isn't UTF-8 text"),
       ("a.zip", 1, "a.zip: this is a zip file."),
       ("--month-first awa.txt", 1, "awa.txt: its first header has no date with the month first"),
+      ("--year-first awa.txt", 1, "awa.txt: its first header has no date with the year first"),
       ("gone.txt list.txt", 2, "gone.txt: no such file or folder"),
       ("--day-first awa.txt --month-first awa.txt", 2, "awa.txt: it's given two date orders"),
       ("", 2, "give at least one export"),

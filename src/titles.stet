@@ -19,8 +19,17 @@ const phone_prefixes: List<Text> = [
 // Goes by the paths alone, so that a chat's files keep their name whether or not another chat's
 // export can be read.
 pub fn chats(paths: [Text]) -> List<Chat> {
+  // No export is left out.
+  claim every at in 0..paths.size {
+    any chat in result { chat.paths.has(at) }
+  }
+
   var found = List<Chat>(), taken = Set<Text>()
   for at, path in paths {
+    invariant every done in 0..at {
+      any chat in found { chat.paths.has(done) }
+    }
+
     title = of_path(path)
     if title.is_from_phone and found.find_where(chat => chat.title == title) is some(known) {
       found[known].paths.push(at)
