@@ -40,7 +40,7 @@ table Words | text: Str {
 }
 
 data Turn { pause: Pause, person: Person, words: Words }
-data Said { at: Moment, sender: Text, text: Text }
+data Said { at: Moment, sender: Text?, text: Text, is_notice: Bool = false }
 
 // Something to paste under a turn: messages from an earlier year, as some phone exported them.
 data Paste { phone: Phone, days_before_chat: Age, count: Count }
@@ -81,8 +81,15 @@ fn chat(day: DayOfYear, turns: [Turn]) -> List<Said> {
 }
 
 fn exported(phone: Phone, said: [Said]) -> Text {
-  said.map(one => "{header(phone, one.at)}{one.sender}: {one.text}\n").join("")
+  said.map(one => "{written(phone, one)}\n").join("")
 }
+
+fn written(phone: Phone, one: Said) -> Text {
+  label = if one.sender is some(name) { "{name}: " } else { "" }
+  "{header(phone, one.at)}{label}{one.text}"
+}
+
+fn quotation(phone: Phone, one: Said) -> Text { "\n{written(phone, one).cut('\n').0}" }
 
 // Checks that the chat is read exactly in its true order, and that it's never read in another.
 fn check(phone: Phone, said: [Said]) {
@@ -101,8 +108,9 @@ fn check(phone: Phone, said: [Said]) {
 fn heard(messages: [exports.Message]) -> List<Said> {
   messages.map(message => Said {
     at: (message.date else panic("it has a date")).at(message.time else panic("it has a time")),
-    sender: message.sender else panic("it has a sender"),
+    sender: message.sender,
     text: message.text,
+    is_notice: message.kind == :notice,
   })
 }
 
@@ -136,8 +144,7 @@ test "a line quoted from the same chat stays pasted" (
   for at in 1..said.size {
     quoted = said[Int(turns[at - 1].1 else continue) % at]
     if quoted.at == said[at].at { continue }  // It isn't older, and may as well be sent again.
-    line = "\n{header(phone, quoted.at)}{quoted.sender}: {quoted.text.cut('\n').0}"
-    said[at].text.add(line)
+    said[at].text.add(quotation(phone, quoted))
   }
 
   check(phone, said)
@@ -192,8 +199,7 @@ test "a long busy chat has a record for each message, with or without pastes" (
 
     quoted = said[max(last - rng.below(6), 0)]
     if has_pastes and rng.below(3) == 0 and quoted.at < said[last].at {
-      line = "\n{header(phone, quoted.at)}{quoted.sender}: {quoted.text.cut('\n').0}"
-      said[last].text.add(line)
+      said[last].text.add(quotation(phone, quoted))
     }
   }
 
@@ -260,4 +266,116 @@ test "with no day above 12, a daily chat is decided once it starts on another mo
 
   said = one_month + daily(month + 1, 1, last_day)
   expect heard(exports.read("chat.txt", exported(phone, said)).messages) == said
+}
+
+// An Android phone's notice names nobody. An iPhone's has the group's name, and a mark.
+fn notice(phone: Phone, at: Moment, text: Str) -> Said {
+  if phone is :french_iphone | :american_iphone {
+    Said { at, sender: "Famille", text: "\u{200e}{text}", is_notice: true }
+  } else {
+    Said { at, sender: none, text, is_notice: true }
+  }
+}
+
+// Returns a chat with no silence of more than seven hours. It has late messages and notices, and no
+// two of its lines are the same.
+fn busy_chat(phone: Phone, day: DayOfYear, edit rng: random.Rng) -> List<Said> {
+  var said = chat(day, [])
+  for number in 0..1 + rng.below(30) {
+    at = said[said.size - 1].at + 1m * Shift.all[rng.below(Shift.all.size)].minutes
+    said.push(
+      if rng.below(5) == 0 {
+        notice(phone, at, "Awa a créé le groupe « Tabaski : {number} »")
+      } else {
+        Said { at, sender: Person.all[rng.below(Person.all.size)].label, text: "message {number}" }
+      }
+    )
+  }
+
+  said
+}
+
+test "notices get their own records, even if the first is dated after the chat" (
+  phone: Phone,
+  day: DayOfYear,
+  until_export: Pause,
+  seed: u64,
+) {
+  var rng = random.new(seed)
+  said = busy_chat(phone, day, edit rng)
+  encryption = notice(phone, said[0].at + until_export.length, "Les messages sont chiffrés.")
+  check(phone, [encryption] + said)
+}
+
+// Adds up to four lines of another chat to the message. They're from one to five days before it.
+fn paste_recent(edit holder: Said, phone: Phone, edit rng: random.Rng) {
+  var sent = holder.at - 36h - 1m * rng.below(3 * 24 * 60)
+  for _ in 0..1 + rng.below(4) {
+    holder.text.add("\n{header(phone, sent)}Ibou: de l'autre groupe {rng.below(1_000_000)}")
+    sent += 1m * [0, 1, 3, 200][rng.below(4)]
+  }
+}
+
+test "the last few days of another chat stay pasted in a busy one, in any phone's style" (
+  phone: Phone,
+  other_phone: Phone,
+  day: DayOfYear,
+  seed: u64,
+) {
+  var rng = random.new(seed)
+  var said = busy_chat(phone, day, edit rng)
+  for edit one in said {
+    if not one.is_notice and rng.below(4) == 0 {
+      paste_recent(edit one, if rng.below(2) == 0 { phone } else { other_phone }, edit rng)
+    }
+  }
+
+  check(phone, said)
+}
+
+// The next two tests are the two sides of NOTES.md's open question, where one is clearly likelier.
+// They begin after the 12th, since the extra lines can tip the order of a chat that has no such
+// day.
+fn late_in_month(month: EarlyMonth) -> DayOfYear { 31 * (month - 1) + 13 }
+
+test "a paste from the chat's last silence stays pasted, if someone replies within minutes" (
+  phone: Phone,
+  other_phone: Phone,
+  month: EarlyMonth,
+  seed: u64,
+) {
+  var rng = random.new(seed), said = chat(late_in_month(month), [])
+  for number in 0..1 + rng.below(8) {
+    silence = [Pause.week, :month, :year][rng.below(3)].length
+    var holder = Said { at: said[said.size - 1].at + silence, sender: "Awa", text: "Regarde" }
+    paste_recent(edit holder, if rng.below(2) == 0 { phone } else { other_phone }, edit rng)
+    reply = Said { at: holder.at + 1m * rng.below(7), sender: "Maam", text: "Waaw {number}" }
+    said.extend([holder, reply])
+  }
+
+  check(phone, said)
+}
+
+type DaysAhead = Int where 7 <= it <= 400
+
+test "a date that's typed for a week or more after the chat stays text, if someone replies at once" (
+  phone: Phone,
+  typed_style: Phone?,
+  month: EarlyMonth,
+  days_ahead: DaysAhead,
+  has_colon: Bool,
+  seed: u64,
+) {
+  var rng = random.new(seed)
+  var said = busy_chat(phone, late_in_month(month), edit rng)
+  stamp = header(typed_style else phone, said[said.size - 1].at + 24h * days_ahead)
+  event = if has_colon { "Baptême: chez Maam" } else { "baptême" }
+
+  after = 1 + rng.below(said.size)
+  at = said[after - 1].at
+  said.insert(after, Said { at, sender: "Awa", text: "Programme\n{stamp}{event}" })
+  said.insert(after + 1, Said { at: at + 1m * rng.below(7), sender: "Maam", text: "Noté" })
+  delay = said[after + 1].at - at
+  for edit later in said[after + 2..] { later.at += delay }
+  check(phone, said)
 }
