@@ -379,3 +379,28 @@ test "a date that's typed for a week or more after the chat stays text, if someo
   for edit later in said[after + 2..] { later.at += delay }
   check(phone, said)
 }
+
+// A line that needn't have anything to do with the one before it.
+data Jumble { phone: Phone, pause: Pause, shift: Shift, is_notice: Bool, opens_paste: Bool }
+
+test "the search always ends on a reading, however jumbled the lines are" (
+  phone: Phone,
+  day: DayOfYear,
+  lines: [(Jumble, Bool)],
+) {
+  var text = exported(phone, chat(day, []))
+  for (line, is_foreign) in lines {
+    at = start_on(day) + line.pause.length + 1m * line.shift.minutes
+    stamp = header(if is_foreign { line.phone } else { phone }, at)
+    sender = if line.is_notice { "" } else { "Awa: " }
+    text.add("{stamp}{sender}{if line.opens_paste { stamp[..] } else { "" }}waaw\n")
+  }
+
+  messages = exports.read("chat.txt", text, phone.order).messages
+  expect messages.size + messages.sum(message => message.pasted_lines.size) == 1 + lines.size
+
+  _ = exports.read("chat.txt", text) catch readings.Undecided(why) {
+    expect why is :ambiguous(_) | :order_changes(_)
+    return
+  }
+}
