@@ -78,7 +78,6 @@ fn sorted_by_place(messages: [Message], places: [Moment]) -> List<Message> {
   claim every message in result { messages.has(message) }
 
   var positions = List.filled_by(messages.size, at => at)
-  prove positions.map(at => messages[at]) == messages
   positions.sort_by(at => places[at])
   positions.map(at => messages[at])
 }

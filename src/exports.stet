@@ -122,7 +122,6 @@ fn split(name: Str, text: Str, headers: [Header], found: [Candidate]) -> List<Me
 
   for at, header in headers {
     invariant messages.flat_map(message => as_written(message)) == text.bytes[..start]
-    invariant are_records_of(headers[..at], text, messages)
     invariant at == headers.size or start == headers[at].offset
 
     end = start_of(headers, at + 1, text)

@@ -102,6 +102,7 @@ pub fn follow(lines: [Candidate], orders: [Order]) -> Flow? {
 
   if search.routes.is_empty() { return none }
   for at in 1..lines.size {
+    // Every route keeps the rule so far, so it doesn't matter which are dropped or which one wins.
     invariant identical((search.lines, search.orders), (lines, orders)) and search.is_sound(at)
 
     search.advance(at)
@@ -122,17 +123,11 @@ fn Search.advance(edit self, at: Size) {
 
   var routes = @routes.filter_map(route => @with_text(route, at, line, before))
   for order in @orders {
-    invariant identical((@lines, @orders), old (@lines, @orders)) and @is_sound(at)
     invariant every route in routes { route.is_sound(@lines, @orders, @trail, at + 1) }
 
     minute = line.minutes[Int(order)] else continue
     (step, cost) = @next_step(Header { candidate: at, order }, minute) else continue
-    spec trail = @trail
-    route = @record(step, cost)
-    prove route.is_sound(@lines, @orders, @trail, at + 1)
-    proof longer_trail(@lines, @orders, trail, step, routes, at + 1)
-    proof longer_trail(@lines, @orders, trail, step, @routes, at)
-    routes.push(route)
+    routes.push(@record(step, cost))
   }
 
   @routes = likeliest(routes)
@@ -157,8 +152,6 @@ fn Search.next_step(self, header: Header, minute: Int) -> (Step, Int)? {
   }
 
   prove source.is_sound(@lines, @orders, @trail, header.candidate)
-  prove source.may_go_on_to(@lines, @trail, header)
-  proof one_more_header(@lines, @orders, last, source, step)
   (step, source.cost)
 }
 

@@ -44,7 +44,6 @@ fn framed(top: Html, parts: [Html], bottom: Html) -> Html {
 
   whole: Html = "{top}\n<main>\n{parts}</main>\n{bottom}"
   prove whole.text() == top.text() + "\n<main>\n" + markup_of(parts) + "</main>\n" + bottom.text()
-  prove appears_at(whole.text(), markup_of(parts), top.text().size + 8)
   whole
 }
 

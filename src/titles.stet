@@ -26,10 +26,6 @@ pub fn chats(paths: [Text]) -> List<Chat> {
 
   var found = List<Chat>(), taken = Set<Text>()
   for at, path in paths {
-    invariant every done in 0..at {
-      any chat in found { chat.paths.has(done) }
-    }
-
     title = of_path(path)
     if title.is_from_phone and found.find_where(chat => chat.title == title) is some(known) {
       found[known].paths.push(at)

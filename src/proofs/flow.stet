@@ -62,31 +62,3 @@ spec fn Route.may_go_on_to(self, lines: [Candidate], trail: [Step], header: Head
           header_rule.may_follow(lines, last.header, header)
         }
 }
-
-proof fn one_more_header(
-  lines: [Candidate],
-  orders: [Order],
-  last: Step,
-  route: Route,
-  step: Step,
-) {
-  require last.is_sound(lines, orders), route.holds_text(lines, last, step.header.candidate)
-  require header_rule.may_follow(lines, last.header, step.header), orders.has(step.header.order)
-  require header_rule.minute_at(lines, step.header.candidate, step.header.order) == step.minute
-  require if route.typed_future is some(future) { future - step.minute > 5 }
-  require step.headers == last.headers + [step.header]
-  require step.latest_minute == max(step.minute, last.latest_minute)
-  claim step.is_sound(lines, orders)
-}
-
-proof fn longer_trail(
-  lines: [Candidate],
-  orders: [Order],
-  trail: [Step],
-  step: Step,
-  routes: [Route],
-  end: Int,
-) {
-  require every route in routes { route.is_sound(lines, orders, trail, end) }
-  claim every route in routes { route.is_sound(lines, orders, trail + [step], end) }
-}

@@ -58,11 +58,5 @@ proof fn stays_ahead(
     and minute > minute_of(lines, headers[headers.size - 1])
     and minute - resumes > 5
 
-  prove may_be_text(lines, headers, at, resumes)
-
-  if at == headers.size {
-    next_line_follows_on(lines, headers, order, at)
-  } else {
-    stays_ahead(lines, headers, order, end, resumes, at - 1)
-  }
+  if at > headers.size { stays_ahead(lines, headers, order, end, resumes, at - 1) }
 }

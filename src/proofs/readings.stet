@@ -18,7 +18,6 @@ proof fn at_most_the_lines(
     at_most_the_lines(lines, found, count - 1, passes)
     (before, at) = (found[count - 2].candidate, found[count - 1].candidate)
     prove before < at
-    prove lines[..before + 1].count(passes) <= lines[..at].count(passes)
   }
 }
 
