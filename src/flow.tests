@@ -166,7 +166,15 @@ test "a notice holds no pasted text, so time may go back after it" {
     """)
 }
 
-test "nor does a notice hold a repeat" {
+test "the chat may go back years after a notice, and then resume in that notice's minute" {
+  check("""
+    H 20/03/2024, 10:00 - Messages and calls are end-to-end encrypted.
+    H 14/01/2016, 09:00 - Awa: Salut
+    H 20/03/2024, 10:00 - Ibou: Waaw
+    """)
+}
+
+test "a notice holds no repeat" {
   check("""
     H 20/03/2024, 10:00 - Awa: <Media omitted>
     H 20/03/2024, 10:02 - Awa added Ibou

@@ -18,6 +18,8 @@ test "only files that the phone named after one chat are put together" {
   expect grouped(["WhatsApp Chat with Awa.txt", "Awa.txt", "Discussion WhatsApp avec Awa.txt"])
     == ["Awa [0, 2]", "Awa-2 [1]"]
   expect grouped(["a/chat.txt", "b/chat.txt"]) == ["chat [0]", "chat-2 [1]"]
+  expect grouped(["WhatsApp Chat with Awa.txt", "WhatsApp Chat with Ibou.txt"])
+    == ["Awa [0]", "Ibou [1]"]
 }
 
 test "file names are visible, and differ by more than case" {
