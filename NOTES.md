@@ -3,8 +3,14 @@
 ## Open questions
 - When the time jumps forward and then back by more than five minutes, was a future date typed, or
   was a message from that silence pasted? The lines can be the same, so the likelier reading wins.
-  If the chat only resumes after a long pause, a typed date in the export's own style can still
-  become a header and hold the messages up to that date.
+  A typed date, in any style, can become a header and hold the messages up to that date. That
+  happens if the chat only resumes after a long pause, and also with a reply within minutes, if the
+  date is only a day or two ahead and the chat ends or goes quiet before it. The other way round, a
+  message that pastes from the last silence can become text of the message before it, if nobody
+  replies soon. Which of the two does the family do more often?
+- Should two messages that differ only in their seconds be the same? They are today, since some
+  exports have no seconds. So if an iPhone's chat is saved and cleared between two "waaw"s from one
+  sender in one minute, only one is kept.
 
 ## Rules that must always hold
 1. Nothing that we wrote is lost or changed: every accent, emoji and line break is kept.
@@ -28,7 +34,8 @@
 - A two-digit year is from 1970 to 2069. A year only comes first if it has four digits.
 - An export's first line that looks like a header is one.
 - README.md gives the rule for which lines are headers, and its limits.
-- A typed or pasted line that becomes a header can tip the date order of a short export.
+- A typed or pasted line that becomes a header can tip the date order of an export that covers only
+  a few days, or make it undecidable.
 - An export that runs forward in both orders is undecidable, even if one leaves shorter silences.
 - The clock style may change within a file. If the date order does, the export is undecidable.
 - A sender is everything before the first ": ", unless a quotation is open there. An iPhone's notice

@@ -78,20 +78,73 @@ Each line of `NAME.jsonl` is one JSON object.
 
 ## What's proved
 
+The proofs are about runs that don't crash. Two messages count as *the same* if they have the same
+date, minute, kind, sender and text, or for media the same caption. Seconds, and whether a line ends
+in LF or CR LF, aren't compared.
+
+**Records**
+
 - Every byte of an export that's read is in the header, text or ending of one of its records, in
-  order, and a record's JSON reads back as that record.
+  order. Each header that's chosen gets one record.
+- A record's sender is what its header has between the timestamp and the first ": ", or a colon that
+  ends the line, less any spaces and direction marks. A header only goes without a sender if its
+  line has no such colon, or has a quotation mark. Telling a notice that quotes a colon from a name
+  is only tested.
+
+**Which lines are headers** ([src/header_rule.stet](src/header_rule.stet) has the exact words)
+
+- Every line in which a timestamp is recognized is considered.
+- Except after a notice, a header is never more than five minutes older than the one before it, and
+  is never an older repeat.
+- A line that fits the rule above is only kept as text if:
+  - it's later than the header before it, and the next header is more than five minutes before it;
+  - it's a repeat that's later than every header so far; or
+  - it's late, and its message begins with a pasted header, or it runs on from pasted text that
+    isn't just a quotation of this chat.
+- So a *plain* export is split at every header, however many messages are late or sent again. That's
+  one in a single style, in which every line with a timestamp fits the rule, and no message begins
+  with a pasted header.
+
+Where several readings keep the rule, the choice among them is only tested. So it isn't proved that
+a paste stays in the message that it was pasted into, or that a typed date stays text.
+
+**Date order**
+
 - Every date in an export's records is its header's, read in the one order of the whole export.
 - The command only picks an order if each other order gives the same headers and dates, or finds
   fewer headers, not counting repeated lines.
-- When exports are compared, a message only counts as already there if the same one is.
-- A conversation's files aren't written until the check for lost messages has passed.
+- An export that's plain in its true order is never given other dates, unless you give the order. So
+  one that's plain in two orders, with different dates, is reported.
+- A plain export is decided whenever the calendar rules out the other orders, as a day above 12
+  does. That any other export gets decided, and rightly, is only tested.
+
+**Merging and the keepsake**
+
+- A conversation has each message as many times as the export that has it most often, and each of
+  its records is one of an export's, unchanged. Their order is only tested.
+- The keepsake has an entry for each record, in order, with its whole text and its sender, escaped
+  for HTML. Only a blank preamble is left out. The days and times that it shows are only tested.
+
+**Saving**
+
+- The only files that are written are a conversation's records, with one line that reads back as
+  each record, and its keepsake.
+- They're only written if the new records include every one that was read from the old file, as many
+  times. If there's no old file, any keepsake that's there has to be the very one being written. A
+  file that has lost whole lines can't be told from one that never had them.
+- The command only says that a saved file has records that the exports lack if it has.
+- It only exits with 0 if all the exports that it read were saved.
 
 ## What's only tested
 
-- Recognizing timestamps, senders and notices, where a header ends, and that no sender is made up.
-- Which lines are headers, and that the order picked is the true one. Generated chats in six phone
-  styles, with pastes, quotations, repeats and late messages, are compared with what was said.
-- What makes two messages the same: their date, minute, kind, sender and text, or for media their
-  caption.
-- Merging a chat's exports, the check for lost messages itself, and the keepsake's contents.
+- Recognizing timestamps, notices, media and a message that begins with a pasted header, and which
+  lines `pasted_lines` and the report list.
+- The choice among readings and orders. Generated chats in six phone styles are compared with what
+  was said. They have notices, repeats, late messages, quotations, old and recent pastes, and typed
+  future dates. A paste from the chat's last silence is only drawn with a reply within minutes, and
+  so is a typed date, which is also a week or more after the chat. Other cases can be misread, as
+  NOTES.md says.
+- That the search always ends on a reading. It checks that on every line, and would crash otherwise.
+- Which exports are one conversation, and what its files are called.
+- That a run which would lose nothing does replace the files.
 - Saves that are interrupted, two runs at once, and exports of 100,000 messages.
