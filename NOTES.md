@@ -34,8 +34,8 @@
 - A two-digit year is from 1970 to 2069. A year only comes first if it has four digits.
 - An export's first line that looks like a header is one.
 - README.md gives the rule for which lines are headers, and its limits.
-- A typed or pasted line that becomes a header can tip the date order of an export that covers only
-  a few days, or make it undecidable.
+- A typed or pasted line that becomes a header can make an export undecidable, or tip its date
+  order, most often if it covers only a few days.
 - An export that runs forward in both orders is undecidable, even if one leaves shorter silences.
 - The clock style may change within a file. If the date order does, the export is undecidable.
 - A sender is everything before the first ": ", unless a quotation is open there. An iPhone's notice

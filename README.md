@@ -87,9 +87,9 @@ in LF or CR LF, aren't compared.
 - Every byte of an export that's read is in the header, text or ending of one of its records, in
   order. Each header that's chosen gets one record.
 - A record's sender is what its header has between the timestamp and the first ": ", or a colon that
-  ends the line, less any spaces and direction marks. A header only goes without a sender if its
-  line has no such colon, or has a quotation mark. Telling a notice that quotes a colon from a name
-  is only tested.
+  ends the line. Nothing is taken off its ends but spaces and direction marks. A header only goes
+  without a sender if its line has no such colon, or has a quotation mark. Telling a notice that
+  quotes a colon from a name is only tested.
 
 **Which lines are headers** ([src/header_rule.stet](src/header_rule.stet) has the exact words)
 
@@ -145,6 +145,7 @@ a paste stays in the message that it was pasted into, or that a typed date stays
   so is a typed date, which is also a week or more after the chat. Other cases can be misread, as
   NOTES.md says.
 - That the search always ends on a reading. It checks that on every line, and would crash otherwise.
-- Which exports are one conversation, and what its files are called.
+- Reading the options and the files that they name, which exports are one conversation, and what its
+  files are called.
 - That a run which would lose nothing does replace the files.
 - Saves that are interrupted, two runs at once, and exports of 100,000 messages.
