@@ -174,6 +174,19 @@ test "the chat may go back years after a notice, and then resume in that notice'
     """)
 }
 
+test "a notice doesn't swallow the next message, however much is pasted into that" {
+  var marked = """
+    H {each("20/03/2024, 09:00", "25/03/2024, 09:00")} - Messages and calls are end-to-end encrypted.
+    H 20/03/2024, 10:00 - Awa: Tout notre ancien chat
+
+    """
+  for i in 0..1400 {
+    marked.add(". 14/01/2023, {i / 60}:{(i % 60).zero_pad(2)} - Fatou: {i}\n")
+  }
+
+  check("{marked}H 20/03/2024, 10:01 - Moussa: Merci\n")
+}
+
 test "a notice holds no repeat" {
   check("""
     H 20/03/2024, 10:00 - Awa: <Media omitted>
