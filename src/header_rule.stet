@@ -28,7 +28,7 @@ pub spec fn is_kept_so_far(lines: [Candidate], headers: [Header]) -> Bool {
 pub spec fn may_follow(lines: [Candidate], before: Header, header: Header) -> Bool {
   minute = minute_of(lines, header)
   before.candidate < header.candidate < lines.size
-    and (lines[before.candidate].is_notice or is_in_time(lines, before, header.candidate, minute))
+    and (is_notice(lines, before) or is_in_time(lines, before, header.candidate, minute))
 }
 
 // True if the lines from the last of these headers up to `end` may all be part of its message.
@@ -44,9 +44,14 @@ pub spec fn may_all_be_text(
 }
 
 // A line that follows on is only text if it's a typed future date that the chat goes back from by
-// more than five minutes, or if it's late and may be more of a paste.
+// more than five minutes, or if it's late and may be more of a paste. Nobody types or pastes into a
+// notice, so the line after one isn't text if this phone could have written it.
 pub spec fn may_be_text(lines: [Candidate], headers: [Header], at: Int, resumes: Int?) -> Bool {
   holder = headers.last() else return false
+  if at == holder.candidate + 1 and is_notice(lines, holder) and is_own(lines, holder, at) {
+    return false
+  }
+
   if not follows_on(lines, headers, at) { return true }
 
   minute = minute_at(lines, at, holder.order) else 0
@@ -62,11 +67,23 @@ pub spec fn may_be_text(lines: [Candidate], headers: [Header], at: Int, resumes:
 pub spec fn follows_on(lines: [Candidate], headers: [Header], at: Int) -> Bool {
   holder = headers.last() else return false
   line = lines.get(at) else return false
-  holder_line = lines.get(holder.candidate) else return false
   minute = minute_at(lines, at, holder.order) else return false
-  (line.stamp.style == lines[0].stamp.style or line.stamp.style == holder_line.stamp.style)
+  is_own(lines, holder, at)
     and is_in_time(lines, holder, at, minute)
     and (not line.is_repeat or any header in headers { minute <= minute_of(lines, header) })
+}
+
+// True if the line has a date in the holder's order, and its style or that of the export's first
+// line.
+pub spec fn is_own(lines: [Candidate], holder: Header, at: Int) -> Bool {
+  line = lines.get(at) else return false
+  holder_line = lines.get(holder.candidate) else return false
+  minute_at(lines, at, holder.order) is not none
+    and (line.stamp.style == lines[0].stamp.style or line.stamp.style == holder_line.stamp.style)
+}
+
+pub spec fn is_notice(lines: [Candidate], header: Header) -> Bool {
+  lines.get(header.candidate) is some(line) and line.is_notice
 }
 
 // A new line may be five minutes older than the header before it, but a repeat not even a second.
