@@ -44,8 +44,8 @@ An export doesn't mark what was pasted, so the rule has limits:
 - When the time goes back by more than five minutes, either a future date was typed or an older
   message was pasted. The likelier reading wins, and it can be the wrong one. The same goes for a
   line in another style.
-- A notice holds no pasted text, so the line after one can be a header however old it is, and even
-  if it's a repeat.
+- A notice holds no pasted text. So if the line after one looks like a header in the export's own
+  style, it is one, however old it is, and even if it's a repeat.
 
 The report gives the lines that were kept as pasted text. Look at them if there are more than you
 expect.
@@ -96,6 +96,8 @@ in LF or CR LF, aren't compared.
 - Every line in which a timestamp is recognized is considered.
 - Except after a notice, a header is never more than five minutes older than the one before it, and
   is never an older repeat.
+- After a notice, the next line with a timestamp in the export's own style and order is a header,
+  unless a line in another style comes between them.
 - A line that fits the rule above is only kept as text if:
   - it's later than the header before it, and the next header is more than five minutes before it;
   - it's a repeat that's later than every header so far; or

@@ -24,7 +24,7 @@ const change_of_order = 10 * halving
 // What it costs to take a line as part of the message before it.
 const pasting = 8 * halving
 const pasting_a_repeat = 2 * halving
-const pasting_into_notice = 32 * halving   // The phone writes notices, so they hold no pasted text.
+const pasting_into_notice = 32 * halving   // Only for a line in another style or order.
 const pasting_another_order = 4 * halving  // Its style suggested this export's order.
 const not_being_older = 8 * halving
 const another_older_line = 1
@@ -172,7 +172,7 @@ fn cheapest_complete(routes: [Route]) -> Route {
   claim routes.has(result) and result.typed_future is none
 
   routes.first_where(route => route.typed_future is none)
-    else panic("a line that follows on can be a header, and any other can be text")
+    else panic("a line that has to be a header can be one, and any other can be text")
 }
 
 // Adds a step to the trail, and returns the route that ends with it.
@@ -240,6 +240,9 @@ fn Search.with_text(self, route: Route, at: Size, line: Line, before: Line) -> R
   is_first_inside = last.header.candidate == at - 1
   follows_on = @follows_on(line, last)
 
+  // The phone writes notices, so they hold no pasted text.
+  if is_first_inside and holder.is_notice and @is_own(line, last) { return none }
+
   // A quotation of this chat is all repeats, so a new line isn't more of one.
   is_more_text = not is_first_inside
     and line.runs_on_from(before, last)
@@ -274,13 +277,19 @@ fn Search.with_text(self, route: Route, at: Size, line: Line, before: Line) -> R
 fn Search.follows_on(self, line: Line, last: Step) -> Bool {
   minute = line.minutes[Int(last.header.order)] else return false
   holder = @lines[last.header.candidate]
-  style = line.candidate.stamp.style
-  if style != holder.stamp.style and style != @lines[0].stamp.style { return false }
+  if not @is_own(line, last) { return false }
   if is_older_repeat(line.candidate, minute, last, holder) { return false }
 
   // A repeat that's later than every header quotes a typed date, and wasn't sent twice.
   if line.candidate.is_repeat { return minute <= last.latest_minute }
   last.minute - minute <= max_lateness_minutes
+}
+
+// True if the line has a date in the last header's order, and is in the export's own style.
+fn Search.is_own(self, line: Line, last: Step) -> Bool {
+  style = line.candidate.stamp.style
+  line.minutes[Int(last.header.order)] is not none
+    and (style == @lines[last.header.candidate].stamp.style or style == @lines[0].stamp.style)
 }
 
 fn is_older_repeat(line: Candidate, minute: Int, last: Step, holder: Candidate) -> Bool {
