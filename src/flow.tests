@@ -44,6 +44,19 @@ test "a paste from another chat can fall in this chat's last silence" {
     """)
 }
 
+test "late messages in a paste don't pull it out of its message" {
+  check("""
+    H 13/03/2024, 09:00 - Maam: Salaam
+    H 19/03/2024, 09:00 - Ibou: Nanga def ?
+    H 20/03/2024, 10:00 - Awa: Regarde
+    . 18/03/2024, 09:02 - Ibou: un
+    . 18/03/2024, 09:01 - Fatou: deux
+    . 18/03/2024, 09:04 - Ibou: trois
+    . 18/03/2024, 09:03 - Fatou: quatre
+    H 20/03/2024, 10:01 - Maam: Waaw
+    """)
+}
+
 test "a paste from before the language was changed isn't read as a later date" {
   check("""
     H 20/03/2024 10:00 - Awa: Regarde
