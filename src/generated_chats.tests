@@ -333,6 +333,32 @@ test "the last few days of another chat stay pasted in a busy one, in any phone'
   check(phone, said)
 }
 
+test "a paste stays pasted, however many of its messages had arrived late" (
+  phone: Phone,
+  other_phone: Phone?,
+  month: EarlyMonth,
+  seed: u64,
+) {
+  var rng = random.new(seed)
+  var said = busy_chat(phone, late_in_month(month), edit rng)
+
+  // After a pause, the chat goes on. Then someone pastes what another chat said in that pause.
+  var sent = said[said.size - 1].at + 24h
+  resumed = sent + 72h
+  for number in 0..rng.below(5) {
+    said.push(Said { at: resumed + 1m * number, sender: "Maam", text: "Salaam {number}" })
+  }
+
+  var holder = Said { at: resumed + 5m, sender: "Awa", text: "Regarde" }
+  for number in 0..1 + rng.below(40) {
+    holder.text.add("\n{header(other_phone else phone, sent)}Ibou: de l'autre groupe {number}")
+    sent += 1m * [-5, -4, -1, 0, 1, 6, 30][rng.below(7)]
+  }
+
+  said.extend([holder, Said { at: holder.at + 1m * rng.below(7), sender: "Maam", text: "Waaw" }])
+  check(phone, said)
+}
+
 // The next two tests are the two sides of NOTES.md's open question, where one is clearly likelier.
 // They begin after the 12th, since the extra lines can tip the order of a chat that has no such
 // day.
