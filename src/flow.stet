@@ -263,6 +263,11 @@ fn Search.with_text(self, route: Route, at: Size, line: Line, before: Line) -> R
     cost = min(cost, continuing_cost(line, before, last.header.order, route, is_ahead))
   }
 
+  // Messages were late in the chat that was pasted too, so that's no more surprising here.
+  if not is_first_inside and not is_ahead and line.is_late_after(before, last) {
+    cost = min(cost, late_delivery + continuing_cost(line, before, last.header.order, route, false))
+  }
+
   if line.candidate.is_repeat and not follows_on { cost = min(cost, pasting_a_repeat) }
   if is_first_inside and holder.is_notice { cost += pasting_into_notice }
 
@@ -376,4 +381,9 @@ fn Line.runs_on_from(self, before: Line, last: Step) -> Bool {
   @candidate.stamp.style == before.candidate.stamp.style
     and minute >= minute_before
     and not (minute_before < last.minute <= minute)
+}
+
+fn Line.is_late_after(self, before: Line, last: Step) -> Bool {
+  lateness = before.nearest_minute(last.header.order) - @nearest_minute(last.header.order)
+  @candidate.stamp.style == before.candidate.stamp.style and 0 < lateness <= max_lateness_minutes
 }
