@@ -78,6 +78,17 @@ test "dates in the future don't swallow the messages after them" {
     """)
 }
 
+test "a date that's typed for tomorrow doesn't swallow the rest of today" {
+  check("""
+    H 13/03/2024, 10:00 - Awa: Programme
+    . 14/03/2024, 15:00 - Baptême: chez Maam
+    H 13/03/2024, 10:45 - Ibou: Noté
+    H 13/03/2024, 10:46 - Maam: Amiin
+    H 13/03/2024, 18:46 - Awa: Merci
+    H 15/03/2024, 10:00 - Awa: C'était beau
+    """)
+}
+
 test "a message can arrive a few minutes late, but a repeat or the rest of a paste is pasted" {
   check("""
     H [20/03/2024 10:04:00] Awa: un
