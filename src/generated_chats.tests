@@ -406,6 +406,44 @@ test "a date that's typed for a week or more after the chat stays text, if someo
   check(phone, said)
 }
 
+type DaysToEvent = Int where 1 <= it <= 400
+
+test "an event that's typed for a later day stays text, if someone replies within two hours" (
+  phone: Phone,
+  month: EarlyMonth,
+  days_ahead: DaysToEvent,
+  until_resumed: Pause,
+  seed: u64,
+) {
+  var rng = random.new(seed)
+  var said = busy_chat(phone, late_in_month(month), edit rng)
+  var at = said[said.size - 1].at
+  event = at + 24h * days_ahead
+  said.push(Said { at, sender: "Awa", text: "Programme\n{header(phone, event)}Baptême: chez Maam" })
+
+  at += 1m * rng.below(120)
+  for number in 0..1 + rng.below(10) {
+    said.push(Said { at, sender: "Maam", text: "Noté {number}" })
+    at += 1m * [-4, 0, 1, 6, 60][rng.below(5)]
+  }
+
+  said.push(Said { at: event + until_resumed.length, sender: "Awa", text: "C'était beau" })
+  check(phone, said)
+}
+
+test "a paste from the last silence stays with someone who has said more, however slow the reply" (
+  phone: Phone,
+  month: EarlyMonth,
+  until_reply: Pause,
+  seed: u64,
+) {
+  var rng = random.new(seed), said = chat(late_in_month(month), [])
+  var holder = Said { at: said[0].at + Pause.week.length, sender: "Awa", text: "Regarde" }
+  paste_recent(edit holder, phone, edit rng)
+  said.extend([holder, Said { at: holder.at + until_reply.length, sender: "Awa", text: "Waaw" }])
+  check(phone, said)
+}
+
 // A line that needn't have anything to do with the one before it.
 data Jumble { phone: Phone, pause: Pause, shift: Shift, is_notice: Bool, opens_paste: Bool }
 
