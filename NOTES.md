@@ -3,11 +3,12 @@
 ## Open questions
 - When the time jumps forward and then back by more than five minutes, was a future date typed, or
   was a message from that silence pasted? The lines can be the same, so the likelier reading wins.
-  A typed date, in any style, can become a header and hold the messages up to that date. That
-  happens if the chat only resumes after a long pause, and also with a reply within minutes, if the
-  date is only a day or two ahead and the chat ends or goes quiet before it. The other way round, a
-  message that pastes from the last silence can become text of the message before it, if nobody
-  replies soon. Which of the two does the family do more often?
+  A name that's on no other line counts towards a typed date. One can still become a header and hold
+  the messages up to that date, mostly if it's only a day or two ahead and the replies take hours,
+  or if its name is on another line too. The other way round, a message with a paste from this
+  chat's own days can become text of an earlier message, along with those between them. That's
+  mostly if the paste has hundreds of lines, or if its sender wrote nothing else and nobody replies
+  soon. Which of the two does the family do more often?
 - Should two messages that differ only in their seconds be the same? They are today, since some
   exports have no seconds. So if an iPhone's chat is saved and cleared between two "waaw"s from one
   sender in one minute, only one is kept.

@@ -7,8 +7,9 @@ pub data Candidate {
   offset: Size,  // The byte at which that line begins.
   stamp: Stamp,
   is_notice: Bool,
-  is_repeat: Bool,    // An earlier line is exactly the same.
-  opens_paste: Bool,  // Its text begins with another stamp.
+  is_repeat: Bool,              // An earlier line is exactly the same.
+  opens_paste: Bool,            // Its text begins with another stamp.
+  has_lone_name: Bool = false,  // It names a sender, and no other line names the same.
 }
 
 // Takes an export's lines with their line endings.
@@ -29,6 +30,7 @@ pub fn find(lines: [Str]) -> List<Candidate> {
   claim are_repeats_marked(lines, result)
 
   var found = List<Candidate>(), seen = Set<Text>(), end: Size = 0
+  var senders = List<Str?>()
   for at, whole_line in lines {
     invariant end == lines[..at].sum(line => line.size)
     invariant every one in found { one.line < at }
@@ -64,9 +66,21 @@ pub fn find(lines: [Str]) -> List<Candidate> {
     })
 
     seen.add(visible)
+    senders.push(contents.sender(content.label))
   }
 
-  found
+  is_lone = are_lone(senders)
+  List.filled_by(found.size, at => Candidate { ..found[at], has_lone_name: is_lone[at] })
+}
+
+// Returns, for each line, whether it's the only one with its sender.
+fn are_lone(senders: [Str?]) -> List<Bool> {
+  var counts = Map<Text, Int>()
+  for sender in senders {
+    if sender is some(name) { counts.increment(name) }
+  }
+
+  senders.map(sender => sender is some(name) and counts.get(name) == 1)
 }
 
 spec fn are_repeats_marked(lines: [Str], found: [Candidate]) -> Bool {

@@ -27,6 +27,7 @@ const pasting_a_repeat = 2 * halving
 const pasting_into_notice = 32 * halving   // Only for a line in another style or order.
 const pasting_another_order = 4 * halving  // Its style suggested this export's order.
 const not_being_older = 8 * halving
+const typing_an_event = 10 * halving
 const another_older_line = 1
 const another_newer_line = halving
 
@@ -330,6 +331,12 @@ fn opening_cost(line: Line, last: Step, holder: Candidate, is_ahead: Bool) -> In
 
   // With another style and no sender, it's most likely an appointment that someone typed.
   if is_foreign and line.candidate.is_notice { return another_older_line + distance }
+
+  // A name that's on no other line may well be an event's, as in "Baptême: chez Maam".
+  if is_ahead and not is_foreign and line.candidate.has_lone_name {
+    return typing_an_event + distance
+  }
+
   if is_ahead { return pasting + not_being_older + distance }
   if is_foreign or holder.opens_paste { return another_older_line + distance }
   pasting + distance + if line.minutes[Int(order)] is none { pasting_another_order } else { 0 }

@@ -359,7 +359,7 @@ test "a paste stays pasted, however many of its messages had arrived late" (
   check(phone, said)
 }
 
-// The next two tests are the two sides of NOTES.md's open question, where one is clearly likelier.
+// The next four tests are the two sides of NOTES.md's open question, where one is clearly likelier.
 // They begin after the 12th, since the extra lines can tip the order of a chat that has no such
 // day.
 fn late_in_month(month: EarlyMonth) -> DayOfYear { 31 * (month - 1) + 13 }
@@ -412,7 +412,6 @@ test "an event that's typed for a later day stays text, if someone replies withi
   phone: Phone,
   month: EarlyMonth,
   days_ahead: DaysToEvent,
-  until_resumed: Pause,
   seed: u64,
 ) {
   var rng = random.new(seed)
@@ -427,7 +426,9 @@ test "an event that's typed for a later day stays text, if someone replies withi
     at += 1m * [-4, 0, 1, 6, 60][rng.below(5)]
   }
 
-  said.push(Said { at: event + until_resumed.length, sender: "Awa", text: "C'était beau" })
+  // A message within hours of the event would look like the reply to a paste.
+  until_resumed = [Pause.day, :week, :month, :year][rng.below(4)].length
+  said.push(Said { at: event + until_resumed, sender: "Awa", text: "C'était beau" })
   check(phone, said)
 }
 
