@@ -40,6 +40,13 @@ test "text before the first header is kept, with no date" {
   expect messages[0].text == "…la fin d'un message" and messages[0].date is none
 }
 
+test "an iPhone's paste stays in its message, even if it begins with a photo" {
+  paste =
+    "\u{200e}[14/01/2023 09:00:00] Ibou: \u{200e}image omitted\n[14/01/2023 09:01:00] Ibou: vieux"
+  expect texts("[13/03/2024 10:00:00] Awa: {paste}\n[13/03/2024 10:05:00] Maam: Waaw")
+    == [paste, "Waaw"]
+}
+
 test "a name in the text never becomes the sender" {
   messages = read(
     "chat.txt",
