@@ -135,6 +135,34 @@ test "messages from earlier years stay pasted, in any phone's style" (
   check(phone, said)
 }
 
+// The line of a message or a photo. An iPhone marks a photo's line, and its text.
+fn line_of(phone: Phone, at: Moment, is_photo: Bool) -> Text {
+  mark = if phone is :french_iphone | :american_iphone { "\u{200e}" } else { "" }
+  if not is_photo { return "{header(phone, at)}Ibou: vieux" }
+  "{mark}{header(phone, at)}Ibou: {mark}<attached: 1.jpg>"
+}
+
+test "what someone sent is never a notice, even if it's all a paste, or begins the file" (
+  phone: Phone,
+  day: DayOfYear,
+  paste: Paste,
+  are_photos: [Bool; 5],
+  has_byte_order_mark: Bool,
+) {
+  sent = start_on(day) - 24h * paste.days_before_chat
+  pasted = List
+    .filled_by(paste.count, i => line_of(paste.phone, sent + 5h * i, are_photos[i + 1]))
+    .join("\n")
+  text = """
+    {if has_byte_order_mark { "\u{feff}" } else { "" }}{line_of(phone, start_on(day), are_photos[0])}
+    {header(phone, start_on(day) + 1h)}Awa: {pasted}
+    """
+
+  messages = exports.read("chat.txt", text, phone.order).messages
+  expect messages.map(message => message.kind) == [:message, :message]
+  expect messages[1].text == pasted
+}
+
 test "a line quoted from the same chat stays pasted" (
   phone: Phone,
   day: DayOfYear,
