@@ -44,8 +44,8 @@ pub fn read(line: Str, stamp: stamps.Stamp) -> Content {
     :notice
   } else if (is_by_iphone or text.starts_with("<")) and is_media_placeholder(text) {
     :media
-  } else if is_by_iphone and not line.starts_with(own_text_mark) {
-    :notice  // An attachment has the mark at the start of its line too.
+  } else if is_by_iphone and not has_attachment_mark(line, text) {
+    :notice
   } else {
     :message
   }
@@ -142,6 +142,12 @@ fn is_inside_quotes(before_colon: Str) -> Bool {
 
   quotes = ["\"", "“", "”", "„", "«", "»"].sum(quote => before_colon.count(quote))
   quotes % 2 == 1
+}
+
+// An attachment has the iPhone's mark at the start of its line too. So does a pasted one's line,
+// which may be how the text begins.
+fn has_attachment_mark(line: Str, text: Str) -> Bool {
+  line.trim_prefix("\u{feff}").starts_with(own_text_mark) or stamps.read(text) is not none
 }
 
 fn is_media_placeholder(text: Str) -> Bool {
