@@ -46,6 +46,20 @@ test "an export's own order is kept, and another's messages fall into place" {
   expect merged([first, second]) == "avant|chiffrés|un|en retard|deux|trois"
 }
 
+test "a reply stays after its question, though only one export has seconds" {
+  first = "[13/03/2024 09:00:00] Awa: Salut\n[14/03/2024 10:00:30] Awa: Tu viens ?"
+  second = "14/03/2024 10:00 - Awa: Tu viens ?\n14/03/2024 10:00 - Ibou: Waaw"
+  expect merged([first, second]) == "Salut|Tu viens ?|Waaw"
+}
+
+test "two exports that start on one day are put in order, whichever is given first" {
+  start = each("", "14/01/2016 09:00 - créé\n")
+  first = "{start}13/03/2024 09:00 - Awa: un\n13/03/2024 10:00 - Awa: deux"
+  second = "{start}13/03/2024 10:00 - Ibou: trois\n13/03/2024 11:00 - Awa: quatre"
+  expect merged([first, second]).ends_with("un|deux|trois|quatre")
+  expect merged([second, first]).ends_with("un|deux|trois|quatre")
+}
+
 // The first message, and others that differ from it in just one thing.
 const variations: List<Text> = [
   "13/03/2024 10:00 - Awa: waaw",
