@@ -53,6 +53,7 @@ fn header(phone: Phone, at: Moment) -> Text {
   clock = time.time_of_day(at)
   (day, month, minute) = (date.day.zero_pad(2), date.month.zero_pad(2), clock.minute.zero_pad(2))
   (hour, half_hour, is_am) = (clock.hour.zero_pad(2), (clock.hour + 11) % 12 + 1, clock.hour < 12)
+  second = clock.second.zero_pad(2)
   short = "{date.month}/{date.day}/{date.year % 100}"
   half = if is_am { "AM" } else { "PM" }
   wolof_half = if is_am { "Sub" } else { "Ngo" }
@@ -61,8 +62,8 @@ fn header(phone: Phone, at: Moment) -> Text {
     :american => "{short}, {half_hour}:{minute}\u{202f}{half} - "
     :wolof => "{day}-{month}-{date.year}, {half_hour}:{minute} {wolof_half} - "
     :canadian => "{date.year}-{month}-{day} {hour} h {minute} - "
-    :french_iphone => "[{day}/{month}/{date.year} {hour}:{minute}:00] "
-    :american_iphone => "[{short}, {half_hour}:{minute}:00 {half}] "
+    :french_iphone => "[{day}/{month}/{date.year} {hour}:{minute}:{second}] "
+    :american_iphone => "[{short}, {half_hour}:{minute}:{second} {half}] "
   }
 }
 
@@ -268,6 +269,33 @@ test "a chat that was saved several times is put together with each message once
 
   expect heard(conversations.merge("Famille", group).messages)
     == said.filter(one => savings.any(saving => saving.has(said, one)))
+}
+
+// An export that has some messages from before the last export, and then new ones on either side
+// of an hour's silence.
+data Window { phone: Phone, new: Count, overlap: Count }
+
+test "overlapping exports are put together in the chat's order, wherever they're cut" (
+  day: DayOfYear,
+  windows: [Window; 3],
+  seed: u64,
+) {
+  var rng = random.new(seed), said = List<Said>(), group = List<exports.Export>()
+  var at = start_on(day)
+  for window in windows {
+    start = max(said.size - window.overlap, 0)
+    for number in 0..2 * window.new {
+      at += if number == window.new { 1h } else { 1s * [0, 0, 10, 25, -60][rng.below(5)] }
+      said.push(Said { at, sender: "Awa", text: "message {said.size}" })
+    }
+
+    export = exports.read("chat.txt", exported(window.phone, said[start..]), window.phone.order)
+    group.push(export)
+  }
+
+  rng.shuffle(edit group)
+  expect conversations.merge("Famille", group).messages.map(message => message.text)
+    == said.map(one => one.text)
 }
 
 // Returns a message for each of some days in a row, in one month.
