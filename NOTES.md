@@ -49,6 +49,9 @@
   folders. Any other file is a conversation of its own, and a name that's taken gets -2, -3 and so on.
 - A message in two exports is kept once, as the export that starts earlier has it. A notice in two
   languages, or a message whose sender was renamed between exports, appears twice.
+- Each export's messages keep their order. Where only the time can place them among another
+  export's, and the minute is the same, the export that starts earlier, or else ends earlier, is
+  first.
 - If one of a conversation's exports can't be read or decided, its others are still saved.
 
 ### Saving

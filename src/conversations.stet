@@ -54,9 +54,9 @@ pub fn merge(title: Str, take group: List<Export>) -> Conversation {
     any export in old group { export.messages.has(message) }
   }
 
-  group.sort_by(export => export.reading.span().first)
+  group.sort_by(export => start_and_end(export.messages))
 
-  var messages = List<Message>(), places = List<Moment>()
+  var messages = List<Message>()
   for done, export in group {
     invariant every earlier in group[..done] { includes(messages, earlier.messages) }
     invariant every said: Said { has_no_extra(messages, group, said) }
@@ -64,16 +64,58 @@ pub fn merge(title: Str, take group: List<Export>) -> Conversation {
       any source in group { source.messages.has(message) }
     }
 
-    own_places = places_in_time(export.messages)
+    // A missing message goes just before the known one at its slot.
+    slots = slots_among(messages, export.messages)
     missing = positions_missing_from(messages, export.messages)
-    messages.append(missing.map(at => export.messages[at]))
-    places.append(missing.map(at => own_places[at]))
+    places = missing.map(at => slots[at]) + List.filled_by(messages.size, at => at)
+    messages = sorted_by_place(missing.map(at => export.messages[at]) + messages, places)
   }
 
-  Conversation { title, messages: sorted_by_place(messages, places) }
+  Conversation { title, messages }
 }
 
-fn sorted_by_place(messages: [Message], places: [Moment]) -> List<Message> {
+fn start_and_end(messages: [Message]) -> (Int, Moment) {
+  times = places_in_time(messages)
+  (minute_of(times[0]), times[times.size - 1])
+}
+
+// Returns, for each incoming message, how many of the known ones come before it. The messages that
+// both have keep it between its neighbors, and only then does its time count.
+fn slots_among(known: [Message], incoming: [Message]) -> List<Size> {
+  twins = twins_in(known, incoming)
+  known_times = places_in_time(known)
+  var slots: List<Size> = places_in_time(incoming).map(own => {
+    known_times.partition_point(other => minute_of(other) <= minute_of(own))
+  })
+
+  var latest = known.size
+  for at, twin in reverse twins {
+    if twin is some(position) { latest = min(latest, position) }
+    slots[at] = min(slots[at], latest)
+  }
+
+  var earliest: Size = 0
+  for at, twin in twins {
+    earliest = max(earliest, if twin is some(position) { position + 1 } else { slots[at] })
+    slots[at] = earliest
+  }
+
+  slots
+}
+
+// Returns, for each incoming message, the position of the known one that stands for it, if any.
+fn twins_in(known: [Message], incoming: [Message]) -> List<Size?> {
+  var unmatched = Map<Identity, List<Size>>()
+  for at, message in reverse known { unmatched.get_or_insert(identity(message), []).push(at) }
+  incoming.map(message => {
+    if edit unmatched.get(identity(message)) is some(positions) { positions.pop() } else { none }
+  })
+}
+
+// Some exports have no seconds, so those can't put one export's messages before another's.
+fn minute_of(moment: Moment) -> Int { moment.seconds().floor_div(60) }
+
+fn sorted_by_place(messages: [Message], places: [Size]) -> List<Message> {
   claim every said: Said { copies(result, said) == copies(messages, said) }
   claim every message in result { messages.has(message) }
 
@@ -131,8 +173,8 @@ pub fn positions_missing_from(known: [Message], incoming: [Message]) -> List<Siz
   missing
 }
 
-// Returns, for each message, the earliest time from there on. Sorting by that keeps an export's own
-// order, even where a message arrived late or has no time.
+// Returns, for each message, the earliest time from there on. Those never go back, even where
+// a message arrived late or has no time.
 fn places_in_time(messages: [Message]) -> List<Moment> {
   var places = List<Moment>()
   for _, message in reverse messages {
