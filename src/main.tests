@@ -278,6 +278,25 @@ test "a keepsake is safe even if its records were removed or damaged" with scena
   })
 }
 
+test "a keepsake is safe even if its records have lost their last line" with scenarios {
+  with_tool(() => {
+    write_file("awa.txt", march + april)
+    expect run_command("--out o awa.txt").exit_code == 0
+    before = saved("o/awa.html")
+    write_file("o/awa.jsonl", "{saved("o/awa.jsonl").cut('\n').0}\n")
+
+    write_file("awa.txt", march)
+    result = run_command("--out o awa.txt")
+    expect result.exit_code == 1 and result.stderr.contains("o/awa.html: not replaced")
+    expect saved("o/awa.html") == before
+
+    // With all of its messages, the records are mended.
+    write_file("awa.txt", march + april)
+    expect run_command("--out o awa.txt").exit_code == 0
+    expect saved("o/awa.jsonl").contains("Waaw") and saved("o/awa.html") == before
+  })
+}
+
 test "two runs at once don't overwrite each other's messages" with scenarios {
   with_tool(() => check_concurrent("--out o awa.txt", "--out o later/awa.txt"))
 }
