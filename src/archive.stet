@@ -53,11 +53,21 @@ spec fn are_records_of(file: [u8], messages: [Message]) -> Bool {
   lines.size == messages.size and every at, line in lines { json.means(line, messages[at]) }
 }
 
-// True if the records were read, and `messages` includes them all. If there are none, there mustn't
-// be a keepsake either, unless it's the very page that would replace it.
+// True if `messages` includes any records that there were. Those have to account for any keepsake,
+// unless it's the very page that would replace it.
 spec fn may_be_replaced(folder: Path, stem: Str, messages: [Message], page: [u8]) -> Bool {
-  was_included(records_path(folder, stem), messages)
-    or was_missing(records_path(folder, stem)) and was_missing_or(keepsake_path(folder, stem), page)
+  (records, old_page) = (records_path(folder, stem), keepsake_path(folder, stem))
+  (was_missing(records) or was_included(records, messages))
+    and (was_missing_or(old_page, page) or was_accounted_for(old_page, records))
+}
+
+// True if both files were read, and the keepsake has no more entries than its records would give.
+spec fn was_accounted_for(page_path: Path, path: Path) -> Bool {
+  any io.read(from, _) returned file {
+    from == path and decode(file) is some(saved) and any io.read(page_from, _) returned page {
+      page_from == page_path and keepsake.entries_on(page) <= keepsake.entries_for(saved)
+    }
+  }
 }
 
 spec fn was_included(path: Path, messages: [Message]) -> Bool {

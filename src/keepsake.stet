@@ -39,6 +39,16 @@ pub fn page(conversation: Conversation) -> Html {
   framed(top, entries(conversation.messages), bottom)
 }
 
+// Counts the entries on a saved page. A tag in a message is escaped, so it isn't counted.
+pub fn entries_on(markup: [u8]) -> Int { markup.utf8_lossy().count("<article ") }
+
+// Counts the entries that a page of these messages has.
+pub fn entries_for(messages: [Message]) -> Int { messages.count(message => has_entry(message)) }
+
+fn has_entry(message: Message) -> Bool {
+  not (message.kind == :preamble and is_invisible(message.text))
+}
+
 fn framed(top: Html, parts: [Html], bottom: Html) -> Html {
   claim result.text().contains(markup_of(parts))
 
@@ -70,7 +80,7 @@ fn entries(messages: [Message]) -> List<Html> {
 
   var found = List<Html>(), inks = Map<Text, Int>(), day: Date? = none
   for message in messages {
-    if message.kind == :preamble and is_invisible(message.text) {
+    if not has_entry(message) {
       found.push("")
       continue
     }

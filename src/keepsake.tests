@@ -109,5 +109,7 @@ test "every message reads back from the page, under its own day" (first: Sent, r
     expected.push(Seen { day: "{sent.day.heading}", time: "{clock[..5]}", sender, text })
   }
 
-  expect seen_on(page(Conversation { title: "Famille", messages }).text()) == expected
+  html = page(Conversation { title: "<article >", messages }).into_text()
+  expect seen_on(html) == expected
+  expect entries_on(html) == expected.size and entries_for(messages) == expected.size
 }
