@@ -58,5 +58,5 @@
 - Saved files are only replaced if the new records include all the old ones. So a conversation that
   was misread has to be redone as README.md says.
 - A keepsake is made afresh whenever its records are, so edit a copy. One whose records are missing
-  or damaged is left alone.
+  or damaged, or have lost lines, is left alone, unless the run would write the very same page.
 - A keepsake's headings, and the reports, are in English.

@@ -132,8 +132,8 @@ a paste stays in the message that it was pasted into, or that a typed date stays
 - The only files that are written are a conversation's records, with one line that reads back as
   each record, and its keepsake.
 - They're only written if the new records include every one that was read from the old file, as many
-  times. If there's no old file, any keepsake that's there has to be the very one being written. A
-  file that has lost whole lines can't be told from one that never had them.
+  times. A keepsake that's there has to be the very one being written, or have no more entries than
+  those old records would give. Counting its entries is only tested, and their text isn't compared.
 - The command only says that a saved file has records that the exports lack if it has.
 - It only exits with 0 if all the exports that it read were saved.
 

@@ -93,13 +93,19 @@ fn check_nothing_is_lost(folder: Path, stem: Str, messages: [Message], page: Str
   // It only says that messages would be lost if some would.
   claim if fails Refusal.would_lose(_) { not was_included(records_path(folder, stem), messages) }
 
+  var entries: Int? = none
   if read_if_there(records_path(folder, stem)) is some(records) {
     saved = decode(records) else fail Refusal.not_ours(records_name(stem))
     lost = conversations.positions_missing_from(messages, saved)
     if not lost.is_empty() { fail Refusal.would_lose(lost.size) }
-  } else if read_if_there(keepsake_path(folder, stem)) is some(old_page) {
-    if old_page != page.bytes { fail Refusal.not_ours(keepsake_name(stem)) }
+    entries = keepsake.entries_for(saved)
   }
+
+  // If the records are gone or have lost lines, the keepsake may be the only copy. It can also have
+  // fewer entries than they do, if a save was interrupted.
+  old_page = read_if_there(keepsake_path(folder, stem)) else return
+  is_accounted_for = entries is some(count) and keepsake.entries_on(old_page) <= count
+  if not is_accounted_for and old_page != page.bytes { fail Refusal.not_ours(keepsake_name(stem)) }
 }
 
 fn read_if_there(path: Path) -> List<u8>? {
