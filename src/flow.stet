@@ -122,7 +122,13 @@ fn Search.advance(edit self, at: Size) {
   before = Line.of(@lines[at - 1])
   prove line.is_at(@lines, at) and before.is_at(@lines, at - 1)
 
-  var routes = @routes.filter_map(route => @with_text(route, at, line, before))
+  var routes = List<Route>()
+  for route in @routes {
+    invariant every longer in routes { longer.is_sound(@lines, @orders, @trail, at + 1) }
+
+    routes.push(@with_text(route, at, line, before) else continue)
+  }
+
   for order in @orders {
     invariant every route in routes { route.is_sound(@lines, @orders, @trail, at + 1) }
 
@@ -264,9 +270,8 @@ fn Search.with_text(self, route: Route, at: Size, line: Line, before: Line) -> R
     cost = min(cost, continuing_cost(line, before, last.header.order, route, is_ahead))
   }
 
-  // Messages were late in the chat that was pasted too, so that's no more surprising here.
-  if not is_first_inside and not is_ahead and line.is_late_after(before, last) {
-    cost = min(cost, late_delivery + continuing_cost(line, before, last.header.order, route, false))
+  if not is_first_inside and not is_ahead {
+    cost = min(cost, late_in_paste_cost(line, before, last.header.order) else cost)
   }
 
   if line.candidate.is_repeat and not follows_on { cost = min(cost, pasting_a_repeat) }
@@ -349,6 +354,15 @@ fn continuing_cost(line: Line, before: Line, order: Order, route: Route, is_ahea
   distance + if route.is_ahead { another_newer_line } else { not_being_older }
 }
 
+// Returns the cost of taking a line as a late message of the pasted chat, if it can be one. That's
+// no more surprising in a paste than among the headers, so lateness favors neither.
+fn late_in_paste_cost(line: Line, before: Line, order: Order) -> Int? {
+  (minute, minute_before) = (line.nearest_minute(order), before.nearest_minute(order))
+  if line.candidate.stamp.style != before.candidate.stamp.style { return none }
+  if not (0 < minute_before - minute <= max_lateness_minutes) { return none }
+  late_delivery + another_older_line + silence(minute, minute_before)
+}
+
 // In a chat, a silence of twice the length is about half as likely.
 fn silence(minute: Int, other: Int) -> Int { halving * (minute - other).abs().bit_width() }
 
@@ -388,9 +402,4 @@ fn Line.runs_on_from(self, before: Line, last: Step) -> Bool {
   @candidate.stamp.style == before.candidate.stamp.style
     and minute >= minute_before
     and not (minute_before < last.minute <= minute)
-}
-
-fn Line.is_late_after(self, before: Line, last: Step) -> Bool {
-  lateness = before.nearest_minute(last.header.order) - @nearest_minute(last.header.order)
-  @candidate.stamp.style == before.candidate.stamp.style and 0 < lateness <= max_lateness_minutes
 }
