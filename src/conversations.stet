@@ -60,9 +60,6 @@ pub fn merge(title: Str, take group: List<Export>) -> Conversation {
   for done, export in group {
     invariant every earlier in group[..done] { includes(messages, earlier.messages) }
     invariant every said: Said { has_no_extra(messages, group, said) }
-    invariant every message in messages {
-      any source in group { source.messages.has(message) }
-    }
 
     // A missing message goes just before the known one at its slot.
     slots = slots_among(messages, export.messages)

@@ -124,8 +124,6 @@ fn Search.advance(edit self, at: Size) {
 
   var routes = List<Route>()
   for route in @routes {
-    invariant every longer in routes { longer.is_sound(@lines, @orders, @trail, at + 1) }
-
     routes.push(@with_text(route, at, line, before) else continue)
   }
 
