@@ -11,7 +11,16 @@
   soon. Which of the two does the family do more often?
 - Should two messages that differ only in their seconds be the same? They are today, since some
   exports have no seconds. So if an iPhone's chat is saved and cleared between two "waaw"s from one
-  sender in one minute, only one is kept.
+  sender in one minute, only one is kept, and a later run may replace the saved one with the other.
+  The same goes for two photos, or a photo and a voice note.
+- Should what the phone writes into a message be matched across languages? Only the usual media
+  placeholders are. So "This message was deleted", an edited message, "(file attached)" and an
+  iPhone's "GIF omitted" each appear twice if two exports in different languages have them.
+- Does the phone ever write times like "9:00 du matin"? They aren't recognized. Such an export is
+  refused, unless it has a pasted line in a known style: then it's saved with that as its header.
+- Does any contact's name have a lone quotation mark, or end in a number such as "(2)"? The first
+  one's messages are taken for notices, which hold no paste. The second's chat is merged with that
+  of the name without the number.
 
 ## Rules that must always hold
 1. Nothing that we wrote is lost or changed: every accent, emoji and line break is kept.

@@ -42,8 +42,9 @@ An export doesn't mark what was pasted, so the rule has limits:
 - A late message can be taken for more of a paste, if it comes straight after one from the last few
   hours of another chat, or after a message whose text begins with a pasted header.
 - When the time goes back by more than five minutes, either a future date was typed or an older
-  message was pasted. The likelier reading wins, and it can be the wrong one. The same goes for a
-  line in another style.
+  message was pasted. The likelier reading wins, and it can be the wrong one, above all for a date
+  that's only a day or two ahead, or a recent paste of hundreds of lines. The same goes for a line
+  in another style.
 - A notice holds no pasted text. So if the line after one looks like a header in the export's own
   style, it is one, however old it is, and even if it's a repeat.
 
@@ -96,8 +97,8 @@ in LF or CR LF, aren't compared.
 - Every line in which a timestamp is recognized is considered.
 - Except after a notice, a header is never more than five minutes older than the one before it, and
   is never an older repeat.
-- After a notice, the next line with a timestamp in the export's own style and order is a header,
-  unless a line in another style comes between them.
+- After a notice, the next line with a timestamp is a header if it's in the export's own style and
+  order.
 - A line that fits the rule above is only kept as text if:
   - it's later than the header before it, and the next header is more than five minutes before it;
   - it's a repeat that's later than every header so far; or
@@ -143,9 +144,9 @@ a paste stays in the message that it was pasted into, or that a typed date stays
   lines `pasted_lines` and the report list.
 - The choice among readings and orders. Generated chats in six phone styles are compared with what
   was said. They have notices, repeats, late messages, quotations, old and recent pastes, and typed
-  future dates. A paste from the chat's last silence is only drawn with a reply within minutes, and
-  so is a typed date, which is also a week or more after the chat. Other cases can be misread, as
-  NOTES.md says.
+  future dates. A paste from the chat's own days is only drawn with up to 40 lines, and with a reply
+  within minutes unless its sender says more. A typed date is drawn with a reply within two hours,
+  and no message in the day after the event. Other cases can be misread, as NOTES.md says.
 - That the search always ends on a reading. It checks that on every line, and would crash otherwise.
 - Reading the options and the files that they name, which exports are one conversation, and what its
   files are called.
