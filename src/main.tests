@@ -205,6 +205,53 @@ test "saved messages are only replaced by exports that still have them" with sce
   })
 }
 
+const waaw_at_05 = "[13/03/2024 10:00:05] Awa: waaw\n"
+const waaw_at_50 = "[13/03/2024 10:00:50] Awa: waaw\n"
+const waaw_without_seconds = "13/03/2024 10:00 - Awa: waaw\n"
+
+// Runs the command on these exports of the chat with Awa.
+fn run_on(texts: [Str]) -> CommandResult {
+  var arguments = "--out o"
+  for at, text in texts {
+    write_file("{at}/WhatsApp Chat with Awa.txt", text)
+    arguments.add(" '{at}/WhatsApp Chat with Awa.txt'")
+  }
+
+  run_command(arguments)
+}
+
+fn check_saves(texts: [Str], records: Int) {
+  result = run_on(texts)
+  count = records.with_noun("record", "records")
+  expect result.exit_code == 0
+  expect result.stdout.ends_with("\nsaved {count} in o/Awa.jsonl, and o/Awa.html\n")
+}
+
+fn check_would_lose(texts: [Str]) {
+  before = (saved("o/Awa.jsonl"), saved("o/Awa.html"))
+  result = run_on(texts)
+  expect result.exit_code == 1 and result.stderr.contains("that these exports lack")
+  expect (saved("o/Awa.jsonl"), saved("o/Awa.html")) == before
+}
+
+test "a message isn't replaced by one from another second, and all the exports give both"
+    with scenarios {
+  with_tool(() => {
+    check_saves([waaw_at_05], 1)
+    check_would_lose([waaw_at_50])
+    check_saves([waaw_without_seconds, waaw_at_50, waaw_at_05], 2)
+  })
+}
+
+test "an export without seconds doesn't let one second's message replace another's" with scenarios {
+  with_tool(() => {
+    check_saves([waaw_at_05], 1)
+    check_would_lose([waaw_without_seconds, waaw_at_50])
+    check_saves([waaw_without_seconds], 1)
+    check_would_lose([waaw_at_50])
+  })
+}
+
 // An export that says "waaw" this many times in one minute, and then has a photo or doesn't.
 data Sitting { is_french: Bool, waaws: Waaws, has_photo: Bool }
 type Waaws = Int where 1 <= it <= 3
