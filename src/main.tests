@@ -252,6 +252,69 @@ test "an export without seconds doesn't let one second's message replace another
   })
 }
 
+// Awa sent the same thing at each of these seconds of one minute.
+const seconds_sent: [Int; 4] = [0, 5, 5, 50]
+
+// An export that has some of those messages, with a bit for each.
+data Glimpse { messages: SomeSent, has_seconds: Bool }
+type SomeSent = Int where 1 <= it <= 15
+type Glimpses = List<Glimpse> where 1 <= it.size <= 3
+type GlimpseRuns = List<Glimpses> where it.size <= 4
+
+fn seconds_of(messages: Int) -> List<Int> {
+  [0, 1, 2, 3].filter(at => ((messages >> at) & 1) == 1).map(at => seconds_sent[at])
+}
+
+fn Glimpse.text(self, is_photo: Bool) -> Text {
+  (iphone, android) = if is_photo {
+    ("\u{200e}image omitted", "<Médias omis>")
+  } else {
+    ("waaw", "waaw")
+  }
+
+  lines = seconds_of(@messages).map(second => {
+    if @has_seconds {
+      "[3/13/24, 10:00:{second.zero_pad(2)} AM] Awa: {iphone}\n"
+    } else {
+      "13/03/2024 10:00 - Awa: {android}\n"
+    }
+  })
+
+  lines.join("")
+}
+
+// True if the export could have come from a chat with messages at just these seconds.
+fn Glimpse.fits(self, chat: [Int]) -> Bool {
+  own = seconds_of(@messages)
+  if not @has_seconds { return own.size <= chat.size }
+  own.all(second => own.count(other => other == second) <= chat.count(other => other == second))
+}
+
+// Tries every chat, and returns the size of the shortest that all these exports could be from.
+fn fewest_messages(glimpses: [Glimpse]) -> Int {
+  chats = List.filled_by(16, messages => seconds_of(messages))
+  chats.filter(chat => glimpses.all(one => one.fits(chat))).map(chat => chat.size).min()
+    else panic("they all fit the whole chat")
+}
+
+test "every run saves as many messages as its exports show, unless earlier runs showed more" (
+  runs: GlimpseRuns,
+  is_photo: Bool,
+) with scenarios {
+  with_tool(() => {
+    var accepted = List<Glimpse>()
+    for glimpses in runs {
+      texts = glimpses.map(one => one.text(is_photo))
+      if fewest_messages(accepted + glimpses) > fewest_messages(glimpses) {
+        check_would_lose(texts.map(text => text[..]))
+      } else {
+        check_saves(texts.map(text => text[..]), fewest_messages(glimpses))
+        accepted.extend(glimpses)
+      }
+    }
+  })
+}
+
 // An export that says "waaw" this many times in one minute, and then has a photo or doesn't.
 data Sitting { is_french: Bool, waaws: Waaws, has_photo: Bool }
 type Waaws = Int where 1 <= it <= 3
