@@ -9,10 +9,6 @@
   chat's own days can become text of an earlier message, along with those between them. That's
   mostly if the paste has hundreds of lines, or if its sender wrote nothing else and nobody replies
   soon. Which of the two does the family do more often?
-- Should two messages that differ only in their seconds be the same? They are today, since some
-  exports have no seconds. So if an iPhone's chat is saved and cleared between two "waaw"s from one
-  sender in one minute, only one is kept, and a later run may replace the saved one with the other.
-  The same goes for two photos, or a photo and a voice note.
 - Should what the phone writes into a message be matched across languages? Only the usual media
   placeholders are. So "This message was deleted", an edited message, "(file attached)" and an
   iPhone's "GIF omitted" each appear twice if two exports in different languages have them.
@@ -33,6 +29,8 @@
 6. Running the command again never costs us a message that it had already saved.
 7. A message that arrives up to five minutes late never turns the messages around it into pasted
    text, however often someone sent the same thing in a minute.
+8. Two messages that the exports show to be different are never saved as one, and a rerun never
+   replaces one with the other.
 
 ## Other rules
 
@@ -58,6 +56,9 @@
   folders. Any other file is a conversation of its own, and a name that's taken gets -2, -3 and so on.
 - A message in two exports is kept once, as the export that starts earlier has it. A notice in two
   languages, or a message whose sender was renamed between exports, appears twice.
+- If two headers both give seconds, and those differ, they're two messages. One without seconds
+  stands for any one like it in that minute, but only one. Once it has, in merging or in replacing
+  a saved record, it keeps that one's second for later runs.
 - Each export's messages keep their order. Where only the time can place them among another
   export's, and the minute is the same, the export that starts earlier, or else ends earlier, is
   first.

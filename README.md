@@ -76,12 +76,13 @@ Each line of `NAME.jsonl` is one JSON object.
 | `export`, `line` | Where it came from |
 | `pasted_lines` | The export's lines in this text that look like headers |
 | `header`, `ending` | What the export has before and after the text |
+| `matched_second` | Only there if the header has no seconds, and another export gave them |
 
 ## What's proved
 
-The proofs are about runs that don't crash. Two messages count as *the same* if they have the same
-date, minute, kind, sender and text, or for media the same caption. Seconds, and whether a line ends
-in LF or CR LF, aren't compared.
+The proofs are about runs that don't crash. Two messages count as *alike* if they have the same
+date, minute, kind, sender and text, or for media the same caption. Whether a line ends in LF or
+CR LF isn't compared.
 
 **Records**
 
@@ -123,8 +124,11 @@ a paste stays in the message that it was pasted into, or that a typed date stays
 
 **Merging and the keepsake**
 
-- A conversation has each message as many times as the export that has it most often, and each of
-  its records is one of an export's, unchanged. Their order is only tested.
+- Of messages that are alike, a conversation has as many at each second as the export that has the
+  most there, and in all at least as many as any export. It only has more than every export if
+  their seconds call for that many.
+- Each of its records is one of an export's, unchanged but for `matched_second`. Their order is only
+  tested.
 - The keepsake has an entry for each record, in order, with its whole text and its sender, escaped
   for HTML. Only a blank preamble is left out. The days and times that it shows are only tested.
 
@@ -133,15 +137,16 @@ a paste stays in the message that it was pasted into, or that a typed date stays
 - The only files that are written are a conversation's records, with one line that reads back as
   each record, and its keepsake.
 - They're only written if the new records include every one that was read from the old file, as many
-  times. A keepsake that's there has to be the very one being written, or have no more entries than
-  those old records would give. Counting its entries is only tested, and their text isn't compared.
+  times, and with each second that was known.
+- A keepsake that's there has to be the very one being written, or have no more entries than those
+  old records would give. Counting its entries is only tested, and their text isn't compared.
 - The command only says that a saved file has records that the exports lack if it has.
 - It only exits with 0 if all the exports that it read were saved.
 
 ## What's only tested
 
-- Recognizing timestamps, notices, media and a message that begins with a pasted header, and which
-  lines `pasted_lines` and the report list.
+- Recognizing timestamps and their seconds, notices, media and a message that begins with a pasted header,
+  and which lines `pasted_lines` and the report list.
 - The choice among readings and orders. Generated chats in six phone styles are compared with what
   was said. They have notices, repeats, late messages, quotations, old and recent pastes, and typed
   future dates. A paste from the chat's own days is only drawn with up to 40 lines, and with a reply

@@ -21,14 +21,15 @@ pub fn save(folder: Path, stem: Str, conversation: Conversation) fails Refusal |
 
   // Nothing is written until the check has passed.
   claim before io.save(_, _, _) { check_nothing_is_lost returned _ }
-  claim before io.save(_, _, _) {
-    may_be_replaced(folder, stem, conversation.messages, keepsake.page(conversation).text())
-  }
 
-  // All that's written is this conversation's two files.
+  // All that's written is this conversation's two files, with the records that passed.
   claim before io.save(path, contents, _) {
-    path == records_path(folder, stem) and are_records_of(contents, conversation.messages)
-      or path == keepsake_path(folder, stem) and contents == keepsake.page(conversation).text()
+    any check_nothing_is_lost(_, _, _, _) returned records {
+      conversations.are_records_for(records, conversation.messages)
+        and may_be_replaced(folder, stem, records, keepsake.page(conversation).text())
+        and (path == records_path(folder, stem) and are_records_of(contents, records)
+          or path == keepsake_path(folder, stem) and contents == keepsake.page(conversation).text())
+    }
   }
 
   // Unless it fails, both are.
@@ -40,10 +41,10 @@ pub fn save(folder: Path, stem: Str, conversation: Conversation) fails Refusal |
   page = keepsake.page(conversation).into_text()
   io.make_folders(folder)
   _lock = io.lock("{folder}/")  // Another run mustn't save between the check and the writes.
-  check_nothing_is_lost(folder, stem, conversation.messages, page)
+  records = check_nothing_is_lost(folder, stem, conversation.messages, page)
 
   // The records go first, since they're what lets a later run replace the keepsake.
-  io.save(records_path(folder, stem), encode(conversation.messages))
+  io.save(records_path(folder, stem), encode(records))
   io.save(keepsake_path(folder, stem), page)
 }
 
@@ -76,6 +77,12 @@ spec fn was_included(path: Path, messages: [Message]) -> Bool {
   }
 }
 
+spec fn had_more_than(path: Path, messages: [Message]) -> Bool {
+  any io.read(from, _) returned file {
+    from == path and decode(file) is some(saved) and conversations.lacks_some(messages, saved)
+  }
+}
+
 spec fn was_missing(path: Path) -> Bool {
   any io.read(from, _) failed error { from == path and error.reason is :missing }
 }
@@ -87,25 +94,29 @@ spec fn was_missing_or(path: Path, contents: [u8]) -> Bool {
 fn records_path(folder: Path, stem: Str) -> Path { "{folder}/{records_name(stem)}" }
 fn keepsake_path(folder: Path, stem: Str) -> Path { "{folder}/{keepsake_name(stem)}" }
 
-fn check_nothing_is_lost(folder: Path, stem: Str, messages: [Message], page: Str) {
-  claim if succeeds { may_be_replaced(folder, stem, messages, page) }
+// Returns the records to save, which are these messages with any seconds that the saved ones give.
+fn check_nothing_is_lost(folder: Path, stem: Str, messages: [Message], page: Str) -> List<Message> {
+  claim if succeeds { conversations.are_records_for(result, messages) }
+  claim if succeeds { may_be_replaced(folder, stem, result, page) }
 
   // It only says that messages would be lost if some would.
-  claim if fails Refusal.would_lose(_) { not was_included(records_path(folder, stem), messages) }
+  claim if fails Refusal.would_lose(_) { had_more_than(records_path(folder, stem), messages) }
 
-  var entries: Int? = none
-  if read_if_there(records_path(folder, stem)) is some(records) {
-    saved = decode(records) else fail Refusal.not_ours(records_name(stem))
-    lost = conversations.positions_missing_from(messages, saved)
-    if not lost.is_empty() { fail Refusal.would_lose(lost.size) }
+  var saved = List<Message>(), entries: Int? = none
+  if read_if_there(records_path(folder, stem)) is some(file) {
+    saved = decode(file) else fail Refusal.not_ours(records_name(stem))
     entries = keepsake.entries_for(saved)
   }
 
+  (records, lost) = conversations.replacing(saved, messages)
+  if lost > 0 { fail Refusal.would_lose(lost) }
+
   // If the records are gone or have lost lines, the keepsake may be the only copy. It can also have
   // fewer entries than they do, if a save was interrupted.
-  old_page = read_if_there(keepsake_path(folder, stem)) else return
+  old_page = read_if_there(keepsake_path(folder, stem)) else return records
   is_accounted_for = entries is some(count) and keepsake.entries_on(old_page) <= count
   if not is_accounted_for and old_page != page.bytes { fail Refusal.not_ours(keepsake_name(stem)) }
+  records
 }
 
 fn read_if_there(path: Path) -> List<u8>? {

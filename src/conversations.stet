@@ -1,15 +1,32 @@
 // Puts the exports of one chat together. A chat that was saved twice before it was cleared has
 // messages in both exports, perhaps in different languages, and those are kept once.
-import time { Date }
+import time { Date, MinuteOrSecond }
 import ./contents { Kind }
 import ./exports { Export, Message }
+
+part proofs/conversations
 
 pub data Conversation { title: Text, messages: List<Message> }
 
 // What stays the same about a message, however the phone exports it. Some exports have no seconds.
-data Identity { date: Date?, minute: Int?, kind: Kind, sender: Text?, text: Text }
+data Identity {
+  date: Date?,
+  minute: Int?,
+  second: MinuteOrSecond?,
+  kind: Kind,
+  sender: Text?,
+  text: Text,
+}
 
-// The same for the claims, which mustn't take `identity`'s word for it.
+// A message that's being compared with others. Its identity may gain a second from one of them.
+type Entry { message: read Message, identity: Identity }
+  claim @identity.said() == said_in(@message)
+  claim @identity.second is not none or @message.second() is none
+
+// The seconds of some messages, last first, under the identities that they would have without them.
+type Seconds = Map<Identity, List<MinuteOrSecond>>
+
+// An identity without its second, for the claims, which mustn't take `identity`'s word for it.
 pub spec data Said { date: Date?, minute: Int?, kind: Kind, sender: Text?, words: List<u8> }
 
 pub spec fn said_in(message: Message) -> Said {
@@ -28,14 +45,53 @@ pub spec fn copies(messages: [Message], said: Said) -> Int {
   messages.count(message => said_in(message) == said)
 }
 
-// True if `whole` has each of these messages at least as many times.
-pub spec fn includes(whole: [Message], messages: [Message]) -> Bool {
-  every said: Said { copies(messages, said) <= copies(whole, said) }
+pub spec fn copies_at(messages: [Message], said: Said, second: Int?) -> Int {
+  messages.count(message => said_in(message) == said and message.second() == second)
 }
 
+// True if `whole` has each of these messages at least as many times, and at each second that's
+// known for it.
+pub spec fn includes(whole: [Message], messages: [Message]) -> Bool {
+  (every said: Said { copies(messages, said) <= copies(whole, said) }) and every said: Said {
+    every second: Int {
+      copies_at(messages, said, second) <= copies_at(whole, said, second)
+    }
+  }
+}
+
+// True if `messages` has too few of some message to stand for the saved ones: fewer than were
+// saved, or fewer than the seconds of the two lists tell apart.
+pub spec fn lacks_some(messages: [Message], saved: [Message]) -> Bool {
+  any said: Said {
+    copies(messages, said) < copies(saved, said)
+      or copies(messages, said) < range_list(0, 60).sum(second => {
+        max(copies_at(messages, said, second), copies_at(saved, said, second))
+      })
+  }
+}
+
+// True if no second has more copies than in some export. There are only more in all than in any one
+// export if each of them has its second.
 spec fn has_no_extra(messages: [Message], group: [Export], said: Said) -> Bool {
-  copies(messages, said) == 0
-    or any export in group { copies(export.messages, said) == copies(messages, said) }
+  (every second: Int {
+    copies_at(messages, said, second) == 0 or any export in group {
+      copies_at(export.messages, said, second) == copies_at(messages, said, second)
+    }
+  })
+    and (copies_at(messages, said, none) == 0
+      or any export in group { copies(export.messages, said) == copies(messages, said) })
+}
+
+// True if the record is this message, unchanged but for a second that it may have been given.
+spec fn is_record_for(record: Message, message: Message) -> Bool {
+  record == Message { ..message, matched_second: record.matched_second }
+}
+
+// True if there's a record for each of these messages, in order, and no second has been dropped.
+pub spec fn are_records_for(records: [Message], messages: [Message]) -> Bool {
+  records.size == messages.size
+    and (every at, message in messages { is_record_for(records[at], message) })
+    and includes(records, messages)
 }
 
 spec fn Identity.said(self) -> Said {
@@ -46,42 +102,165 @@ pub fn merge(title: Str, take group: List<Export>) -> Conversation {
   // No export loses a message, however often it was said.
   claim every export in old group { includes(result.messages, export.messages) }
 
-  // An overlap is kept once: a message is there no more often than in one of the exports.
+  // An overlap is kept once.
   claim every said: Said { has_no_extra(result.messages, old group, said) }
 
-  // Each record is one of an export's, unchanged.
-  claim every message in result.messages {
-    any export in old group { export.messages.has(message) }
+  // Each record is one of an export's.
+  claim every record in result.messages {
+    any export in old group {
+      any message in export.messages { is_record_for(record, message) }
+    }
   }
 
   group.sort_by(export => start_and_end(export.messages))
 
-  var messages = List<Message>()
+  var entries = List<Entry>()
   for done, export in group {
-    invariant every earlier in group[..done] { includes(messages, earlier.messages) }
-    invariant every said: Said { has_no_extra(messages, group, said) }
+    invariant every earlier in group[..done] { holds(entries, earlier.messages) }
+    invariant every said: Said { is_no_more_than(entries, group, said) }
+    invariant every entry in entries {
+      any source in group { source.messages.has(entry.message) }
+    }
+
+    own = entries_of(export.messages)
+    spec before = entries
+    spec added = own
+    (known, incoming, missing) = compare(entries, own)
 
     // A missing message goes just before the known one at its slot.
-    slots = slots_among(messages, export.messages)
-    missing = positions_missing_from(messages, export.messages)
-    places = missing.map(at => slots[at]) + List.filled_by(messages.size, at => at)
-    messages = sorted_by_place(missing.map(at => export.messages[at]) + messages, places)
+    slots = slots_among(known, incoming)
+    places = missing.map(at => slots[at]) + List.filled_by(known.size, at => at)
+    entries = sorted_by_place(missing.map(at => incoming[at]) + known, places)
+    prove every said: Said { is_union(entries, before, added, said) }
+    proof one_more_export(entries, before, added, group, done)
   }
 
-  Conversation { title, messages }
+  Conversation { title, messages: records_of(entries) }
+}
+
+// Returns the records to save in place of `saved`, and how many of those they'd lose. They keep the
+// seconds of the ones that they stand for, or a later run could take them for other messages.
+pub fn replacing(saved: [Message], messages: [Message]) -> (List<Message>, Size) {
+  claim are_records_for(result.0, messages)
+  claim if result.1 == 0 { includes(result.0, saved) } else { lacks_some(messages, saved) }
+
+  (new, earlier) = (entries_of(messages), entries_of(saved))
+  spec given = (new, earlier)
+  (known, incoming, missing) = compare(new, earlier)
+  spec lost = missing.map(at => incoming[at])
+  prove if missing.size > 0 { lacks_some(messages, saved) } by {
+    shows_a_lack(messages, saved, given.0, given.1, known, lost, lost[0].identity.said())
+  }
+
+  (records_of(known), missing.size)
+}
+
+// Returns both lists with the seconds that they take from each other, and the positions of the
+// incoming messages that `known` then lacks.
+fn compare(
+  take known: List<Entry>,
+  take incoming: List<Entry>,
+) -> (List<Entry>, List<Entry>, List<Size>) {
+  claim have_same_messages(result.0, old known) and have_same_messages(result.1, old incoming)
+  claim every at in result.2 { at < result.1.size }
+  claim every said: Said { has_taken_seconds(result.0, old known, old incoming, said) }
+  claim every said: Said {
+    is_union(result.2.map(at => result.1[at]) + result.0, old known, old incoming, said)
+  }
+
+  timed_known = with_seconds_from(known, incoming)
+  timed_incoming = with_seconds_from(incoming, timed_known)
+  missing = positions_missing_from(timed_known, timed_incoming)
+  spec whole = missing.map(at => timed_incoming[at]) + timed_known
+  prove every said: Said { is_union(whole, old known, old incoming, said) } by {
+    gives_union(whole, old known, old incoming, timed_known, timed_incoming, said)
+  }
+
+  (timed_known, timed_incoming, missing)
+}
+
+// A message without seconds stands for any one like it in its minute, but only one. So this gives
+// it the second of one of `others` that nothing else stands for, while there are any.
+fn with_seconds_from(take entries: List<Entry>, others: [Entry]) -> List<Entry> {
+  from entries
+  claim have_same_messages(result, old entries)
+  claim every said: Said { has_taken_seconds(result, old entries, others, said) }
+
+  if entries.all(entry => entry.identity.second is not none) { return entries }
+  if others.all(other => other.identity.second is none) { return entries }
+
+  missing = positions_missing_from(entries, others).map(at => others[at])
+  var spare = seconds_by_identity(missing), timed = List<Entry>()
+  for at, entry in take entries {
+    invariant have_same_messages(timed, (old entries)[..at]) and are_keys_untimed(spare)
+    invariant every said: Said { tally(timed, said) == tally((old entries)[..at], said) }
+    invariant are_handed_out(missing, spare, timed, (old entries)[..at])
+    invariant every done in timed { number_left(spare, done.identity) == 0 }
+
+    timed.push(with_spare_second(entry, edit spare))
+  }
+
+  timed
+}
+
+fn seconds_by_identity(entries: [Entry]) -> Seconds {
+  claim are_keys_untimed(result) and are_seconds_of(result, entries)
+
+  var seconds = Map<Identity, List<MinuteOrSecond>>()
+  for at, entry in reverse entries {
+    invariant are_keys_untimed(seconds) and are_seconds_of(seconds, entries[at..])
+
+    second = entry.identity.second else continue
+    seconds.get_or_insert(Identity { ..entry.identity, second: none }, []).push(second)
+  }
+
+  seconds
+}
+
+fn with_spare_second(take entry: Entry, edit spare: Seconds) -> Entry {
+  proved require are_keys_untimed(spare)
+  claim are_keys_untimed(spare) and result.message == old entry.message
+  claim has_taken_one(result.identity, old entry.identity, spare, old spare)
+
+  if edit spare.get(entry.identity) is some(seconds) { entry.identity.second = seconds.pop() }
+  entry
+}
+
+fn entries_of(messages: [Message]) -> List<Entry> {
+  claim are_counted_alike(result, messages)
+  claim result.size == messages.size and every at, entry in result { entry.message == messages[at] }
+
+  messages.map(message => Entry { message, identity: identity(message) })
+}
+
+fn records_of(entries: [Entry]) -> List<Message> {
+  claim are_counted_alike(entries, result)
+  claim result.size == entries.size
+    and every at, entry in entries { is_record_for(result[at], entry.message) }
+
+  entries.map(entry => entry.record())
+}
+
+fn Entry.record(self) -> Message {
+  claim is_record_for(result, @message)
+  claim said_in(result) == @identity.said() and result.second() == @identity.second
+
+  if @identity.second == @message.second() { return @message }
+  Message { ..@message, matched_second: some(@identity.second) }
 }
 
 fn start_and_end(messages: [Message]) -> (Int, Moment) {
-  times = places_in_time(messages)
+  times = places_in_time(messages.map(message => moment_of(message)))
   (minute_of(times[0]), times[times.size - 1])
 }
 
 // Returns, for each incoming message, how many of the known ones come before it. The messages that
 // both have keep it between its neighbors, and only then does its time count.
-fn slots_among(known: [Message], incoming: [Message]) -> List<Size> {
+fn slots_among(known: [Entry], incoming: [Entry]) -> List<Size> {
   twins = twins_in(known, incoming)
-  known_times = places_in_time(known)
-  var slots: List<Size> = places_in_time(incoming).map(own => {
+  known_times = places_in_time(known.map(entry => moment_of(entry.message)))
+  times = places_in_time(incoming.map(entry => moment_of(entry.message)))
+  var slots: List<Size> = times.map(own => {
     known_times.partition_point(other => minute_of(other) <= minute_of(own))
   })
 
@@ -101,83 +280,95 @@ fn slots_among(known: [Message], incoming: [Message]) -> List<Size> {
 }
 
 // Returns, for each incoming message, the position of the known one that stands for it, if any.
-fn twins_in(known: [Message], incoming: [Message]) -> List<Size?> {
+fn twins_in(known: [Entry], incoming: [Entry]) -> List<Size?> {
   var unmatched = Map<Identity, List<Size>>()
-  for at, message in reverse known { unmatched.get_or_insert(identity(message), []).push(at) }
-  incoming.map(message => {
-    if edit unmatched.get(identity(message)) is some(positions) { positions.pop() } else { none }
+  for at, entry in reverse known { unmatched.get_or_insert(entry.identity, []).push(at) }
+  incoming.map(entry => {
+    if edit unmatched.get(entry.identity) is some(positions) { positions.pop() } else { none }
   })
 }
 
 // Some exports have no seconds, so those can't put one export's messages before another's.
 fn minute_of(moment: Moment) -> Int { moment.seconds().floor_div(60) }
 
-fn sorted_by_place(messages: [Message], places: [Size]) -> List<Message> {
-  claim every said: Said { copies(result, said) == copies(messages, said) }
-  claim every message in result { messages.has(message) }
+fn sorted_by_place(take entries: List<Entry>, places: [Size]) -> List<Entry> {
+  claim every said: Said { tally(result, said) == tally(old entries, said) }
+  claim every said: Said {
+    every second: Int? {
+      tally_at(result, said, second) == tally_at(old entries, said, second)
+    }
+  }
 
-  var positions = List.filled_by(messages.size, at => at)
-  positions.sort_by(at => places[at])
-  positions.map(at => messages[at])
+  claim every entry in result { (old entries).has(entry) }
+
+  var placed = List<(Size, Entry)>()
+  for at, entry in take entries {
+    invariant placed.map(pair => pair.1) == (old entries)[..at]
+
+    placed.push((places[at], entry))
+  }
+
+  placed.sort_by(pair => pair.0)
+  placed.map(pair => pair.1)
 }
 
 // Returns the positions of the incoming messages that `known` lacks. Each known message stands for
 // just one, since "waaw" can be said twice in a minute.
-pub fn positions_missing_from(known: [Message], incoming: [Message]) -> List<Size> {
+fn positions_missing_from(known: [Entry], incoming: [Entry]) -> List<Size> {
   claim every at in result { at < incoming.size }
 
   // A message is missing just as many times as `incoming` has more copies of it than `known`.
   claim every said: Said {
-    copies(result.map(at => incoming[at]), said)
-      == max(copies(incoming, said) - copies(known, said), 0)
+    every second: Int? {
+      tally_at(result.map(at => incoming[at]), said, second)
+        == max(tally_at(incoming, said, second) - tally_at(known, said, second), 0)
+    }
   }
 
-  claim result.is_empty() == includes(known, incoming)
-
   var unmatched = Map<Identity, Int>()
-  for at, message in known {
+  for at, entry in known {
     invariant every key: Identity {
-      (unmatched.get(key) else 0) == copies(known[..at], key.said())
+      (unmatched.get(key) else 0) == tally_at(known[..at], key.said(), key.second)
     }
 
-    unmatched.increment(identity(message))
+    unmatched.increment(entry.identity)
   }
 
   var missing = List<Size>()
-  for at, message in incoming {
+  for at, entry in incoming {
     invariant every done in missing { done < at }
     invariant every key: Identity {
-      (unmatched.get(key) else 0)
-        == max(copies(known, key.said()) - copies(incoming[..at], key.said()), 0)
+      (unmatched.get(key) else 0) == max(
+        tally_at(known, key.said(), key.second) - tally_at(incoming[..at], key.said(), key.second),
+        0,
+      )
     }
 
     invariant every said: Said {
-      copies(missing.map(done => incoming[done]), said)
-        == max(copies(incoming[..at], said) - copies(known, said), 0)
+      every second: Int? {
+        tally_at(missing.map(done => incoming[done]), said, second)
+          == max(tally_at(incoming[..at], said, second) - tally_at(known, said, second), 0)
+      }
     }
 
-    if edit unmatched.get(identity(message)) is some(count) and count > 0 {
+    if edit unmatched.get(entry.identity) is some(count) and count > 0 {
       count -= 1
     } else {
       missing.push(at)
     }
   }
 
-  prove if missing.size > 0 {
-    copies(missing.map(done => incoming[done]), said_in(incoming[missing[0]])) > 0
-  }
-
   missing
 }
 
-// Returns, for each message, the earliest time from there on. Those never go back, even where
+// Returns, for each message's time, the earliest from there on. Those never go back, even where
 // a message arrived late or has no time.
-fn places_in_time(messages: [Message]) -> List<Moment> {
+fn places_in_time(times: [Moment?]) -> List<Moment> {
   var places = List<Moment>()
-  for _, message in reverse messages {
+  for _, sent in reverse times {
     later = places.last()
-    place = if message.date is some(date) and message.time is some(clock) {
-      min(date.at(clock), later else date.at(clock))
+    place = if sent is some(own) {
+      min(own, later else own)
     } else {
       later else panic("a preamble comes before a header")
     }
@@ -188,14 +379,17 @@ fn places_in_time(messages: [Message]) -> List<Moment> {
   places.reversed()
 }
 
+fn moment_of(message: Message) -> Moment? { (try message.date).at(try message.time) }
+
 fn identity(message: Message) -> Identity {
-  claim result.said() == said_in(message)
+  claim result.said() == said_in(message) and result.second == message.second()
 
   // A media placeholder is in the phone's language, so only the caption after it is compared.
   words = if message.kind == :media { message.text.cut('\n').1 else "" } else { message.text[..] }
   Identity {
     date: message.date,
     minute: message.time.map(clock => clock.hour * 60 + clock.minute),
+    second: message.second(),
     kind: message.kind,
     sender: message.sender,
     text: words.replace("\r\n", "\n"),

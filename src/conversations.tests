@@ -31,7 +31,8 @@ test "messages that differ in sender, minute, text or caption are all kept" {
     "14/03/2024 13:00 - Awa: <Media omitted>\nla légende",
   )
   known = exports.read("a", french).messages
-  expect positions_missing_from(known, exports.read("b", other).messages) == [0]
+  expect positions_missing_from(entries_of(known), entries_of(exports.read("b", other).messages))
+    == [0]
 }
 
 test "an export's own order is kept, and another's messages fall into place" {
@@ -60,6 +61,13 @@ test "two exports that start on one day are put in order, whichever is given fir
   expect merged([second, first]).ends_with("un|deux|trois|quatre")
 }
 
+test "messages from different seconds are both kept, in order, whichever export is given first" {
+  first = "[13/03/2024 10:00:05] Awa: waaw\n[13/03/2024 10:00:20] Ibou: Tu viens ?"
+  second = "[13/03/2024 10:00:20] Ibou: Tu viens ?\n[13/03/2024 10:00:50] Awa: waaw"
+  expect merged([first, second]) == "waaw|Tu viens ?|waaw"
+  expect merged([second, first]) == "waaw|Tu viens ?|waaw"
+}
+
 // The first message, and others that differ from it in just one thing.
 const variations: List<Text> = [
   "13/03/2024 10:00 - Awa: waaw",
@@ -86,7 +94,7 @@ test "each known message stands for just one that's the same" (known: [u8], inco
   })
 
   expect positions_missing_from(
-    known_ones.map(n => messages[n]),
-    incoming_ones.map(n => messages[n]),
+    entries_of(known_ones.map(n => messages[n])),
+    entries_of(incoming_ones.map(n => messages[n])),
   ) == expected
 }

@@ -1,6 +1,6 @@
 // Cuts an export into uniform message records.
 import json { Json }
-import time { Date, TimeOfDay }
+import time { Date, MinuteOrSecond, TimeOfDay }
 import ./candidates { Candidate, without_ending }
 import ./contents { Kind }
 import ./header_rule
@@ -18,12 +18,24 @@ pub data Message {
   pasted_lines: List<Int> = [],  // The lines in its text that look like headers.
   header: Text,                  // What the export has before the text.
   ending: Text,                  // The line ending that it has after the text.
+
+  // The second that another export gave it, if its own header has none. The field is doubly
+  // optional so that other records leave it out, where they'd otherwise have a null.
+  matched_second: MinuteOrSecond?? = none,
 }
 
 // Later runs read saved records back, to check that none would be lost.
 pub Message is Json {
   writes_null = true
   is_saved = true
+}
+
+// Returns the second at which it was sent, or none if no export has given that. `time` can't tell,
+// since it has 00 for a header without seconds.
+pub fn Message.second(self) -> MinuteOrSecond? {
+  if @matched_second is some(second) { return second }
+  stamp = try stamps.read(@header)
+  if stamp.style.has_seconds { stamp.time.second } else { none }
 }
 
 pub data Export { name: Text, reading: Reading, messages: List<Message> }

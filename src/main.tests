@@ -252,6 +252,32 @@ test "an export without seconds doesn't let one second's message replace another
   })
 }
 
+test "a record without seconds is saved with those that another export gave it" with scenarios {
+  with_tool(() => {
+    check_saves([waaw_without_seconds, waaw_at_05], 1)
+    expect saved("o/Awa.jsonl")
+      == `{"date":"2024-03-13","time":"10:00:00","kind":"message","sender":"Awa","text":"waaw",`
+        + `"export":"0/WhatsApp Chat with Awa.txt","line":1,"pasted_lines":[],`
+        + `"header":"13/03/2024 10:00 - Awa: ","ending":"\n","matched_second":5}`
+        + "\n"
+  })
+}
+
+test "a record that an earlier version saved has the seconds of its header" with scenarios {
+  with_tool(() => {
+    check_saves([waaw_at_05], 1)
+    write_file(
+      "o/Awa.jsonl",
+      `{"date":"2024-03-13","time":"10:00:00","kind":"message","sender":"Awa","text":"waaw",`
+        + `"export":"_chat.txt","line":1,"pasted_lines":[],`
+        + `"header":"[13/03/2024 10:00:00] Awa: ","ending":"\n"}`
+        + "\n",
+    )
+    check_would_lose([waaw_at_05])
+    check_saves([waaw_at_05, "[13/03/2024 10:00:00] Awa: waaw\n"], 2)
+  })
+}
+
 // Awa sent the same thing at each of these seconds of one minute.
 const seconds_sent: [Int; 4] = [0, 5, 5, 50]
 
