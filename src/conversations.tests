@@ -98,3 +98,40 @@ test "each known message stands for just one that's the same" (known: [u8], inco
     entries_of(incoming_ones.map(n => messages[n])),
   ) == expected
 }
+
+test "a deleted, edited or attached message is kept once, in the words of one language" {
+  in_french = """
+    13/03/2024 09:00 - Awa: Ce message a été supprimé
+    13/03/2024 09:00 - Awa: Ce message a été supprimé
+    13/03/2024 09:01 - Awa: Je viens <Ce message a été modifié>
+    13/03/2024 09:02 - Maison: Vous avez supprimé ce message
+    13/03/2024 09:03 - Awa: IMG-20240313-WA0001.jpg (fichier joint)
+    Le baptême
+    13/03/2024 09:04 - Awa: IMG-20240313-WA0002.jpg (fichier joint)
+    """
+  in_english = """
+    3/13/24, 9:00 AM - Awa: This message was deleted
+    3/13/24, 9:00 AM - Awa: This message was deleted
+    3/13/24, 9:01 AM - Awa: Je viens <This message was edited>
+    3/13/24, 9:02 AM - Maison: You deleted this message
+    3/13/24, 9:03 AM - Awa: IMG-20240313-WA0001.jpg (file attached)
+    Le baptême
+    3/13/24, 9:04 AM - Awa: IMG-20240313-WA0003.jpg (file attached)
+    """
+  expect merged([in_french, in_english])
+    == "{merged([in_french])}|IMG-20240313-WA0003.jpg (file attached)"
+}
+
+test "an iPhone's deleted message and GIF are kept once, and its two photos stay two" {
+  in_french = """
+    [13/03/2024 09:00:10] Awa: \u{200e}Ce message a été supprimé.
+    \u{200e}[13/03/2024 09:01:20] Awa: \u{200e}GIF retiré
+    \u{200e}[13/03/2024 09:02:05] Awa: \u{200e}image absente
+    """
+  in_english = """
+    [3/13/24, 9:00:10 AM] Awa: \u{200e}This message was deleted.
+    \u{200e}[3/13/24, 9:01:20 AM] Awa: \u{200e}GIF omitted
+    \u{200e}[3/13/24, 9:02:40 AM] Awa: \u{200e}image omitted
+    """
+  expect merged([in_french, in_english]) == "{merged([in_french])}|\u{200e}image omitted"
+}
