@@ -298,6 +298,84 @@ test "overlapping exports are put together in the chat's order, wherever they're
     == said.map(one => one.text)
 }
 
+// The words that a phone writes into a message, in its own language.
+table Wording | french: Str                     | english: Str {
+  deleted     | "Ce message a été supprimé"     | "This message was deleted"
+  you_deleted | "Vous avez supprimé ce message" | "You deleted this message"
+  edited      | "<Ce message a été modifié>"    | "<This message was edited>"
+  attached    | "(fichier joint)"               | "(file attached)"
+  gif         | "GIF retiré"                    | "GIF omitted"
+}
+
+fn Phone.is_iphone(self) -> Bool { self is :french_iphone | :american_iphone }
+fn Phone.is_french(self) -> Bool { self is :french | :canadian | :french_iphone }
+
+fn Phone.mark(self) -> Str {
+  if @is_iphone() { "\u{200e}" } else { "" }
+}
+
+fn Phone.says(self, words: Wording) -> Str {
+  if @is_french() { words.french } else { words.english }
+}
+
+// Returns the texts of messages that are all different, as this phone writes them.
+fn different_texts(phone: Phone) -> List<Text> {
+  (mark, stop) = (phone.mark(), if phone.is_iphone() { "." } else { "" })
+  attached = phone.says(:attached)
+  photo = match phone {
+    :french_iphone => "\u{200e}image absente"
+    :american_iphone => "\u{200e}image omitted"
+    else => if phone.is_french() { "<Médias omis>" } else { "<Media omitted>" }
+  }
+
+  var texts: List<Text> = ["Je viens", "Je viens.", "IMG-1.jpg"]
+  for first_line in [
+    "{mark}IMG-1.jpg {attached}{stop}",
+    "{mark}IMG-2.jpg {attached}",
+    "Mon CV.pdf {attached}",
+    "\u{200e}{phone.says(:gif)}{stop}",
+    "{photo}",
+  ] {
+    texts.extend([first_line, "{first_line}\nLe baptême", "{first_line}\nLa Korité"])
+  }
+
+  // Inside a sentence, the words were typed, and no phone translates them.
+  for words in Wording.all {
+    for typed in [words.french, words.english] {
+      texts.extend(["Il y a {typed} ici", "{typed} hier", "IMG-1.jpg {typed} ?"])
+      if words != :edited {
+        texts.extend(["Regarde {typed}", "Regarde\nIMG-1.jpg {typed}"])
+      }
+    }
+  }
+
+  texts
+    + texts.map(text => "{text} {mark}{phone.says(:edited)}{stop}")
+    + [Wording.deleted, :you_deleted].map(words => "{mark}{phone.says(words)}{stop}")
+}
+
+// Reads an export of one message. An iPhone marks the line of an attachment.
+fn export_of(phone: Phone, text: Str) -> exports.Export {
+  is_attachment =
+    text.starts_with("\u{200e}") and not text.contains("deleted") and not text.contains("supprimé")
+  line = "{if is_attachment { phone.mark() } else { "" }}{header(phone, start_on(12))}Awa: {text}\n"
+  exports.read("chat.txt", line, phone.order)
+}
+
+test "any two phones' exports have a message once if it's the same, and twice if it isn't" {
+  phones = [Phone.french, :american, :french_iphone, :american_iphone]
+  (phone, other_phone) = (each(phones), each(phones))
+  firsts = different_texts(phone).map(text => export_of(phone, text))
+  seconds = different_texts(other_phone).map(text => export_of(other_phone, text))
+  for at, first in firsts {
+    for other_at, second in seconds {
+      expected = first.messages + if at == other_at { [] } else { second.messages }
+      expect conversations.merge("Awa", [first, second]).messages.map(one => (one.kind, one.text))
+        == expected.map(one => (one.kind, one.text))
+    }
+  }
+}
+
 // Returns a message for each of some days in a row, in one month.
 fn daily(month: Int, first_day: Int, last_day: Int) -> List<Said> {
   List.filled_by(last_day - first_day + 1, days => {
