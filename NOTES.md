@@ -9,9 +9,6 @@
   chat's own days can become text of an earlier message, along with those between them. That's
   mostly if the paste has hundreds of lines, or if its sender wrote nothing else and nobody replies
   soon. Which of the two does the family do more often?
-- Should what the phone writes into a message be matched across languages? Only the usual media
-  placeholders are. So "This message was deleted", an edited message, "(file attached)" and an
-  iPhone's "GIF omitted" each appear twice if two exports in different languages have them.
 - Does the phone ever write times like "9:00 du matin"? They aren't recognized. Such an export is
   refused, unless it has a pasted line in a known style: then it's saved with that as its header.
 - Does any contact's name have a lone quotation mark, or end in a number such as "(2)"? The first
@@ -31,6 +28,8 @@
    text, however often someone sent the same thing in a minute.
 8. Two messages that the exports show to be different are never saved as one, and a rerun never
    replaces one with the other.
+9. A message that overlapping French and English exports both have is saved once, in the words of
+   one of them.
 
 ## Other rules
 
@@ -54,8 +53,11 @@
   "Discussion WhatsApp avec X", "Chat de WhatsApp con X", or `_chat.txt` in "WhatsApp Chat - X"),
   with or without a copy number such as "(1)". So two chats with one name need separate runs and
   folders. Any other file is a conversation of its own, and a name that's taken gets -2, -3 and so on.
-- A message in two exports is kept once, as the export that starts earlier has it. A notice in two
-  languages, or a message whose sender was renamed between exports, appears twice.
+- A message in two exports is kept once, as the export that starts earlier has it. One whose sender
+  was renamed between exports appears twice.
+- Of the phone's words that README.md lists, those for a deleted message have to be its whole text.
+  Those for a file or a GIF have to make up its first line. A file's name has an extension, such as
+  ".jpg", and a GIF's words have the iPhone's mark.
 - If two headers both give seconds, and those differ, they're two messages. One without seconds
   stands for any one like it in that minute, but only one. Once it has, in merging or in replacing
   a saved record, it keeps that one's second for later runs.

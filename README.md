@@ -51,6 +51,24 @@ An export doesn't mark what was pasted, so the rule has limits:
 The report gives the lines that were kept as pasted text. Look at them if there are more than you
 expect.
 
+## Exports that overlap
+
+A message that's in several exports is saved once, untranslated, even if the phone's language was
+changed between them. These count as the same words, with an iPhone's marks and full stops too:
+
+| French | English | Where |
+|-|-|-|
+| `Ce message a été supprimé` | `This message was deleted` | The whole message |
+| `Vous avez supprimé ce message` | `You deleted this message` | The whole message |
+| `<Ce message a été modifié>` | `<This message was edited>` | At the end of a message |
+| `(fichier joint)` | `(file attached)` | After a file's name |
+| `GIF retiré` | `GIF omitted` | On an iPhone |
+
+So do the usual placeholders for media, such as `<Médias omis>` and `<Media omitted>`. All the rest
+has to agree, including a file's name, any caption, and the seconds if both headers give them.
+Inside a sentence these words are ordinary text. Messages in the phone's other languages, and
+notices, may still appear twice.
+
 ## Redoing a conversation
 
 If a saved conversation has real messages inside someone else's, or the wrong date order, running
@@ -82,7 +100,8 @@ Each line of `NAME.jsonl` is one JSON object.
 
 The proofs are about runs that don't crash. Two messages count as *alike* if they have the same
 date, minute, kind, sender and text, or for media the same caption. Whether a line ends in LF or
-CR LF isn't compared.
+CR LF isn't compared. Nor is the language of the phone's words in the table above, or the kind of a
+message that has them.
 
 **Records**
 
@@ -127,6 +146,8 @@ a paste stays in the message that it was pasted into, or that a typed date stays
 - Of messages that are alike, a conversation has as many at each second as the export that has the
   most there, and in all at least as many as any export. It only has more than every export if
   their seconds call for that many.
+- Only the words in that table, with a space, marks and a full stop, are set aside when texts are
+  compared. That they're found where the phone wrote them, and nowhere else, is only tested.
 - Each of its records is one of an export's, unchanged but for `matched_second`. Their order is only
   tested.
 - The keepsake has an entry for each record, in order, with its whole text and its sender, escaped

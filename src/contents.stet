@@ -26,7 +26,7 @@ const media_placeholders: List<Text> = [
 ]
 
 // An iPhone puts this mark before any text that it wrote itself.
-const own_text_mark = "\u{200e}"
+pub const own_text_mark = "\u{200e}"
 
 // Takes a header's line without its line ending, and the stamp that it begins with.
 pub fn read(line: Str, stamp: stamps.Stamp) -> Content {
@@ -150,7 +150,9 @@ fn has_attachment_mark(line: Str, text: Str) -> Bool {
   line.trim_prefix("\u{feff}").starts_with(own_text_mark) or stamps.read(text) is not none
 }
 
-fn is_media_placeholder(text: Str) -> Bool {
+// Without the iPhone's mark or angle brackets, someone typed the words.
+pub fn is_media_placeholder(text: Str) -> Bool {
   words = text.trim_prefix(own_text_mark)
-  media_placeholders.any(placeholder => placeholder == words)
+  (text.starts_with(own_text_mark) or text.starts_with("<"))
+    and media_placeholders.any(placeholder => placeholder == words)
 }

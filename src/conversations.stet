@@ -3,6 +3,7 @@
 import time { Date, MinuteOrSecond }
 import ./contents { Kind }
 import ./exports { Export, Message }
+import ./wordings { Phrase }
 
 part proofs/conversations
 
@@ -15,7 +16,10 @@ data Identity {
   second: MinuteOrSecond?,
   kind: Kind,
   sender: Text?,
+  phrase: Phrase?,
+  file_name: Text,
   text: Text,
+  is_edited: Bool,
 }
 
 // A message that's being compared with others. Its identity may gain a second from one of them.
@@ -27,17 +31,30 @@ type Entry { message: read Message, identity: Identity }
 type Seconds = Map<Identity, List<MinuteOrSecond>>
 
 // An identity without its second, for the claims, which mustn't take `identity`'s word for it.
-pub spec data Said { date: Date?, minute: Int?, kind: Kind, sender: Text?, words: List<u8> }
+pub spec data Said {
+  date: Date?,
+  minute: Int?,
+  kind: Kind,
+  sender: Text?,
+  phrase: Phrase?,
+  file_name: List<u8>,
+  words: List<u8>,
+  is_edited: Bool,
+}
 
 pub spec fn said_in(message: Message) -> Said {
-  text = message.text.bytes
+  wording = wordings.read(message.kind, message.text)
+  text = wording.text.bytes
   caption = text[min(text.find_or_end('\n') + 1, text.size)..]
   Said {
     date: message.date,
     minute: if message.time is some(clock) { some(60 * clock.hour + clock.minute) } else { none },
-    kind: message.kind,
+    kind: wording.kind,
     sender: message.sender,
-    words: (if message.kind == :media { caption } else { text }).replace("\r\n", "\n"),
+    phrase: wording.phrase,
+    file_name: wording.file_name.bytes,
+    words: (if wording.kind == :media { caption } else { text }).replace("\r\n", "\n"),
+    is_edited: wording.is_edited,
   }
 }
 
@@ -95,7 +112,16 @@ pub spec fn are_records_for(records: [Message], messages: [Message]) -> Bool {
 }
 
 spec fn Identity.said(self) -> Said {
-  Said { date: @date, minute: @minute, kind: @kind, sender: @sender, words: @text.bytes }
+  Said {
+    date: @date,
+    minute: @minute,
+    kind: @kind,
+    sender: @sender,
+    phrase: @phrase,
+    file_name: @file_name.bytes,
+    words: @text.bytes,
+    is_edited: @is_edited,
+  }
 }
 
 pub fn merge(title: Str, take group: List<Export>) -> Conversation {
@@ -123,19 +149,26 @@ pub fn merge(title: Str, take group: List<Export>) -> Conversation {
     }
 
     own = entries_of(export.messages)
-    spec before = entries
-    spec added = own
-    (known, incoming, missing) = compare(entries, own)
-
-    // A missing message goes just before the known one at its slot.
-    slots = slots_among(known, incoming)
-    places = missing.map(at => slots[at]) + List.filled_by(known.size, at => at)
-    entries = sorted_by_place(missing.map(at => incoming[at]) + known, places)
-    prove every said: Said { is_union(entries, before, added, said) }
-    proof one_more_export(entries, before, added, group, done)
+    spec given = (entries, own)
+    entries = combined(entries, own)
+    proof one_more_export(entries, given.0, given.1, group, done)
   }
 
   Conversation { title, messages: records_of(entries) }
+}
+
+fn combined(take earlier: List<Entry>, take later: List<Entry>) -> List<Entry> {
+  claim every said: Said { is_union(result, old earlier, old later, said) }
+  claim every entry in result {
+    has_message(old earlier, entry) or has_message(old later, entry)
+  }
+
+  (known, incoming, missing) = compare(earlier, later)
+
+  // A missing message goes just before the known one at its slot.
+  slots = slots_among(known, incoming)
+  places = missing.map(at => slots[at]) + List.filled_by(known.size, at => at)
+  sorted_by_place(missing.map(at => incoming[at]) + known, places)
 }
 
 // Returns the records to save in place of `saved`, and how many of those they'd lose. They keep the
@@ -384,14 +417,19 @@ fn moment_of(message: Message) -> Moment? { (try message.date).at(try message.ti
 fn identity(message: Message) -> Identity {
   claim result.said() == said_in(message) and result.second == message.second()
 
+  wording = wordings.read(message.kind, message.text)
+
   // A media placeholder is in the phone's language, so only the caption after it is compared.
-  words = if message.kind == :media { message.text.cut('\n').1 else "" } else { message.text[..] }
+  words = if wording.kind == :media { wording.text.cut('\n').1 else "" } else { wording.text }
   Identity {
     date: message.date,
     minute: message.time.map(clock => clock.hour * 60 + clock.minute),
     second: message.second(),
-    kind: message.kind,
+    kind: wording.kind,
     sender: message.sender,
+    phrase: wording.phrase,
+    file_name: wording.file_name,
     text: words.replace("\r\n", "\n"),
+    is_edited: wording.is_edited,
   }
 }

@@ -278,6 +278,20 @@ test "a record that an earlier version saved has the seconds of its header" with
   })
 }
 
+test "a saved message is known in another language, and saved doubles are left alone"
+    with scenarios {
+  with_tool(() => {
+    french = "13/03/2024 09:00 - Awa: IMG-1.jpg (fichier joint)\r\nLe baptême\r\n"
+    english = "3/13/24, 9:00 AM - Awa: IMG-1.jpg (file attached)\nLe baptême\n"
+    check_saves([french], 1)
+    first = saved("o/Awa.jsonl")
+    check_saves([english], 1)
+
+    write_file("o/Awa.jsonl", first + saved("o/Awa.jsonl"))
+    check_would_lose([french, english])
+  })
+}
+
 // Awa sent the same thing at each of these seconds of one minute.
 const seconds_sent: [Int; 4] = [0, 5, 5, 50]
 

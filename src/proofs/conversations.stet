@@ -21,6 +21,10 @@ spec fn have_same_messages(entries: [Entry], others: [Entry]) -> Bool {
   entries.size == others.size and every at, entry in entries { entry.message == others[at].message }
 }
 
+spec fn has_message(entries: [Entry], entry: Entry) -> Bool {
+  any other in entries { other.message == entry.message }
+}
+
 // True if `timed` is `entries` with seconds from `others`, as far as they go for this message.
 spec fn has_taken_seconds(timed: [Entry], entries: [Entry], others: [Entry], said: Said) -> Bool {
   tally(timed, said) == tally(entries, said) and every second: Int {
