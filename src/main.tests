@@ -124,6 +124,40 @@ test "a typed future date stays text" with scenarios {
   )
 }
 
+test "an export with French words for the half of the day keeps its paste" with scenarios {
+  check_report(
+    """
+      13/03/2024, 12:30 du matin - Awa: Salaam
+      13/03/2024, 9:05 du matin - Ibou: Regarde
+      28/06/2023 09:40 - Maam: Déwénati
+      13/03/2024, 12:10 de l’après-midi - Awa: Waaw
+      13/03/2024, 3:10 de l'après-midi - Ibou: Jërëjëf
+      13/03/2024, 8:00 du soir - Awa: À demain
+      """,
+    "day first, 2024-03-13 to 2024-03-13, 5 records; kept as pasted text: line 3",
+    5,
+  )
+}
+
+test "an export in an unknown clock is reported, and not saved under a pasted line" with scenarios {
+  with_tool(() => {
+    write_file(
+      "chat.txt",
+      """
+        Sauvegarde de la famille
+        13/03/2024 9:00 da manhã - Awa: Salaam
+        13/03/2024 9:05 da manhã - Ibou: Regarde
+        28/06/2023 09:40 - Maam: Déwénati
+        14/03/2024 3:10 da tarde - Awa: Waaw
+        """,
+    )
+    result = run_command("--out o {each("", "--day-first ")}chat.txt")
+    expect result.exit_code == 1 and result.stdout == ""
+    expect result.stderr.starts_with("chatkeep: chat.txt: line 2 begins with a date and a time")
+    expect read_file("o/chat.jsonl") is none and read_file("o/chat.html") is none
+  })
+}
+
 test "the report says when the order makes no difference, and lists only the first pastes"
     with scenarios {
   pastes = "\n01/01/2020 09:00 - Ibou: collé".repeat(10)
