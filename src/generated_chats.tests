@@ -5,10 +5,12 @@ import time { Date }
 import ./conversations
 import ./exports
 import ./readings
+import ./reports
 import ./stamps { Order }
 
 table Phone       | order: Order {
   french          | :day_first
+  french_in_words | :day_first
   american        | :month_first
   wolof           | :day_first
   canadian        | :year_first
@@ -57,8 +59,17 @@ fn header(phone: Phone, at: Moment) -> Text {
   short = "{date.month}/{date.day}/{date.year % 100}"
   half = if is_am { "AM" } else { "PM" }
   wolof_half = if is_am { "Sub" } else { "Ngo" }
+  french_half = if is_am {
+    "du matin"
+  } else if clock.hour < 18 {
+    "de l’après-midi"
+  } else {
+    "du soir"
+  }
+
   match phone {
     :french => "{day}/{month}/{date.year} à {hour}:{minute} - "
+    :french_in_words => "{day}/{month}/{date.year}, {half_hour}:{minute} {french_half} - "
     :american => "{short}, {half_hour}:{minute}\u{202f}{half} - "
     :wolof => "{day}-{month}-{date.year}, {half_hour}:{minute} {wolof_half} - "
     :canadian => "{date.year}-{month}-{day} {hour} h {minute} - "
@@ -308,7 +319,10 @@ table Wording | french: Str                     | english: Str {
 }
 
 fn Phone.is_iphone(self) -> Bool { self is :french_iphone | :american_iphone }
-fn Phone.is_french(self) -> Bool { self is :french | :canadian | :french_iphone }
+
+fn Phone.is_french(self) -> Bool {
+  self is :french | :french_in_words | :canadian | :french_iphone
+}
 
 fn Phone.mark(self) -> Str {
   if @is_iphone() { "\u{200e}" } else { "" }
@@ -577,6 +591,65 @@ test "a paste from the last silence stays with someone who has said more, howeve
   paste_recent(edit holder, phone, edit rng)
   said.extend([holder, Said { at: holder.at + until_reply.length, sender: "Awa", text: "Waaw" }])
   check(phone, said)
+}
+
+// Stamps that begin with a date and a time, but that the command can't read.
+const unknown_stamps: List<Text> = [
+  "13/03/2024 9:00 da manhã - ",
+  "13/03/2024 às 09:00 - ",
+  "13.03.24, 9:00 vorm. - ",
+  "13.3.2024 klo 9.00 - ",
+  "2024/3/13 上午9:00 - ",
+  "2024. 3. 13. 오전 9:00 - ",
+  "2024-03-13T09:00:00 ",
+  "3/13/24, 9:00: ",
+  "13/03/2024 - 9 h 00 - ",
+  "13/03/2024, 24:05 - ",
+  "13/03/2024, 21:00 du soir - ",
+  "\u{feff}\u{200e}[13/03/2024, 2:00:05 de la nuit] ",
+  "[13/03/2024 pukul 09.00.05] ",
+  "\u{200f}١٣\u{200f}/٣\u{200f}/٢٠٢٤، ٩:٠٠ صباحا - ",
+]
+
+// Lines that don't begin with both.
+const preamble_lines: List<Text> = [
+  "Sauvegarde de la famille",
+  "",
+  "13/03/2024",
+  "9:00 du matin",
+  "Sauvegarde du 13/03/2024 9:00 - Awa",
+  "13/03/2024 - sauvegarde faite à 9:00 - Awa",
+  "13/03/2024 rdv 9:00",
+  "13/03/2024 1500 francs",
+  "77.12.34 10.50",
+  "13/03/2024 45.50",
+]
+
+test "an export is refused just if it has a dated line before its first header" (
+  phone: Phone,
+  preamble: [u8],
+  unknown: u8?,
+  is_order_given: Bool,
+) {
+  lines = preamble.map(n => preamble_lines[Int(n) % preamble_lines.size] + "\n").join("")
+  known = exported(phone, chat(12, []))
+  order: Order? = if is_order_given { phone.order } else { none }
+  which = unknown else {
+    messages = exports.read("chat.txt", lines + known, order).messages
+    expect messages.map(message => message.text + message.ending).join("") == "{lines}Salaam\n"
+    return
+  }
+
+  stamp = unknown_stamps[Int(which) % unknown_stamps.size]
+  for pasted in [known[..], ""] {
+    text = "{lines}{stamp}Awa: Salaam\n{stamp}Ibou: Regarde\n{pasted}{stamp}Awa: Waaw\n"
+    expect refusal_of(text, order).starts_with("line {preamble.size + 1} begins")
+  }
+}
+
+fn refusal_of(text: Str, order: Order?) -> Text {
+  _ = exports.read("chat.txt", text, order) catch why { return reports.undecided(why) }
+  "it was read"
 }
 
 // A line that needn't have anything to do with the one before it.
