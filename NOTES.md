@@ -9,8 +9,6 @@
   chat's own days can become text of an earlier message, along with those between them. That's
   mostly if the paste has hundreds of lines, or if its sender wrote nothing else and nobody replies
   soon. Which of the two does the family do more often?
-- Does the phone ever write times like "9:00 du matin"? They aren't recognized. Such an export is
-  refused, unless it has a pasted line in a known style: then it's saved with that as its header.
 - Does any contact's name have a lone quotation mark, or end in a number such as "(2)"? The first
   one's messages are taken for notices, which hold no paste. The second's chat is merged with that
   of the name without the number.
@@ -30,6 +28,8 @@
    replaces one with the other.
 9. A message that overlapping French and English exports both have is saved once, in the words of
    one of them.
+10. An export that begins in a clock that the command can't read is reported, and never saved under
+    a pasted line's name and date.
 
 ## Other rules
 
@@ -37,7 +37,11 @@
 - The formats are those of WhatsApp's "Export chat" on Android and iPhone.
 - An export has to be UTF-8. A header is an unindented date with a year, then a time, either in
   brackets or followed by a dash. Digits may be in any script.
-- The words for the half of the day are AM/PM (with any dots), ص/م, Sub/Ngo and subaka/kikiiɗe.
+- The words for the half of the day are AM/PM (with any dots), ص/م, Sub/Ngo, subaka/kikiiɗe, "du
+  matin" for AM, and "de l’après-midi" (either apostrophe) and "du soir" for PM.
+- A line before the first header "begins with a date and a time" if it has, unindented, a real date
+  in numbers with a year, and then hours and minutes. Between them there may be punctuation and one
+  letter, or one word if a dash or a closing bracket comes later, as in a header.
 - A two-digit year is from 1970 to 2069. A year only comes first if it has four digits.
 - An export's first line that looks like a header is one.
 - README.md gives the rule for which lines are headers, and its limits.

@@ -51,6 +51,11 @@ An export doesn't mark what was pasted, so the rule has limits:
 The report gives the lines that were kept as pasted text. Look at them if there are more than you
 expect.
 
+Text before the first header is kept as a preamble. But if one of its lines begins with a date and a
+time, the export is probably in a clock that the command doesn't know. It isn't saved, and the error
+gives that line's number. If the line is only a note, put a space before it. After the first header,
+a line in an unknown clock is kept as text of the message before it.
+
 ## Exports that overlap
 
 A message that's in several exports is saved once, untranslated, even if the phone's language was
@@ -115,6 +120,8 @@ message that has them.
 **Which lines are headers** ([src/header_rule.stet](src/header_rule.stet) has the exact words)
 
 - Every line in which a timestamp is recognized is considered.
+- An export is only read if no line before its first header begins with a date and a time. If one
+  does, the first such line is the reason that's given. Recognizing those lines is only tested.
 - Except after a notice, a header is never more than five minutes older than the one before it, and
   is never an older repeat.
 - After a notice, the next line with a timestamp is a header if it's in the export's own style and
@@ -138,8 +145,9 @@ a paste stays in the message that it was pasted into, or that a typed date stays
   fewer headers, not counting repeated lines.
 - An export that's plain in its true order is never given other dates, unless you give the order. So
   one that's plain in two orders, with different dates, is reported.
-- A plain export is decided whenever the calendar rules out the other orders, as a day above 12
-  does. That any other export gets decided, and rightly, is only tested.
+- Unless it begins in an unknown clock, a plain export is decided whenever the calendar rules out
+  the other orders, as a day above 12 does. That any other export gets decided, and rightly, is only
+  tested.
 
 **Merging and the keepsake**
 
@@ -168,7 +176,7 @@ a paste stays in the message that it was pasted into, or that a typed date stays
 
 - Recognizing timestamps and their seconds, notices, media and a message that begins with a pasted header,
   and which lines `pasted_lines` and the report list.
-- The choice among readings and orders. Generated chats in six phone styles are compared with what
+- The choice among readings and orders. Generated chats in seven phone styles are compared with what
   was said. They have notices, repeats, late messages, quotations, old and recent pastes, and typed
   future dates. A paste from the chat's own days is only drawn with up to 40 lines, and with a reply
   within minutes unless its sender says more. A typed date is drawn with a reply within two hours,

@@ -66,15 +66,29 @@ pub fn read(name: Str, text: Str, given: Order? = none) -> Export fails Undecide
   claim if succeeds { result.reading.keeps_rule(candidates_in(text)) }
   claim if succeeds and given is some(order) { result.reading.order == order }
   claim if succeeds and given is none { result.reading == readings.decide(candidates_in(text)) }
-  claim if given is none and readings.decide(candidates_in(text)) returns _ { succeeds }
+  claim if given is none and readings.decide(candidates_in(text)) returns _ {
+    succeeds or unknown_clock_in(text) is not none
+  }
 
   // With nothing pasted in the order that's given, it's split at every header.
   claim if given is some(order) and candidates_in(text) returns lines {
-    if lines.size > 0 and header_rule.has_no_paste(lines, order) {
+    if lines.size > 0
+        and header_rule.has_no_paste(lines, order)
+        and unknown_clock_in(text) is none {
       succeeds and result.reading.has_every_line(lines, order)
     }
   }
 
+  // No line with a date and a time is left in a preamble, where it could be a real header.
+  claim if succeeds {
+    every at, line in text.split_inclusive('\n') {
+      if at < result.reading.headers[0].line { not stamps.begins_with_time(line) }
+    }
+  }
+
+  claim if unknown_clock_in(text) is some(line) { fails Undecided.unknown_clock(at) and at == line }
+
+  if unknown_clock_in(text) is some(line) { fail Undecided.unknown_clock(line) }
   found = candidates_in(text)
   reading = match given {
     some(order) if not found.is_empty() =>
@@ -82,10 +96,33 @@ pub fn read(name: Str, text: Str, given: Order? = none) -> Export fails Undecide
     else => readings.decide(found)
   }
 
+  prove reading.headers[0].line == found[0].line
+  prove every at, line in text.split_inclusive('\n') {
+    if at < found[0].line { not has_stamp(line) }
+  }
+
   Export { name, messages: split(name, text, reading.headers, found), reading }
 }
 
 fn candidates_in(text: Str) -> List<Candidate> { candidates.find(text.split_inclusive('\n')) }
+
+// Returns the first line that begins with a date and a time, if its stamp can't be read.
+fn unknown_clock_in(text: Str) -> Size? {
+  // An export is only refused for a line like that, with no other such line or stamp before it.
+  claim if result is some(first) {
+    first < text.split_inclusive('\n').size and every at, line in text.split_inclusive('\n') {
+      if at <= first {
+        not has_stamp(line) and stamps.begins_with_time(line) == (at == first)
+      }
+    }
+  }
+
+  lines = text.split_inclusive('\n')
+  first = try lines.find_where(line => has_stamp(line) or stamps.begins_with_time(line))
+  if has_stamp(lines[first]) { none } else { first }
+}
+
+fn has_stamp(line: Str) -> Bool { stamps.read(without_ending(line)) is not none }
 
 spec fn as_written(message: Message) -> List<u8> {
   message.header.bytes + message.text.bytes + message.ending.bytes

@@ -19,6 +19,7 @@ pub data Span { order: Order, first: Date, last: Date }
 
 pub type Undecided =
   | no_headers
+  | unknown_clock(line: Size)  // It has a date and a time, and comes before any header.
   | ambiguous(List<Span>)
   | order_changes(line: Size)
   | impossible(Order)  // The user gave this order, and the first header has no date in it.

@@ -25,6 +25,9 @@ pub fn reading(export: Export) -> Text {
 pub fn undecided(why: Undecided) -> Text {
   match why {
     :no_headers => "no line begins with a date and time, so this isn't a chat export that's known"
+    :unknown_clock(line) =>
+      "line {line + 1} begins with a date and a time in a style that isn't known, "
+        + "so the messages can't be told apart. Export the chat again with the phone in French or English"
     :ambiguous(spans) => {
       choices = spans.map(span => "{span.order.label} gives {span.first} to {span.last}")
       "the date order is undecidable: {choices.join(", and ")}. "

@@ -49,7 +49,7 @@ pub fn read(line: Str) -> Stamp? {
   skip_spaces(edit scanner)
 
   (hour, minute, second) = try read_clock(edit scanner)
-  word = scanner.eat_chars_while(c => unicode.is_letter(c) or c == '.' or is_padding(c))
+  word = read_words(edit scanner)
   half = if word.chars.all(is_padding) { none } else { some(try half_day(word)) }
   if not read_ending(edit scanner, is_bracketed) { return none }
 
@@ -65,6 +65,25 @@ pub fn read(line: Str) -> Stamp? {
   time_of_day = try TimeOfDay.of(try hour_of_day(hour, half), minute, second else 0)
   stamp = Stamp { numbers, time: time_of_day, style, size: scanner.offset() }
   if Order.all.any(order => stamp.date(order) is not none) { stamp } else { none }
+}
+
+// True if the line begins with a date and a time, even in a clock that `read` doesn't know.
+pub fn begins_with_time(line: Str) -> Bool {
+  joined = line.replace(". ", ".")  // Some languages write 13. 3. 2024.
+  var scanner = scan.new(joined)
+  skip_marks(edit scanner)
+  _ = scanner.eat("[")
+  ([a, b, c], _) = read_date(edit scanner) else return false
+  if (date_of(c, b, a) else date_of(c, a, b) else date_of(a, b, c)) is none { return false }
+
+  between = scanner.eat_chars_while(next => not unicode.is_digit(next))
+  (hour, minute) = read_hour_and_minute(edit scanner) else return false
+  if hour > 24 or minute > 59 { return false }
+
+  // A word such as "às" may come before the time, but so may "rdv" in a note that someone typed.
+  words = between.words().filter(word => word.chars.any(unicode.is_letter))
+  between.chars.filter(unicode.is_letter).size <= 1
+    or words.size == 1 and ["- ", "– ", "]"].any(ending => scanner.rest.contains(ending))
 }
 
 // Returns the date that the stamp stands for in this order, or none if the calendar has no such
@@ -129,6 +148,14 @@ fn hour_of_day(hour: Int, half: HalfDay?) -> Int? {
   hour % 12 + if known_half == :afternoon { 12 } else { 0 }
 }
 
+// Reads the words after a time, and their spaces. Any other hyphen is the dash that ends the stamp.
+fn read_words(edit scanner: Scanner) -> Str {
+  start = scanner.offset()
+  _ = scanner.eat_chars_while(c => unicode.is_letter(c) or c == '.' or is_padding(c))
+  if scanner.eat("’après-midi") or scanner.eat("'après-midi") { skip_spaces(edit scanner) }
+  scanner.text_since(start)
+}
+
 // Knows English, French, Spanish, Arabic, Wolof and Pulaar, with any dots and spaces.
 fn half_day(word: Str) -> HalfDay? {
   var letters = ""
@@ -137,8 +164,8 @@ fn half_day(word: Str) -> HalfDay? {
   }
 
   match letters {
-    "am" | "ص" | "sub" | "subaka" => :morning
-    "pm" | "م" | "ngo" | "kikiiɗe" => :afternoon
+    "am" | "dumatin" | "ص" | "sub" | "subaka" => :morning
+    "pm" | "delaprèsmidi" | "dusoir" | "م" | "ngo" | "kikiiɗe" => :afternoon
     else => none
   }
 }
@@ -152,15 +179,20 @@ fn read_date(edit scanner: Scanner) -> ([Number; 3], Char)? {
   ([first, second, try read_number(edit scanner)], separator)
 }
 
-// Reads 14:05, 14.05, 14h05 or 14 h 05, and the seconds if there are any.
+// Reads a time, and its seconds if there are any.
 fn read_clock(edit scanner: Scanner) -> (Int, Int, Int?)? {
+  (hour, minute) = try read_hour_and_minute(edit scanner)
+  has_seconds = scanner.eat(":") or scanner.eat(".")
+  (hour, minute, if has_seconds { some(try read_two_digits(edit scanner)) } else { none })
+}
+
+// Reads 14:05, 14.05, 14h05 or 14 h 05.
+fn read_hour_and_minute(edit scanner: Scanner) -> (Int, Int)? {
   hour = try read_number(edit scanner)
   skip_spaces(edit scanner)
   if hour.digits > 2 or scanner.next() is not some(':' | '.' | 'h') { return none }
   skip_spaces(edit scanner)
-  minute = try read_two_digits(edit scanner)
-  has_seconds = scanner.eat(":") or scanner.eat(".")
-  (hour.value, minute, if has_seconds { some(try read_two_digits(edit scanner)) } else { none })
+  (hour.value, try read_two_digits(edit scanner))
 }
 
 // Reads the closing bracket or the dash, and one space. A mark after that belongs to what follows.

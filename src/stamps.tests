@@ -70,3 +70,15 @@ test "every date and time reads back from a twelve-hour stamp" (
   line = "{date.month}/{date.day}/{date.year.zero_pad(4)}, {clock} - x"
   expect shown(line, :month_first) == "{date} {hour.zero_pad(2)}:{minute.zero_pad(2)}:00|x"
 }
+
+test "the French words for the half of the day" {
+  (clock, expected) = each(
+    ("12:30 du matin", "00:30"),
+    ("9:05\u{202f}du\u{a0}matin", "09:05"),
+    ("12:10 de l’après-midi", "12:10"),
+    ("3:10 de l'après-midi", "15:10"),
+    ("8:00 du soir", "20:00"),
+  )
+  expect shown("13/03/2024, {clock} - x", :day_first) == "2024-03-13 {expected}:00|x"
+  expect shown("[13/03/2024, {clock}] x", :day_first) == "2024-03-13 {expected}:00|x"
+}
