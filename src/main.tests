@@ -158,6 +158,21 @@ test "an export in an unknown clock is reported, and not saved under a pasted li
   })
 }
 
+test "a contact with a quotation mark in his name has messages, which keep their pastes"
+    with scenarios {
+  check_report(
+    """
+      13/03/2024 09:00 - Moussa 5": salut
+      13/03/2024 09:01 - Awa a changé le sujet en "Tabaski: 2024"
+      13/03/2024 09:02 - Moussa 5": Regarde
+      28/06/2023 09:40 - Maam: Déwénati
+      13/03/2024 09:03 - Awa: Waaw
+      """,
+    "day first, 2024-03-13 to 2024-03-13, 4 records; kept as pasted text: line 4",
+    4,
+  )
+}
+
 test "the report says when the order makes no difference, and lists only the first pastes"
     with scenarios {
   pastes = "\n01/01/2020 09:00 - Ibou: collé".repeat(10)
