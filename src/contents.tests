@@ -44,3 +44,47 @@ test "a name keeps all that can be seen of it, and loses the padding around it" 
   expect shown("{each(android, iphone)}{before}{name}{after}: Fatou: c'est moi")
     == "message|{name}|Fatou: c'est moi"
 }
+
+// A word of a name. Any quotation that it opens, it also closes.
+type NameWord = plain(Ending) | marked(Ending, Quotes) | quoted(Ending, Quotes)
+
+table Ending       | text: Str {
+  letter           | "Moussa"
+  digit            | "5"
+  accent           | "Fané"
+  combining_accent | "Fane\u{301}"
+  arabic           | "عائشة"
+  arabic_digit     | "٥"
+}
+
+table Quotes | open: Str | close: Str {
+  straight   | "\""      | "\""
+  curly      | "“"       | "”"
+  low        | "„"       | "“"
+  french     | "«\u{a0}" | "\u{a0}»"
+  angled     | "»"       | "«"
+}
+
+fn NameWord.text(self) -> Text {
+  match self {
+    :plain(word) => "{word.text}"
+    :marked(word, quotes) => "{word.text}{quotes.close.trim_prefix("\u{a0}")}"
+    :quoted(word, quotes) => "{quotes.open}{word.text}{quotes.close}"
+  }
+}
+
+test "a name sends messages and appears in notices, whatever quotation marks end its words" (
+  first: NameWord,
+  others: [NameWord],
+  quotes: Quotes,
+) {
+  name = first.text() + others.map(word => " {word.text()}").join("")
+  subject = "{quotes.open}Tabaski: 2024{quotes.close}"
+  for stamp in [android, iphone] {
+    expect shown("{stamp}{name}: {subject}") == "message|{name}|{subject}"
+    expect shown("{stamp}{name}:") == "message|{name}|"
+  }
+
+  notice = "{name} a changé le sujet en {subject}"
+  expect shown("{android}{notice}") == "notice|nobody|{notice}"
+}
