@@ -9,9 +9,8 @@
   chat's own days can become text of an earlier message, along with those between them. That's
   mostly if the paste has hundreds of lines, or if its sender wrote nothing else and nobody replies
   soon. Which of the two does the family do more often?
-- Does any contact's name have a lone quotation mark, or end in a number such as "(2)"? The first
-  one's messages are taken for notices, which hold no paste. The second's chat is merged with that
-  of the name without the number.
+- Does any contact's name end in a number such as "(2)"? That chat is merged with that of the name
+  without the number.
 
 ## Rules that must always hold
 1. Nothing that we wrote is lost or changed: every accent, emoji and line break is kept.
@@ -49,8 +48,8 @@
   order, most often if it covers only a few days.
 - An export that runs forward in both orders is undecidable, even if one leaves shorter silences.
 - The clock style may change within a file. If the date order does, the export is undecidable.
-- A sender is everything before the first ": ", unless a quotation is open there. An iPhone's notice
-  keeps the name in its header, which may be the group's.
+- A sender is everything before the first ": ", unless a quotation is open there, by README.md's
+  rule. An iPhone's notice keeps the name in its header, which may be the group's.
 
 ### Conversations
 - Exports are one conversation if the phone named them after the same chat ("WhatsApp Chat with X",

@@ -56,6 +56,17 @@ time, the export is probably in a clock that the command doesn't know. It isn't 
 gives that line's number. If the line is only a note, put a space before it. After the first header,
 a line in an unknown clock is kept as text of the message before it.
 
+## Senders and notices
+
+A header whose first ": " is inside a quotation is a notice, as in
+`Awa a changé le sujet en "Tabaski: 2024"`. A quotation mark straight after a letter or digit may
+close a quotation, but never opens one, so `Moussa 5"` is a sender. That rule has a limit:
+
+- A name with a lone quotation mark anywhere else, as in `Moussa "Baye` or `Awa 🌺"`, still has its
+  messages taken for notices. Rename the contact, and export the chat again.
+- A notice that opens its quotation straight after a letter or digit, and has ": " in it, is taken
+  for a message.
+
 ## Exports that overlap
 
 A message that's in several exports is saved once, untranslated, even if the phone's language was

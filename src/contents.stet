@@ -1,4 +1,5 @@
 // Reads what follows a header's stamp: who the header names, and what kind of thing they sent.
+import unicode
 import ./stamps
 
 pub type Kind =
@@ -140,9 +141,21 @@ fn size_of_label(rest: Str) -> Size {
 fn is_inside_quotes(before_colon: Str) -> Bool {
   claim if result { has_quotation_mark(before_colon) }
 
-  quotes = ["\"", "“", "”", "„", "«", "»"].sum(quote => before_colon.count(quote))
-  quotes % 2 == 1
+  var is_open = false, is_after_word = false
+  for c in before_colon.chars {
+    invariant before_colon.bytes.ends_with(_rest)
+      and if is_open { has_quotation_mark(before_colon) }
+
+    // Straight after a letter or digit, as in `Moussa 5"`, a mark may close but never opens.
+    if c is '"' | '“' | '”' | '„' | '«' | '»' { is_open = not is_open and not is_after_word }
+    if not is_accent(c) { is_after_word = unicode.is_letter(c) or unicode.is_digit(c) }
+  }
+
+  is_open
 }
+
+// True for a mark that's part of the character before it.
+fn is_accent(c: Char) -> Bool { unicode.category(c) is :nonspacing_mark | :spacing_mark }
 
 // An attachment has the iPhone's mark at the start of its line too. So does a pasted one's line,
 // which may be how the text begins.

@@ -88,3 +88,8 @@ test "a name sends messages and appears in notices, whatever quotation marks end
   notice = "{name} a changé le sujet en {subject}"
   expect shown("{android}{notice}") == "notice|nobody|{notice}"
 }
+
+test "a lone quotation mark after anything but a letter or digit opens a quotation" {
+  name = each("Moussa \"Baye", "\"Moussa", "Awa 🌺\"", "Awa ❤\u{fe0f}\"")
+  expect shown("{android}{name}: salut") == "notice|nobody|{name}: salut"
+}
