@@ -1,16 +1,7 @@
 # Notes
 
 ## Open questions
-- When the time jumps forward and then back by more than five minutes, was a future date typed, or
-  was a message from that silence pasted? The lines can be the same, so the likelier reading wins.
-  A name that's on no other line counts towards a typed date. One can still become a header and hold
-  the messages up to that date, mostly if it's only a day or two ahead and the replies take hours,
-  or if its name is on another line too. The other way round, a message with a paste from this
-  chat's own days can become text of an earlier message, along with those between them. That's
-  mostly if the paste has hundreds of lines, or if its sender wrote nothing else and nobody replies
-  soon. Which of the two does the family do more often?
-- Does any contact's name end in a number such as "(2)"? That chat is merged with that of the name
-  without the number.
+None.
 
 ## Rules that must always hold
 1. Nothing that we wrote is lost or changed: every accent, emoji and line break is kept.
@@ -44,6 +35,12 @@
 - A two-digit year is from 1970 to 2069. A year only comes first if it has four digits.
 - An export's first line that looks like a header is one.
 - README.md gives the rule for which lines are headers, and its limits.
+- Between a typed future date and a paste, however long, the likelier reading wins. A name that's on
+  no other line counts towards a typed date. One can still become a header and hold the messages up
+  to that date, mostly if it's only a day or two ahead and the replies take hours, or if its name is
+  on another line too. The other way round, a message with a paste from this chat's own days can
+  become text of an earlier message, along with those between them. That's mostly if the paste has
+  hundreds of lines, or if its sender wrote nothing else and nobody replies soon.
 - A typed or pasted line that becomes a header can make an export undecidable, or tip its date
   order, most often if it covers only a few days.
 - An export that runs forward in both orders is undecidable, even if one leaves shorter silences.
@@ -54,8 +51,8 @@
 ### Conversations
 - Exports are one conversation if the phone named them after the same chat ("WhatsApp Chat with X",
   "Discussion WhatsApp avec X", "Chat de WhatsApp con X", or `_chat.txt` in "WhatsApp Chat - X"),
-  with or without a copy number such as "(1)". So two chats with one name need separate runs and
-  folders. Any other file is a conversation of its own, and a name that's taken gets -2, -3 and so on.
+  with or without a copy number such as "(1)". README.md says how to keep two such chats apart. Any
+  other file is a conversation of its own, and a name that's taken gets -2, -3 and so on.
 - A message in two exports is kept once, as the export that starts earlier has it. One whose sender
   was renamed between exports appears twice.
 - Of the phone's words that README.md lists, those for a deleted message have to be its whole text.

@@ -19,6 +19,10 @@ could be from 3 April or 4 March, so it's reported and not saved. If you know wh
 if everything was saved, 1 if an export or a conversation was left unsaved, and 2 for a wrong option
 or a file that couldn't be read or written.
 
+Exports are one conversation if the phone named them after the same chat, and "Awa (2)" counts as a
+copy of "Awa". To keep two such chats apart, run the command once for each, with different `--out`
+folders. Or rename one chat's files, or an iPhone's folders, as in `WhatsApp Chat with Awa 2.txt`.
+
 ## Which lines are headers
 
 Where nothing is pasted, a line in the export's own style that looks like a header is one if it's
@@ -87,9 +91,11 @@ notices, may still appear twice.
 
 ## Redoing a conversation
 
-If a saved conversation has real messages inside someone else's, or the wrong date order, running
-the command again won't replace it. The corrected records differ from the saved ones, so it says
-that the saved file has records "that these exports lack". To redo it:
+If a saved conversation only lacks a message, running the command again with all of its exports
+restores that. But one that was misread isn't replaced: with real messages inside someone else's or
+in a preamble, with messages as notices or twice over, or in the wrong date order. The corrected
+records differ from the saved ones, so it says that the saved file has records "that these exports
+lack". To redo it:
 
 1. Move both `NAME.jsonl` and `NAME.html` out of the folder, or give a new folder with `--out`.
 2. Run the command again with all of that conversation's exports. Each saved record's `export`

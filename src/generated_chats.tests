@@ -507,7 +507,7 @@ test "a paste stays pasted, however many of its messages had arrived late" (
   check(phone, said)
 }
 
-// The next four tests are the two sides of NOTES.md's open question, where one is clearly likelier.
+// The next four tests set a typed future date against a paste, where one is clearly likelier.
 // They begin after the 12th, since the extra lines can tip the order of a chat that has no such
 // day.
 fn late_in_month(month: EarlyMonth) -> DayOfYear { 31 * (month - 1) + 13 }

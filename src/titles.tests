@@ -22,6 +22,12 @@ test "only files that the phone named after one chat are put together" {
     == ["Awa [0]", "Ibou [1]"]
 }
 
+test "a name with a copy number is the same chat, until its file is renamed" {
+  awa = "WhatsApp Chat with Awa.txt"
+  expect grouped([awa, "WhatsApp Chat with Awa (2).txt"]) == ["Awa [0, 1]"]
+  expect grouped([awa, "WhatsApp Chat with Awa 2.txt"]) == ["Awa [0]", "Awa 2 [1]"]
+}
+
 test "file names are visible, and differ by more than case" {
   expect chats(["a/chat.txt", "b/Chat.txt", "chat-2.txt", ".txt", "..awa.txt"])
       .map(chat => chat.stem)
