@@ -148,10 +148,7 @@ pub fn merge(title: Str, take group: List<Export>) -> Conversation {
       any source in group { source.messages.has(entry.message) }
     }
 
-    own = entries_of(export.messages)
-    spec given = (entries, own)
-    entries = combined(entries, own)
-    proof one_more_export(entries, given.0, given.1, group, done)
+    entries = combined(entries, entries_of(export.messages))
   }
 
   Conversation { title, messages: records_of(entries) }

@@ -173,15 +173,6 @@ spec fn has_taken_one(timed: Identity, own: Identity, left: Seconds, spare: Seco
     }
 }
 
-proof fn one_more_export(whole: [Entry], known: [Entry], own: [Entry], group: [Export], done: Int) {
-  require 0 <= done < group.size, are_counted_alike(own, group[done].messages)
-  require every said: Said { is_union(whole, known, own, said) }
-  require every earlier in group[..done] { holds(known, earlier.messages) }
-  require every said: Said { is_no_more_than(known, group, said) }
-  claim every earlier in group[..done + 1] { holds(whole, earlier.messages) }
-  claim every said: Said { is_no_more_than(whole, group, said) }
-}
-
 proof fn shows_a_lack(
   messages: [Message],
   saved: [Message],
@@ -197,9 +188,4 @@ proof fn shows_a_lack(
   claim lacks_some(messages, saved)
 
   adds_up(lost + known, said, 60)
-  sum_same(
-    range_list(0, 60),
-    second => tally_at(lost + known, said, second),
-    second => max(copies_at(messages, said, second), copies_at(saved, said, second)),
-  )
 }
