@@ -22,7 +22,9 @@ pub data Wording {
 pub fn read(kind: Kind, whole: Str) -> Wording {
   // Nothing is left out but the phone's own words, and a message without any is left as it is.
   claim accounts_for(result, whole)
-  claim result.kind == kind or result.phrase is not none or result.is_edited
+  claim result.kind == kind
+    or result.kind == :message and result.phrase is not none
+    or result.kind == :media and result.is_edited and contents.is_media_placeholder(result.text)
 
   unedited = before(whole, :edited)
   (body, is_edited) = (unedited else whole, unedited is not none)
