@@ -35,3 +35,22 @@ code=0
 test "$code" -eq 1
 grep -q '50,*000 records that these exports lack' errors
 cmp before saved/Famille.jsonl
+
+# One word is said 100,000 times in each half of a minute, and an export without seconds has as many.
+write_minute() {
+  mkdir "$1"
+  awk -v from="$2" 'BEGIN {
+    for (i = 0; i < 100000; i++) {
+      if (from == "none") print "13/03/2024 10:00 - Awa: waaw"
+      else printf "[13/03/2024 10:00:%02d] Awa: waaw\n", from + int(i * 30 / 100000)
+    }
+  }' > "$1/WhatsApp Chat with Awa.txt"
+}
+
+write_minute android none
+write_minute early 0
+write_minute late 30
+"$PROGRAM" --out saved android/*.txt early/*.txt > report
+test "$(grep -c '"matched_second"' saved/Awa.jsonl)" -eq 100000
+"$PROGRAM" --out saved late/*.txt android/*.txt early/*.txt > report
+test "$(wc -l < saved/Awa.jsonl)" -eq 200000
