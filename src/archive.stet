@@ -102,14 +102,16 @@ fn check_nothing_is_lost(folder: Path, stem: Str, messages: [Message], page: Str
   // It only says that messages would be lost if some would.
   claim if fails Refusal.would_lose(_) { had_more_than(records_path(folder, stem), messages) }
 
-  var saved = List<Message>(), entries: Int? = none
-  if read_if_there(records_path(folder, stem)) is some(file) {
+  var entries: Int? = none
+  records = if read_if_there(records_path(folder, stem)) is some(file) {
     saved = decode(file) else fail Refusal.not_ours(records_name(stem))
+    (kept, lost) = conversations.replacing(saved, messages)
+    if lost > 0 { fail Refusal.would_lose(lost) }
     entries = keepsake.entries_for(saved)
+    kept
+  } else {
+    copy messages
   }
-
-  (records, lost) = conversations.replacing(saved, messages)
-  if lost > 0 { fail Refusal.would_lose(lost) }
 
   // If the records are gone or have lost lines, the keepsake may be the only copy. It can also have
   // fewer entries than they do, if a save was interrupted.

@@ -275,7 +275,7 @@ fn Entry.record(self) -> Message {
   claim is_record_for(result, @message)
   claim said_in(result) == @identity.said() and result.second() == @identity.second
 
-  if @identity.second == @message.second() { return @message }
+  if @identity.second is none or @identity.second == @message.second() { return @message }
   Message { ..@message, matched_second: some(@identity.second) }
 }
 
