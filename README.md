@@ -122,8 +122,8 @@ Each line of `NAME.jsonl` is one JSON object.
 
 The proofs are about runs that don't crash. Two messages count as *alike* if they have the same
 date, minute, kind, sender and text, or for media the same caption. Whether a line ends in LF or
-CR LF isn't compared. Nor is the language of the phone's words in the table above, or the kind of a
-message that has them.
+CR LF isn't compared. Nor is the language of the phone's words under "Exports that overlap", or the
+kind of a message that has them.
 
 **Records**
 
@@ -171,8 +171,9 @@ a paste stays in the message that it was pasted into, or that a typed date stays
 - Of messages that are alike, a conversation has as many at each second as the export that has the
   most there, and in all at least as many as any export. It only has more than every export if
   their seconds call for that many.
-- Only the words in that table, with a space, marks and a full stop, are set aside when texts are
-  compared. That they're found where the phone wrote them, and nowhere else, is only tested.
+- Apart from a media placeholder, only those words of the phone's are set aside when texts are
+  compared, with a space, marks and a full stop. That they're found where the phone wrote them, and
+  nowhere else, is only tested.
 - Each of its records is one of an export's, unchanged but for `matched_second`. Their order is only
   tested.
 - The keepsake has an entry for each record, in order, with its whole text and its sender, escaped
@@ -191,8 +192,8 @@ a paste stays in the message that it was pasted into, or that a typed date stays
 
 ## What's only tested
 
-- Recognizing timestamps and their seconds, notices, media and a message that begins with a pasted header,
-  and which lines `pasted_lines` and the report list.
+- Recognizing timestamps and their seconds, notices, media and a message that begins with a pasted
+  header, and which lines `pasted_lines` and the report list.
 - The choice among readings and orders. Generated chats in seven phone styles are compared with what
   was said. They have notices, repeats, late messages, quotations, old and recent pastes, and typed
   future dates. A paste from the chat's own days is only drawn with up to 40 lines, and with a reply
