@@ -1,7 +1,14 @@
 # Notes
 
 ## Open questions
-None.
+1. When an export fits two date orders, a line can be a header in one and pasted text in the other.
+   Should a saved record of that line show the order? Today it doesn't, since an old message that
+   was pasted in the phone's other language would misdate the whole export. So such an export can
+   stay undecidable, and need `--day-first` or `--month-first`.
+2. Two different messages can have the very same header and text, such as "Waaw" at 10:00 on 02/04
+   from a day-first phone and from a month-first one. One run with both exports keeps both, but
+   adding the second is refused for `another date order`, even with its order given. Should giving
+   the order overrule that? Today it doesn't, which is the one exception to rule 12.
 
 ## Rules that must always hold
 1. Nothing that we wrote is lost or changed: every accent, emoji and line break is kept.
@@ -20,6 +27,11 @@ None.
    one of them.
 10. An export that begins in a clock that the command can't read is reported, and never saved under
     a pasted line's name and date.
+11. Adding never removes, rewords or reorders a saved record, and adding the same export again
+    changes nothing.
+12. A chat's exports, added one at a time in any order with their date orders given, hold the same
+    messages, each as often, as one run with all of them.
+13. Exports that the phone didn't name after one chat are only put together by `--add-to`.
 
 ## Other rules
 
@@ -43,7 +55,8 @@ None.
   hundreds of lines, or if its sender wrote nothing else and nobody replies soon.
 - A typed or pasted line that becomes a header can make an export undecidable, or tip its date
   order, most often if it covers only a few days.
-- An export that runs forward in both orders is undecidable, even if one leaves shorter silences.
+- An export that runs forward in both orders is undecidable, even if one leaves shorter silences,
+  unless it's being added and the saved records show its order.
 - The clock style may change within a file. If the date order does, the export is undecidable.
 - A sender is everything before the first ": ", unless a quotation is open there, by README.md's
   rule. An iPhone's notice keeps the name in its header, which may be the group's.
@@ -53,8 +66,8 @@ None.
   "Discussion WhatsApp avec X", "Chat de WhatsApp con X", or `_chat.txt` in "WhatsApp Chat - X"),
   with or without a copy number such as "(1)". README.md says how to keep two such chats apart. Any
   other file is a conversation of its own, and a name that's taken gets -2, -3 and so on.
-- A message in two exports is kept once, as the export that starts earlier has it. One whose sender
-  was renamed between exports appears twice.
+- A message in two exports is kept once, as the export that starts earlier has it, or when adding as
+  it was saved. One whose sender was renamed between exports appears twice.
 - Of the phone's words that README.md lists, those for a deleted message have to be its whole text.
   Those for a file or a GIF have to make up its first line. A file's name has an extension, such as
   ".jpg", and a GIF's words have the iPhone's mark.
@@ -72,3 +85,15 @@ None.
 - A keepsake is made afresh whenever its records are, so edit a copy. One whose records are missing
   or damaged, or have lost lines, is left alone, unless the run would write the very same page.
 - A keepsake's headings, and the reports, are in English.
+
+### Adding
+- The exports are merged with each other as in any run, and then with the saved records.
+- `--add` looks for the conversation under the chat's own name, and then under the one with -2 or -3
+  that this run would give it. It looks nowhere else, so one that an earlier run saved as Awa-2 may
+  need `--add-to Awa-2`.
+- The NAME of `--add-to` is spelled just as in `NAME.jsonl`. A keepsake without its records isn't a
+  saved conversation.
+- "The very same header and text" is byte for byte, including marks and the line endings in a text.
+- An export whose order seems to change partway stays undecidable, whatever is saved.
+- If every export is refused, nothing is written, and there's no `added` line.
+- A field that someone added to a record by hand is dropped, as it is in a rerun.
