@@ -7,6 +7,8 @@ import ./wordings { Phrase }
 
 part proofs/conversations
 
+const end_of_time = Moment.epoch() + 24h * 366 * 10_000  // A year has at most four digits.
+
 pub data Conversation { title: Text, messages: List<Message> }
 
 // What stays the same about a message, however the phone exports it. Some exports have no seconds.
@@ -152,6 +154,11 @@ pub fn merge(title: Str, take group: List<Export>) -> Conversation {
   }
 
   Conversation { title, messages: records_of(entries) }
+}
+
+// Returns the saved records, with the messages that they lack in their places.
+pub fn adding(saved: [Message], messages: [Message]) -> List<Message> {
+  records_of(combined(entries_of(saved), entries_of(messages)))
 }
 
 fn combined(take earlier: List<Entry>, take later: List<Entry>) -> List<Entry> {
@@ -392,18 +399,12 @@ fn positions_missing_from(known: [Entry], incoming: [Entry]) -> List<Size> {
 }
 
 // Returns, for each message's time, the earliest from there on. Those never go back, even where
-// a message arrived late or has no time.
+// a message arrived late or has no time. Records that have lost lines can even end with a preamble.
 fn places_in_time(times: [Moment?]) -> List<Moment> {
   var places = List<Moment>()
   for _, sent in reverse times {
-    later = places.last()
-    place = if sent is some(own) {
-      min(own, later else own)
-    } else {
-      later else panic("a preamble comes before a header")
-    }
-
-    places.push(place)
+    later = places.last() else end_of_time
+    places.push(if sent is some(own) { min(own, later) } else { later })
   }
 
   places.reversed()

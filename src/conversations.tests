@@ -135,3 +135,45 @@ test "an iPhone's deleted message and GIF are kept once, and its two photos stay
     """
   expect merged([in_french, in_english]) == "{merged([in_french])}|\u{200e}image omitted"
 }
+
+fn messages_of(text: Str) -> List<Message> { exports.read("chat.txt", text).messages }
+
+fn added(saved: Str, export: Str) -> Text {
+  adding(messages_of(saved), messages_of(export)).map(message => message.text).join("|")
+}
+
+test "where both have a message the saved record stays, even if the export starts earlier" {
+  expect added(french, english) == "un|<Médias omis>|waaw|waaw|trois"
+  expect added(english, french) == "un|\u{200e}image omitted|waaw|waaw|trois"
+  expect adding(messages_of(english), messages_of(french))[1..] == messages_of(english)
+}
+
+test "a saved record only changes by gaining a second" {
+  saved = messages_of(french)
+  expect adding(saved, messages_of(english))[..3] == [
+    saved[0],
+    Message { ..saved[1], matched_second: some(some(30)) },
+    Message { ..saved[2], matched_second: some(some(10)) },
+  ]
+}
+
+test "a message that has since been edited or deleted stays, beside its new form" {
+  new_form = each("Ce message a été supprimé", "Je viens demain <Ce message a été modifié>")
+  reply = "\n13/03/2024 10:00 - Ibou: Waaw"
+  expect added(
+    "13/03/2024 10:00 - Awa: Je viens{reply}",
+    "13/03/2024 10:00 - Awa: {new_form}{reply}",
+  ) == "Je viens|{new_form}|Waaw"
+}
+
+test "saved records come first in their minute, unless the export shows otherwise" {
+  saved = "13/03/2024 10:00 - Awa: gardé"
+  older = "13/03/2024 09:00 - Ibou: un\n13/03/2024 10:00 - Ibou: deux"
+  expect added(saved, older) == "un|gardé|deux"
+  expect added(saved, "{older}\n{saved}") == "un|deux|gardé"
+}
+
+test "records that were cut off after a preamble can be added to" {
+  whole = messages_of("avant\n{french}")
+  expect adding(whole[..1], whole) == whole
+}

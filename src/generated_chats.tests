@@ -282,6 +282,23 @@ test "a chat that was saved several times is put together with each message once
     == said.filter(one => savings.any(saving => saving.has(said, one)))
 }
 
+test "a chat whose exports are added in any order has each message once, in order" (
+  day: DayOfYear,
+  turns: [Turn],
+  savings: [Saving],
+) {
+  said = chat(day, turns)
+  var saved = List<exports.Message>()
+  for saving in savings {
+    text = exported(saving.phone, said.filter(one => saving.has(said, one)))
+    messages = exports.read("chat.txt", text, saving.phone.order).messages
+    saved = conversations.adding(saved, messages)
+    expect conversations.adding(saved, messages) == saved
+  }
+
+  expect heard(saved) == said.filter(one => savings.any(saving => saving.has(said, one)))
+}
+
 // An export that has some messages from before the last export, and then new ones on either side
 // of an hour's silence.
 data Window { phone: Phone, new: Count, overlap: Count }
