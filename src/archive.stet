@@ -15,9 +15,21 @@ pub type Refusal =
 pub fn records_name(stem: Str) -> Text { "{stem}.jsonl" }
 pub fn keepsake_name(stem: Str) -> Text { "{stem}.html" }
 
-pub fn save(folder: Path, stem: Str, conversation: Conversation) fails Refusal | io.Error {
-  claim never uses files except [files.read, io.make_folders, io.lock, io.save]
-  claim before io.read(_, _) { io.lock returned _ }
+// A folder that no other run can save in, until this is dropped. Saved files are only read and
+// written through one, so nothing can come between the two.
+pub type Folder { path: Path, lock: io.Lock }
+
+// Makes the folder if it's missing.
+pub fn lock(path: Path) -> Folder fails io.Error {
+  claim never uses files except [files.read, io.make_folders, io.lock]
+  claim if succeeds { io.lock returned _ and result.path == path }
+
+  io.make_folders(path)
+  Folder { path, lock: io.lock("{path}/") }
+}
+
+pub fn save(folder: Folder, stem: Str, conversation: Conversation) fails Refusal | io.Error {
+  claim never uses files except [files.read, io.save]
 
   // Nothing is written until the check has passed.
   claim before io.save(_, _, _) { check_nothing_is_lost returned _ }
@@ -39,8 +51,6 @@ pub fn save(folder: Path, stem: Str, conversation: Conversation) fails Refusal |
   }
 
   page = keepsake.page(conversation).into_text()
-  io.make_folders(folder)
-  _lock = io.lock("{folder}/")  // Another run mustn't save between the check and the writes.
   records = check_nothing_is_lost(folder, stem, conversation.messages, page)
 
   // The records go first, since they're what lets a later run replace the keepsake.
@@ -56,7 +66,7 @@ spec fn are_records_of(file: [u8], messages: [Message]) -> Bool {
 
 // True if `messages` includes any records that there were. Those have to account for any keepsake,
 // unless it's the very page that would replace it.
-spec fn may_be_replaced(folder: Path, stem: Str, messages: [Message], page: [u8]) -> Bool {
+spec fn may_be_replaced(folder: Folder, stem: Str, messages: [Message], page: [u8]) -> Bool {
   (records, old_page) = (records_path(folder, stem), keepsake_path(folder, stem))
   (was_missing(records) or was_included(records, messages))
     and (was_missing_or(old_page, page) or was_accounted_for(old_page, records))
@@ -91,11 +101,16 @@ spec fn was_missing_or(path: Path, contents: [u8]) -> Bool {
   was_missing(path) or any io.read(from, _) returned file { from == path and file == contents }
 }
 
-fn records_path(folder: Path, stem: Str) -> Path { "{folder}/{records_name(stem)}" }
-fn keepsake_path(folder: Path, stem: Str) -> Path { "{folder}/{keepsake_name(stem)}" }
+fn records_path(folder: Folder, stem: Str) -> Path { "{folder.path}/{records_name(stem)}" }
+fn keepsake_path(folder: Folder, stem: Str) -> Path { "{folder.path}/{keepsake_name(stem)}" }
 
 // Returns the records to save, which are these messages with any seconds that the saved ones give.
-fn check_nothing_is_lost(folder: Path, stem: Str, messages: [Message], page: Str) -> List<Message> {
+fn check_nothing_is_lost(
+  folder: Folder,
+  stem: Str,
+  messages: [Message],
+  page: Str,
+) -> List<Message> {
   claim if succeeds { conversations.are_records_for(result, messages) }
   claim if succeeds { may_be_replaced(folder, stem, result, page) }
 

@@ -43,7 +43,7 @@ table Outcome  | exit_code: u8 {
 type Problem { outcome: Outcome, message: Text }
 
 // No file is changed in any way but the one that checks for lost messages.
-claim never uses files except [files.read, archive.save]
+claim never uses files except [files.read, archive.lock, archive.save]
 
 fn main() -> u8 {
   // It only exits with 0 if every export that it read was saved.
@@ -138,7 +138,7 @@ fn save(out: cli.File, chat: titles.Chat, take group: List<Export>) fails Proble
   conversation = conversations.merge(chat.title.text, group)
   folder = out.text().trim_suffix("/")
   records = "{folder}/{archive.records_name(chat.stem)}"
-  archive.save(out.path(), chat.stem, conversation) catch e {
+  archive.save(archive.lock(out.path()), chat.stem, conversation) catch e {
     fail match e {
       io.Error(error) => Problem { outcome: :failed, message: error.unquoted() }
       archive.Refusal(:would_lose(count)) => unsaved(
