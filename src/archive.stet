@@ -52,7 +52,32 @@ pub fn save(folder: Folder, stem: Str, conversation: Conversation) fails Refusal
 
   page = keepsake.page(conversation).into_text()
   records = check_nothing_is_lost(folder, stem, conversation.messages, page)
+  write(folder, stem, records, page)
+}
 
+// A conversation's records, as they were read from the folder.
+pub type Saved { pub readonly stem: Text, pub readonly records: List<Message> }
+
+// Returns none if no records are saved under this name.
+pub fn read(folder: Folder, stem: Str) -> Saved? fails Refusal | io.Error {
+  file = try read_if_there(records_path(folder, stem))
+  Saved { stem, records: decode(file) else fail Refusal.not_ours(records_name(stem)) }
+}
+
+// Adds the messages that the saved records lack, and returns how many records there are then.
+pub fn add(folder: Folder, saved: Saved, conversation: Conversation) -> Size
+    fails Refusal | io.Error {
+  claim never uses files except [files.read, io.save]
+
+  messages = conversations.adding(saved.records, conversation.messages)
+  whole = Conversation { title: conversation.title, messages }
+  page = keepsake.page(whole).into_text()
+  check_keepsake(folder, saved.stem, keepsake.entries_for(saved.records), page)
+  write(folder, saved.stem, whole.messages, page)
+  whole.messages.size
+}
+
+fn write(folder: Folder, stem: Str, records: [Message], page: Str) {
   // The records go first, since they're what lets a later run replace the keepsake.
   io.save(records_path(folder, stem), encode(records))
   io.save(keepsake_path(folder, stem), page)
@@ -118,22 +143,25 @@ fn check_nothing_is_lost(
   claim if fails Refusal.would_lose(_) { had_more_than(records_path(folder, stem), messages) }
 
   var entries: Int? = none
-  records = if read_if_there(records_path(folder, stem)) is some(file) {
-    saved = decode(file) else fail Refusal.not_ours(records_name(stem))
-    (kept, lost) = conversations.replacing(saved, messages)
+  records = if read(folder, stem) is some(saved) {
+    (kept, lost) = conversations.replacing(saved.records, messages)
     if lost > 0 { fail Refusal.would_lose(lost) }
-    entries = keepsake.entries_for(saved)
+    entries = keepsake.entries_for(saved.records)
     kept
   } else {
     copy messages
   }
 
-  // If the records are gone or have lost lines, the keepsake may be the only copy. It can also have
-  // fewer entries than they do, if a save was interrupted.
-  old_page = read_if_there(keepsake_path(folder, stem)) else return records
+  check_keepsake(folder, stem, entries, page)
+  records
+}
+
+// If the records are gone or have lost lines, the keepsake may be the only copy. It can also have
+// fewer entries than they do, if a save was interrupted.
+fn check_keepsake(folder: Folder, stem: Str, entries: Int?, page: Str) {
+  old_page = read_if_there(keepsake_path(folder, stem)) else return
   is_accounted_for = entries is some(count) and keepsake.entries_on(old_page) <= count
   if not is_accounted_for and old_page != page.bytes { fail Refusal.not_ours(keepsake_name(stem)) }
-  records
 }
 
 fn read_if_there(path: Path) -> List<u8>? {

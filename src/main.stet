@@ -1,4 +1,4 @@
-// chatkeep --out FOLDER EXPORT...
+// chatkeep --out FOLDER [--add] EXPORT...
 //
 // Reads each export, and saves the records and the keepsake of each conversation. A problem with
 // one export is reported, and the others are still saved.
@@ -7,7 +7,7 @@ import io
 import printf
 import system
 import ./archive
-import ./conversations
+import ./conversations { Conversation }
 import ./exports { Export }
 import ./reports
 import ./stamps { Order }
@@ -19,6 +19,7 @@ import ./titles
 data Options {
   files: List<cli.File>,
   out: cli.File,                // the folder to save in
+  add: Bool,                    // add each export to the saved chat that the phone named it after
   day_first: List<cli.File>,    // an export that you know is day first, as in 31/12/2024
   month_first: List<cli.File>,  // an export that you know is month first, as in 12/31/2024
   year_first: List<cli.File>,   // an export that you know is year first, as in 2024-12-31
@@ -42,8 +43,12 @@ table Outcome  | exit_code: u8 {
 
 type Problem { outcome: Outcome, message: Text }
 
-// No file is changed in any way but the one that checks for lost messages.
-claim never uses files except [files.read, archive.lock, archive.save]
+// How a chat's exports will be saved. If that depends on what's in the folder, it stays locked, or
+// another run could save the same chat meanwhile.
+type Plan = replace(archive.Folder?) | add(archive.Folder, archive.Saved)
+
+// No file is changed in any way but those that check for lost messages.
+claim never uses files except [files.read, archive.lock, archive.save, archive.add]
 
 fn main() -> u8 {
   // It only exits with 0 if every export that it read was saved.
@@ -55,6 +60,11 @@ fn main() -> u8 {
   var exit_code: u8 = 0
   for chat in titles.chats(inputs.map(input => "{input.file.text()}")) {
     invariant if exit_code == 0 { is_all_saved() }
+
+    plan = plan_for(chat, options.out, options.add, inputs) catch problem {
+      exit_code = max(exit_code, report(problem))
+      continue
+    }
 
     var group = List<Export>()
     for at in chat.paths {
@@ -69,7 +79,9 @@ fn main() -> u8 {
     }
 
     if group.is_empty() { continue }
-    save(options.out, chat, group) catch problem { exit_code = max(exit_code, report(problem)) }
+    save(options.out, chat, plan, group) catch problem {
+      exit_code = max(exit_code, report(problem))
+    }
   }
 
   exit_code
@@ -80,9 +92,12 @@ spec fn is_all_saved() -> Bool {
 }
 
 spec fn was_saved(export: Export) -> Bool {
-  any archive.save(_, _, conversation) returned _ {
+  (any archive.save(_, _, conversation) returned _ {
     conversations.includes(conversation.messages, export.messages)
-  }
+  })
+    or any archive.add(_, _, conversation) returned _ {
+      conversations.includes(conversation.messages, export.messages)
+    }
 }
 
 // Lists each file once, so that `*.txt --day-first short.txt` does what it seems to.
@@ -115,48 +130,94 @@ fn add_input(edit inputs: List<Input>, file: cli.File, order: Order?) fails Prob
   inputs.push(Input { file, order })
 }
 
+fn plan_for(chat: titles.Chat, out: cli.File, is_adding: Bool, inputs: [Input]) -> Plan
+    fails Problem {
+  if not is_adding or not chat.title.is_from_phone { return :replace(none) }
+
+  // Locking makes the folder, which is only done for an export that can be saved in it.
+  has_folder = io.exists(out.path()) catch e { fail failure(e) }
+  if not has_folder and not chat.paths.any(at => can_load(inputs[at])) { return :replace(none) }
+
+  folder = archive.lock(out.path()) catch e { fail failure(e) }
+  for stem in chat.saved_stems() {
+    found = archive.read(folder, stem) catch e {
+      match e {
+        io.Error(error) => fail failure(error)
+        archive.Refusal(_) => none  // Damaged records are reported when they're in the way.
+      }
+    }
+
+    saved = found else continue
+    if saved.records.any(record => chat.has_export(record.export)) { return :add(folder, saved) }
+  }
+
+  :replace(folder)
+}
+
 fn read_export(input: Input) -> Export fails Problem {
-  name = input.file.text()
-  bytes = io.read(input.file.path()) catch e {
-    fail Problem { outcome: :failed, message: e.unquoted() }
-  }
-
-  text = bytes.utf8() else fail unsaved(name, reports.not_text(bytes))
-  export = exports.read(name, text, input.order) catch why {
-    fail unsaved(name, reports.undecided(why))
-  }
-
-  say("{name}: {reports.reading(export)}")
+  export = load(input)
+  say("{export.name}: {reports.reading(export)}")
   export
 }
 
-fn save(out: cli.File, chat: titles.Chat, take group: List<Export>) fails Problem {
+fn can_load(input: Input) -> Bool {
+  _ = load(input) catch _ { return false }
+  true
+}
+
+fn load(input: Input) -> Export fails Problem {
+  name = input.file.text()
+  bytes = io.read(input.file.path()) catch e { fail failure(e) }
+  text = bytes.utf8() else fail unsaved(name, reports.not_text(bytes))
+  exports.read(name, text, input.order) catch why { fail unsaved(name, reports.undecided(why)) }
+}
+
+fn save(out: cli.File, chat: titles.Chat, take plan: Plan, take group: List<Export>) fails Problem {
   claim if succeeds {
     every export in old group { was_saved(export) }
   }
 
   conversation = conversations.merge(chat.title.text, group)
-  folder = out.text().trim_suffix("/")
-  records = "{folder}/{archive.records_name(chat.stem)}"
-  archive.save(archive.lock(out.path()), chat.stem, conversation) catch e {
+  carry_out(plan, out, chat.stem, conversation) catch e {
     fail match e {
-      io.Error(error) => Problem { outcome: :failed, message: error.unquoted() }
+      io.Error(error) => failure(error)
       archive.Refusal(:would_lose(count)) => unsaved(
-        records,
+        path_in(out, archive.records_name(chat.stem)),
         "not replaced, since it has {count.with_noun("record", "records")} that these exports lack. "
-          + "Give the earlier exports too, or choose another folder",
+          + "Give the earlier exports too, add to it with --add or --add-to NAME, "
+          + "or choose another folder",
       )
       archive.Refusal(:not_ours(name)) => unsaved(
-        "{folder}/{name}",
+        path_in(out, name),
         "not replaced, since it may hold something that would be lost. "
           + "Move it, or choose another folder",
       )
     }
   }
-
-  count = conversation.messages.size.with_noun("record", "records")
-  say("saved {count} in {records}, and {folder}/{archive.keepsake_name(chat.stem)}")
 }
+
+fn carry_out(take plan: Plan, out: cli.File, stem: Str, conversation: Conversation) {
+  match take plan {
+    :replace(locked) => {
+      archive.save(locked else archive.lock(out.path()), stem, conversation)
+      count = conversation.messages.size.with_noun("record", "records")
+      say("saved {count} in {files_of(out, stem)}")
+    }
+    :add(folder, saved) => {
+      total = archive.add(folder, saved, conversation)
+      count = (total - saved.records.size).with_noun("record", "records")
+      say("added {count}, making {total.with_commas()} in {files_of(out, saved.stem)}")
+    }
+  }
+}
+
+fn files_of(out: cli.File, stem: Str) -> Text {
+  "{path_in(out, archive.records_name(stem))}, and {path_in(out, archive.keepsake_name(stem))}"
+}
+
+fn path_in(out: cli.File, name: Str) -> Text { "{out.text().trim_suffix("/")}/{name}" }
+
+fn failure(error: io.Error) -> Problem { Problem { outcome: :failed, message: error.unquoted() } }
 
 fn unsaved(name: Str, reason: Str) -> Problem {
   Problem { outcome: :left_unsaved, message: "{name}: {reason}" }

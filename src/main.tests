@@ -512,3 +512,149 @@ test "whatever fails during a save, the old messages stay and a second run finis
     expect saved("o/awa.jsonl").contains("Waaw") and saved("o/awa.html").contains("Waaw")
   })
 }
+
+const in_french = "Discussion WhatsApp avec Awa.txt"
+const in_english = "WhatsApp Chat with Awa.txt"
+
+// Writes an export, and runs the command on it.
+fn run_with(options: Str, name: Str, text: Str) -> CommandResult {
+  write_file(name, text)
+  run_command("--out o {options} '{name}'")
+}
+
+fn check_adds(result: CommandResult, counts: Str) {
+  expect result.exit_code == 0 and result.stderr == ""
+  expect result.stdout.ends_with("\nadded {counts} in o/Awa.jsonl, and o/Awa.html\n")
+}
+
+fn files_of_awa() -> (Text?, Text?) { (read_file("o/Awa.jsonl"), read_file("o/Awa.html")) }
+
+test "next month's export is added under the same file name, and only once" with scenarios {
+  with_tool(() => {
+    expect run_with(each("", "--add"), in_french, march).stdout
+      .ends_with("\nsaved 1 record in o/Awa.jsonl, and o/Awa.html\n")
+    before = saved("o/Awa.jsonl")
+
+    refusal = run_with("", in_french, april)
+    expect refusal.exit_code == 1 and refusal.stderr.contains("that these exports lack")
+    expect refusal.stderr.contains("--add or --add-to")
+
+    expect run_with("--add", in_french, april) == CommandResult {
+      stdout: "{in_french}: day first, 2024-04-14 to 2024-04-14, 1 record\n"
+        + "added 1 record, making 2 in o/Awa.jsonl, and o/Awa.html\n",
+    }
+
+    expect saved("o/Awa.jsonl").starts_with(before)
+    expect saved("o/Awa.html").contains("Jërëjëf") and saved("o/Awa.html").contains("Waaw")
+
+    after = files_of_awa()
+    check_adds(run_with("--add", in_english, april), "0 records, making 2")
+    expect files_of_awa() == after
+  })
+}
+
+test "an export isn't added unless the phone named it after the saved chat" with scenarios {
+  with_tool(() => {
+    (first, second) = each(
+      ("Awa.txt", "Awa.txt"),
+      ("Awa.txt", in_french),
+      (in_french, "Awa.txt"),
+      ("WhatsApp Chat with .Awa.txt", in_french),
+    )
+    expect run_with("--add", first, march).exit_code == 0
+    before = files_of_awa()
+    result = run_with("--add", second, april)
+    expect result.exit_code == 1 and result == run_with("", second, april)
+    expect files_of_awa() == before
+
+    // With every saved message, it replaces them as usual.
+    expect run_with("--add", second, march + april).stdout.contains("\nsaved 2 records")
+  })
+}
+
+test "a chat is added to even if another file of the run takes its name" with scenarios {
+  with_tool(() => {
+    write_file("Awa.txt", march)
+    (first_run, stem) = each(("", "Awa"), ("Awa.txt", "Awa-2"))
+    expect run_with(first_run, in_french, april).exit_code == 0
+    result = run_with("--add Awa.txt", in_french, "20/05/2024 10:00 - Awa: Tabaski\n")
+    expect result.stdout.ends_with("1 record, making 2 in o/{stem}.jsonl, and o/{stem}.html\n")
+    expect not saved("o/{stem}.jsonl").contains("Jërëjëf")
+  })
+}
+
+test "adding makes no folder for an export that can't be saved" with scenarios {
+  with_tool(() => {
+    result = run_with("--add", in_french, short)
+    expect result.exit_code == 1 and result == run_with("", in_french, short)
+    expect run_command("--out elsewhere o").stderr == "chatkeep: o: no such file or folder\n"
+  })
+}
+
+test "adding leaves damaged records alone, and a keepsake that they don't account for"
+    with scenarios {
+  with_tool(() => {
+    expect run_with("", in_french, march + april).exit_code == 0
+    records = saved("o/Awa.jsonl")
+    (damage, in_the_way) = each(
+      (none, "html"),
+      (some("{records.cut('\n').0}\n"), "html"),
+      (some(""), "jsonl"),
+      (some(records + "\{"), "jsonl"),
+    )
+    if damage is some(text) { write_file("o/Awa.jsonl", text) } else { remove_file("o/Awa.jsonl") }
+
+    before = files_of_awa()
+    result = run_with("--add", in_french, "20/05/2024 10:00 - Awa: Tabaski\n")
+    expect result.exit_code == 1
+    expect result.stdout == "{in_french}: day first, 2024-05-20 to 2024-05-20, 1 record\n"
+    expect result.stderr.starts_with("chatkeep: o/Awa.{in_the_way}: not replaced, since it may")
+    expect files_of_awa() == before
+  })
+}
+
+test "exports that are added one at a time give as many messages as one run with all of them" (
+  runs: GlimpseRuns,
+  is_photo: Bool,
+) with scenarios {
+  with_tool(() => {
+    var so_far = List<Glimpse>()
+    for glimpse in runs.flat_map(glimpses => glimpses) {
+      expect run_with("--add", in_french, glimpse.text(is_photo)).exit_code == 0
+      so_far.push(glimpse)
+      count = fewest_messages(so_far)
+      expect saved("o/Awa.jsonl").count("\n") == count
+      expect saved("o/Awa.html").count("<article ") == count
+
+      before = files_of_awa()
+      check_adds(run_with("--add", in_english, glimpse.text(is_photo)), "0 records, making {count}")
+      expect files_of_awa() == before
+    }
+  })
+}
+
+test "two runs that add at once both keep their messages, even if nothing was saved"
+    with scenarios {
+  with_tool(() => {
+    if each(false, true) { expect run_with("", in_french, waaw_at_05).exit_code == 0 }
+    write_file(in_french, march)
+    write_file(in_english, april)
+    check_concurrent("--out o --add '{in_french}'", "--out o --add '{in_english}'")
+  })
+}
+
+test "whatever fails while adding, the saved records stay and a second run finishes"
+    with scenarios {
+  with_tool(() => {
+    expect run_with("", in_french, march).exit_code == 0
+    before = saved("o/Awa.jsonl")
+    write_file(in_english, each("", march) + april)
+    simulate(() => {
+      _ = start_command("--out o --add '{in_english}'").wait_for_exit(1m)
+    })
+
+    expect saved("o/Awa.jsonl").starts_with(before) and saved("o/Awa.html").contains("Jërëjëf")
+    expect run_command("--out o --add '{in_english}'").exit_code == 0
+    expect saved("o/Awa.jsonl").count("\n") == 2 and saved("o/Awa.html").contains("Waaw")
+  })
+}

@@ -37,6 +37,16 @@ pub fn chats(paths: [Text]) -> List<Chat> {
   found
 }
 
+// Returns the names that an earlier run may have saved it under. This run's has a number if another
+// of its files took the name, but that run needn't have had the other file.
+pub fn Chat.saved_stems(self) -> List<Text> {
+  own = plain_stem(@title.text)
+  if own == @stem { [own] } else { [own, @stem] }
+}
+
+// True if the phone named the export at this path after this chat.
+pub fn Chat.has_export(self, path: Str) -> Bool { @title.is_from_phone and of_path(path) == @title }
+
 fn of_path(path: Str) -> Title {
   names = path.split('/').filter(name => name != "" and name != ".")
   var name = without_extension(names.last() else path)
@@ -55,8 +65,7 @@ fn of_path(path: Str) -> Title {
 
 // Returns a name that no earlier chat has, even on a disk that ignores case.
 fn free_stem(title: Str, edit taken: Set<Text>) -> Text {
-  visible = title.trim_start_chars(".")  // A name that begins with a dot would be hidden.
-  base = if visible.is_empty() { "chat" } else { visible }
+  base = plain_stem(title)
   var stem = "{base}", number = 1
   while taken.has(unicode.name_key(stem)) {
     number += 1
@@ -65,6 +74,11 @@ fn free_stem(title: Str, edit taken: Set<Text>) -> Text {
 
   taken.add(unicode.name_key(stem))
   stem
+}
+
+fn plain_stem(title: Str) -> Str {
+  visible = title.trim_start_chars(".")  // A name that begins with a dot would be hidden.
+  if visible.is_empty() { "chat" } else { visible }
 }
 
 fn without_extension(name: Str) -> Str { name.strip_suffix(".txt") else name.trim_suffix(".TXT") }
