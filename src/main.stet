@@ -1,4 +1,4 @@
-// chatkeep --out FOLDER [--add] EXPORT...
+// chatkeep --out FOLDER [--add | --add-to NAME] EXPORT...
 //
 // Reads each export, and saves the records and the keepsake of each conversation. A problem with
 // one export is reported, and the others are still saved.
@@ -15,19 +15,21 @@ import ./titles
 
 // Turns chat exports into uniform records (NAME.jsonl) and a keepsake (NAME.html) for each
 // conversation. Exits with 1 if something was left unsaved, such as an export whose date order is
-// undecidable, and with 2 if a file couldn't be read or written.
+// undecidable, and with 2 if a file couldn't be read or written, or NAME isn't saved.
 data Options {
   files: List<cli.File>,
-  out: cli.File,                // the folder to save in
-  add: Bool,                    // add each export to the saved chat that the phone named it after
-  day_first: List<cli.File>,    // an export that you know is day first, as in 31/12/2024
+  out: cli.File,  // the folder to save in
+  add: Bool,  // add each export to the saved chat that the phone named it after
+  add_to: Text?,  // add all the exports to the saved conversation NAME, whatever they're called
+  day_first: List<cli.File>,  // an export that you know is day first, as in 31/12/2024
   month_first: List<cli.File>,  // an export that you know is month first, as in 12/31/2024
-  year_first: List<cli.File>,   // an export that you know is year first, as in 2024-12-31
+  year_first: List<cli.File>,  // an export that you know is year first, as in 2024-12-31
 }
 
 Options is cli.Cli {
   files as "EXPORT",
   out as "-o --out FOLDER",
+  add_to as "--add-to NAME",
   day_first as "--day-first EXPORT",
   month_first as "--month-first EXPORT",
   year_first as "--year-first EXPORT"
@@ -57,11 +59,24 @@ fn main() -> u8 {
   options = cli.read<Options>("chatkeep") catch e { return cli.report(e) }
   inputs = inputs_of(options) catch problem { return report(problem) }
 
+  chats = match options.add_to {
+    some(name) => [titles.chat_called(name, inputs.size)]
+    none => titles.chats(inputs.map(input => "{input.file.text()}"))
+  }
+
   var exit_code: u8 = 0
-  for chat in titles.chats(inputs.map(input => "{input.file.text()}")) {
+  for chat in chats {
     invariant if exit_code == 0 { is_all_saved() }
 
-    plan = plan_for(chat, options.out, options.add, inputs) catch problem {
+    plan = {
+      if options.add_to is some(name) {
+        plan_to_add_to(name, options.out)
+      } else if options.add and chat.title.is_from_phone {
+        plan_to_add(chat, options.out, inputs)
+      } else {
+        Plan.replace(none)
+      }
+    } catch problem {
       exit_code = max(exit_code, report(problem))
       continue
     }
@@ -130,13 +145,29 @@ fn add_input(edit inputs: List<Input>, file: cli.File, order: Order?) fails Prob
   inputs.push(Input { file, order })
 }
 
-fn plan_for(chat: titles.Chat, out: cli.File, is_adding: Bool, inputs: [Input]) -> Plan
-    fails Problem {
-  if not is_adding or not chat.title.is_from_phone { return :replace(none) }
+fn plan_to_add_to(name: Str, out: cli.File) -> Plan fails Problem {
+  unknown = Problem {
+    outcome: :failed,
+    message: "{path_in(out, archive.records_name(name))}: no conversation is saved under that name",
+  }
 
+  if not has_folder(out) { fail unknown }
+  folder = archive.lock(out.path()) catch e { fail failure(e) }
+  found = archive.read(folder, name) catch e {
+    match e {
+      io.Error(error) => fail failure(error)
+      archive.Refusal(_) => return :replace(folder)  // That reports the damaged records.
+    }
+  }
+
+  :add(folder, found else fail unknown)
+}
+
+fn plan_to_add(chat: titles.Chat, out: cli.File, inputs: [Input]) -> Plan fails Problem {
   // Locking makes the folder, which is only done for an export that can be saved in it.
-  has_folder = io.exists(out.path()) catch e { fail failure(e) }
-  if not has_folder and not chat.paths.any(at => can_load(inputs[at])) { return :replace(none) }
+  if not has_folder(out) and not chat.paths.any(at => can_load(inputs[at])) {
+    return :replace(none)
+  }
 
   folder = archive.lock(out.path()) catch e { fail failure(e) }
   for stem in chat.saved_stems() {
@@ -152,6 +183,10 @@ fn plan_for(chat: titles.Chat, out: cli.File, is_adding: Bool, inputs: [Input]) 
   }
 
   :replace(folder)
+}
+
+fn has_folder(out: cli.File) -> Bool fails Problem {
+  io.exists(out.path()) catch e { fail failure(e) }
 }
 
 fn read_export(input: Input) -> Export fails Problem {

@@ -605,11 +605,17 @@ test "adding leaves damaged records alone, and a keepsake that they don't accoun
     if damage is some(text) { write_file("o/Awa.jsonl", text) } else { remove_file("o/Awa.jsonl") }
 
     before = files_of_awa()
-    result = run_with("--add", in_french, "20/05/2024 10:00 - Awa: Tabaski\n")
+    adding = each("--add", "--add-to Awa")
+    result = run_with(adding, in_french, "20/05/2024 10:00 - Awa: Tabaski\n")
+    expect files_of_awa() == before
+    if damage is none and adding != "--add" {
+      expect result.exit_code == 2 and result.stderr.contains("no conversation is saved")
+      return
+    }
+
     expect result.exit_code == 1
     expect result.stdout == "{in_french}: day first, 2024-05-20 to 2024-05-20, 1 record\n"
     expect result.stderr.starts_with("chatkeep: o/Awa.{in_the_way}: not replaced, since it may")
-    expect files_of_awa() == before
   })
 }
 
@@ -639,7 +645,8 @@ test "two runs that add at once both keep their messages, even if nothing was sa
     if each(false, true) { expect run_with("", in_french, waaw_at_05).exit_code == 0 }
     write_file(in_french, march)
     write_file(in_english, april)
-    check_concurrent("--out o --add '{in_french}'", "--out o --add '{in_english}'")
+    adding = each("--add", "--add-to Awa")
+    check_concurrent("--out o {adding} '{in_french}'", "--out o --add '{in_english}'")
   })
 }
 
@@ -656,5 +663,40 @@ test "whatever fails while adding, the saved records stay and a second run finis
     expect saved("o/Awa.jsonl").starts_with(before) and saved("o/Awa.html").contains("Jërëjëf")
     expect run_command("--out o --add '{in_english}'").exit_code == 0
     expect saved("o/Awa.jsonl").count("\n") == 2 and saved("o/Awa.html").contains("Waaw")
+  })
+}
+
+test "exports with any names are added to a named conversation, which isn't remembered"
+    with scenarios {
+  with_tool(() => {
+    expect run_with("", in_french, waaw_at_05).exit_code == 0
+    renamed = "WhatsApp Chat with Awa Diop.txt"
+    result = run_with("{each("", "--add ")}--add-to Awa awa.txt", renamed, april)
+    check_adds(result, "2 records, making 3")
+    expect saved("o/Awa.html").contains("<title>Awa</title>")
+    expect read_file("o/awa.jsonl") is none and read_file("o/Awa Diop.jsonl") is none
+
+    before = files_of_awa()
+    expect run_with("--add", renamed, april).stdout.contains("saved 1 record in o/Awa Diop.jsonl")
+    expect files_of_awa() == before
+  })
+}
+
+test "nothing is written if the named conversation isn't saved" with scenarios {
+  with_tool(() => {
+    result = run_command("--out o --add-to Awa awa.txt")
+    expect result == CommandResult {
+      exit_code: 2,
+      stderr: "chatkeep: o/Awa.jsonl: no conversation is saved under that name\n",
+    }
+
+    expect run_command("--out elsewhere o").stderr == "chatkeep: o: no such file or folder\n"
+
+    expect run_with("", in_french, april).exit_code == 0
+    before = files_of_awa()
+    name = each("Ibou", "", "..", "../o/Awa", "Awa.jsonl")
+    other = run_command("--out o --add-to '{name}' awa.txt")
+    expect other.exit_code == 2 and other.stdout == ""
+    expect files_of_awa() == before and read_file("o/Ibou.jsonl") is none
   })
 }

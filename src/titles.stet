@@ -37,6 +37,17 @@ pub fn chats(paths: [Text]) -> List<Chat> {
   found
 }
 
+// Returns one chat with all of a run's exports, under a name that the user gave.
+pub fn chat_called(name: Str, export_count: Size) -> Chat {
+  claim every at in 0..export_count { result.paths.has(at) }
+
+  Chat {
+    title: Title { text: name, is_from_phone: false },
+    stem: name,
+    paths: List.filled_by(export_count, at => at),
+  }
+}
+
 // Returns the names that an earlier run may have saved it under. This run's has a number if another
 // of its files took the name, but that run needn't have had the other file.
 pub fn Chat.saved_stems(self) -> List<Text> {
