@@ -9,7 +9,9 @@ import system
 import ./archive
 import ./conversations { Conversation }
 import ./exports { Export }
+import ./readings { Undecided }
 import ./reports
+import ./saved_dates { Contradiction, SavedDates }
 import ./stamps { Order }
 import ./titles
 
@@ -81,14 +83,15 @@ fn main() -> u8 {
       continue
     }
 
+    dates = saved_dates.of(if plan is :add(_, saved) { saved.records } else { [] })
     var group = List<Export>()
     for at in chat.paths {
       invariant if exit_code == 0 {
         read_export never failed
-          and after read_export(_) returned export { group.has(export) or was_saved(export) }
+          and after read_export(_, _) returned export { group.has(export) or was_saved(export) }
       }
 
-      group.push(read_export(inputs[at])) catch problem {
+      group.push(read_export(inputs[at], dates)) catch problem {
         exit_code = max(exit_code, report(problem))
       }
     }
@@ -103,7 +106,7 @@ fn main() -> u8 {
 }
 
 spec fn is_all_saved() -> Bool {
-  read_export never failed and after read_export(_) returned export { was_saved(export) }
+  read_export never failed and after read_export(_, _) returned export { was_saved(export) }
 }
 
 spec fn was_saved(export: Export) -> Bool {
@@ -189,22 +192,27 @@ fn has_folder(out: cli.File) -> Bool fails Problem {
   io.exists(out.path()) catch e { fail failure(e) }
 }
 
-fn read_export(input: Input) -> Export fails Problem {
-  export = load(input)
-  say("{export.name}: {reports.reading(export)}")
+fn read_export(input: Input, dates: SavedDates) -> Export fails Problem {
+  (export, is_as_saved) = load(input, dates)
+  say("{export.name}: {reports.reading(export, is_as_saved)}")
   export
 }
 
 fn can_load(input: Input) -> Bool {
-  _ = load(input) catch _ { return false }
+  _ = load(input, saved_dates.of([])) catch _ { return false }
   true
 }
 
-fn load(input: Input) -> Export fails Problem {
+fn load(input: Input, dates: SavedDates) -> (Export, Bool) fails Problem {
   name = input.file.text()
   bytes = io.read(input.file.path()) catch e { fail failure(e) }
   text = bytes.utf8() else fail unsaved(name, reports.not_text(bytes))
-  exports.read(name, text, input.order) catch why { fail unsaved(name, reports.undecided(why)) }
+  dates.read(name, text, input.order) catch e {
+    fail match e {
+      Undecided(why) => unsaved(name, reports.undecided(why))
+      Contradiction(found) => unsaved(name, reports.contradicted(found))
+    }
+  }
 }
 
 fn save(out: cli.File, chat: titles.Chat, take plan: Plan, take group: List<Export>) fails Problem {

@@ -1,4 +1,5 @@
 // These tests run the real main on a simulated machine.
+import json
 import server/scenarios {
   CommandResult, check_concurrent, read_file, remove_file, run_command, start_command, write_file,
 }
@@ -698,5 +699,114 @@ test "nothing is written if the named conversation isn't saved" with scenarios {
     other = run_command("--out o --add-to '{name}' awa.txt")
     expect other.exit_code == 2 and other.stdout == ""
     expect files_of_awa() == before and read_file("o/Ibou.jsonl") is none
+  })
+}
+
+test "a chat is kept up to date month by month" with scenarios {
+  with_tool(() => {
+    deleted = "02/04/2024 21:31 - Awa: Ce message a été supprimé\n"
+    overlap = "02/04/2024 21:30 - Ndèye: <Médias omis>\n{deleted}"
+    files = "in o/Awa.jsonl, and o/Awa.html\n"
+    expect run_with("--add", in_french, "13/03/2024 09:00 - Awa: Salaam 🌙\n{overlap}")
+      == CommandResult {
+        stdout: "{in_french}: day first, 2024-03-13 to 2024-04-02, 3 records\nsaved 3 records {files}",
+      }
+
+    english = """
+      4/2/24, 9:30 PM - Ndèye: <Media omitted>
+      4/2/24, 9:31 PM - Awa: This message was deleted
+      4/14/24, 12:20 PM - Awa: Jërëjëf
+      à demain
+
+      """
+    english_line = "{in_english}: month first, 2024-04-02 to 2024-04-14, 3 records\n"
+    expect run_with("--add", in_english, english)
+      == CommandResult { stdout: "{english_line}added 1 record, making 4 {files}" }
+
+    // An old export turns up.
+    found = "Discussion WhatsApp avec Awa (1).txt"
+    february = "20/02/2024 08:00 - Awa: Nanga def ?\n21/02/2024 08:05 - Maison: Maa ngi fi\n"
+    expect run_with("--add '{in_english}'", found, february) == CommandResult {
+      stdout: "{english_line}{found}: day first, 2024-02-20 to 2024-02-21, 2 records\n"
+        + "added 2 records, making 6 {files}",
+    }
+
+    expect run_with("--add", in_french, "{overlap}05/04/2024 09:00 - Awa: Waaw\n")
+      == CommandResult {
+        stdout: "{in_french}: day first (as saved), 2024-04-02 to 2024-04-05, 3 records\n"
+          + "added 1 record, making 7 {files}",
+      }
+
+    misdated = run_command("--out o --add '{in_english}' --month-first '{in_french}'")
+    expect misdated.exit_code == 1 and misdated.stderr.contains("another date order")
+    expect misdated.stdout == "{english_line}added 0 records, making 7 {files}"
+
+    swapped = run_with("--add", in_french, deleted.replace("02/04", "04/02"))
+    expect swapped.exit_code == 1
+      and swapped.stdout == ""
+      and swapped.stderr.contains("undecidable")
+
+    renamed = run_with("--add", "Awa.txt", "20/05/2024 10:00 - Awa: Tabaski approche\n")
+    renamed_line = "Awa.txt: day first, 2024-05-20 to 2024-05-20, 1 record\n"
+    expect renamed.exit_code == 1 and renamed.stderr.contains("--add-to")
+    expect renamed.stdout == renamed_line
+
+    diop = "WhatsApp Chat with Awa Diop.txt"
+    may = "5/20/24, 10:00 AM - Awa: Tabaski approche\n5/21/24, 7:00 PM - Maison: Waaw\n"
+    expect run_with("--add-to Awa Awa.txt", diop, may) == CommandResult {
+      stdout: "{renamed_line}{diop}: month first, 2024-05-20 to 2024-05-21, 2 records\n"
+        + "added 2 records, making 9 {files}",
+    }
+
+    records = saved("o/Awa.jsonl").lines().map(line => json.decode<exports.Message>(line))
+    expect records
+        .filter_map(record => record.date)
+        .map(date => "{date.day}/{date.month}")
+        .join(" ")
+      == "20/2 21/2 13/3 2/4 2/4 5/4 14/4 20/5 21/5"
+    expect records[3].text == "<Médias omis>" and records[4].text == "Ce message a été supprimé"
+  })
+}
+
+test "only what was saved before the run shows a date order, and only when adding" with scenarios {
+  with_tool(() => {
+    expect run_with("", in_french, waaw_at_05).exit_code == 0
+    write_file(in_french, short + april)
+    result = run_with("--add '{in_french}'", in_english, short)
+    expect result.exit_code == 1 and result.stderr.contains("undecidable")
+    expect result.stdout.ends_with("added 2 records, making 3 in o/Awa.jsonl, and o/Awa.html\n")
+
+    expect run_with("", in_english, short).stderr.contains("undecidable")
+    expect run_with("--add", "Awa.txt", short).stderr.contains("undecidable")
+    check_adds(run_with(each("--add", "--add-to Awa"), in_english, short), "0 records, making 3")
+  })
+}
+
+test "a refused export doesn't hold up the next chat" with scenarios {
+  with_tool(() => {
+    expect run_with("--day-first", in_french, short).exit_code == 0
+    before = files_of_awa()
+    result = run_with(
+      "--add '{in_french}' --month-first '{in_french}'",
+      "WhatsApp Chat with Ibou.txt",
+      april,
+    )
+    expect result.exit_code == 1 and files_of_awa() == before
+    expect result.stderr
+      == "chatkeep: {in_french}: not added, since line 1 would be on 2024-03-04, and it's saved on "
+        + "2024-04-03, in another date order. If the saved date is the wrong one, the conversation "
+        + "has to be redone\n"
+    expect saved("o/Ibou.jsonl").contains("Waaw")
+  })
+}
+
+test "two runs at once don't put one message on two dates" with scenarios {
+  with_tool(() => {
+    if each(false, true) { expect run_with("", in_french, april).exit_code == 0 }
+    write_file(in_french, short)
+    check_concurrent(
+      "--out o --add --day-first '{in_french}'",
+      "--out o --add --month-first '{in_french}'",
+    )
   })
 }

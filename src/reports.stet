@@ -1,14 +1,16 @@
 // Words what happened to an export, for the person at the terminal.
 import ./exports { Export }
 import ./readings { Undecided }
+import ./saved_dates { Contradiction }
 
 const max_lines_listed = 8
 
-pub fn reading(export: Export) -> Text {
+pub fn reading(export: Export, is_as_saved: Bool) -> Text {
   span = export.reading.span()
   order = if export.reading.fits_either_order() { "either order" } else { span.order.label }
   count = export.messages.size.with_noun("record", "records")
-  summary = "{order}, {span.first} to {span.last}, {count}"
+  source = if is_as_saved { " (as saved)" } else { "" }
+  summary = "{order}{source}, {span.first} to {span.last}, {count}"
 
   pasted = export.messages.flat_map(message => message.pasted_lines)
   if pasted.is_empty() { return summary }
@@ -37,6 +39,12 @@ pub fn undecided(why: Undecided) -> Text {
       + "Split the file there, or give it with --day-first, --month-first or --year-first"
     :impossible(order) => "its first header has no date with the {order.label}"
   }
+}
+
+pub fn contradicted(found: Contradiction) -> Text {
+  "not added, since line {found.line} would be on {found.date}, and it's saved on "
+    + "{found.saved_date}, in another date order. If the saved date is the wrong one, "
+    + "the conversation has to be redone"
 }
 
 // Takes bytes that aren't UTF-8.
