@@ -158,7 +158,67 @@ pub fn merge(title: Str, take group: List<Export>) -> Conversation {
 
 // Returns the saved records, with the messages that they lack in their places.
 pub fn adding(saved: [Message], messages: [Message]) -> List<Message> {
-  records_of(combined(entries_of(saved), entries_of(messages)))
+  (earlier, later) = (entries_of(saved), entries_of(messages))
+
+  // The copies of a message are paired off from the first, so those that line up go to the front.
+  ranks: List<Size> =
+    lined_up_with(earlier, later).map(is_lined_up => if is_lined_up { 0 } else { 1 })
+  origins = List.filled_by(later.size, at => at).sorted_by(at => ranks[at])
+  (known, incoming, missing) = compare(earlier, sorted_by_place(later, ranks))
+
+  var twins = List<Size?>.filled(later.size, none)
+  for at, twin in twins_in(known, incoming) { twins[origins[at]] = twin }
+  slots = slots_among(known, later, twins)
+
+  positions: List<Size> = missing.map(at => origins[at])
+  new = sorted_by_place(missing.map(at => incoming[at]), positions)
+  records_of(interleaved(known, new, positions.sorted().map(at => slots[at])))
+}
+
+// Returns, for each incoming message, whether a known one is like it and in the same sequence.
+// Unlike the export that starts earlier, saved records may lack the first "waaw" of a minute and
+// have the second.
+fn lined_up_with(known: [Entry], incoming: [Entry]) -> List<Bool> {
+  var copies = Map<Identity, List<Size>>()
+  for at, entry in reverse incoming { copies.get_or_insert(entry.identity.untimed(), []).push(at) }
+
+  var shared = List<Identity>(), spare = Map<Identity, Int>()
+  for entry in known {
+    key = entry.identity.untimed()
+    positions = copies.get(key) else continue
+    spare.get_or_insert(key, positions.size) -= 1
+    shared.push(key)
+  }
+
+  var is_lined_up = List.filled(incoming.size, false), next = 0
+  for key in shared {
+    // If more copies are known, there's no telling which of them should line up.
+    if spare[key] < 0 { continue }
+    edit positions = copies[key]
+    while positions.last() is some(passed) and passed < next { _ = positions.pop() }
+    at = positions.pop() else continue
+    is_lined_up[at] = true
+    next = at + 1
+  }
+
+  is_lined_up
+}
+
+fn Identity.untimed(self) -> Identity { Identity { ..self, second: none } }
+
+// Puts each new entry just before the known one at its slot. The slots never go back.
+fn interleaved(take known: List<Entry>, take new: List<Entry>, slots: [Size]) -> List<Entry> {
+  var whole = List<Entry>(), next: Size = 0
+  for at, entry in take known {
+    while next < new.size and slots[next] <= at {
+      whole.push(new[next])
+      next += 1
+    }
+
+    whole.push(entry)
+  }
+
+  whole + new[next..]
 }
 
 fn combined(take earlier: List<Entry>, take later: List<Entry>) -> List<Entry> {
@@ -168,11 +228,8 @@ fn combined(take earlier: List<Entry>, take later: List<Entry>) -> List<Entry> {
   }
 
   (known, incoming, missing) = compare(earlier, later)
-
-  // A missing message goes just before the known one at its slot.
-  slots = slots_among(known, incoming)
-  places = missing.map(at => slots[at]) + List.filled_by(known.size, at => at)
-  sorted_by_place(missing.map(at => incoming[at]) + known, places)
+  slots = slots_among(known, incoming, twins_in(known, incoming))
+  interleaved(known, missing.map(at => incoming[at]), missing.map(at => slots[at]))
 }
 
 // Returns the records to save in place of `saved`, and how many of those they'd lose. They keep the
@@ -248,7 +305,7 @@ fn seconds_by_identity(entries: [Entry]) -> Seconds {
     invariant are_keys_untimed(seconds) and are_seconds_of(seconds, entries[at..])
 
     second = entry.identity.second else continue
-    seconds.get_or_insert(Identity { ..entry.identity, second: none }, []).push(second)
+    seconds.get_or_insert(entry.identity.untimed(), []).push(second)
   }
 
   seconds
@@ -293,8 +350,7 @@ fn start_and_end(messages: [Message]) -> (Int, Moment) {
 
 // Returns, for each incoming message, how many of the known ones come before it. The messages that
 // both have keep it between its neighbors, and only then does its time count.
-fn slots_among(known: [Entry], incoming: [Entry]) -> List<Size> {
-  twins = twins_in(known, incoming)
+fn slots_among(known: [Entry], incoming: [Entry], twins: [Size?]) -> List<Size> {
   known_times = places_in_time(known.map(entry => moment_of(entry.message)))
   times = places_in_time(incoming.map(entry => moment_of(entry.message)))
   var slots: List<Size> = times.map(own => {

@@ -177,3 +177,43 @@ test "records that were cut off after a preamble can be added to" {
   whole = messages_of("avant\n{french}")
   expect adding(whole[..1], whole) == whole
 }
+
+test "a message that's said twice in a minute is added where the saved records lack it" {
+  (waaw, question) = ("13/03/2024 10:00 - Awa: waaw\n", "13/03/2024 10:00 - Ibou: Tu viens ?\n")
+  expect added(question + waaw, waaw + question + waaw) == "waaw|Tu viens ?|waaw"
+  expect added(waaw + question, waaw + question + waaw) == "waaw|Tu viens ?|waaw"
+  expect added(waaw + question + waaw, question + waaw + question)
+    == "waaw|Tu viens ?|waaw|Tu viens ?"
+}
+
+table Word | text: Str {
+  waaw     | "waaw"
+  deedeet  | "déedéet"
+  photo    | "<Médias omis>"
+}
+
+// What was said in two minutes, and whether each message was still on the phone when it was saved.
+type Burst = List<(Word, Bool)> where it.size <= 12
+
+fn line_in_burst(at: Int, word: Word, has_seconds: Bool) -> Text {
+  (minute, second) = (at / 6, at % 6 * 10)
+  if has_seconds {
+    return "[13/03/2024 10:0{minute}:{second.zero_pad(2)}] Awa: {word.text}\n"
+  }
+
+  "13/03/2024 10:0{minute} - Awa: {word.text}\n"
+}
+
+test "an export with every saved message keeps its order, whichever ones were saved" (
+  burst: Burst,
+  saved_has_seconds: Bool,
+  has_seconds: Bool,
+) {
+  var saved = "13/03/2024 09:00 - Awa: Salaam\n", whole = copy saved
+  for at, (word, was_saved) in burst {
+    if was_saved { saved.add(line_in_burst(at, word, saved_has_seconds)) }
+    whole.add(line_in_burst(at, word, has_seconds))
+  }
+
+  expect added(saved, whole) == merged([whole])
+}
