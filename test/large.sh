@@ -54,3 +54,24 @@ write_minute late 30
 test "$(grep -c '"matched_second"' saved/Awa.jsonl)" -eq 100000
 "$PROGRAM" --out saved late/*.txt android/*.txt early/*.txt > report
 test "$(wc -l < saved/Awa.jsonl)" -eq 200000
+
+# Adding gives as many, one export at a time.
+for export in android late early; do "$PROGRAM" --out added --add "$export"/*.txt > report; done
+grep -q '^added 100,000 records, making 200,000 in added/Awa.jsonl' report
+
+# The chat is brought up to 200,000 records, which stay as they were.
+write_export french 150001 199584 > "Discussion WhatsApp avec Famille.txt"
+"$PROGRAM" --out saved --add "Discussion WhatsApp avec Famille.txt" > report
+write_export french 199500 200300 > renamed.txt
+"$PROGRAM" --out saved --add-to Famille renamed.txt > report
+grep -q '^added 716 records, making 200,300 in saved/Famille.jsonl' report
+head -n 150000 saved/Famille.jsonl | cmp - before
+
+# Then come some days whose order only those records can tell.
+cp saved/Famille.jsonl before
+write_export french 200290 200500 > "Discussion WhatsApp avec Famille.txt"
+"$PROGRAM" --out saved --add "Discussion WhatsApp avec Famille.txt" > report
+grep -q 'day first (as saved)' report
+grep -q '^added 200 records, making 200,500 in' report
+head -n 200300 saved/Famille.jsonl | cmp - before
+test "$(grep -c 'Jërëjëf 🙏🏿' saved/Famille.html)" -eq 200500
