@@ -45,10 +45,7 @@ pub fn save(folder: Folder, stem: Str, conversation: Conversation) fails Refusal
   }
 
   // Unless it fails, both are.
-  claim if succeeds {
-    (any io.save(path, _, _) returned _ { path == records_path(folder, stem) })
-      and (any io.save(path, _, _) returned _ { path == keepsake_path(folder, stem) })
-  }
+  claim if succeeds { were_both_saved(folder, stem) }
 
   page = keepsake.page(conversation).into_text()
   records = check_nothing_is_lost(folder, stem, conversation.messages, page)
@@ -60,6 +57,15 @@ pub type Saved { pub readonly stem: Text, pub readonly records: List<Message> }
 
 // Returns none if no records are saved under this name.
 pub fn read(folder: Folder, stem: Str) -> Saved? fails Refusal | io.Error {
+  claim if succeeds {
+    match result {
+      some(saved) => saved.stem == stem and was_read(records_path(folder, stem), saved.records)
+      none => was_missing(records_path(folder, stem))
+    }
+  }
+
+  claim never fails Refusal.would_lose(_)
+
   file = try read_if_there(records_path(folder, stem))
   Saved { stem, records: decode(file) else fail Refusal.not_ours(records_name(stem)) }
 }
@@ -68,6 +74,23 @@ pub fn read(folder: Folder, stem: Str) -> Saved? fails Refusal | io.Error {
 pub fn add(folder: Folder, saved: Saved, conversation: Conversation) -> Size
     fails Refusal | io.Error {
   claim never uses files except [files.read, io.save]
+
+  // All that's written is this conversation's two files. They have the saved records as they were,
+  // and every new message, and a keepsake that's in the way has to be accounted for.
+  claim before io.save(path, contents, _) {
+    any conversations.adding(_, _) returned records {
+      page = keepsake.page(Conversation { title: conversation.title, messages: records }).text()
+      conversations.keeps(records, saved.records)
+        and conversations.includes(records, conversation.messages)
+        and (was_missing_or(keepsake_path(folder, saved.stem), page)
+          or had_at_most(keepsake_path(folder, saved.stem), keepsake.entries_for(saved.records)))
+        and (path == records_path(folder, saved.stem) and are_records_of(contents, records)
+          or path == keepsake_path(folder, saved.stem) and contents == page)
+    }
+  }
+
+  // Unless it fails, both are.
+  claim if succeeds { were_both_saved(folder, saved.stem) }
 
   messages = conversations.adding(saved.records, conversation.messages)
   whole = Conversation { title: conversation.title, messages }
@@ -81,6 +104,11 @@ fn write(folder: Folder, stem: Str, records: [Message], page: Str) {
   // The records go first, since they're what lets a later run replace the keepsake.
   io.save(records_path(folder, stem), encode(records))
   io.save(keepsake_path(folder, stem), page)
+}
+
+spec fn were_both_saved(folder: Folder, stem: Str) -> Bool {
+  (any io.save(path, _, _) returned _ { path == records_path(folder, stem) })
+    and (any io.save(path, _, _) returned _ { path == keepsake_path(folder, stem) })
 }
 
 // True if the file has one line for each of these messages, and nothing else.
@@ -104,6 +132,14 @@ spec fn was_accounted_for(page_path: Path, path: Path) -> Bool {
       page_from == page_path and keepsake.entries_on(page) <= keepsake.entries_for(saved)
     }
   }
+}
+
+spec fn had_at_most(page_path: Path, entries: Int) -> Bool {
+  any io.read(from, _) returned page { from == page_path and keepsake.entries_on(page) <= entries }
+}
+
+spec fn was_read(path: Path, records: [Message]) -> Bool {
+  any io.read(from, _) returned file { from == path and decode(file) == records }
 }
 
 spec fn was_included(path: Path, messages: [Message]) -> Bool {

@@ -27,7 +27,7 @@ data Identity {
 // A message that's being compared with others. Its identity may gain a second from one of them.
 type Entry { message: read Message, identity: Identity }
   claim @identity.said() == said_in(@message)
-  claim @identity.second is not none or @message.second() is none
+  claim @identity.second == @message.second() or @message.second() is none
 
 // The seconds of some messages, last first, under the identities that they would have without them.
 type Seconds = Map<Identity, List<MinuteOrSecond>>
@@ -113,6 +113,36 @@ pub spec fn are_records_for(records: [Message], messages: [Message]) -> Bool {
     and includes(records, messages)
 }
 
+// True if the saved records are all among these, in the same order.
+pub spec fn keeps(records: [Message], saved: [Message]) -> Bool {
+  any places: List<Int> {
+    are_places_in(places, records.size, saved.size)
+      and every at, record in saved { is_kept_as(record, records[places[at]]) }
+  }
+}
+
+spec fn are_places_in(places: [Int], size: Int, count: Int) -> Bool {
+  places.size == count
+    and (every place in places { 0 <= place < size })
+    and every at in 1..count { places[at - 1] < places[at] }
+}
+
+// True if the record hasn't changed, unless it had no second and has been given one.
+spec fn is_kept_as(saved: Message, record: Message) -> Bool {
+  record == saved
+    or is_record_for(record, saved) and saved.second() is none and record.second() is not none
+}
+
+// True if there are just as many copies of this message as it takes to hold those of both lists.
+spec fn has_just_enough(records: [Message], saved: [Message], new: [Message], said: Said) -> Bool {
+  (every second: Int {
+    copies_at(records, said, second)
+      == max(copies_at(saved, said, second), copies_at(new, said, second))
+  })
+    and (copies_at(records, said, none) == 0
+      or copies(records, said) == max(copies(saved, said), copies(new, said)))
+}
+
 spec fn Identity.said(self) -> Said {
   Said {
     date: @date,
@@ -158,21 +188,56 @@ pub fn merge(title: Str, take group: List<Export>) -> Conversation {
 
 // Returns the saved records, with the messages that they lack in their places.
 pub fn adding(saved: [Message], messages: [Message]) -> List<Message> {
-  (earlier, later) = (entries_of(saved), entries_of(messages))
+  // No saved record is removed, reworded or reordered.
+  claim keeps(result, saved)
+
+  // No message is lost, and an overlap is kept once.
+  claim includes(result, saved) and includes(result, messages)
+  claim every said: Said { has_just_enough(result, saved, messages, said) }
+
+  // Nothing is made up.
+  claim every record in result {
+    (any kept in saved { is_record_for(record, kept) })
+      or any message in messages { is_record_for(record, message) }
+  }
+
+  // So once the messages are there, adding them again changes nothing.
+  claim if includes(saved, messages) { result == saved }
+
+  records_of(extended(entries_of(saved), entries_of(messages)))
+}
+
+// It's like `combined`, but `later` may also come before the earlier entries, or between them.
+fn extended(take earlier: List<Entry>, take later: List<Entry>) -> List<Entry> {
+  claim keeps_messages(result, old earlier)
+  claim if covers(old earlier, old later) { result == old earlier }
+  claim every said: Said { is_union(result, old earlier, old later, said) }
+  claim every entry in result {
+    has_message(old earlier, entry) or has_message(old later, entry)
+  }
 
   // The copies of a message are paired off from the first, so those that line up go to the front.
-  ranks: List<Size> =
-    lined_up_with(earlier, later).map(is_lined_up => if is_lined_up { 0 } else { 1 })
+  ranks: List<Size> = lined_up_with(earlier, later).map(is_lined_up => Int(not is_lined_up))
   origins = List.filled_by(later.size, at => at).sorted_by(at => ranks[at])
-  (known, incoming, missing) = compare(earlier, sorted_by_place(later, ranks))
+  ranked = sorted_by_place(later, ranks)
+  spec given = ranked
+  (known, incoming, missing) = compare(earlier, ranked)
 
   var twins = List<Size?>.filled(later.size, none)
   for at, twin in twins_in(known, incoming) { twins[origins[at]] = twin }
   slots = slots_among(known, later, twins)
 
   positions: List<Size> = missing.map(at => origins[at])
-  new = sorted_by_place(missing.map(at => incoming[at]), positions)
-  records_of(interleaved(known, new, positions.sorted().map(at => slots[at])))
+  unsorted = missing.map(at => incoming[at])
+  spec lacking = unsorted
+  new = sorted_by_place(unsorted, positions)
+  prove every entry in lacking { has_message(given, entry) }
+  prove every entry in lacking { has_message(old later, entry) }
+  prove every entry in new { has_message(old later, entry) }
+  prove every said: Said { is_union(lacking + known, old earlier, given, said) }
+  prove every said: Said { is_union(lacking + known, old earlier, old later, said) }
+  prove every said: Said { is_union(new + known, old earlier, old later, said) }
+  interleaved(known, new, positions.sorted().map(at => slots[at]))
 }
 
 // Returns, for each incoming message, whether a known one is like it and in the same sequence.
@@ -208,15 +273,33 @@ fn Identity.untimed(self) -> Identity { Identity { ..self, second: none } }
 
 // Puts each new entry just before the known one at its slot. The slots never go back.
 fn interleaved(take known: List<Entry>, take new: List<Entry>, slots: [Size]) -> List<Entry> {
+  claim has_in_order(result, old known) and result.size == (old known).size + (old new).size
+  claim has_both(result, old known, old new)
+  claim if (old new).size == 0 { result == old known }
+
   var whole = List<Entry>(), next: Size = 0
+  spec var places = List<Int>()
   for at, entry in take known {
+    invariant next <= new.size and whole.size == at + next
+    invariant are_at(places, whole, (old known)[..at])
+    invariant has_both(whole, (old known)[..at], new[..next])
+    invariant if new.size == 0 { whole == (old known)[..at] }
+
     while next < new.size and slots[next] <= at {
+      invariant next <= new.size and whole.size == at + next
+      invariant are_at(places, whole, (old known)[..at])
+      invariant has_both(whole, (old known)[..at], new[..next])
+      invariant if new.size == 0 { whole == (old known)[..at] }
+
       whole.push(new[next])
       next += 1
     }
 
+    spec places = places + [whole.size]
     whole.push(entry)
   }
+
+  prove are_at(places, whole + new[next..], old known)
 
   whole + new[next..]
 }
@@ -262,12 +345,18 @@ fn compare(
     is_union(result.2.map(at => result.1[at]) + result.0, old known, old incoming, said)
   }
 
+  claim if covers(old known, old incoming) { result.0 == old known and result.2.size == 0 }
+
   timed_known = with_seconds_from(known, incoming)
   timed_incoming = with_seconds_from(incoming, timed_known)
   missing = positions_missing_from(timed_known, timed_incoming)
   spec whole = missing.map(at => timed_incoming[at]) + timed_known
   prove every said: Said { is_union(whole, old known, old incoming, said) } by {
     gives_union(whole, old known, old incoming, timed_known, timed_incoming, said)
+  }
+
+  prove if missing.size > 0 { not covers(old known, old incoming) } by {
+    gains_nothing(whole, old known, old incoming, whole[0].identity.said())
   }
 
   (timed_known, timed_incoming, missing)
@@ -279,11 +368,17 @@ fn with_seconds_from(take entries: List<Entry>, others: [Entry]) -> List<Entry> 
   from entries
   claim have_same_messages(result, old entries)
   claim every said: Said { has_taken_seconds(result, old entries, others, said) }
+  claim if covers(old entries, others) { result == old entries }
 
   if entries.all(entry => entry.identity.second is not none) { return entries }
   if others.all(other => other.identity.second is none) { return entries }
 
   missing = positions_missing_from(entries, others).map(at => others[at])
+  if missing.all(other => other.identity.second is none) { return entries }
+  prove every other in missing { other.identity.second is none or not covers(entries, others) } by {
+    prove tally_at(missing, other.identity.said(), other.identity.second) > 0
+  }
+
   var spare = seconds_by_identity(missing), timed = List<Entry>()
   for at, entry in take entries {
     invariant have_same_messages(timed, (old entries)[..at]) and are_keys_untimed(spare)
@@ -323,6 +418,7 @@ fn with_spare_second(take entry: Entry, edit spare: Seconds) -> Entry {
 fn entries_of(messages: [Message]) -> List<Entry> {
   claim are_counted_alike(result, messages)
   claim result.size == messages.size and every at, entry in result { entry.message == messages[at] }
+  claim every entry in result { entry.identity.second == entry.message.second() }
 
   messages.map(message => Entry { message, identity: identity(message) })
 }
@@ -331,12 +427,13 @@ fn records_of(entries: [Entry]) -> List<Message> {
   claim are_counted_alike(entries, result)
   claim result.size == entries.size
     and every at, entry in entries { is_record_for(result[at], entry.message) }
+  claim every at, entry in entries { is_kept_as(entry.message, result[at]) }
 
   entries.map(entry => entry.record())
 }
 
 fn Entry.record(self) -> Message {
-  claim is_record_for(result, @message)
+  claim is_record_for(result, @message) and is_kept_as(@message, result)
   claim said_in(result) == @identity.said() and result.second() == @identity.second
 
   if @identity.second is none or @identity.second == @message.second() { return @message }

@@ -167,6 +167,11 @@ fn plan_to_add_to(name: Str, out: cli.File) -> Plan fails Problem {
 }
 
 fn plan_to_add(chat: titles.Chat, out: cli.File, inputs: [Input]) -> Plan fails Problem {
+  // It only adds to records of which one came from an export that the phone named after this chat.
+  claim if succeeds and result is :add(_, saved) {
+    chat.title.is_from_phone and any record in saved.records { chat.has_export(record.export) }
+  }
+
   // Locking makes the folder, which is only done for an export that can be saved in it.
   if not has_folder(out) and not chat.paths.any(at => can_load(inputs[at])) {
     return :replace(none)

@@ -24,6 +24,9 @@ pub fn chats(paths: [Text]) -> List<Chat> {
     any chat in result { chat.paths.has(at) }
   }
 
+  // A chat's exports all have its title, and there are only several if the phone gave them that.
+  claim every chat in result { chat.is_made_of(paths) }
+
   var found = List<Chat>(), taken = Set<Text>()
   for at, path in paths {
     title = of_path(path)
@@ -35,6 +38,11 @@ pub fn chats(paths: [Text]) -> List<Chat> {
   }
 
   found
+}
+
+spec fn Chat.is_made_of(self, paths: [Text]) -> Bool {
+  (@title.is_from_phone or @paths.size == 1)
+    and every at in @paths { at < paths.size and of_path(paths[at]) == @title }
 }
 
 // Returns one chat with all of a run's exports, under a name that the user gave.

@@ -189,3 +189,49 @@ proof fn shows_a_lack(
 
   adds_up(lost + known, said, 60)
 }
+
+// True if `whole` is made of just the entries of these two lists.
+spec fn has_both(whole: [Entry], known: [Entry], new: [Entry]) -> Bool {
+  (every said: Said { tally(whole, said) == tally(known, said) + tally(new, said) })
+    and (every said: Said {
+      every second: Int? {
+        tally_at(whole, said, second) == tally_at(known, said, second) + tally_at(new, said, second)
+      }
+    })
+    and every entry in whole { known.has(entry) or new.has(entry) }
+}
+
+spec fn has_in_order(whole: [Entry], entries: [Entry]) -> Bool {
+  any places: List<Int> { are_at(places, whole, entries) }
+}
+
+spec fn are_at(places: [Int], whole: [Entry], entries: [Entry]) -> Bool {
+  are_places_in(places, whole.size, entries.size)
+    and every at, entry in entries { whole[places[at]] == entry }
+}
+
+spec fn keeps_messages(whole: [Entry], entries: [Entry]) -> Bool {
+  any places: List<Int> { have_messages_at(places, whole, entries) }
+}
+
+spec fn have_messages_at(places: [Int], whole: [Entry], entries: [Entry]) -> Bool {
+  are_places_in(places, whole.size, entries.size)
+    and every at, entry in entries { whole[places[at]].message == entry.message }
+}
+
+// This is `includes` for entries.
+spec fn covers(known: [Entry], incoming: [Entry]) -> Bool {
+  (every said: Said { tally(incoming, said) <= tally(known, said) }) and every said: Said {
+    every second: Int {
+      tally_at(incoming, said, second) <= tally_at(known, said, second)
+    }
+  }
+}
+
+proof fn gains_nothing(whole: [Entry], known: [Entry], incoming: [Entry], said: Said) {
+  require is_union(whole, known, incoming, said)
+  claim if covers(known, incoming) { tally(whole, said) == tally(known, said) }
+
+  adds_up(whole, said, 60)
+  adds_up(known, said, 60)
+}
