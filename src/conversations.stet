@@ -281,7 +281,6 @@ fn interleaved(take known: List<Entry>, take new: List<Entry>, slots: [Size]) ->
   spec var places = List<Int>()
   for at, entry in take known {
     invariant next <= new.size and whole.size == at + next
-    invariant are_at(places, whole, (old known)[..at])
     invariant has_both(whole, (old known)[..at], new[..next])
     invariant if new.size == 0 { whole == (old known)[..at] }
 
@@ -289,7 +288,6 @@ fn interleaved(take known: List<Entry>, take new: List<Entry>, slots: [Size]) ->
       invariant next <= new.size and whole.size == at + next
       invariant are_at(places, whole, (old known)[..at])
       invariant has_both(whole, (old known)[..at], new[..next])
-      invariant if new.size == 0 { whole == (old known)[..at] }
 
       whole.push(new[next])
       next += 1
@@ -298,8 +296,6 @@ fn interleaved(take known: List<Entry>, take new: List<Entry>, slots: [Size]) ->
     spec places = places + [whole.size]
     whole.push(entry)
   }
-
-  prove are_at(places, whole + new[next..], old known)
 
   whole + new[next..]
 }

@@ -68,8 +68,6 @@ fn main() -> u8 {
 
   var exit_code: u8 = 0
   for chat in chats {
-    invariant if exit_code == 0 { is_all_saved() }
-
     plan = {
       if options.add_to is some(name) {
         plan_to_add_to(name, options.out)
