@@ -23,6 +23,39 @@ Exports are one conversation if the phone named them after the same chat, and "A
 copy of "Awa". To keep two such chats apart, run the command once for each, with different `--out`
 folders. Or rename one chat's files, or an iPhone's folders, as in `WhatsApp Chat with Awa 2.txt`.
 
+## Adding each month
+
+1. Export the chat, and leave the file's name as the phone made it.
+2. Add it to what's saved. The first time, this just saves it.
+
+       tmp/main --out tmp/keepsakes --add "Discussion WhatsApp avec Awa.txt"
+
+3. Check that it ends with a line like this one, and reports no error. Then clear the phone.
+
+       added 2 records, making 6 in tmp/keepsakes/Awa.jsonl, and tmp/keepsakes/Awa.html
+
+You don't need the earlier exports. An old one that turns up can be added too, and adding one twice
+changes nothing. Saved records stay as they are, so a message that has since been edited or deleted
+is there in both forms.
+
+Any two files could be called chat.txt. So `--add` only adds if the phone named the export after the
+same chat as an export that one of the saved records came from. Any other export is handled as it is
+without `--add`. If the group or the file was renamed, name the conversation yourself, each time:
+
+    tmp/main --out tmp/keepsakes --add-to Awa "WhatsApp Chat with Awa Diop.txt"
+
+That adds all the exports to `Awa.jsonl`, and titles the keepsake Awa. It exits with 2 if no such
+conversation is saved.
+
+When adding, a saved record with the very same header and text as one of the export's messages shows
+how that date was read. Dates such as 04/04 show nothing, and nor do pasted lines. If the export
+fits two orders and those records point to just one, it's used, and the report says
+`day first (as saved)` or `month first (as saved)`. An export that they show to be in
+`another date order` is refused, even if you gave its order.
+
+**Adding doesn't correct a misread conversation.** The misread records stay, and the right ones are
+put beside them or refused. See "Redoing a conversation".
+
 ## Which lines are headers
 
 Where nothing is pasted, a line in the export's own style that looks like a header is one if it's
@@ -95,13 +128,15 @@ If a saved conversation only lacks a message, running the command again with all
 restores that. But one that was misread isn't replaced: with real messages inside someone else's or
 in a preamble, with messages as notices or twice over, or in the wrong date order. The corrected
 records differ from the saved ones, so it says that the saved file has records "that these exports
-lack". To redo it:
+lack". `--add` and `--add-to` don't correct it either. To redo it:
 
 1. Move both `NAME.jsonl` and `NAME.html` out of the folder, or give a new folder with `--out`.
 2. Run the command again with all of that conversation's exports. Each saved record's `export`
    says which one it came from.
 3. Keep the old files until you've checked the new ones. If an export is gone, keep them for good,
    since they may be the only copy of its messages.
+
+So it's still worth keeping each month's export, in a folder of its own.
 
 ## Records
 
@@ -179,6 +214,24 @@ a paste stays in the message that it was pasted into, or that a typed date stays
 - The keepsake has an entry for each record, in order, with its whole text and its sender, escaped
   for HTML. Only a blank preamble is left out. The days and times that it shows are only tested.
 
+**Adding**
+
+- Every saved record stays, in the same order and with every field. One without a second may gain
+  one. Each other record is one of the exports' messages. Where those go is only tested.
+- Of messages that are alike, there are then as many at each second as the saved records or the
+  merged exports have there, whichever is more, and in all at least as many as either. There are
+  only more than both if their seconds call for that many. That adding exports one at a time gives
+  as many as one run is only tested.
+- If the saved records already have all the messages, with their seconds, the records don't change.
+- An export is refused if one of its messages is saved on another date, with the very same header
+  and text. Otherwise, one that can be read without the saved records is read just the same.
+- An order is only taken from the saved records if none was given, and one of the export's messages
+  is saved with its date in that order. That they point to no other order, that 04/04 and pasted
+  lines show nothing, and that an order is taken whenever they show one, are only tested.
+- Exports are only grouped by their file names if the phone named them after one chat, and `--add`
+  only picks saved records if one of them came from an export of that chat. Reading a chat's name
+  from a file's is only tested, and so is that nothing but `--add-to` goes around those two rules.
+
 **Saving**
 
 - The only files that are written are a conversation's records, with one line that reads back as
@@ -200,7 +253,10 @@ a paste stays in the message that it was pasted into, or that a typed date stays
   within minutes unless its sender says more. A typed date is drawn with a reply within two hours,
   and no message in the day after the event. Other cases can be misread, as NOTES.md says.
 - That the search always ends on a reading. It checks that on every line, and would crash otherwise.
-- Reading the options and the files that they name, which exports are one conversation, and what its
-  files are called.
-- That a run which would lose nothing does replace the files.
-- Saves that are interrupted, two runs at once, and exports of 100,000 messages.
+- Reading the options and the files that they name, that all of a chat's exports do become one
+  conversation, and what its files are called.
+- That a run which would lose nothing does replace the files, or add to them, and the numbers that
+  it prints.
+- That exports are added to the same saved records that their dates were checked against.
+- Saves that are interrupted, two runs at once, exports of 100,000 messages, and adding to 200,000
+  records.
