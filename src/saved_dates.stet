@@ -2,7 +2,7 @@
 // header and text as one of its messages shows how that date was read before.
 import time { Date }
 import ./exports { Export, Message }
-import ./readings { Span, Undecided }
+import ./readings { Undecided }
 import ./stamps { Order }
 
 // Saved records, and their dates by header and text.
