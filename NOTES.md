@@ -1,21 +1,20 @@
 # Notes
 
 ## Open questions
-1. When an export fits two date orders, a line can be a header in one and pasted text in the other.
-   Should a saved record of that line show the order? Today it doesn't, since an old message that
-   was pasted in the phone's other language would misdate the whole export. So such an export can
-   stay undecidable, and need `--day-first` or `--month-first`.
-2. Two different messages can have the very same header and text, such as "Waaw" at 10:00 on 02/04
-   from a day-first phone and from a month-first one. One run with both exports keeps both, but
-   adding the second is refused for `another date order`, even with its order given. Should giving
-   the order overrule that? Today it doesn't, which is the one exception to rule 12.
+1. Should `--add --split` correct a message that's already saved with the line inside it? That would
+   shorten a saved record, which rule 11 forbids, so today the export is refused. The correction
+   takes a run without `--add`, and so needs all of that chat's exports. If rule 11 may have this
+   exception, the one export would be enough.
+2. If two overlapping exports have a late message, should naming it in one be enough? Today it isn't,
+   by rule 15 and since the option isn't remembered. The other export's message is saved too, with
+   the line still inside it, until a rerun names the line in both.
 
 ## Rules that must always hold
 1. Nothing that we wrote is lost or changed: every accent, emoji and line break is kept.
 2. All the dates of an export are read in one order.
 3. If an export's date order can't be told, we are told so, and no date is made up.
-4. An older message that someone pasted stays inside the message that they pasted it into, and an
-   export with nothing pasted is split at every header.
+4. An older message that someone pasted stays inside the message that they pasted it into, unless
+   `--split` names it, and an export with nothing pasted is split at every header.
 5. Nobody is named as a sender unless the export's header names them. The command never guesses who
    was holding the phone.
 6. Running the command again never costs us a message that it had already saved.
@@ -30,8 +29,10 @@
 11. Adding never removes, rewords or reorders a saved record, and adding the same export again
     changes nothing.
 12. A chat's exports, added one at a time in any order with their date orders given, hold the same
-    messages, each as often, as one run with all of them.
+    messages, each as often, as one run with all of them. README.md gives the one exception.
 13. Exports that the phone didn't name after one chat are only put together by `--add-to`.
+14. Splitting changes no text: all of the export is still in its records, once and in order.
+15. Only the lines that we name are split off, and without `--split` every answer is as before.
 
 ## Other rules
 
@@ -80,8 +81,9 @@
 - If one of a conversation's exports can't be read or decided, its others are still saved.
 
 ### Saving
-- Saved files are only replaced if the new records include all the old ones. So a conversation that
-  was misread has to be redone as README.md says.
+- Saved files are only replaced if the new records include all the old ones, or would with fewer of
+  the named lines split off. So a conversation that was misread in any other way has to be redone as
+  README.md says.
 - A keepsake is made afresh whenever its records are, so edit a copy. One whose records are missing
   or damaged, or have lost lines, is left alone, unless the run would write the very same page.
 - A keepsake's headings, and the reports, are in English.
@@ -97,3 +99,14 @@
 - An export whose order seems to change partway stays undecidable, whatever is saved.
 - If every export is refused, nothing is written, and there's no `added` line.
 - A field that someone added to a record by hand is dropped, as it is in a rerun.
+
+### Splitting
+- A named line that has no date in the export's order leaves the export unsaved, even in a range
+  (rule 2).
+- If an export is in `either order`, a named line such as 13/04 settles it, and one such as 04/05
+  makes it undecidable (rule 3). Only giving the order helps then, whatever is saved.
+- A saved record is only corrected by an export that has the same header and text, apart from line
+  endings. Its path and line numbers may differ.
+- An export that was saved with `--split` adds nothing if it's added again without (rule 11).
+- Among another export's messages, a late one is placed by the time of the message that it came
+  after.

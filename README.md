@@ -51,7 +51,14 @@ When adding, a saved record with the very same header and text as one of the exp
 how that date was read. Dates such as 04/04 show nothing, and nor do pasted lines. If the export
 fits two orders and those records point to just one, it's used, and the report says
 `day first (as saved)` or `month first (as saved)`. An export that they show to be in
-`another date order` is refused, even if you gave its order.
+`another date order` is refused, even if you gave its order. That has two limits:
+
+- A line that's a header in one order and pasted text in the other shows nothing, since an old paste
+  could misdate the whole export. Such an export can stay undecidable, and need `--day-first` or
+  `--month-first`.
+- Two different messages can have the very same header and text, such as "Waaw" at 10:00 on 02/04
+  from a day-first phone and from a month-first one. Adding the second is refused, though one run
+  with both exports keeps both.
 
 **Adding doesn't correct a misread conversation.** The misread records stay, and the right ones are
 put beside them or refused. See "Redoing a conversation".
