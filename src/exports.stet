@@ -104,7 +104,7 @@ pub fn read(name: Str, text: Str, given: Order? = none) -> Export fails Undecide
   Export { name, messages: split(name, text, reading.headers, found), reading }
 }
 
-fn candidates_in(text: Str) -> List<Candidate> { candidates.find(text.split_inclusive('\n')) }
+pub fn candidates_in(text: Str) -> List<Candidate> { candidates.find(text.split_inclusive('\n')) }
 
 // Returns the first line that begins with a date and a time, if its stamp can't be read.
 fn unknown_clock_in(text: Str) -> Size? {
@@ -124,7 +124,7 @@ fn unknown_clock_in(text: Str) -> Size? {
 
 fn has_stamp(line: Str) -> Bool { stamps.read(without_ending(line)) is not none }
 
-spec fn as_written(message: Message) -> List<u8> {
+pub spec fn as_written(message: Message) -> List<u8> {
   message.header.bytes + message.text.bytes + message.ending.bytes
 }
 
@@ -135,7 +135,7 @@ spec fn is_dated_by(headers: [Header], message: Message) -> Bool {
 }
 
 // True if there's a record for each header, after at most a preamble, which names nobody.
-spec fn are_records_of(headers: [Header], text: [u8], messages: [Message]) -> Bool {
+pub spec fn are_records_of(headers: [Header], text: [u8], messages: [Message]) -> Bool {
   extra = messages.size - headers.size
   (extra == 0 or extra == 1 and messages[0].kind == :preamble and messages[0].sender is none)
     and every at, header in headers { is_record_of(header, text, messages[at + extra]) }
@@ -161,7 +161,7 @@ spec fn has_its_sender(message: Message, stamp_size: Int) -> Bool {
     }
 }
 
-fn split(name: Str, text: Str, headers: [Header], found: [Candidate]) -> List<Message> {
+pub fn split(name: Str, text: Str, headers: [Header], found: [Candidate]) -> List<Message> {
   claim result.flat_map(message => as_written(message)) == text.bytes
   claim every message in result { is_dated_by(headers, message) }
   claim are_records_of(headers, text, result)

@@ -95,16 +95,26 @@ pub fn in_order(lines: [Candidate], order: Order) -> Reading? {
 
     line = lines[header.candidate]
     date = line.stamp.date(order) else panic("a flow's headers have dates in its order")
-    headers.push(Header {
-      line: line.line,
-      offset: line.offset,
-      stamp: line.stamp,
-      date,
-      is_repeat: line.is_repeat,
-    })
+    headers.push(header_at(line, date))
   }
 
   Reading { order, headers, cost: found.cost }
+}
+
+// Returns a reading with just these lines as its headers, or none if one has no date in this order.
+pub fn Reading.with_headers(self, lines: [Candidate], order: Order) -> Reading? {
+  claim (result is not none) == every line in lines { line.stamp.date(order) is not none }
+  claim if result is some(reading) {
+    reading.order == order and reading.has_every_line(lines, order)
+  }
+
+  var headers = List<Header>()
+  for line in lines { headers.push(header_at(line, try line.stamp.date(order))) }
+  Reading { order, headers, cost: @cost }
+}
+
+fn header_at(line: Candidate, date: Date) -> Header {
+  Header { line: line.line, offset: line.offset, stamp: line.stamp, date, is_repeat: line.is_repeat }
 }
 
 // True if each other order leaves some line without a date, and not just a repeated one.

@@ -1,0 +1,63 @@
+// Gives a record of its own to each line that the user says is a real message. One that arrives
+// hours late looks just like a paste, so only they can tell.
+import ./candidates { Candidate }
+import ./exports { Export, as_written, candidates_in }
+import ./readings { Reading, Undecided }
+import ./stamps { Order }
+
+// Some lines of an export, counted from 1 as in the report.
+pub data Lines { first: Int, last: Int }
+
+pub type Unsplittable = no_header_in(Lines) | no_date(line: Int, order: Order)
+
+// Takes an export as it was read from `text`, and the order that the user gave for it, if any.
+pub fn split_off(export: Export, text: Str, named: [Lines], given: Order?) -> Export
+    fails Unsplittable | Undecided {
+  // Every byte of the export is still in one of its records, in the same order.
+  claim if succeeds {
+    result.messages.flat_map(message => as_written(message)) == text.bytes
+  }
+
+  // Each header has a record, with its date, time and sender.
+  claim if succeeds {
+    exports.are_records_of(result.reading.headers, text, result.messages)
+  }
+
+  found = candidates_in(text)
+  for lines in named {
+    if not found.any(line => lines.has(line.line + 1)) { fail Unsplittable.no_header_in(lines) }
+  }
+
+  headers = Set.of(export.reading.headers.map(header => header.line))
+  chosen = found.filter(line => headers.has(line.line) or is_named(named, line.line + 1))
+  reading = reading_with(export.reading, chosen, given)
+  Export {
+    name: export.name,
+    messages: exports.split(export.name, text, reading.headers, found),
+    reading,
+  }
+}
+
+fn reading_with(reading: Reading, lines: [Candidate], given: Order?) -> Reading
+    fails Unsplittable | Undecided {
+  own = reading.with_headers(lines, reading.order)
+
+  // Headers such as 05/05 never told the order, and it may matter now.
+  if given is none and reading.fits_either_order() {
+    other_order: Order = if reading.order == :day_first { :month_first } else { :day_first }
+    if reading.with_headers(lines, other_order) is some(other) {
+      first = own else return other
+      if not first.fits_either_order() { fail Undecided.ambiguous([first.span(), other.span()]) }
+    }
+  }
+
+  own else {
+    undated = lines.first_where(line => line.stamp.date(reading.order) is none)
+      else panic("only a line without a date rules out an order")
+    fail Unsplittable.no_date(undated.line + 1, reading.order)
+  }
+}
+
+fn is_named(named: [Lines], line: Int) -> Bool { named.any(lines => lines.has(line)) }
+
+fn Lines.has(self, line: Int) -> Bool { @first <= line <= @last }
