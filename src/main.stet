@@ -1,4 +1,4 @@
-// chatkeep --out FOLDER [--add | --add-to NAME] EXPORT...
+// chatkeep --out FOLDER [--add | --add-to NAME] [--split EXPORT:LINE]... EXPORT...
 //
 // Reads each export, and saves the records and the keepsake of each conversation. A problem with
 // one export is reported, and the others are still saved.
@@ -12,6 +12,7 @@ import ./exports { Export }
 import ./readings { Undecided }
 import ./reports
 import ./saved_dates { Contradiction, SavedDates }
+import ./splits { Lines, Unsplittable }
 import ./stamps { Order }
 import ./titles
 
@@ -26,6 +27,7 @@ data Options {
   day_first: List<cli.File>,  // an export that you know is day first, as in 31/12/2024
   month_first: List<cli.File>,  // an export that you know is month first, as in 12/31/2024
   year_first: List<cli.File>,  // an export that you know is year first, as in 2024-12-31
+  split: List<Text>,  // a line, or lines as in EXPORT:7-26, that's a real message and wasn't pasted
 }
 
 Options is cli.Cli {
@@ -34,11 +36,15 @@ Options is cli.Cli {
   add_to as "--add-to NAME",
   day_first as "--day-first EXPORT",
   month_first as "--month-first EXPORT",
-  year_first as "--year-first EXPORT"
+  year_first as "--year-first EXPORT",
+  split as "--split EXPORT:LINE"
 }
 
-// An export to read, and its date order if the user gave one.
-data Input { file: cli.File, order: Order? }
+// An export to read, with its date order and the lines to split off if the user gave any.
+data Input { file: cli.File, order: Order?, named: List<Lines> }
+
+// What one `--split` says.
+data Split { export: Text, lines: Lines }
 
 table Outcome  | exit_code: u8 {
   left_unsaved | 1
@@ -118,11 +124,14 @@ spec fn was_saved(export: Export) -> Bool {
 
 // Lists each file once, so that `*.txt --day-first short.txt` does what it seems to.
 fn inputs_of(options: Options) -> List<Input> fails Problem {
+  var asked = List<Split>()
+  for value in options.split { asked.push(split_in(value, options)) }
+
   var inputs = List<Input>()
-  for file in options.files { add_input(edit inputs, file, none) }
-  for file in options.day_first { add_input(edit inputs, file, :day_first) }
-  for file in options.month_first { add_input(edit inputs, file, :month_first) }
-  for file in options.year_first { add_input(edit inputs, file, :year_first) }
+  for file in options.files { add_input(edit inputs, file, none, asked) }
+  for file in options.day_first { add_input(edit inputs, file, :day_first, asked) }
+  for file in options.month_first { add_input(edit inputs, file, :month_first, asked) }
+  for file in options.year_first { add_input(edit inputs, file, :year_first, asked) }
   if inputs.is_empty() {
     fail Problem { outcome: :failed, message: "give at least one export" }
   }
@@ -130,7 +139,27 @@ fn inputs_of(options: Options) -> List<Input> fails Problem {
   inputs
 }
 
-fn add_input(edit inputs: List<Input>, file: cli.File, order: Order?) fails Problem {
+fn split_in(value: Str, options: Options) -> Split fails Problem {
+  (export, numbers) = value.cut_last(':')
+  lines = splits.parse_lines(numbers else "") else fail Problem {
+    outcome: :failed,
+    message: "--split {value}: give lines from 1 up, as in EXPORT:7 or EXPORT:7-26",
+  }
+
+  files = options.files + options.day_first + options.month_first + options.year_first
+  if not files.any(file => file.text() == export) {
+    fail Problem {
+      outcome: :failed,
+      message: "--split {value}: no export is given as {export}. Spell it the same way",
+    }
+  }
+
+  Split { export, lines }
+}
+
+fn add_input(edit inputs: List<Input>, file: cli.File, order: Order?, asked: [Split])
+    fails Problem {
+  named = asked.filter(split => split.export == file.text()).map(split => split.lines)
   for edit input in inputs {
     // If a file can't be looked at, that's reported when it's read.
     is_same = io.is_same_file(input.file.path(), file.path()) catch _ { false }
@@ -140,10 +169,11 @@ fn add_input(edit inputs: List<Input>, file: cli.File, order: Order?) fails Prob
     }
 
     input.order = order
+    input.named.extend(named)
     return
   }
 
-  inputs.push(Input { file, order })
+  inputs.push(Input { file, order, named })
 }
 
 fn plan_to_add_to(name: Str, out: cli.File) -> Plan fails Problem {
@@ -210,12 +240,22 @@ fn load(input: Input, dates: SavedDates) -> (Export, Bool) fails Problem {
   name = input.file.text()
   bytes = io.read(input.file.path()) catch e { fail failure(e) }
   text = bytes.utf8() else fail unsaved(name, reports.not_text(bytes))
-  dates.read(name, text, input.order) catch e {
+  export_in(text, input, dates) catch e {
     fail match e {
       Undecided(why) => unsaved(name, reports.undecided(why))
       Contradiction(found) => unsaved(name, reports.contradicted(found))
+      Unsplittable(why) => unsaved(name, reports.unsplittable(why))
     }
   }
+}
+
+fn export_in(text: Str, input: Input, dates: SavedDates) -> (Export, Bool) {
+  (export, is_as_saved) = dates.read(input.file.text(), text, input.order)
+  if input.named.is_empty() { return (export, is_as_saved) }
+
+  split = splits.split_off(export, text, input.named, input.order)
+  dates.check(split)
+  (split, is_as_saved)
 }
 
 fn save(out: cli.File, chat: titles.Chat, take plan: Plan, take group: List<Export>) fails Problem {

@@ -810,3 +810,112 @@ test "two runs at once don't put one message on two dates" with scenarios {
     )
   })
 }
+
+// Lines 2 and 4 arrived late, and line 7 was pasted.
+const late_march = """
+  13/03/2024 18:40 - Maison: Tu es là ?
+  12/03/2024 21:15 - Awa: Je pars à Thiès
+  demain matin
+  13/03/2024 11:02 - Awa: Bien arrivée
+  13/03/2024 18:45 - Maison: Waaw
+  13/03/2024 19:00 - Awa: Regarde
+  20/01/2024 08:00 - Ibou: Jërëjëf 🙏🏿
+  13/03/2024 19:05 - Maison: Amiin
+
+  """
+
+const late_april = """
+  20/04/2024 17:00 - Maison: Enfin du réseau
+  20/04/2024 09:30 - Awa: <Médias omis>
+  20/04/2024 17:02 - Maison: Rafet na
+
+  """
+
+const b_unsplit =
+  "b.txt: day first, 2024-04-20 to 2024-04-20, 2 records; kept as pasted text: line 2\n"
+    + "saved 2 records in o/b.jsonl, and o/b.html\n"
+
+test "each --split is for one export, whose name may have a colon" with scenarios {
+  with_tool(() => {
+    name = "Tabaski: 2024/a.txt"
+    write_file(name, """
+      [3/22/24, 6:00:10 PM] Maison: Back online
+      [3/22/24, 8:05:00 AM] Ibou: Who has the sheep?
+      [3/22/24, 9:10:30 AM] Moussa: Tonton has
+      [3/22/24, 1:00:00 PM] Ibou: Good
+      [3/22/24, 6:01:00 PM] Maison: Amiin
+
+      """)
+    expect run_with("--split '{name}:2' --split '{name}:4' '{name}'", "b.txt", late_april)
+      == CommandResult {
+        stdout: "{name}: month first, 2024-03-22 to 2024-03-22, 4 records; "
+          + "kept as pasted text: line 3\nsaved 4 records in o/a.jsonl, and o/a.html\n{b_unsplit}",
+      }
+  })
+}
+
+test "naming a header changes nothing" with scenarios {
+  with_tool(() => {
+    expect run_with("--split b.txt:3", "b.txt", late_april) == CommandResult { stdout: b_unsplit }
+  })
+}
+
+test "a split export may be given twice, or with its order, and a range may run past its end"
+    with scenarios {
+  with_tool(() => {
+    options = each(
+      "--split b.txt:2 --day-first",
+      "--split b.txt:2 ./b.txt",
+      "--split ./b.txt:2 ./b.txt",
+      "--split b.txt:2 --split b.txt:1-2",
+      "--split b.txt:1-99999999999999999999",
+    )
+    expect run_with(options, "b.txt", late_april).stdout
+      .ends_with(" 3 records\nsaved 3 records in o/b.jsonl, and o/b.html\n")
+  })
+}
+
+test "an export with nothing to split is left unsaved, and the others are saved" with scenarios {
+  with_tool(() => {
+    write_file("a.txt", "{late_march}1/20/24, 8:00 AM - Ibou: collé\n")
+    lines = each("3", "10-12", "2 --split a.txt:3", "9", "2-9")
+    result = run_with("--split a.txt:{lines} a.txt", "b.txt", late_april)
+    expect result.exit_code == 1 and result.stdout == b_unsplit
+    expect result.stderr.starts_with("chatkeep: a.txt: nothing to split")
+    expect read_file("o/a.jsonl") is none and read_file("o/a.html") is none
+  })
+}
+
+test "nothing is written for a --split with a wrong export or wrong numbers" with scenarios {
+  with_tool(() => {
+    value = each(
+      "awa.txt:2",
+      "./b.txt:2",
+      ":2",
+      "2",
+      "b.txt",
+      "b.txt:",
+      "b.txt:0",
+      "b.txt:0-2",
+      "b.txt:-2",
+      "b.txt:2-",
+      "b.txt:3-2",
+      "b.txt:1-2-3",
+      "b.txt:+2",
+      "b.txt:two",
+    )
+    result = run_with("--split {value}", "b.txt", late_april)
+    expect result.exit_code == 2 and result.stdout == ""
+    expect run_command("--out elsewhere o").stderr == "chatkeep: o: no such file or folder\n"
+  })
+}
+
+test "splitting never adds a saved message on another date" with scenarios {
+  with_tool(() => {
+    expect run_with("--month-first", in_french, short).exit_code == 0
+    before = files_of_awa()
+    result = run_with("--add --split '{in_french}:2'", in_french, april + short)
+    expect result.exit_code == 1 and result.stderr.contains("another date order")
+    expect files_of_awa() == before
+  })
+}

@@ -114,7 +114,13 @@ pub fn Reading.with_headers(self, lines: [Candidate], order: Order) -> Reading? 
 }
 
 fn header_at(line: Candidate, date: Date) -> Header {
-  Header { line: line.line, offset: line.offset, stamp: line.stamp, date, is_repeat: line.is_repeat }
+  Header {
+    line: line.line,
+    offset: line.offset,
+    stamp: line.stamp,
+    date,
+    is_repeat: line.is_repeat,
+  }
 }
 
 // True if each other order leaves some line without a date, and not just a repeated one.

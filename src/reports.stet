@@ -2,6 +2,7 @@
 import ./exports { Export }
 import ./readings { Undecided }
 import ./saved_dates { Contradiction }
+import ./splits { Unsplittable }
 
 const max_lines_listed = 8
 
@@ -45,6 +46,18 @@ pub fn contradicted(found: Contradiction) -> Text {
   "not added, since line {found.line} would be on {found.date}, and it's saved on "
     + "{found.saved_date}, in another date order. If the saved date is the wrong one, "
     + "the conversation has to be redone"
+}
+
+pub fn unsplittable(why: Unsplittable) -> Text {
+  match why {
+    :no_header_in(lines) if lines.first == lines.last =>
+      "nothing to split, since line {lines.first} doesn't look like a header"
+    :no_header_in(lines) =>
+      "nothing to split, since no line from {lines.first} to {lines.last} looks like a header"
+    :no_date(line, order) =>
+      "nothing to split at line {line}, which has no date with the {order.label}, "
+        + "as the export is read. Leave that line out of --split"
+  }
 }
 
 // Takes bytes that aren't UTF-8.

@@ -54,8 +54,14 @@ pub fn SavedDates.read(self, name: Str, text: Str, given: Order?) -> (Export, Bo
     return (shown else fail why, true)
   }
 
-  if @contradiction_in(export) is some(contradiction) { fail contradiction }
+  @check(export)
   (export, false)
+}
+
+pub fn SavedDates.check(self, export: Export) fails Contradiction {
+  claim fails == is_on_two_dates(export, @records)
+
+  if @contradiction_in(export) is some(contradiction) { fail contradiction }
 }
 
 // Takes an export in both the orders that it fits, and returns the only one that the records show.

@@ -10,6 +10,17 @@ pub data Lines { first: Int, last: Int }
 
 pub type Unsplittable = no_header_in(Lines) | no_date(line: Int, order: Order)
 
+// Reads "7" or "7-26". Returns none if a number is missing, below 1 or backwards.
+pub fn parse_lines(text: Str) -> Lines? {
+  claim if result is some(lines) { 1 <= lines.first <= lines.last }
+
+  // A number that's too large to hold is past the end of any export, like any other large one.
+  (start, end) = text.cut('-')
+  first = try start.bytes.parse_size_clamped()
+  last = try (end else start).bytes.parse_size_clamped()
+  if 1 <= first <= last { Lines { first, last } } else { none }
+}
+
 // Takes an export as it was read from `text`, and the order that the user gave for it, if any.
 pub fn split_off(export: Export, text: Str, named: [Lines], given: Order?) -> Export
     fails Unsplittable | Undecided {
