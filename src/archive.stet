@@ -3,7 +3,8 @@
 import io
 import json
 import ./conversations { Conversation }
-import ./exports { Message }
+import ./corrections
+import ./exports { Export, Message }
 import ./keepsake
 
 part proofs/archive
@@ -28,7 +29,9 @@ pub fn lock(path: Path) -> Folder fails io.Error {
   Folder { path, lock: io.lock("{path}/") }
 }
 
-pub fn save(folder: Folder, stem: Str, conversation: Conversation) fails Refusal | io.Error {
+// If lines were split off, `split_group` has the exports that the conversation was merged from.
+pub fn save(folder: Folder, stem: Str, conversation: Conversation, split_group: [Export])
+    fails Refusal | io.Error {
   claim never uses files except [files.read, io.save]
 
   // Nothing is written until the check has passed.
@@ -36,7 +39,7 @@ pub fn save(folder: Folder, stem: Str, conversation: Conversation) fails Refusal
 
   // All that's written is this conversation's two files, with the records that passed.
   claim before io.save(path, contents, _) {
-    any check_nothing_is_lost(_, _, _, _) returned records {
+    any check_nothing_is_lost(_, _, _, _, _) returned records {
       conversations.are_records_for(records, conversation.messages)
         and may_be_replaced(folder, stem, records, keepsake.page(conversation).text())
         and (path == records_path(folder, stem) and are_records_of(contents, records)
@@ -48,7 +51,7 @@ pub fn save(folder: Folder, stem: Str, conversation: Conversation) fails Refusal
   claim if succeeds { were_both_saved(folder, stem) }
 
   page = keepsake.page(conversation).into_text()
-  records = check_nothing_is_lost(folder, stem, conversation.messages, page)
+  records = check_nothing_is_lost(folder, stem, conversation.messages, split_group, page)
   write(folder, stem, records, page)
 }
 
@@ -170,6 +173,7 @@ fn check_nothing_is_lost(
   folder: Folder,
   stem: Str,
   messages: [Message],
+  split_group: [Export],
   page: Str,
 ) -> List<Message> {
   claim if succeeds { conversations.are_records_for(result, messages) }
@@ -180,7 +184,7 @@ fn check_nothing_is_lost(
 
   var entries: Int? = none
   records = if read(folder, stem) is some(saved) {
-    (kept, lost) = conversations.replacing(saved.records, messages)
+    (kept, lost) = corrections.replacing(saved.records, messages, split_group)
     if lost > 0 { fail Refusal.would_lose(lost) }
     entries = keepsake.entries_for(saved.records)
     kept

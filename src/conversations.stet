@@ -328,6 +328,12 @@ pub fn replacing(saved: [Message], messages: [Message]) -> (List<Message>, Size)
   (records_of(known), missing.size)
 }
 
+// Returns those of `others` that no message here stands for.
+pub fn missing_from(messages: [Message], others: [Message]) -> List<Message> {
+  (_, _, missing) = compare(entries_of(messages), entries_of(others))
+  missing.map(at => others[at])
+}
+
 // Returns both lists with the seconds that they take from each other, and the positions of the
 // incoming messages that `known` then lacks.
 fn compare(

@@ -38,7 +38,12 @@ pub fn Message.second(self) -> MinuteOrSecond? {
   if stamp.style.has_seconds { stamp.time.second } else { none }
 }
 
-pub data Export { name: Text, reading: Reading, messages: List<Message> }
+pub data Export {
+  name: Text,
+  reading: Reading,
+  messages: List<Message>,
+  named_lines: List<Int> = [],  // The headers that the user said are real messages.
+}
 
 // Reads an export in the order that's given, or else in the one that its times decide.
 pub fn read(name: Str, text: Str, given: Order? = none) -> Export fails Undecided {

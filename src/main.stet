@@ -114,7 +114,7 @@ spec fn is_all_saved() -> Bool {
 }
 
 spec fn was_saved(export: Export) -> Bool {
-  (any archive.save(_, _, conversation) returned _ {
+  (any archive.save(_, _, conversation, _) returned _ {
     conversations.includes(conversation.messages, export.messages)
   })
     or any archive.add(_, _, conversation) returned _ {
@@ -263,8 +263,11 @@ fn save(out: cli.File, chat: titles.Chat, take plan: Plan, take group: List<Expo
     every export in old group { was_saved(export) }
   }
 
+  // Merging uses the exports up, and they're only worth a copy if they may correct saved records.
+  is_split = group.any(export => not export.named_lines.is_empty())
+  split_group: List<Export> = if is_split { copy group } else { [] }
   conversation = conversations.merge(chat.title.text, group)
-  carry_out(plan, out, chat.stem, conversation) catch e {
+  carry_out(plan, out, chat.stem, conversation, split_group) catch e {
     fail match e {
       io.Error(error) => failure(error)
       archive.Refusal(:would_lose(count)) => unsaved(
@@ -282,10 +285,16 @@ fn save(out: cli.File, chat: titles.Chat, take plan: Plan, take group: List<Expo
   }
 }
 
-fn carry_out(take plan: Plan, out: cli.File, stem: Str, conversation: Conversation) {
+fn carry_out(
+  take plan: Plan,
+  out: cli.File,
+  stem: Str,
+  conversation: Conversation,
+  split_group: [Export],
+) {
   match take plan {
     :replace(locked) => {
-      archive.save(locked else archive.lock(out.path()), stem, conversation)
+      archive.save(locked else archive.lock(out.path()), stem, conversation, split_group)
       count = conversation.messages.size.with_noun("record", "records")
       say("saved {count} in {files_of(out, stem)}")
     }

@@ -919,3 +919,91 @@ test "splitting never adds a saved message on another date" with scenarios {
     expect files_of_awa() == before
   })
 }
+
+fn records_of_awa() -> List<exports.Message> {
+  saved("o/Awa.jsonl").lines().map(line => json.decode<exports.Message>(line))
+}
+
+test "a rerun with --split corrects the saved conversation, and a new month can be split too"
+    with scenarios {
+  with_tool(() => {
+    files = "in o/Awa.jsonl, and o/Awa.html\n"
+    expect run_with("", in_french, late_march) == CommandResult {
+      stdout: "{in_french}: day first, 2024-03-13 to 2024-03-13, 4 records; "
+        + "kept as pasted text: lines 2, 4, 7\nsaved 4 records {files}",
+    }
+
+    expect run_with("--split '{in_french}:2'", in_french, late_march) == CommandResult {
+      stdout: "{in_french}: day first, 2024-03-12 to 2024-03-13, 5 records; "
+        + "kept as pasted text: lines 4, 7\nsaved 5 records {files}",
+    }
+
+    expect run_with("--split '{in_french}:2-5'", in_french, late_march) == CommandResult {
+      stdout: "{in_french}: day first, 2024-03-12 to 2024-03-13, 6 records; "
+        + "kept as pasted text: line 7\nsaved 6 records {files}",
+    }
+
+    records = records_of_awa()
+    expect records.map(record => record.line) == [1, 2, 4, 5, 6, 8]
+    expect records[0].text == "Tu es là ?" and records[1].sender == "Awa"
+    expect saved("o/Awa.html").contains(">Je pars à Thiès\ndemain matin</p>")
+
+    next = "avril/{in_french}"
+    expect run_with("--add --split '{next}:2'", next, late_april) == CommandResult {
+      stdout: "{next}: day first, 2024-04-20 to 2024-04-20, 3 records\n"
+        + "added 3 records, making 9 {files}",
+    }
+
+    expect records_of_awa()[..6] == records
+    expect records_of_awa()[6..].map(record => record.line) == [1, 2, 3]
+  })
+}
+
+test "a correction isn't undone by a rerun that leaves its line out" with scenarios {
+  with_tool(() => {
+    expect run_with("--split '{in_french}:2'", in_french, late_march).exit_code == 0
+    before = files_of_awa()
+    result = run_with(each("", "--split '{in_french}:4'"), in_french, late_march)
+    expect result.exit_code == 1 and result.stderr.contains("that these exports lack")
+    expect files_of_awa() == before
+  })
+}
+
+test "a correction never costs another month's messages" with scenarios {
+  with_tool(() => {
+    expect run_with("", in_french, late_march).exit_code == 0
+    expect run_with("--add", in_english, april).exit_code == 0
+    before = files_of_awa()
+    result = run_command("--out o '{in_french}' --split '{in_french}:2-4'")
+    expect result.exit_code == 1 and result.stderr.contains("1 record that these exports lack")
+    expect files_of_awa() == before
+
+    expect run_command("--out o '{in_french}' '{in_english}' --split '{in_french}:2-4'").stdout
+      .ends_with("saved 7 records in o/Awa.jsonl, and o/Awa.html\n")
+  })
+}
+
+test "whatever fails during a correction, the text stays and a second run finishes" with scenarios {
+  with_tool(() => {
+    expect run_with("", in_french, late_march).exit_code == 0
+    correction = "--out o '{in_french}' --split '{in_french}:2-5'"
+    simulate(() => { _ = start_command(correction).wait_for_exit(1m) })
+
+    expect records_of_awa().map(one => one.header + one.text + one.ending).join("") == late_march
+    expect saved("o/Awa.html").contains("Thiès")
+    expect run_command(correction).exit_code == 0
+    expect records_of_awa().size == 6 and saved("o/Awa.html").count("<article ") == 6
+  })
+}
+
+test "a correction and another run at the same time don't lose each other's messages"
+    with scenarios {
+  with_tool(() => {
+    expect run_with("", in_french, late_march).exit_code == 0
+    write_file(in_english, april)
+    check_concurrent(
+      "--out o '{in_french}' --split '{in_french}:2'",
+      each("--out o --add '{in_english}'", "--out o '{in_french}' --split '{in_french}:4'"),
+    )
+  })
+}

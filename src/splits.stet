@@ -46,6 +46,7 @@ pub fn split_off(export: Export, text: Str, named: [Lines], given: Order?) -> Ex
     name: export.name,
     messages: exports.split(export.name, text, reading.headers, found),
     reading,
+    named_lines: chosen.map(line => line.line + 1).filter(line => is_named(named, line)),
   }
 }
 

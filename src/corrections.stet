@@ -1,0 +1,146 @@
+// Compares an export with saved records that have the same text, but are split in other places.
+import time { Date }
+import ./conversations
+import ./exports { Export, Message }
+
+// The records from `start` up to `end` have, between them, just the header and text of `whole`.
+data Run { start: Size, end: Size, whole: read Message }
+
+// Messages that hold pasted lines, in a tree of their lines. Node 0 is its root.
+type Wholes {
+  is_by_line: Bool,  // Each is only looked for at its own line number.
+  children: Map<(Size, Text), Size> = Map(),
+  left: Map<Key, List<read Message>> = Map(),
+}
+
+data Key { node: Size, date: Date?, line: Int? }
+
+// Returns the records to save in place of `saved`, and how many of those they'd lose. `messages`
+// are merged from `group`. Splitting loses nothing, so it's enough if those exports have every
+// saved record once some of their named lines are joined on again.
+pub fn replacing(saved: [Message], messages: [Message], group: [Export]) -> (List<Message>, Size) {
+  (records, lost) = conversations.replacing(saved, messages)
+  if lost == 0 or group.all(export => export.named_lines.is_empty()) { return (records, lost) }
+
+  // In the very export that was saved, the line numbers tell messages that are alike apart.
+  in_place = replacing_wholes(saved, messages, group, Wholes.of(saved, is_by_line: true))
+  if in_place.1 == 0 { return in_place }
+  replacing_wholes(saved, messages, group, Wholes.of(conversations.missing_from(messages, saved)))
+}
+
+fn replacing_wholes(
+  saved: [Message],
+  messages: [Message],
+  group: [Export],
+  take wholes: Wholes,
+) -> (List<Message>, Size) {
+  var unsplit = List<Export>(), shortened = List<Message>()
+  for export in group {
+    named = Set.of(export.named_lines)
+    runs = wholes.take_runs(export.messages, piece => named.has(piece.line))
+    unsplit.push(Export { ..export, messages: rejoined(export.messages, runs) })
+    for run in runs {
+      shortened.push(Message {
+        ..export.messages[run.start],
+        matched_second: run.whole.matched_second,
+      })
+    }
+  }
+
+  (_, lost) = conversations.replacing(saved, conversations.merge("", unsplit).messages)
+  (records, _) = conversations.replacing(saved + shortened, messages)  // For their seconds.
+  (records, lost)
+}
+
+// Returns the records with each run made into one.
+fn rejoined(pieces: [Message], runs: [Run]) -> List<Message> {
+  var is_joined_on = List.filled(pieces.size, false)
+  for run in runs {
+    for at in run.start + 1..run.end { is_joined_on[at] = true }
+  }
+
+  var messages = List<Message>()
+  for at, piece in pieces {
+    if is_joined_on[at] {
+      join_on(edit messages[messages.size - 1], piece)
+    } else {
+      messages.push(piece)
+    }
+  }
+
+  messages
+}
+
+fn join_on(edit message: Message, piece: Message) {
+  message.text.add("{message.ending}{piece.header}{piece.text}")
+  message.ending = piece.ending
+  message.pasted_lines.push(piece.line)
+  message.pasted_lines.extend(piece.pasted_lines)
+}
+
+fn Wholes.of(messages: [Message], is_by_line: Bool = false) -> Wholes {
+  var wholes = Wholes { is_by_line }
+  for message in messages {
+    if message.pasted_lines.is_empty() { continue }
+    var node: Size = 0
+    for line in lines_of(message) {
+      new_node = wholes.children.size + 1
+      node = wholes.children.get_or_insert((node, line), new_node)
+    }
+
+    wholes.left.get_or_insert(wholes.key(node, message), []).push(message)
+  }
+
+  wholes
+}
+
+// Returns the runs of these records that are one of the wholes, each of which is only found once.
+fn Wholes.take_runs(edit self, pieces: [Message], may_join_on: fn(Message) -> Bool) -> List<Run> {
+  var runs = List<Run>(), start: Size = 0
+  while start < pieces.size {
+    (end, key) = @longest_run(pieces, start, may_join_on) else {
+      start += 1
+      continue
+    }
+
+    whole = @left[key].pop() else panic("a run ends where a whole is left")
+    runs.push(Run { start, end, whole })
+    start = end
+  }
+
+  runs
+}
+
+// Returns where the longest run of two or more records ends, and the key of its whole.
+fn Wholes.longest_run(
+  self,
+  pieces: [Message],
+  start: Size,
+  may_join_on: fn(Message) -> Bool,
+) -> (Size, Key)? {
+  var longest: (Size, Key)? = none, node = try @below(0, pieces[start])
+  for at in start + 1..pieces.size {
+    if not may_join_on(pieces[at]) { break }
+    node = @below(node, pieces[at]) else break
+    key = @key(node, pieces[start])
+    if @left.get(key) is some(wholes) and not wholes.is_empty() { longest = (at + 1, key) }
+  }
+
+  longest
+}
+
+fn Wholes.key(self, node: Size, first: Message) -> Key {
+  Key { node, date: first.date, line: if @is_by_line { first.line } else { none } }
+}
+
+fn Wholes.below(self, node: Size, piece: Message) -> Size? {
+  var reached = node
+  for line in lines_of(piece) { reached = try @children.get((reached, line)) }
+  reached
+}
+
+// Leaves out their endings and any byte-order mark, which depend on the file that they're in.
+fn lines_of(message: Message) -> List<Text> {
+  ending = if message.ending.is_empty() { "\n" } else { message.ending }
+  "{message.header}{message.text}{ending}".lines().map(line => "{line}")
+}
