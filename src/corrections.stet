@@ -15,6 +15,9 @@ type Wholes {
 
 data Key { node: Size, date: Date?, line: Int? }
 
+// This named line is part of a saved record.
+pub data SavedAsPasted { line: Int }
+
 // Returns the records to save in place of `saved`, and how many of those they'd lose. `messages`
 // are merged from `group`. Splitting loses nothing, so it's enough if those exports have every
 // saved record once some of their named lines are joined on again.
@@ -36,8 +39,7 @@ fn replacing_wholes(
 ) -> (List<Message>, Size) {
   var unsplit = List<Export>(), shortened = List<Message>()
   for export in group {
-    named = Set.of(export.named_lines)
-    runs = wholes.take_runs(export.messages, piece => named.has(piece.line))
+    runs = wholes.take_named_runs(export)
     unsplit.push(Export { ..export, messages: rejoined(export.messages, runs) })
     for run in runs {
       shortened.push(Message {
@@ -50,6 +52,16 @@ fn replacing_wholes(
   (_, lost) = conversations.replacing(saved, conversations.merge("", unsplit).messages)
   (records, _) = conversations.replacing(saved + shortened, messages)  // For their seconds.
   (records, lost)
+}
+
+// Adding never changes a saved record, so it can't correct one. It would only put the pieces beside
+// it, and their text would be there twice.
+pub fn check_can_add(export: Export, saved: [Message]) fails SavedAsPasted {
+  lacking = conversations.missing_from(export.messages, saved)
+  var wholes = Wholes.of(lacking)
+  if wholes.take_named_runs(export).first() is some(run) {
+    fail SavedAsPasted { line: export.messages[run.start + 1].line }
+  }
 }
 
 // Returns the records with each run made into one.
@@ -92,6 +104,11 @@ fn Wholes.of(messages: [Message], is_by_line: Bool = false) -> Wholes {
   }
 
   wholes
+}
+
+fn Wholes.take_named_runs(edit self, export: Export) -> List<Run> {
+  named = Set.of(export.named_lines)
+  @take_runs(export.messages, piece => named.has(piece.line))
 }
 
 // Returns the runs of these records that are one of the wholes, each of which is only found once.

@@ -8,6 +8,7 @@ import printf
 import system
 import ./archive
 import ./conversations { Conversation }
+import ./corrections { SavedAsPasted }
 import ./exports { Export }
 import ./readings { Undecided }
 import ./reports
@@ -245,6 +246,7 @@ fn load(input: Input, dates: SavedDates) -> (Export, Bool) fails Problem {
       Undecided(why) => unsaved(name, reports.undecided(why))
       Contradiction(found) => unsaved(name, reports.contradicted(found))
       Unsplittable(why) => unsaved(name, reports.unsplittable(why))
+      SavedAsPasted(found) => unsaved(name, reports.saved_as_pasted(found))
     }
   }
 }
@@ -255,6 +257,7 @@ fn export_in(text: Str, input: Input, dates: SavedDates) -> (Export, Bool) {
 
   split = splits.split_off(export, text, input.named, input.order)
   dates.check(split)
+  corrections.check_can_add(split, dates.records)
   (split, is_as_saved)
 }
 

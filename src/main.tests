@@ -1007,3 +1007,32 @@ test "a correction and another run at the same time don't lose each other's mess
     )
   })
 }
+
+test "adding doesn't split a saved record, nor put its pieces beside it" with scenarios {
+  with_tool(() => {
+    expect run_with("--add", in_french, late_march).exit_code == 0
+    before = files_of_awa()
+    (text, line) = each((late_march, 2), (waaw_without_seconds + late_march + april, 3))
+    adding = each("--add", "--add-to Awa")
+    expect run_with("{adding} --split '{in_french}:{line}'", in_french, text) == CommandResult {
+      exit_code: 1,
+      stderr: "chatkeep: {in_french}: not added, since line {line} is saved as pasted text, and "
+        + "adding never changes a saved record. To correct it, give all of the chat's exports and "
+        + "this --split, without --add or --add-to\n",
+    }
+
+    expect files_of_awa() == before
+  })
+}
+
+test "an export that overlaps the saved records is added with its new lines split off"
+    with scenarios {
+  with_tool(() => {
+    expect run_with("--add --split '{in_french}:2-4'", in_french, late_march).exit_code == 0
+    options = "--add --split '{in_french}:1-6' --split '{in_french}:10'"
+    check_adds(run_with(options, in_french, late_march + late_april), "3 records, making 9")
+    before = files_of_awa()
+    check_adds(run_with(options, in_french, late_march + late_april), "0 records, making 9")
+    expect files_of_awa() == before
+  })
+}

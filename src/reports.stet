@@ -1,4 +1,5 @@
 // Words what happened to an export, for the person at the terminal.
+import ./corrections { SavedAsPasted }
 import ./exports { Export }
 import ./readings { Undecided }
 import ./saved_dates { Contradiction }
@@ -58,6 +59,11 @@ pub fn unsplittable(why: Unsplittable) -> Text {
       "nothing to split at line {line}, which has no date with the {order.label}, "
         + "as the export is read. Leave that line out of --split"
   }
+}
+
+pub fn saved_as_pasted(found: SavedAsPasted) -> Text {
+  "not added, since line {found.line} is saved as pasted text, and adding never changes a saved "
+    + "record. To correct it, give all of the chat's exports and this --split, without --add or --add-to"
 }
 
 // Takes bytes that aren't UTF-8.
