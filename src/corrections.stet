@@ -7,6 +7,9 @@ import ./exports { Export, Message }
 data Run { start: Size, end: Size, whole: read Message }
 
 // Messages that hold pasted lines, in a tree of their lines. Node 0 is its root.
+//
+// It's best to look by line first. In the very export that was saved, that tells apart messages
+// that are alike. In any other, only the text can find them.
 type Wholes {
   is_by_line: Bool,  // Each is only looked for at its own line number.
   children: Map<(Size, Text), Size> = Map(),
@@ -25,7 +28,6 @@ pub fn replacing(saved: [Message], messages: [Message], group: [Export]) -> (Lis
   (records, lost) = conversations.replacing(saved, messages)
   if lost == 0 or group.all(export => export.named_lines.is_empty()) { return (records, lost) }
 
-  // In the very export that was saved, the line numbers tell messages that are alike apart.
   in_place = replacing_wholes(saved, messages, group, Wholes.of(saved, is_by_line: true))
   if in_place.1 == 0 { return in_place }
   replacing_wholes(saved, messages, group, Wholes.of(conversations.missing_from(messages, saved)))
@@ -54,14 +56,37 @@ fn replacing_wholes(
   (records, lost)
 }
 
-// Adding never changes a saved record, so it can't correct one. It would only put the pieces beside
-// it, and their text would be there twice.
-pub fn check_can_add(export: Export, saved: [Message]) fails SavedAsPasted {
+// Returns the export to add to these records. Adding never changes one, so it can't correct one. It
+// would only put the pieces beside it, and their text would be there twice.
+pub fn ready_to_add(take export: Export, saved: [Message]) -> Export fails SavedAsPasted {
+  if saved.is_empty() { return export }
+  pieces = as_saved(export, saved, is_by_line: true) else as_saved(export, saved, is_by_line: false)
+  if pieces is some(messages) { return Export { ..export, messages } }
+  if export.named_lines.is_empty() { return export }
+
   lacking = conversations.missing_from(export.messages, saved)
   var wholes = Wholes.of(lacking)
-  if wholes.take_named_runs(export).first() is some(run) {
-    fail SavedAsPasted { line: export.messages[run.start + 1].line }
+  run = wholes.take_named_runs(export).first() else return export
+  fail SavedAsPasted { line: export.messages[run.start + 1].line }
+}
+
+// If all of an export is saved, but with more lines split off, this returns its messages with those
+// saved records in place of the ones that they came from. Adding them changes nothing.
+fn as_saved(export: Export, saved: [Message], is_by_line: Bool) -> List<Message>? {
+  var wholes = Wholes.of(export.messages, is_by_line)
+  runs = wholes.take_runs(saved, _ => true)
+  if runs.is_empty() { return none }
+
+  pieces = Map.of(runs, run => (run.whole.line, (run.start, run.end)))
+  var messages = List<Message>()
+  for message in export.messages {
+    match pieces.get(message.line) {
+      some((start, end)) => messages.extend(saved[start..end])
+      none => messages.push(message)
+    }
   }
+
+  if conversations.missing_from(saved, messages).is_empty() { messages } else { none }
 }
 
 // Returns the records with each run made into one.

@@ -82,7 +82,8 @@ table Row | text: Str {
 // The run in which a line is first named.
 type Naming = first | second | neither
 
-test "naming more lines always corrects what's saved" (rows: [(Row, Naming)]) {
+// Returns an export's text, and the lines that are named in each of two runs.
+fn drawn(rows: [(Row, Naming)]) -> (Text, List<Int>, List<Int>) {
   var text = "{sent}", first = List<Int>(), second = List<Int>()
   for at, (row, naming) in rows {
     text.add(row.text)
@@ -91,6 +92,11 @@ test "naming more lines always corrects what's saved" (rows: [(Row, Naming)]) {
     if naming != :neither { second.push(at + 2) }
   }
 
+  (text, first, second)
+}
+
+test "naming more lines always corrects what's saved" (rows: [(Row, Naming)]) {
+  (text, first, second) = drawn(rows)
   expect rerun([(text, first)], [(text, second)]) == merged([(text, second)])
 }
 
@@ -105,4 +111,39 @@ test "a correction keeps every saved line, as many times" (saved: [Row], rows: [
   records = rerun([(earlier, [])], [(text, named)]) else return
   kept = records.map(record => record.header + record.text + record.ending).join("")
   for row in Row.all { expect kept.count(row.text) >= earlier.count(row.text) }
+}
+
+test "adding an export again with other lines named is refused, or changes nothing" (
+  rows: [(Row, Naming)],
+) {
+  (text, first, second) = drawn(rows)
+  (fewer, more) = (export_of((text, first)), export_of((text, second)))
+  expect conversations.adding(more.messages, ready_to_add(fewer, more.messages).messages)
+    == more.messages
+
+  if more.messages != fewer.messages {
+    expect ready_to_add(more, fewer.messages) fails SavedAsPasted { .. }
+  }
+}
+
+test "an export with anything new is added as it's read" {
+  export = export_of((sent + late + reply, []))
+  expect ready_to_add(export, merged([(sent + late, [2])])) == export
+}
+
+test "an export that's all saved isn't refused for a piece that's like one of its messages" {
+  text = sent + late + reply + sent + late
+  saved = merged([(text, [2, 4])])
+  expect ready_to_add(export_of((text, [2])), saved).messages == saved
+}
+
+test "an export adds nothing again, even if two of its records spell out a third" {
+  text = sent + reply + sent + late + sent + reply + sent
+  saved = merged([(text, [4, 5, 7])])
+  expect ready_to_add(export_of((text, [4, 7])), saved).messages == saved
+}
+
+test "an export adds nothing if its pieces were saved from one with other line numbers" {
+  saved = merged([("13/03/2024 18:00 - Maison: Salut\n{sent}{late}", [3])])
+  expect ready_to_add(export_of((sent + late, [])), saved).messages == saved[1..]
 }

@@ -8,7 +8,7 @@ import printf
 import system
 import ./archive
 import ./conversations { Conversation }
-import ./corrections { SavedAsPasted }
+import ./corrections
 import ./exports { Export }
 import ./readings { Undecided }
 import ./reports
@@ -228,8 +228,13 @@ fn has_folder(out: cli.File) -> Bool fails Problem {
 
 fn read_export(input: Input, dates: SavedDates) -> Export fails Problem {
   (export, is_as_saved) = load(input, dates)
-  say("{export.name}: {reports.reading(export, is_as_saved)}")
-  export
+  summary = "{export.name}: {reports.reading(export, is_as_saved)}"
+  ready = corrections.ready_to_add(export, dates.records) catch found {
+    fail unsaved(input.file.text(), reports.saved_as_pasted(found))
+  }
+
+  say(summary)
+  ready
 }
 
 fn can_load(input: Input) -> Bool {
@@ -246,7 +251,6 @@ fn load(input: Input, dates: SavedDates) -> (Export, Bool) fails Problem {
       Undecided(why) => unsaved(name, reports.undecided(why))
       Contradiction(found) => unsaved(name, reports.contradicted(found))
       Unsplittable(why) => unsaved(name, reports.unsplittable(why))
-      SavedAsPasted(found) => unsaved(name, reports.saved_as_pasted(found))
     }
   }
 }
@@ -257,7 +261,6 @@ fn export_in(text: Str, input: Input, dates: SavedDates) -> (Export, Bool) {
 
   split = splits.split_off(export, text, input.named, input.order)
   dates.check(split)
-  corrections.check_can_add(split, dates.records)
   (split, is_as_saved)
 }
 

@@ -1036,3 +1036,17 @@ test "an export that overlaps the saved records is added with its new lines spli
     expect files_of_awa() == before
   })
 }
+
+test "an export that was saved with --split adds nothing without it" with scenarios {
+  with_tool(() => {
+    expect run_with("--add --split '{in_french}:2-4'", in_french, late_march).exit_code == 0
+    expect run_with("--add", in_english, april).exit_code == 0
+    before = files_of_awa()
+    expect run_with(each("--add", "--add-to Awa"), in_french, late_march) == CommandResult {
+      stdout: "{in_french}: day first, 2024-03-13 to 2024-03-13, 4 records; kept as pasted text: "
+        + "lines 2, 4, 7\nadded 0 records, making 7 in o/Awa.jsonl, and o/Awa.html\n",
+    }
+
+    expect files_of_awa() == before
+  })
+}
