@@ -1,6 +1,7 @@
 // Puts the exports of one chat together. A chat that was saved twice before it was cleared has
 // messages in both exports, perhaps in different languages, and those are kept once.
 import time { Date, MinuteOrSecond }
+import ./arrivals { minute_of }
 import ./contents { Kind }
 import ./exports { Export, Message }
 import ./wordings { Phrase }
@@ -443,15 +444,15 @@ fn Entry.record(self) -> Message {
 }
 
 fn start_and_end(messages: [Message]) -> (Int, Moment) {
-  times = places_in_time(messages.map(message => moment_of(message)))
+  times = places_in_time(arrivals.of(messages.size, at => messages[at]))
   (minute_of(times[0]), times[times.size - 1])
 }
 
 // Returns, for each incoming message, how many of the known ones come before it. The messages that
 // both have keep it between its neighbors, and only then does its time count.
 fn slots_among(known: [Entry], incoming: [Entry], twins: [Size?]) -> List<Size> {
-  known_times = places_in_time(known.map(entry => moment_of(entry.message)))
-  times = places_in_time(incoming.map(entry => moment_of(entry.message)))
+  known_times = places_in_time(arrivals.of(known.size, at => known[at].message))
+  times = places_in_time(arrivals.of(incoming.size, at => incoming[at].message))
   var slots: List<Size> = times.map(own => {
     known_times.partition_point(other => minute_of(other) <= minute_of(own))
   })
@@ -479,9 +480,6 @@ fn twins_in(known: [Entry], incoming: [Entry]) -> List<Size?> {
     if edit unmatched.get(entry.identity) is some(positions) { positions.pop() } else { none }
   })
 }
-
-// Some exports have no seconds, so those can't put one export's messages before another's.
-fn minute_of(moment: Moment) -> Int { moment.seconds().floor_div(60) }
 
 fn sorted_by_place(take entries: List<Entry>, places: [Size]) -> List<Entry> {
   claim every said: Said { tally(result, said) == tally(old entries, said) }
@@ -564,8 +562,6 @@ fn places_in_time(times: [Moment?]) -> List<Moment> {
 
   places.reversed()
 }
-
-fn moment_of(message: Message) -> Moment? { (try message.date).at(try message.time) }
 
 fn identity(message: Message) -> Identity {
   claim result.said() == said_in(message) and result.second == message.second()

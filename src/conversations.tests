@@ -1,3 +1,5 @@
+import ./splits { Lines }
+
 fn merged(texts: [Str]) -> Text {
   var group = List<Export>()
   for text in texts { group.push(exports.read("chat.txt", text)) }
@@ -216,4 +218,23 @@ test "an export with every saved message keeps its order, whichever ones were sa
   }
 
   expect added(saved, whole) == merged([whole])
+}
+
+test "late messages that were split off don't pull their export in among earlier ones" {
+  earlier = exports.read("a.txt", "13/03/2024 10:00 - Maison: un\n13/03/2024 12:00 - Maison: deux")
+  text = """
+    13/03/2024 17:00 - Maison: trois
+    13/03/2024 09:00 - Awa: quatre
+    à demain
+    13/03/2024 09:30 - cinq
+    13/03/2024 11:00 - Awa: six
+    13/03/2024 17:02 - Maison: sept
+    """
+  later = splits.split_off(exports.read("b.txt", text), text, [Lines { first: 1, last: 6 }], none)
+  expect later.messages.size == 5
+
+  whole = earlier.messages + later.messages
+  expect merge("Awa", [later, earlier]).messages == whole
+  expect adding(earlier.messages, later.messages) == whole
+  expect adding(later.messages, earlier.messages) == whole
 }

@@ -31,7 +31,7 @@ const typing_an_event = 10 * halving
 const another_older_line = 1
 const another_newer_line = halving
 
-const max_lateness_minutes = 5
+pub const max_lateness_minutes = 5
 const minutes_per_day = 24 * 60
 
 // How many ways of reading the lines so far are kept in the running.
