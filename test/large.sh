@@ -75,3 +75,20 @@ grep -q 'day first (as saved)' report
 grep -q '^added 200 records, making 200,500 in' report
 head -n 200300 saved/Famille.jsonl | cmp - before
 test "$(grep -c 'Jërëjëf 🙏🏿' saved/Famille.html)" -eq 200500
+
+# After a day without a network, 100,000 messages arrive at once. They're corrected in two goes.
+late="WhatsApp Chat with Ndèye.txt"
+{ echo "13/03/2024 18:40 - Maison: Enfin"; write_export french 1 100000; } > "$late"
+"$PROGRAM" --out split "$late" > report
+grep -q '^saved 1 record in' report
+"$PROGRAM" --out split "$late" --split "$late:2-51001" > report
+grep -q '^saved 51,001 records in' report
+code=0
+"$PROGRAM" --out split --add "$late" --split "$late:2-200000" > report 2> errors || code=$?
+test "$code" -eq 1
+grep -q 'line 51002 is saved as pasted text' errors
+"$PROGRAM" --out split "$late" --split "$late:2-200000" > report
+grep -q '^saved 102,001 records in' report
+"$PROGRAM" --out split --add "$late" > report
+grep -q '^added 0 records, making 102,001 in' report
+test "$(grep -c 'Jërëjëf 🙏🏿' split/Ndèye.html)" -eq 100000
