@@ -11,7 +11,8 @@ data Run { start: Size, end: Size, whole: read Message }
 // It's best to look by line first. In the very export that was saved, that tells apart messages
 // that are alike. In any other, only the text can find them.
 type Wholes {
-  is_by_line: Bool,  // Each is only looked for at its own line number.
+  is_by_line: Bool,            // Each is only looked for at its own line number.
+  headers: Set<Text> = Set(),  // These rule most records out without a look at their lines.
   children: Map<(Size, Text), Size> = Map(),
   left: Map<Key, List<read Message>> = Map(),
 }
@@ -119,6 +120,7 @@ fn Wholes.of(messages: [Message], is_by_line: Bool = false) -> Wholes {
   var wholes = Wholes { is_by_line }
   for message in messages {
     if message.pasted_lines.is_empty() { continue }
+    wholes.headers.add(header_of(message))
     var node: Size = 0
     for line in lines_of(message) {
       new_node = wholes.children.size + 1
@@ -160,6 +162,7 @@ fn Wholes.longest_run(
   start: Size,
   may_join_on: fn(Message) -> Bool,
 ) -> (Size, Key)? {
+  if not @headers.has(header_of(pieces[start])) { return none }
   var longest: (Size, Key)? = none, node = try @below(0, pieces[start])
   for at in start + 1..pieces.size {
     if not may_join_on(pieces[at]) { break }
@@ -181,7 +184,9 @@ fn Wholes.below(self, node: Size, piece: Message) -> Size? {
   reached
 }
 
-// Leaves out their endings and any byte-order mark, which depend on the file that they're in.
+// These leave out line endings and any byte-order mark, which depend on the file.
+fn header_of(message: Message) -> Str { message.header.trim_prefix("\u{feff}") }
+
 fn lines_of(message: Message) -> List<Text> {
   ending = if message.ending.is_empty() { "\n" } else { message.ending }
   "{message.header}{message.text}{ending}".lines().map(line => "{line}")
