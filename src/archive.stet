@@ -32,6 +32,10 @@ pub fn lock(path: Path) -> Folder fails io.Error {
 // If lines were split off, `split_group` has the exports that the conversation was merged from.
 pub fn save(folder: Folder, stem: Str, conversation: Conversation, split_group: [Export])
     fails Refusal | io.Error {
+  proved require every export in split_group {
+    conversations.includes(conversation.messages, export.messages)
+  }
+
   claim never uses files except [files.read, io.save]
 
   // Nothing is written until the check has passed.
@@ -41,7 +45,7 @@ pub fn save(folder: Folder, stem: Str, conversation: Conversation, split_group: 
   claim before io.save(path, contents, _) {
     any check_nothing_is_lost(_, _, _, _, _) returned records {
       conversations.are_records_for(records, conversation.messages)
-        and may_be_replaced(folder, stem, records, keepsake.page(conversation).text())
+        and may_be_replaced(folder, stem, records, split_group, keepsake.page(conversation).text())
         and (path == records_path(folder, stem) and are_records_of(contents, records)
           or path == keepsake_path(folder, stem) and contents == keepsake.page(conversation).text())
     }
@@ -120,11 +124,17 @@ spec fn are_records_of(file: [u8], messages: [Message]) -> Bool {
   lines.size == messages.size and every at, line in lines { json.means(line, messages[at]) }
 }
 
-// True if `messages` includes any records that there were. Those have to account for any keepsake,
-// unless it's the very page that would replace it.
-spec fn may_be_replaced(folder: Folder, stem: Str, messages: [Message], page: [u8]) -> Bool {
+// True if `messages` includes any records that there were, or those have only been split further.
+// They have to account for any keepsake, unless it's the very page that would replace it.
+spec fn may_be_replaced(
+  folder: Folder,
+  stem: Str,
+  messages: [Message],
+  split_group: [Export],
+  page: [u8],
+) -> Bool {
   (records, old_page) = (records_path(folder, stem), keepsake_path(folder, stem))
-  (was_missing(records) or was_included(records, messages))
+  (was_missing(records) or was_included(records, messages) or was_split(records, split_group))
     and (was_missing_or(old_page, page) or was_accounted_for(old_page, records))
 }
 
@@ -148,6 +158,12 @@ spec fn was_read(path: Path, records: [Message]) -> Bool {
 spec fn was_included(path: Path, messages: [Message]) -> Bool {
   any io.read(from, _) returned file {
     from == path and decode(file) is some(saved) and conversations.includes(messages, saved)
+  }
+}
+
+spec fn was_split(path: Path, group: [Export]) -> Bool {
+  any io.read(from, _) returned file {
+    from == path and decode(file) is some(saved) and corrections.were_split_further(group, saved)
   }
 }
 
@@ -177,7 +193,7 @@ fn check_nothing_is_lost(
   page: Str,
 ) -> List<Message> {
   claim if succeeds { conversations.are_records_for(result, messages) }
-  claim if succeeds { may_be_replaced(folder, stem, result, page) }
+  claim if succeeds { may_be_replaced(folder, stem, result, split_group, page) }
 
   // It only says that messages would be lost if some would.
   claim if fails Refusal.would_lose(_) { had_more_than(records_path(folder, stem), messages) }

@@ -102,6 +102,15 @@ spec fn has_no_extra(messages: [Message], group: [Export], said: Said) -> Bool {
       or any export in group { copies(export.messages, said) == copies(messages, said) })
 }
 
+// True if these exports have all the saved records, when their overlaps count once.
+pub spec fn have_all(group: [Export], saved: [Message]) -> Bool {
+  any merged: List<Message> {
+    (every said: Said { has_no_extra(merged, group, said) }) and any records: List<Message> {
+      are_records_for(records, merged) and includes(records, saved)
+    }
+  }
+}
+
 // True if the record is this message, unchanged but for a second that it may have been given.
 spec fn is_record_for(record: Message, message: Message) -> Bool {
   record == Message { ..message, matched_second: record.matched_second }

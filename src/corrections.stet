@@ -1,7 +1,9 @@
 // Compares an export with saved records that have the same text, but are split in other places.
 import time { Date }
 import ./conversations
-import ./exports { Export, Message }
+import ./exports { Export, Message, as_written }
+
+part proofs/corrections
 
 // The records from `start` up to `end` have, between them, just the header and text of `whole`.
 data Run { start: Size, end: Size, whole: read Message }
@@ -26,6 +28,13 @@ pub data SavedAsPasted { line: Int }
 // are merged from `group`. Splitting loses nothing, so it's enough if those exports have every
 // saved record once some of their named lines are joined on again.
 pub fn replacing(saved: [Message], messages: [Message], group: [Export]) -> (List<Message>, Size) {
+  claim conversations.are_records_for(result.0, messages)
+  claim if result.1 == 0 {
+    conversations.includes(result.0, saved) or were_split_further(group, saved)
+  } else {
+    conversations.lacks_some(messages, saved)
+  }
+
   (records, lost) = conversations.replacing(saved, messages)
   if lost == 0 or group.all(export => export.named_lines.is_empty()) { return (records, lost) }
 
@@ -34,16 +43,54 @@ pub fn replacing(saved: [Message], messages: [Message], group: [Export]) -> (Lis
   replacing_wholes(saved, messages, group, Wholes.of(conversations.missing_from(messages, saved)))
 }
 
+// True if lines were named, and the exports have every saved record with fewer of them split off.
+pub spec fn were_split_further(group: [Export], saved: [Message]) -> Bool {
+  (any export in group { export.named_lines.size > 0 }) and have_all_unsplit(group, saved)
+}
+
+spec fn have_all_unsplit(group: [Export], saved: [Message]) -> Bool {
+  any unsplit: List<Export> {
+    are_unsplit(unsplit, group) and conversations.have_all(unsplit, saved)
+  }
+}
+
+spec fn are_unsplit(unsplit: [Export], group: [Export]) -> Bool {
+  unsplit.size == group.size and every at, export in group {
+    is_unsplit(unsplit[at].messages, export.messages, export.named_lines)
+  }
+}
+
+// True if the messages have the same bytes as the pieces, and the same headers but for named ones.
+spec fn is_unsplit(messages: [Message], pieces: [Message], named: [Int]) -> Bool {
+  messages.flat_map(message => as_written(message)) == pieces.flat_map(piece => as_written(piece))
+    and (every message in messages {
+      any piece in pieces { begin_alike(message, piece) }
+    })
+    and every piece in pieces {
+      named.has(piece.line) or any message in messages { begin_alike(message, piece) }
+    }
+}
+
+spec fn begin_alike(message: Message, piece: Message) -> Bool {
+  (message.line, message.header, message.date, message.time, message.kind, message.sender)
+    == (piece.line, piece.header, piece.date, piece.time, piece.kind, piece.sender)
+}
+
 fn replacing_wholes(
   saved: [Message],
   messages: [Message],
   group: [Export],
   take wholes: Wholes,
 ) -> (List<Message>, Size) {
+  claim conversations.are_records_for(result.0, messages)
+  claim if result.1 == 0 { have_all_unsplit(group, saved) }
+
   var unsplit = List<Export>(), shortened = List<Message>()
-  for export in group {
+  for at, export in group {
+    invariant are_unsplit(unsplit, group[..at])
+
     runs = wholes.take_named_runs(export)
-    unsplit.push(Export { ..export, messages: rejoined(export.messages, runs) })
+    unsplit.push(Export { ..export, messages: rejoined(export, runs) })
     for run in runs {
       shortened.push(Message {
         ..export.messages[run.start],
@@ -60,6 +107,10 @@ fn replacing_wholes(
 // Returns the export to add to these records. Adding never changes one, so it can't correct one. It
 // would only put the pieces beside it, and their text would be there twice.
 pub fn ready_to_add(take export: Export, saved: [Message]) -> Export fails SavedAsPasted {
+  // With no saved records it's left as it is, and with no named lines it's never refused.
+  claim if saved.size == 0 { succeeds and result == old export }
+  claim if (old export).named_lines.size == 0 { succeeds }
+
   if saved.is_empty() { return export }
   pieces = as_saved(export, saved, is_by_line: true) else as_saved(export, saved, is_by_line: false)
   if pieces is some(messages) { return Export { ..export, messages } }
@@ -90,17 +141,33 @@ fn as_saved(export: Export, saved: [Message], is_by_line: Bool) -> List<Message>
   if conversations.missing_from(saved, messages).is_empty() { messages } else { none }
 }
 
-// Returns the records with each run made into one.
-fn rejoined(pieces: [Message], runs: [Run]) -> List<Message> {
-  var is_joined_on = List.filled(pieces.size, false)
+// Returns the export's records with each run made into one.
+fn rejoined(export: Export, runs: [Run]) -> List<Message> {
+  proved require are_named(runs, export)
+  claim is_unsplit(result, export.messages, export.named_lines)
+
+  var is_joined_on = List.filled(export.messages.size, false)
   for run in runs {
-    for at in run.start + 1..run.end { is_joined_on[at] = true }
+    invariant every at, is_joined in is_joined_on {
+      if is_joined { is_named_at(export, at) }
+    }
+
+    for at in run.start + 1..run.end {
+      invariant every done, is_joined in is_joined_on {
+        if is_joined { is_named_at(export, done) }
+      }
+
+      is_joined_on[at] = true
+    }
   }
 
   var messages = List<Message>()
-  for at, piece in pieces {
+  for at, piece in export.messages {
+    invariant is_unsplit(messages, export.messages[..at], export.named_lines)
+
     if is_joined_on[at] {
-      join_on(edit messages[messages.size - 1], piece)
+      last = messages.pop() else panic("a run begins with a record that isn't joined on")
+      messages.push(joined(last, piece))
     } else {
       messages.push(piece)
     }
@@ -109,11 +176,15 @@ fn rejoined(pieces: [Message], runs: [Run]) -> List<Message> {
   messages
 }
 
-fn join_on(edit message: Message, piece: Message) {
+fn joined(take message: Message, piece: Message) -> Message {
+  claim as_written(result) == as_written(old message) + as_written(piece)
+  claim begin_alike(result, old message)
+
   message.text.add("{message.ending}{piece.header}{piece.text}")
   message.ending = piece.ending
   message.pasted_lines.push(piece.line)
   message.pasted_lines.extend(piece.pasted_lines)
+  message
 }
 
 fn Wholes.of(messages: [Message], is_by_line: Bool = false) -> Wholes {
@@ -134,12 +205,16 @@ fn Wholes.of(messages: [Message], is_by_line: Bool = false) -> Wholes {
 }
 
 fn Wholes.take_named_runs(edit self, export: Export) -> List<Run> {
+  claim are_named(result, export)
+
   named = Set.of(export.named_lines)
   @take_runs(export.messages, piece => named.has(piece.line))
 }
 
 // Returns the runs of these records that are one of the wholes, each of which is only found once.
 fn Wholes.take_runs(edit self, pieces: [Message], may_join_on: fn(Message) -> Bool) -> List<Run> {
+  claim every run in result { may_all_join_on(pieces, run.start, run.end, may_join_on) }
+
   var runs = List<Run>(), start: Size = 0
   while start < pieces.size {
     (end, key) = @longest_run(pieces, start, may_join_on) else {
@@ -162,6 +237,8 @@ fn Wholes.longest_run(
   start: Size,
   may_join_on: fn(Message) -> Bool,
 ) -> (Size, Key)? {
+  claim if result is some((end, _)) { may_all_join_on(pieces, start, end, may_join_on) }
+
   if not @headers.has(header_of(pieces[start])) { return none }
   var longest: (Size, Key)? = none, node = try @below(0, pieces[start])
   for at in start + 1..pieces.size {

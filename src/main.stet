@@ -298,6 +298,10 @@ fn carry_out(
   conversation: Conversation,
   split_group: [Export],
 ) {
+  proved require every export in split_group {
+    conversations.includes(conversation.messages, export.messages)
+  }
+
   match take plan {
     :replace(locked) => {
       archive.save(locked else archive.lock(out.path()), stem, conversation, split_group)

@@ -154,7 +154,7 @@ spec fn are_made_from(lines: [Candidate], found: [flow.Header], headers: [Header
   }
 }
 
-spec fn Header.is_made_from(self, line: Candidate) -> Bool {
+pub spec fn Header.is_made_from(self, line: Candidate) -> Bool {
   @line == line.line
     and @offset == line.offset
     and @stamp == line.stamp

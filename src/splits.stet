@@ -34,14 +34,42 @@ pub fn split_off(export: Export, text: Str, named: [Lines], given: Order?) -> Ex
     exports.are_records_of(result.reading.headers, text, result.messages)
   }
 
+  // The headers are those that it had, and the named lines that look like one.
+  claim if succeeds {
+    every line in candidates_in(text) {
+      has_header(result.reading, line)
+        == (has_header(export.reading, line) or is_among(named, line.line + 1))
+    }
+  }
+
+  claim if succeeds {
+    every header in result.reading.headers {
+      any line in candidates_in(text) { header.is_made_from(line) }
+    }
+  }
+
+  claim if succeeds {
+    every line in result.named_lines { is_among(named, line) }
+  }
+
+  // The order stays, unless nothing had told it. Then no date is a guess.
+  claim if succeeds { is_in_due_order(result.reading, export.reading, given) }
+
+  // There's nothing to split just if some of the named lines have no header among them.
+  claim if candidates_in(text) returns found {
+    (fails Unsplittable.no_header_in(_)) == any lines in named {
+      every line in found { not is_among([lines], line.line + 1) }
+    }
+  }
+
   found = candidates_in(text)
   for lines in named {
     if not found.any(line => lines.has(line.line + 1)) { fail Unsplittable.no_header_in(lines) }
   }
 
-  headers = Set.of(export.reading.headers.map(header => header.line))
-  chosen = found.filter(line => headers.has(line.line) or is_named(named, line.line + 1))
+  chosen = header_lines(export.reading, found, named)
   reading = reading_with(export.reading, chosen, given)
+  prove every line in found { has_header(reading, line) == is_at_one_of(chosen, line) }
   Export {
     name: export.name,
     messages: exports.split(export.name, text, reading.headers, found),
@@ -50,8 +78,52 @@ pub fn split_off(export: Export, text: Str, named: [Lines], given: Order?) -> Ex
   }
 }
 
+fn header_lines(reading: Reading, found: [Candidate], named: [Lines]) -> List<Candidate> {
+  claim every line in result { found.has(line) }
+  claim every line in found {
+    is_at_one_of(result, line) == (has_header(reading, line) or is_among(named, line.line + 1))
+  }
+
+  headers = Set.of(reading.headers.map(header => header.line))
+  found.filter(line => headers.has(line.line) or is_named(named, line.line + 1))
+}
+
+spec fn is_at_one_of(lines: [Candidate], line: Candidate) -> Bool {
+  any other in lines { other.line == line.line }
+}
+
+spec fn has_header(reading: Reading, line: Candidate) -> Bool {
+  any header in reading.headers { header.line == line.line }
+}
+
+spec fn is_among(named: [Lines], line: Int) -> Bool {
+  any lines in named { lines.first <= line and line <= lines.last }
+}
+
+spec fn is_in_due_order(reading: Reading, before: Reading, given: Order?) -> Bool {
+  if given is none and before.fits_either_order() {
+    reading.fits_either_order() or is_forced(reading)
+  } else {
+    reading.order == before.order
+  }
+}
+
+// True if the calendar rules out swapping its days and months.
+spec fn is_forced(reading: Reading) -> Bool {
+  swapped: Order = if reading.order == :day_first { :month_first } else { :day_first }
+  any header in reading.headers { header.stamp.date(swapped) is none }
+}
+
 fn reading_with(reading: Reading, lines: [Candidate], given: Order?) -> Reading
     fails Unsplittable | Undecided {
+  claim if succeeds { result.has_every_line(lines, result.order) }
+  claim if succeeds { is_in_due_order(result, reading, given) }
+
+  // It isn't refused if its order was told, and every line has a date in that.
+  claim if every line in lines { line.stamp.date(reading.order) is not none } {
+    succeeds or given is none and reading.fits_either_order()
+  }
+
   own = reading.with_headers(lines, reading.order)
 
   // Headers such as 05/05 never told the order, and it may matter now.
