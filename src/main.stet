@@ -256,6 +256,9 @@ fn load(input: Input, dates: SavedDates) -> (Export, Bool) fails Problem {
 }
 
 fn export_in(text: Str, input: Input, dates: SavedDates) -> (Export, Bool) {
+  // Splitting puts no message on two dates either.
+  claim if succeeds { not saved_dates.is_on_two_dates(result.0, dates.records) }
+
   (export, is_as_saved) = dates.read(input.file.text(), text, input.order)
   if input.named.is_empty() { return (export, is_as_saved) }
 

@@ -108,7 +108,7 @@ spec fn is_very_same(record: Message, message: Message) -> Bool {
     and message.date is not none
 }
 
-spec fn is_on_two_dates(export: Export, records: [Message]) -> Bool {
+pub spec fn is_on_two_dates(export: Export, records: [Message]) -> Bool {
   any message in export.messages {
     any record in records {
       is_very_same(record, message) and record.date != message.date
