@@ -107,6 +107,9 @@
   makes it undecidable (rule 3). Only giving the order helps then, whatever is saved.
 - A saved record is only corrected by an export that has the same header and text, apart from line
   endings. Its path and line numbers may differ.
-- An export that was saved with `--split` adds nothing if it's added again without (rule 11).
+- An export adds nothing if all of it is saved with more lines split off, as when it's added again
+  without its `--split` (rule 11 outranks rule 15 here). One with anything new is added as it's read.
+- When adding, a line that's split off never shows the date order, but it can contradict it.
+- If a correction that leaves fewer records is interrupted, its old keepsake may have to be moved.
 - Among another export's messages, a late one is placed by the time of the message that it came
   after.

@@ -34,9 +34,9 @@ folders. Or rename one chat's files, or an iPhone's folders, as in `WhatsApp Cha
 
        added 2 records, making 6 in tmp/keepsakes/Awa.jsonl, and tmp/keepsakes/Awa.html
 
-You don't need the earlier exports. An old one that turns up can be added too, and adding one twice
-changes nothing. Saved records stay as they are, so a message that has since been edited or deleted
-is there in both forms.
+You don't need the earlier exports to add one. An old one that turns up can be added too, and adding
+one twice changes nothing. Saved records stay as they are, so a message that has since been edited
+or deleted is there in both forms.
 
 Any two files could be called chat.txt. So `--add` only adds if the phone named the export after the
 same chat as an export that one of the saved records came from. Any other export is handled as it is
@@ -61,7 +61,31 @@ fits two orders and those records point to just one, it's used, and the report s
   with both exports keeps both.
 
 **Adding doesn't correct a misread conversation.** The misread records stay, and the right ones are
-put beside them or refused. See "Redoing a conversation".
+put beside them or refused. See "Redoing a conversation", or for late messages the next section.
+
+## Messages that arrived late
+
+After the phone has had no network, messages arrive hours late, and look just like a paste:
+
+    Awa.txt: day first, 2024-03-13 to 2024-03-13, 4 records; kept as pasted text: lines 2, 4, 7
+
+If lines 2 and 4 are real messages, run the command again and say so:
+
+    tmp/main --out tmp/keepsakes Awa.txt --split Awa.txt:2 --split Awa.txt:4
+
+Each then begins a record of its own, where it stands in the export, and the saved files are
+corrected. `--split Awa.txt:2-5` does that for every line from 2 to 5 that's kept as pasted text.
+Spell the export just as you gave it, or the command exits with 2. If a `--split` names no line that
+looks like a header, that export is left unsaved, with `nothing to split`. So is one with a named
+line that has no date in the export's order.
+
+- **A correction needs all of the chat's exports, and no `--add` or `--add-to`.** Those can split an
+  export that's new, but they never change a saved record, so they refuse a line that's inside one.
+  To see the lines before you add an export, first save it with another `--out` folder.
+- **The option isn't remembered.** A rerun has to repeat every earlier `--split`, or it's refused
+  for records "that these exports lack". To take one back, see "Redoing a conversation".
+- **If exports overlap, name the line in each one that has it.** Otherwise the late message is there
+  twice, once still as pasted text. A rerun that names both corrects that.
 
 ## Which lines are headers
 
@@ -93,7 +117,7 @@ An export doesn't mark what was pasted, so the rule has limits:
   style, it is one, however old it is, and even if it's a repeat.
 
 The report gives the lines that were kept as pasted text. Look at them if there are more than you
-expect.
+expect, and name any real messages with `--split`.
 
 Text before the first header is kept as a preamble. But if one of its lines begins with a date and a
 time, the export is probably in a clock that the command doesn't know. It isn't saved, and the error
@@ -132,10 +156,11 @@ notices, may still appear twice.
 ## Redoing a conversation
 
 If a saved conversation only lacks a message, running the command again with all of its exports
-restores that. But one that was misread isn't replaced: with real messages inside someone else's or
-in a preamble, with messages as notices or twice over, or in the wrong date order. The corrected
-records differ from the saved ones, so it says that the saved file has records "that these exports
-lack". `--add` and `--add-to` don't correct it either. To redo it:
+restores that, and `--split` corrects one with real messages inside someone else's. But one that was
+misread in another way isn't replaced: with real messages in a preamble, with a paste split off,
+with messages as notices or twice over, or in the wrong date order. The corrected records differ
+from the saved ones, so it says that the saved file has records "that these exports lack". `--add`
+and `--add-to` don't correct it either. To redo it:
 
 1. Move both `NAME.jsonl` and `NAME.html` out of the folder, or give a new folder with `--out`.
 2. Run the command again with all of that conversation's exports. Each saved record's `export`
@@ -178,6 +203,8 @@ kind of a message that has them.
 
 **Which lines are headers** ([src/header_rule.stet](src/header_rule.stet) has the exact words)
 
+This part and the next are about an export before any `--split`.
+
 - Every line in which a timestamp is recognized is considered.
 - An export is only read if no line before its first header begins with a date and a time. If one
   does, the first such line is the reason that's given. Recognizing those lines is only tested.
@@ -208,6 +235,18 @@ a paste stays in the message that it was pasted into, or that a typed date stays
   the other orders, as a day above 12 does. That any other export gets decided, and rightly, is only
   tested.
 
+**Splitting**
+
+- Every byte of the export is still in its records, once and in order. Each header gets one record,
+  with its date, time and sender.
+- The headers are those that it had and the named lines that look like one, and no others. Reading
+  the option, and which export it's for, are only tested.
+- All its dates are in one order, which is the one that it had. If it was in `either order` and you
+  gave none, it's only split if the order still makes no difference, or the calendar rules out the
+  other.
+- It's refused for having no header among a `--split`'s lines just if it has none there. That it's
+  split whenever nothing above is in the way is only tested.
+
 **Merging and the keepsake**
 
 - Of messages that are alike, a conversation has as many at each second as the export that has the
@@ -231,7 +270,11 @@ a paste stays in the message that it was pasted into, or that a typed date stays
   as many as one run is only tested.
 - If the saved records already have all the messages, with their seconds, the records don't change.
 - An export is refused if one of its messages is saved on another date, with the very same header
-  and text. Otherwise, one that can be read without the saved records is read just the same.
+  and text, before or after any `--split`. Otherwise, one that can be read without the saved records
+  is read just the same.
+- Two things are only tested: refusing a named line that's inside a saved record, and recognizing an
+  export that's all saved with more lines split off. For that one, those saved records are taken as
+  its messages, here and under "Saving".
 - An order is only taken from the saved records if none was given, and one of the export's messages
   is saved with its date in that order. That they point to no other order, that 04/04 and pasted
   lines show nothing, and that an order is taken whenever they show one, are only tested.
@@ -244,7 +287,9 @@ a paste stays in the message that it was pasted into, or that a typed date stays
 - The only files that are written are a conversation's records, with one line that reads back as
   each record, and its keepsake.
 - They're only written if the new records include every one that was read from the old file, as many
-  times, and with each second that was known.
+  times, and with each second that was known. With `--split`, it's enough that they include the
+  exports' messages, and that those exports have every old record once some named lines are joined
+  on again. That the records then keep their seconds is only tested.
 - A keepsake that's there has to be the very one being written, or have no more entries than those
   old records would give. Counting its entries is only tested, and their text isn't compared.
 - The command only says that a saved file has records that the exports lack if it has.
@@ -262,8 +307,8 @@ a paste stays in the message that it was pasted into, or that a typed date stays
 - That the search always ends on a reading. It checks that on every line, and would crash otherwise.
 - Reading the options and the files that they name, that all of a chat's exports do become one
   conversation, and what its files are called.
-- That a run which would lose nothing does replace the files, or add to them, and the numbers that
-  it prints.
+- That a run which would lose nothing does replace the files, correct them or add to them, and the
+  numbers that it prints.
 - That exports are added to the same saved records that their dates were checked against.
-- Saves that are interrupted, two runs at once, exports of 100,000 messages, and adding to 200,000
-  records.
+- Saves that are interrupted, two runs at once, exports of 100,000 messages, splitting off as many,
+  and adding to 200,000 records.
