@@ -5,9 +5,13 @@
    shorten a saved record, which rule 11 forbids, so today the export is refused. The correction
    takes a run without `--add`, and so needs all of that chat's exports. If rule 11 may have this
    exception, the one export would be enough.
-2. If two overlapping exports have a late message, should naming it in one be enough? Today it isn't,
-   by rule 15 and since the option isn't remembered. The other export's message is saved too, with
-   the line still inside it, until a rerun names the line in both.
+2. If two overlapping exports have a late message, should naming it in one be enough? Today it
+   isn't, by rule 15 and since the option isn't remembered. The other export's message is saved too,
+   with the line still inside it, until a rerun names the line in both.
+3. May a record say that it was split off? Today it doesn't. So to keep rule 11, any export adds
+   nothing if all of it is saved with more lines split off. Very rarely, other exports did that
+   without `--split`. The unsplit message used to be added beside its pieces then, so that's the one
+   exception to rule 15.
 
 ## Rules that must always hold
 1. Nothing that we wrote is lost or changed: every accent, emoji and line break is kept.
@@ -107,8 +111,8 @@
   makes it undecidable (rule 3). Only giving the order helps then, whatever is saved.
 - A saved record is only corrected by an export that has the same header and text, apart from line
   endings. Its path and line numbers may differ.
-- An export adds nothing if all of it is saved with more lines split off, as when it's added again
-  without its `--split` (rule 11 outranks rule 15 here). One with anything new is added as it's read.
+- An export adds nothing if it's added again without its `--split` (rule 11). One with anything new
+  is added as it's read.
 - When adding, a line that's split off never shows the date order, but it can contradict it.
 - If a correction that leaves fewer records is interrupted, its old keepsake may have to be moved.
 - Among another export's messages, a late one is placed by the time of the message that it came
