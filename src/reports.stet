@@ -63,7 +63,8 @@ pub fn unsplittable(why: Unsplittable) -> Text {
 
 pub fn saved_as_pasted(found: SavedAsPasted) -> Text {
   "not added, since line {found.line} is saved as pasted text, and adding never changes a saved "
-    + "record. To correct it, give all of the chat's exports and this --split, without --add or --add-to"
+    + "record. To correct it, give all of the chat's exports and this --split, "
+    + "without --add or --add-to"
 }
 
 // Takes bytes that aren't UTF-8.
