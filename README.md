@@ -203,7 +203,8 @@ kind of a message that has them.
 
 **Which lines are headers** ([src/header_rule.stet](src/header_rule.stet) has the exact words)
 
-This part and the next are about an export before any `--split`.
+This part and the next are about an export on its own, before any `--split`. When adding, the saved
+records can also pick its date order, and that can be the wrong one.
 
 - Every line in which a timestamp is recognized is considered.
 - An export is only read if no line before its first header begins with a date and a time. If one
@@ -241,17 +242,17 @@ a paste stays in the message that it was pasted into, or that a typed date stays
   with its date, time and sender.
 - The headers are those that it had and the named lines that look like one, and no others. Reading
   the option, and which export it's for, are only tested.
-- All its dates are in one order, which is the one that it had. If it was in `either order` and you
-  gave none, it's only split if the order still makes no difference, or the calendar rules out the
-  other.
-- It's refused for having no header among a `--split`'s lines just if it has none there. That it's
-  split whenever nothing above is in the way is only tested.
+- It keeps its date order. One that was in `either order`, with none given, is only split if the
+  order still makes no difference, or if the calendar now leaves just one.
+- A `--split` that names no line that looks like a header is always refused, and no other is refused
+  for that reason. That the export is otherwise split, if its dates allow, is only tested.
 
 **Merging and the keepsake**
 
-- Of messages that are alike, a conversation has as many at each second as the export that has the
-  most there, and in all at least as many as any export. It only has more than every export if
-  their seconds call for that many.
+- The conversation has all of each export's messages, or ones alike. If an export has "waaw" three
+  times in a minute, so does the conversation, and at each second that the export gives.
+- Alike messages in different exports count once. The conversation has as many as the export with
+  the most, and only more if their seconds show that they're different messages.
 - Apart from a media placeholder, only those words of the phone's are set aside when texts are
   compared, with a space, marks and a full stop. That they're found where the phone wrote them, and
   nowhere else, is only tested.
@@ -262,19 +263,21 @@ a paste stays in the message that it was pasted into, or that a typed date stays
 
 **Adding**
 
+Before an export is added, it's compared with the saved records for lines that were split off
+differently. That step isn't proved, and it can change which messages are added. The rules here and
+under "Saving" are about the messages that come out of it, so it's only tested that every new
+message gets through. The step should refuse a named line that's inside a saved record, and add
+nothing for an export that's already saved with more lines split off. It misses some of both
+([REVIEWS.md](REVIEWS.md), bugs 1 and 2).
+
 - Every saved record stays, in the same order and with every field. One without a second may gain
   one. Each other record is one of the exports' messages. Where those go is only tested.
-- Of messages that are alike, there are then as many at each second as the saved records or the
-  merged exports have there, whichever is more, and in all at least as many as either. There are
-  only more than both if their seconds call for that many. That adding exports one at a time gives
-  as many as one run is only tested.
+- The two rules above on alike messages hold here too, with the saved records as one more export.
+  That adding exports one at a time gives as many as one run is only tested.
 - If the saved records already have all the messages, with their seconds, the records don't change.
 - An export is refused if one of its messages is saved on another date, with the very same header
   and text, before or after any `--split`. Otherwise, one that can be read without the saved records
   is read just the same.
-- Two things are only tested: refusing a named line that's inside a saved record, and recognizing an
-  export that's all saved with more lines split off. For that one, those saved records are taken as
-  its messages, here and under "Saving".
 - An order is only taken from the saved records if none was given, and one of the export's messages
   is saved with its date in that order. That they point to no other order, that 04/04 and pasted
   lines show nothing, and that an order is taken whenever they show one, are only tested.
@@ -286,13 +289,15 @@ a paste stays in the message that it was pasted into, or that a typed date stays
 
 - The only files that are written are a conversation's records, with one line that reads back as
   each record, and its keepsake.
-- They're only written if the new records include every one that was read from the old file, as many
-  times, and with each second that was known. With `--split`, it's enough that they include the
-  exports' messages, and that those exports have every old record once some named lines are joined
-  on again. That the records then keep their seconds is only tested.
+- Saved records are only replaced if the new ones include them all, as many times, and with each
+  second that was known.
+- The exception is a correction with `--split`. Then all of the exports' messages are saved, and
+  each old record is one that those exports would give with fewer of the named lines split off. That
+  the new records keep the old ones' seconds is only tested.
 - A keepsake that's there has to be the very one being written, or have no more entries than those
   old records would give. Counting its entries is only tested, and their text isn't compared.
-- The command only says that a saved file has records that the exports lack if it has.
+- Without `--split`, the command only says that a saved file has records that the exports lack if it
+  has. With `--split`, it can say so wrongly, and refuse a correction (REVIEWS.md, bug 3).
 - It only exits with 0 if all the exports that it read were saved.
 
 ## What's only tested
