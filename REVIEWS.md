@@ -130,3 +130,114 @@ README.md or NOTES.md names each of these gaps. I tried them, and they could hur
 7. **Should an iPhone's attachments match across languages?** `<pièce jointe : 12-PHOTO.jpg>` and
    `<attached: 12-PHOTO.jpg>` aren't in README.md's table, so the photo is saved twice, despite
    rule 9.
+
+## 2027-01-07, a second review, of 084e6b8
+
+Four more bugs, all small. Three put messages out of order, and one saves a chat as two. None lost
+any text. The first gap for the owner is likelier to hurt than any of them. The code hasn't changed
+since the review above, so its findings stand, and the numbers go on from there.
+
+**Tried,** all through the built program, and mostly away from `--split`:
+
+- About 12,000 random chats in three styles, with pastes, quotations, a late message, a first notice
+  that's dated later, or typed dates. Only typed dates were ever misread (gaps 3 and 8).
+- Odd chat names, including long ones and ones that aren't UTF-8, odd `--out` and `--add-to` values,
+  years 0000 and 9999, control characters, preambles, unknown clocks and changes of order.
+- 1,500 runs on records with a field or two damaged by hand, and saves that hit a limit on file
+  size. Nothing panicked, and a second run finished the save. Private files stay private.
+- A million messages take 7 s and 1 GB, and 10 s to add again. 2,000 chats in one run take 8 s, and
+  a paste of 200,000 lines 0.2 s.
+
+### Bugs
+
+Each example starts with no `o` folder. `$F` is `Discussion WhatsApp avec Awa.txt`.
+
+**6. An old export is added after later months, if it has the same preamble as one of them.** Let
+`jan/$F`, `feb/$F` and `mar/$F` each have one message, such as `15/01/2024 10:00 - Awa: janvier`.
+January's and March's begin with an empty line, or with the same note.
+
+    tmp/main --out o --add "feb/$F"
+    tmp/main --out o --add "mar/$F"
+    tmp/main --out o --add "jan/$F"
+
+- Right: January, February, March, as one run with all three gives. README.md says that an old
+  export "can be added too", and the exports share no message.
+- Seen: February, January, March, in the records and the keepsake, with exit 0.
+
+**7. A chat whose name ends in a number in brackets is saved as two.** The group "Classe (6)" is
+exported twice, and the second file gets a copy number.
+
+    tmp/main --out o "WhatsApp Chat with Classe (6).txt" "WhatsApp Chat with Classe (6) (1).txt"
+
+- Right: one conversation. NOTES.md says that exports named after the same chat are one, "with or
+  without a copy number".
+- Seen: `Classe.jsonl` and `Classe (6).jsonl`, each with one export's messages, and exit 0. Adding
+  them one at a time does the same.
+
+**8. A message that's three minutes late puts on-time messages out of order.** It's like bug 4, but
+needs no notice and no `--split`. `old/$F` is `13/03/2024 18:41 - Maison: Tu viens ?`. The phone is
+cleared, and `$F` is:
+
+    13/03/2024 18:43 - Maison: Réponds-moi
+    13/03/2024 18:40 - Awa: Salut
+
+    tmp/main --out o "old/$F" "$F"
+
+- Right: "Tu viens ?" comes first. Both of Maison's were on time, and NOTES.md places a late message
+  "by the time of the message that it came after".
+- Seen: 18:43, 18:40, 18:41. Adding them one at a time, the old one first, does the same.
+
+**9. Adding an old export can put an answer before its question.** `$F` is
+`[13/03/2024 18:40:50] Maison: Waaw`, and `old/$F` is:
+
+    [13/03/2024 18:30:00] Awa: Salut
+    [13/03/2024 18:40:05] Awa: Tu viens ?
+
+    tmp/main --out o --add "$F"
+    tmp/main --out o --add "old/$F"
+
+- Right: "Salut", "Tu viens ?", "Waaw", as one run with both gives. The seconds show it, and
+  NOTES.md says that in the same minute "the export that starts earlier" is first.
+- Seen: "Salut", "Waaw", "Tu viens ?". A test expects saved records to come first in their minute,
+  with headers that have no seconds, but neither README.md nor NOTES.md gives that rule.
+
+### For the owner to decide
+
+README.md or NOTES.md names each of these gaps. I tried them, and they could hurt.
+
+8. **Should a typed list of dates be able to become messages?** This goes further than gap 6. The
+   dates are weeks ahead, and `à 16h00` isn't how this phone writes a time:
+
+       13/03/2024 10:00 - Awa: Tours de la tontine
+       23/03/2024 à 16h00 - Awa: 10 000 F
+       30/03/2024 à 16h00 - Ibou: 10 000 F
+       06/04/2024 à 16h00 - Maam: 10 000 F
+       13/03/2024 12:30 - Maison: Waaw
+       20/03/2024 08:00 - Ibou: Jërëjëf
+
+   Awa, Ibou and Maam each get a message that they never sent, and the two real replies go under
+   Maam's name, with exit 0. `--split` frees the replies, but the three records stay. Of 911 random
+   chats that were saved with a weekly list of 2 to 12 of the family's names, 605 were misread.
+9. **Should a later export be able to put a typed date right?** An export ends with Awa's "Notez
+   bien" and her line `20/03/2024 à 16h00 - Baptême chez Maam`, which becomes a notice. The next
+   export also has a reply, and is read rightly. Adding it saves "Notez bien" twice and keeps the
+   notice, and a rerun with it is refused.
+10. **Should "Awa (2)" be added to "Awa" with no warning?** If they're two contacts, the monthly
+    routine puts two private chats in one keepsake, with exit 0, even though the sender in the file
+    is `Awa (2)`. Only redoing the conversation parts them again.
+11. **Should saving a contact double her messages?** If the phone isn't cleared, the next export has
+    `Awa` where the last had her number, and adding it saves all her earlier messages again. So does
+    a photo that's `<Médias omis>` in one export and `IMG-1.jpg (fichier joint)` in the other, and
+    an iPhone's marked `Regarde image absente` beside `Regarde image omitted`.
+12. **Should a given order be obeyed when the calendar rules it out?** `--day-first` on an English
+    export with one message a day from 3/10/24 to 3/30/24 saves 3 records, dated October to
+    December, with the other 18 as pasted text and exit 0. The error for an order that changes
+    partway suggests that option, and following it puts the later messages under one sender.
+13. **Should rule 10 cover every unknown clock?** An export with headers such as
+    `[18:40, 13/03/2024]`, `13 mars 2024 18:40 -` or `13/3/24 a las 18:40 -`, and one pasted French
+    line, is saved under that line's name and date, with exit 0. NOTES.md's "begins with a date and
+    a time" leaves those out, but the rule says "never". And headers from `24-03-13` to `24-03-31`
+    are saved as 2013 to 2031, with `--year-first` refused.
+14. **Should the family's own additions be dropped with no warning?** The command never says who
+    held the phone, so someone may note that in a field of a record, or in the keepsake. The next
+    `--add` removes both, even when it reports `added 0 records`.
