@@ -125,6 +125,34 @@ test "a typed future date stays text" with scenarios {
   )
 }
 
+test "a typed list stays in its message, whoever it names" with scenarios {
+  check_report(
+    """
+      13/03/2024 10:00 - Awa: Tours de la tontine
+      23/03/2024 à 16h00 - Awa: 10 000 F
+      30/03/2024 à 16h00 - Ibou: 10 000 F
+      06/04/2024 à 16h00 - Maam: 10 000 F
+      13/03/2024 12:30 - Maison: Waaw
+      20/03/2024 08:00 - Ibou: Jërëjëf
+      """,
+    "day first, 2024-03-13 to 2024-03-20, 3 records; kept as pasted text: lines 2, 3, 4",
+    3,
+  )
+}
+
+test "a change to another way of writing the time still works, if it lasts" with scenarios {
+  check_report(
+    """
+      13/03/2024 10:00 - Awa: Salut
+      13/03/2024 10:05 - Maison: Waaw
+      20/03/2024 à 16h00 - Awa: Tu viens ?
+      21/03/2024 à 09h00 - Maison: Demain
+      """,
+    "day first, 2024-03-13 to 2024-03-21, 4 records",
+    4,
+  )
+}
+
 test "an export with French words for the half of the day keeps its paste" with scenarios {
   check_report(
     """
