@@ -597,6 +597,50 @@ test "an event that's typed for a later day stays text, if someone replies withi
   check(phone, said)
 }
 
+// How someone types the dates of a list: as another phone would, or nearly as this one does.
+type Typing = like(Phone) | other_a | other_h
+
+fn typed_stamp(phone: Phone, typing: Typing, at: Moment) -> Text {
+  stamp = header(phone, at)
+  match typing {
+    :like(other) if other != phone => header(other, at)
+    :other_h if phone == :canadian => stamp.replace(" h ", ":")
+    :other_h => stamp.cut(':').0 + "h" + (stamp.cut(':').1 else panic("it has a time"))
+    _ if phone == :french => stamp.replace("à ", "")
+    else => stamp.cut(' ').0 + " à " + (stamp.cut(' ').1 else panic("it has a time"))
+  }
+}
+
+// A list of weekly turns, of which the first few may be over. Any three show their date order.
+data Rota { typing: Typing, weeks_past: WeeksPast, weeks_to_come: WeeksToCome, until_reply: Pause }
+type WeeksPast = Int where 0 <= it <= 3
+type WeeksToCome = Int where 3 <= it <= 60
+type Rotas = List<Rota> where 1 <= it.size <= 3
+
+test "a list that's typed unlike the phone's dates stays text, if someone replies before its end" (
+  phone: Phone,
+  day: DayOfYear,
+  rotas: Rotas,
+  seed: u64,
+) {
+  var rng = random.new(seed)
+  var said = busy_chat(phone, day, edit rng)
+  for number, rota in rotas {
+    at = said[said.size - 1].at + Pause.all[rng.below(Pause.all.size - 1)].length
+    var holder = Said { at, sender: "Awa", text: "Tours de la tontine {number}" }
+    for week in -rota.weeks_past..=rota.weeks_to_come {
+      stamp = typed_stamp(phone, rota.typing, at + 168h * week + 6h)
+      holder.text.add("\n{stamp}{Person.all[rng.below(Person.all.size)].label}: 10 000 F")
+    }
+
+    // The reply is six minutes before the last turn at the latest.
+    delay = min(rota.until_reply.length, 168h * rota.weeks_to_come + 6h - 6m)
+    said.extend([holder, Said { at: at + delay, sender: "Maam", text: "Waaw {number}" }])
+  }
+
+  check(phone, said)
+}
+
 test "a paste from the last silence stays with someone who has said more, however slow the reply" (
   phone: Phone,
   month: EarlyMonth,
