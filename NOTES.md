@@ -12,6 +12,9 @@
    nothing if all of it is saved with more lines split off. Very rarely, other exports did that
    without `--split`. The unsplit message used to be added beside its pieces then, so that's the one
    exception to rule 15.
+4. Can lines be a typed list if the export begins and ends in their way of writing? Today they
+   can't. The ticket's rule would otherwise turn weeks of real messages into text, between a typed
+   date that became a header and a past date that's typed or pasted later (rule 4).
 
 ## Rules that must always hold
 1. Nothing that we wrote is lost or changed: every accent, emoji and line break is kept.
@@ -52,6 +55,11 @@
 - A two-digit year is from 1970 to 2069. A year only comes first if it has four digits.
 - An export's first line that looks like a header is one.
 - README.md gives the rule for which lines are headers, and its limits.
+- A list's last date is read in the export's order, unless the calendar rules that out for the lines
+  that are written like it. A repeat isn't a return from a list, since it may be a quotation.
+- Lines that are written like both the export's first and last header-like lines are never a typed
+  list (question 4). A line that some date order puts in a list doesn't count towards any order,
+  unless it's written like one of those two.
 - Between a typed future date and a paste, however long, the likelier reading wins. A name that's on
   no other line counts towards a typed date. One can still become a header and hold the messages up
   to that date, mostly if it's only a day or two ahead and the replies take hours, or if its name is

@@ -99,8 +99,18 @@ That also holds when something is pasted elsewhere in the export. Three things s
 a repeat that's older than the header before it, and a typed future date from which the chat goes
 back by more than five minutes.
 
-An export doesn't mark what was pasted, so the rule has limits:
+So does a typed list, such as a tontine's turns, however long it is and whoever it names. That's
+lines whose date and time are written differently from the header before them: in another style, or
+with just an `à` or an `h` that differs. The export then has to return to that header's way of
+writing, at a time no older than the header and more than five minutes before the last of them. A
+change of style that lasts is still read as messages.
 
+An export doesn't mark what was pasted or typed, so the rule has limits:
+
+- A list can still become messages if it ends the export, or is typed just as the phone writes. So
+  can one whose last date has passed before anyone writes again.
+- After a change of style, a paste in the old style can make the messages since that change look
+  like a list. That takes one that's dated between them, and that the export doesn't already have.
 - A pasted or typed line that fits the rule gets a record of its own. So does a typed future date
   that the chat never goes back from, unless it quotes one that was kept as text.
 - A photo that arrives late stays text if its sender already has one with that time, since it's an
@@ -114,7 +124,7 @@ An export doesn't mark what was pasted, so the rule has limits:
   that's only a day or two ahead, or a recent paste of hundreds of lines. The same goes for a line
   in another style.
 - A notice holds no pasted text. So if the line after one looks like a header in the export's own
-  style, it is one, however old it is, and even if it's a repeat.
+  style, it is one, however old it is, and even if it's a repeat. Only a typed list stays text there.
 
 The report gives the lines that were kept as pasted text. Look at them if there are more than you
 expect, and name any real messages with `--split`.
@@ -212,8 +222,9 @@ records can also pick its date order, and that can be the wrong one.
 - Except after a notice, a header is never more than five minutes older than the one before it, and
   is never an older repeat.
 - After a notice, the next line with a timestamp is a header if it's in the export's own style and
-  order.
+  order, unless it's in a typed list.
 - A line that fits the rule above is only kept as text if:
+  - it's in a typed list;
   - it's later than the header before it, and the next header is more than five minutes before it;
   - it's a repeat that's later than every header so far; or
   - it's late, and its message begins with a pasted header, or it runs on from pasted text that
@@ -223,18 +234,18 @@ records can also pick its date order, and that can be the wrong one.
   with a pasted header.
 
 Where several readings keep the rule, the choice among them is only tested. So it isn't proved that
-a paste stays in the message that it was pasted into, or that a typed date stays text.
+a paste stays in the message that it was pasted into, or that a typed date or list stays text.
 
 **Date order**
 
 - Every date in an export's records is its header's, read in the one order of the whole export.
 - The command only picks an order if each other order gives the same headers and dates, or finds
-  fewer headers, not counting repeated lines.
+  fewer headers, not counting repeated lines or those that may be in a typed list.
 - An export that's plain in its true order is never given other dates, unless you give the order. So
   one that's plain in two orders, with different dates, is reported.
 - Unless it begins in an unknown clock, a plain export is decided whenever the calendar rules out
-  the other orders, as a day above 12 does. That any other export gets decided, and rightly, is only
-  tested.
+  the other orders, as a day above 12 does, on a line that can't be in a typed list. No line can if
+  it's written just like the first. That any other export gets decided, and rightly, is only tested.
 
 **Splitting**
 
@@ -305,8 +316,8 @@ nothing for an export that's already saved with more lines split off. It misses 
 - Recognizing timestamps and their seconds, notices, media and a message that begins with a pasted
   header, and which lines `pasted_lines` and the report list.
 - The choice among readings and orders. Generated chats in seven phone styles are compared with what
-  was said. They have notices, repeats, late messages, quotations, old and recent pastes, and typed
-  future dates. A paste from the chat's own days is only drawn with up to 40 lines, and with a reply
+  was said. They have notices, repeats, late messages, quotations, old and recent pastes, typed
+  lists and future dates. A paste from the chat's own days is only drawn with up to 40 lines, and with a reply
   within minutes unless its sender says more. A typed date is drawn with a reply within two hours,
   and no message in the day after the event. Other cases can be misread, as NOTES.md says.
 - That the search always ends on a reading. It checks that on every line, and would crash otherwise.

@@ -1,6 +1,7 @@
 // Finds the lines of an export that look like headers.
 import ./contents
 import ./stamps { Order, Stamp }
+import ./typed_lists
 
 pub data Candidate {
   line: Size,    // Its position among the export's lines.
@@ -10,6 +11,7 @@ pub data Candidate {
   is_repeat: Bool,              // An earlier line is exactly the same.
   opens_paste: Bool,            // Its text begins with another stamp.
   has_lone_name: Bool = false,  // It names a sender, and no other line names the same.
+  may_be_typed: Bool = false,   // In some date order, it's part of a typed list.
 }
 
 // Takes an export's lines with their line endings.
@@ -70,7 +72,10 @@ pub fn find(lines: [Str]) -> List<Candidate> {
   }
 
   is_lone = are_lone(senders)
-  List.filled_by(found.size, at => Candidate { ..found[at], has_lone_name: is_lone[at] })
+  is_typed = typed_lists.possible_in(found)
+  List.filled_by(found.size, at => {
+    Candidate { ..found[at], has_lone_name: is_lone[at], may_be_typed: is_typed[at] }
+  })
 }
 
 // Returns, for each line, whether it's the only one with its sender.
@@ -110,3 +115,7 @@ pub fn Candidate.minute(self, order: Order) -> Int? {
   date = try @stamp.date(order)
   (date.day_number() * 24 + @stamp.time.hour) * 60 + @stamp.time.minute
 }
+
+// True if it counts towards a date order. A repeat may be a quotation, and the wrong order can make
+// a typed list flow on into the chat.
+pub fn Candidate.is_evidence(self) -> Bool { not @is_repeat and not @may_be_typed }

@@ -5,10 +5,12 @@
 //
 // Those can't be judged from one line. If the time jumps forward and then back, either the jump was
 // a date that someone typed, or what follows it was pasted. So every way of reading the lines that
-// keeps the rule gets a cost for how surprising it is, and the cheapest one wins.
+// keeps the rule gets a cost for how surprising it is, and the cheapest one wins. A typed list that
+// typed_lists.stet finds is text, whatever that costs.
 import ./candidates { Candidate }
 import ./header_rule
 import ./stamps { Order }
+import ./typed_lists
 
 part proofs/flow
 
@@ -56,6 +58,7 @@ data Route {
   is_ahead: Bool = false,
   is_quoting: Bool = false,   // The last of those lines quotes something from before the message.
   typed_future: Int? = none,  // The earliest of them that the chat still has to go back from.
+  list_end: Size = 0,         // The lines from here up to that one are a typed list.
 }
 
 // A candidate's time in each order, worked out once for all the routes.
@@ -185,10 +188,12 @@ fn Search.record(edit self, step: Step, cost: Int) -> Route {
   proved require step.is_linked(@trail)
   claim identical(self, Search { ..old self, trail: @trail })
   claim identical(@trail, old @trail + [step])
-  claim result == Route { last_step: old @trail.size, cost }
+  claim result == Route { last_step: old @trail.size, cost, list_end: result.list_end }
+  claim result.holds_list(@lines, step.header, step.header.candidate + 1)
 
   @trail.push(step)
-  Route { last_step: @trail.size - 1, cost }
+  list_end = typed_lists.end_after(@lines, step.header.candidate, step.header) else 0
+  Route { last_step: @trail.size - 1, cost, list_end }
 }
 
 fn Search.headers_of(self, route: Route) -> List<Header> {
@@ -221,6 +226,7 @@ fn Search.best_with_header(self, header: Header, minute: Int) -> Route? {
 
   line = @lines[header.candidate]
   extended = @routes.filter_map(route => {
+    if header.candidate < route.list_end { return none }
     if route.typed_future is some(future) and future - minute <= max_lateness_minutes {
       return none
     }
@@ -243,10 +249,11 @@ fn Search.with_text(self, route: Route, at: Size, line: Line, before: Line) -> R
   holder = @lines[last.header.candidate]
   is_ahead = not line.could_be_older_than(last)
   is_first_inside = last.header.candidate == at - 1
-  follows_on = @follows_on(line, last)
+  is_listed = at < route.list_end
+  follows_on = not is_listed and @follows_on(line, last)
 
   // The phone writes notices, so they hold no pasted text.
-  if is_first_inside and holder.is_notice and @is_own(line, last) { return none }
+  if is_first_inside and holder.is_notice and not is_listed and @is_own(line, last) { return none }
 
   // A quotation of this chat is all repeats, so a new line isn't more of one.
   is_more_text = not is_first_inside
@@ -275,10 +282,17 @@ fn Search.with_text(self, route: Route, at: Size, line: Line, before: Line) -> R
   if line.candidate.is_repeat and not follows_on { cost = min(cost, pasting_a_repeat) }
   if is_first_inside and holder.is_notice { cost += pasting_into_notice }
 
+  // If a list cost more than as many headers, a long one would pay for misreading the line before
+  // it.
+  if is_listed {
+    cost = min(cost, silence_between(line, before, last.header.order))
+  }
+
   // A repeat in the same minute as a pasted line was sent twice in that other chat.
   is_quoting = line.candidate.is_repeat
     and (is_first_inside or route.is_quoting or line.minutes != before.minutes)
-  Route { ..route, cost: route.cost + cost, is_ahead, is_quoting, typed_future }
+  list_end = typed_lists.end_after(@lines, at, last.header) else route.list_end
+  Route { ..route, cost: route.cost + cost, is_ahead, is_quoting, typed_future, list_end }
 }
 
 // True if the line is in the export's own style, and is either no older than the last header, or
@@ -347,7 +361,7 @@ fn opening_cost(line: Line, last: Step, holder: Candidate, is_ahead: Bool) -> In
 
 // Returns the cost of taking a line as more of what the line before it belongs to.
 fn continuing_cost(line: Line, before: Line, order: Order, route: Route, is_ahead: Bool) -> Int {
-  distance = silence(line.nearest_minute(order), before.nearest_minute(order))
+  distance = silence_between(line, before, order)
   if not is_ahead { return another_older_line + distance }
   distance + if route.is_ahead { another_newer_line } else { not_being_older }
 }
@@ -363,6 +377,10 @@ fn late_in_paste_cost(line: Line, before: Line, order: Order) -> Int? {
 
 // In a chat, a silence of twice the length is about half as likely.
 fn silence(minute: Int, other: Int) -> Int { halving * (minute - other).abs().bit_width() }
+
+fn silence_between(line: Line, before: Line, order: Order) -> Int {
+  silence(line.nearest_minute(order), before.nearest_minute(order))
+}
 
 fn Line.of(candidate: Candidate) -> Line {
   minutes = [

@@ -89,6 +89,74 @@ test "a date that's typed for tomorrow doesn't swallow the rest of today" {
     """)
 }
 
+test "a list stays text if the chat returns no older than its header, and six minutes before its end" {
+  (time, marks) = each(("10:00", ".H"), ("15:54", ".H"), ("15:55", "HH"), ("09:59", "H."))
+  clock = each("à 16:00", "16h00")
+  check("""
+    H 13/03/2024 10:00 - Awa: Tours
+    {marks[..1]} 13/03/2024 {clock.replace("16", "15")} - Awa: 10 000 F
+    {marks[..1]} 13/03/2024 {clock} - Ibou: 10 000 F
+    {marks[1..]} 13/03/2024 {time} - Ibou: Waaw
+    """)
+}
+
+test "a list may be typed in several ways, and have a paste or a late message beside it" {
+  check("""
+    H 13/03/2024 10:00 - Awa: Tours
+    . 14/01/2023 09:00 - Ibou: vieux
+    . 23/03/2024 à 16h00 - Awa: 10 000 F
+    . 30/03/24 16:00 - Ibou: 10 000 F
+    . 06/04/2024 16h00 - Maam: 10 000 F
+    {each(". 14/01/2023 09:01", "H 13/03/2024 09:58")} - Ibou: avant
+    H 13/03/2024 12:30 - Maam: Waaw
+    """)
+}
+
+test "a list stays text after a notice, or after a change of style" {
+  check("""
+    H 12/03/2024 10:00 - Awa: Salut
+    H 13/03/24, 10:00 AM - Awa{each(" changed the group description", ": Tours")}
+    . 23/03/2024 16:00 - Awa: 10 000 F
+    . 30/03/2024 16:00 - Ibou: 10 000 F
+    H 13/03/24, 12:30 PM - Ibou: Waaw
+    """)
+}
+
+test "a list of a thousand lines stays text, even after a date that's typed as the phone writes" {
+  var marked = """
+    H 13/03/2024 10:00 - Awa: Programme
+    . 20/03/2024 15:00 - Baptême: chez Maam
+    H 13/03/2024 10:05 - Awa: Tours
+
+    """
+  for i in 0..1000 {
+    marked.add(". 23/03/2024 à {i / 60}h{(i % 60).zero_pad(2)} - Awa: {i}\n")
+  }
+
+  check("{marked}H 13/03/2024 10:30 - Awa: Merci\n")
+}
+
+test "a change of style lasts, though the last message before it is quoted" {
+  check("""
+    H 13/03/2024 10:00 - Awa: Je viens
+    H 20/03/2024 à 16:00 - Ibou: Où es-tu ?
+    H 21/03/2024 à 09:00 - Ibou: Tu as dit
+    . 13/03/2024 10:00 - Awa: Je viens
+    H 21/03/2024 à 09:05 - Awa: Pardon
+    """)
+}
+
+test "a typed date that becomes a header doesn't make a list of the messages after it" {
+  check("""
+    H 13/03/2024 10:00 - Awa: Notez bien
+    H 13/03/2024 à 16h00 - Maam: réunion
+    H 14/03/2024 08:00 - Ibou: Waaw
+    H 20/04/2024 09:00 - Awa: Déjà payé
+    . 23/03/2024 à 16h00 - Ibou: 10 000 F
+    H 20/04/2024 09:05 - Ibou: Jërëjëf
+    """)
+}
+
 test "a message can arrive a few minutes late, but a repeat or the rest of a paste is pasted" {
   check("""
     H [20/03/2024 10:04:00] Awa: un

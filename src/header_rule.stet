@@ -45,9 +45,11 @@ pub spec fn may_all_be_text(
 
 // A line that follows on is only text if it's a typed future date that the chat goes back from by
 // more than five minutes, or if it's late and may be more of a paste. Nobody types or pastes into a
-// notice, so the line after one isn't text if this phone could have written it.
+// notice, so the line after one isn't text if this phone could have written it. Neither of
+// those goes for a typed list.
 pub spec fn may_be_text(lines: [Candidate], headers: [Header], at: Int, resumes: Int?) -> Bool {
   holder = headers.last() else return false
+  if is_in_typed_list(lines, holder, at) { return true }
   if at == holder.candidate + 1 and is_notice(lines, holder) and is_own(lines, holder, at) {
     return false
   }
@@ -60,6 +62,40 @@ pub spec fn may_be_text(lines: [Candidate], headers: [Header], at: Int, resumes:
   } else {
     minute < minute_of(lines, holder) and may_be_more_of_paste(lines, holder, at)
   }
+}
+
+pub spec fn is_in_typed_list(lines: [Candidate], holder: Header, at: Int) -> Bool {
+  any start in 0..=at {
+    any end in at + 1..lines.size { is_typed_list(lines, holder, start, end) }
+  }
+}
+
+// True if these lines are written unlike the holder, and the export then returns to its way of
+// writing, no older than it and more than five minutes before the last of them. That one is only
+// read in another order if the holder's leaves some line without a date.
+pub spec fn is_typed_list(lines: [Candidate], holder: Header, start: Int, end: Int) -> Bool {
+  start < end
+    and (every at in start..end { not is_written_like(lines, holder, at) })
+    and any order in Order.all {
+      (order == holder.order or any at in start..end { minute_at(lines, at, holder.order) is none })
+        and minute_at(lines, end - 1, order) is some(last)
+        and returns_before(lines, holder, end, last - 5)
+    }
+}
+
+pub spec fn returns_before(lines: [Candidate], holder: Header, end: Int, limit: Int) -> Bool {
+  (if minute_at(lines, end, holder.order) is some(minute) { minute < limit })
+    and any back in end..lines.size {
+      is_written_like(lines, holder, back)
+        and minute_at(lines, back, holder.order) is some(minute)
+        and minute_of(lines, holder) <= minute < limit
+    }
+}
+
+pub spec fn is_written_like(lines: [Candidate], holder: Header, at: Int) -> Bool {
+  (some(line), some(other)) = (lines.get(at), lines.get(holder.candidate)) else return false
+  (line.stamp.style, line.stamp.has_a, line.stamp.has_h)
+    == (other.stamp.style, other.stamp.has_a, other.stamp.has_h)
 }
 
 // True if the line is in the export's own style, and in time to come after these headers. A repeat

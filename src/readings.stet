@@ -7,7 +7,7 @@ import ./stamps { Order, Stamp }
 
 part proofs/readings
 
-pub data Header { line: Size, offset: Size, stamp: Stamp, date: Date, is_repeat: Bool }
+pub data Header { line: Size, offset: Size, stamp: Stamp, date: Date, is_evidence: Bool }
 
 // An export's headers, as they are in one date order.
 pub type Reading { pub readonly order: Order, pub readonly headers: List<Header>, cost: Int }
@@ -90,8 +90,7 @@ pub fn in_order(lines: [Candidate], order: Order) -> Reading? {
   var headers = List<Header>()
   for at, header in found.headers {
     invariant are_made_from(lines, found.headers[..at], headers)
-    invariant headers.count(done => not done.is_repeat)
-      == new_lines_among(lines, found.headers[..at])
+    invariant headers.count(done => done.is_evidence) == new_lines_among(lines, found.headers[..at])
 
     line = lines[header.candidate]
     date = line.stamp.date(order) else panic("a flow's headers have dates in its order")
@@ -119,17 +118,17 @@ fn header_at(line: Candidate, date: Date) -> Header {
     offset: line.offset,
     stamp: line.stamp,
     date,
-    is_repeat: line.is_repeat,
+    is_evidence: line.is_evidence(),
   }
 }
 
-// True if each other order leaves some line without a date, and not just a repeated one.
+// True if each other order leaves some line without a date, and not just a repeated or typed one.
 pub spec fn only_has_dates_in(lines: [Candidate], order: Order) -> Bool {
   every other in Order.all { other == order or has_no_date_in(lines, other) }
 }
 
 pub spec fn has_no_date_in(lines: [Candidate], order: Order) -> Bool {
-  any line in lines { not line.is_repeat and line.stamp.date(order) is none }
+  any line in lines { line.is_evidence() and line.stamp.date(order) is none }
 }
 
 // True if its headers are some of these lines, which keep the rule for which lines are headers.
@@ -158,7 +157,7 @@ pub spec fn Header.is_made_from(self, line: Candidate) -> Bool {
   @line == line.line
     and @offset == line.offset
     and @stamp == line.stamp
-    and @is_repeat == line.is_repeat
+    and @is_evidence == line.is_evidence()
 }
 
 pub fn Reading.span(self) -> Span {
@@ -199,9 +198,8 @@ spec fn Reading.wins_by_calendar(self, other: Reading) -> Bool {
   @support() > other.support() and @has_own_date_outside(other.order)
 }
 
-// How many different lines it explains as headers. A repeated line may be a quotation, and is no
-// new evidence.
-fn Reading.support(self) -> Int { @headers.count(header => not header.is_repeat) }
+// How many lines it explains as headers, of those that count towards an order.
+fn Reading.support(self) -> Int { @headers.count(header => header.is_evidence) }
 
 // More headers aren't enough by themselves, since the wrong order can turn a paste into later
 // dates. Either the flow or the calendar has to agree.
@@ -224,7 +222,7 @@ fn change_of_order(lines: [Candidate], readings: [Reading]) -> Size? {
 
   mixed = try flow.follow(lines, Order.all)
   proof support_is_bounded(lines, mixed.headers, :day_first)
-  support = mixed.headers.count(header => not lines[header.candidate].is_repeat)
+  support = mixed.headers.count(header => lines[header.candidate].is_evidence())
   for other in readings {
     if support <= other.support() or mixed.cost + clear_lead > other.cost { return none }
   }

@@ -54,6 +54,31 @@ test "a quoted line is no evidence for the wrong order" {
   expect decide(candidates.find(lines)).order == :day_first
 }
 
+test "a typed list is no evidence for an order in which it would be messages" {
+  lines = [
+    "05/03/2024 10:00 - Awa: Tours",
+    "06/04/2024 à 16h00 - Awa: 10 000 F",
+    "06/05/2024 à 16h00 - Ibou: 10 000 F",
+    "06/06/2024 à 16h00 - Maam: 10 000 F",
+    "09/03/2024 12:30 - Maam: Waaw",
+    "20/03/2024 08:00 - Ibou: Jërëjëf",
+  ]
+  expect decide(candidates.find(lines)).headers.map(header => header.date.day) == [5, 9, 20]
+  expect decide(candidates.find(lines[..5])) fails Undecided.ambiguous(_)
+}
+
+test "a list that's typed in another order than the phone's isn't a change of order" {
+  stamp = each("2024-03-13 10:00", "3/13/24, 10:00 AM")
+  turns = each(["3/29/24", "4/1/24"], ["29/03/2024", "01/04/2024"])
+  text = """
+    {stamp} - Awa: Tours
+    {turns[0]} 16h00 - Awa: 10 000 F
+    {turns[1]} 16h00 - Ibou: 10 000 F
+    {stamp} - Ibou: Waaw
+    """
+  expect decide(candidates.find(text.lines())).headers.map(header => header.line) == [0, 3]
+}
+
 test "there's nothing to decide if both orders give the same dates" {
   expect decided("05/05/24 06/06/24") == "day first: 2024-05-05 2024-06-06"
   expect decide(export_on("05/05/24 06/06/24")).fits_either_order()

@@ -23,6 +23,9 @@ pub data Style {
   is_twelve_hour: Bool,
 }
 
+// A style, and the details that can be all that tells a typed date from the phone's.
+pub data Writing { style: Style, has_a: Bool, has_h: Bool }
+
 // One of a date's three numbers, and how many digits it was written with.
 pub data Number { value: FourDigits, digits: Int }
 pub type FourDigits = Int where 0 <= it <= 9999
@@ -31,8 +34,12 @@ pub data Stamp {
   numbers: [Number; 3],
   time: TimeOfDay,
   style: Style,
-  size: Size,  // The bytes that it takes up in its line, with the dash or brackets.
+  has_a: Bool,  // As in "à 16:00".
+  has_h: Bool,  // As in "16h00".
+  size: Size,   // The bytes that it takes up in its line, with the dash or brackets.
 }
+
+pub fn Stamp.writing(self) -> Writing { Writing { style: @style, has_a: @has_a, has_h: @has_h } }
 
 type HalfDay = morning | afternoon
 
@@ -45,10 +52,12 @@ pub fn read(line: Str) -> Stamp? {
 
   has_comma = scanner.eat(",") or scanner.eat("،")
   skip_spaces(edit scanner)
-  _ = scanner.eat("à")
+  has_a = scanner.eat("à")
   skip_spaces(edit scanner)
 
+  clock_start = scanner.offset()
   (hour, minute, second) = try read_clock(edit scanner)
+  has_h = scanner.text_since(clock_start).has('h')
   word = read_words(edit scanner)
   half = if word.chars.all(is_padding) { none } else { some(try half_day(word)) }
   if not read_ending(edit scanner, is_bracketed) { return none }
@@ -63,7 +72,7 @@ pub fn read(line: Str) -> Stamp? {
   }
 
   time_of_day = try TimeOfDay.of(try hour_of_day(hour, half), minute, second else 0)
-  stamp = Stamp { numbers, time: time_of_day, style, size: scanner.offset() }
+  stamp = Stamp { numbers, time: time_of_day, style, has_a, has_h, size: scanner.offset() }
   if Order.all.any(order => stamp.date(order) is not none) { stamp } else { none }
 }
 

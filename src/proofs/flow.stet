@@ -22,9 +22,14 @@ spec fn Route.is_sound(self, lines: [Candidate], orders: [Order], trail: [Step],
 spec fn Route.holds_text(self, lines: [Candidate], last: Step, end: Int) -> Bool {
   last.header.candidate < end
     and is_text_until(lines, last.headers, end, @typed_future)
+    and @holds_list(lines, last.header, end)
     and (@is_quoting
       or last.header.candidate == end - 1
       or header_rule.is_pasted_from_elsewhere(lines, last.header, end - 1))
+}
+
+spec fn Route.holds_list(self, lines: [Candidate], holder: Header, end: Int) -> Bool {
+  every at in end..@list_end { header_rule.is_in_typed_list(lines, holder, at) }
 }
 
 spec fn is_text_until(lines: [Candidate], headers: [Header], end: Int, typed_future: Int?) -> Bool {

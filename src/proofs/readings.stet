@@ -29,26 +29,26 @@ proof fn support_is_bounded(lines: [Candidate], found: [flow.Header], order: Ord
     new_lines_among(lines, found) < new_lines(lines)
   }
 
-  at_most_the_lines(lines, found, found.size, line => not line.is_repeat)
+  at_most_the_lines(lines, found, found.size, line => line.is_evidence())
   if (every header in found { header.order == order }) and has_no_date_in(lines, order) {
     at_most_the_lines(lines, found, found.size, line => is_new_and_dated(line, order))
     count_same(
       found,
       header => header.candidate < lines.size and is_new_and_dated(lines[header.candidate], order),
-      header => header.candidate < lines.size and not lines[header.candidate].is_repeat,
+      header => header.candidate < lines.size and lines[header.candidate].is_evidence(),
     )
     prove lines.count(line => is_new_and_dated(line, order)) < new_lines(lines)
   }
 }
 
 spec fn is_new_and_dated(line: Candidate, order: Order) -> Bool {
-  not line.is_repeat and line.stamp.date(order) is not none
+  line.is_evidence() and line.stamp.date(order) is not none
 }
 
-spec fn new_lines(lines: [Candidate]) -> Int { lines.count(line => not line.is_repeat) }
+spec fn new_lines(lines: [Candidate]) -> Int { lines.count(line => line.is_evidence()) }
 
 spec fn new_lines_among(lines: [Candidate], found: [flow.Header]) -> Int {
-  found.count(header => header.candidate < lines.size and not lines[header.candidate].is_repeat)
+  found.count(header => header.candidate < lines.size and lines[header.candidate].is_evidence())
 }
 
 // A reading explains all the new lines if nothing is pasted, and fewer if one has no date.
