@@ -244,6 +244,47 @@ test "an undecidable export is reported and not saved, until the user gives its 
   })
 }
 
+const english_march = """
+  3/11/24, 9:00 AM - Maison: Good morning
+  3/12/24, 9:00 AM - Awa: Nanga def
+  3/13/24, 9:00 AM - Ibou: Maangi fi
+
+  """
+
+test "an order that one of the export's own headers has no date in is refused" with scenarios {
+  with_tool(() => {
+    write_file(
+      "a.txt",
+      """
+        05/03/2024 10:00 - Awa: Salut
+        05/03/2024 10:05 - Maison: Waaw
+        05/03/2024 10:10 - Awa: Regarde
+        10/01/2024 08:00 - Ibou: Jërëjëf
+
+        """,
+    )
+    expect run_with("--day-first a.txt --day-first", "b.txt", english_march) == CommandResult {
+      exit_code: 1,
+      stdout: "a.txt: day first, 2024-03-05 to 2024-03-05, 3 records; kept as pasted text: line 4\n"
+        + "saved 3 records in o/a.jsonl, and o/a.html\n",
+      stderr: "chatkeep: b.txt: line 3 is in another date order, and has no date with the day first. "
+        + "Without that option, the export is read month first\n",
+    }
+
+    expect read_file("o/b.jsonl") is none and read_file("o/b.html") is none
+  })
+}
+
+test "an export isn't added in an order that one of its own headers has no date in" with scenarios {
+  with_tool(() => {
+    expect run_with("", in_french, april).exit_code == 0
+    before = files_of_awa()
+    result = run_with("{each("--add", "--add-to Awa")} --day-first", in_english, english_march)
+    expect result.exit_code == 1 and result.stdout == "" and files_of_awa() == before
+    expect result.stderr.contains("line 3 is in another date order")
+  })
+}
+
 test "each way that a run can go wrong has its message and exit code" with scenarios {
   with_tool(() => {
     write_file("mixed.txt", march + "03/14/2024 10:00 - Awa: x\n")
