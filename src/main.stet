@@ -259,6 +259,12 @@ fn export_in(text: Str, input: Input, dates: SavedDates) -> (Export, Bool) {
   // Splitting puts no message on two dates either.
   claim if succeeds { not saved_dates.is_on_two_dates(result.0, dates.records) }
 
+  // A given order never hides a message. If the export can be read without it, each header in its
+  // own style has a date in that order too.
+  claim if succeeds and input.order is some(order) {
+    if exports.read(input.file.text(), text) returns own { own.reading.has_own_dates_in(order) }
+  }
+
   (export, is_as_saved) = dates.read(input.file.text(), text, input.order)
   if input.named.is_empty() { return (export, is_as_saved) }
 

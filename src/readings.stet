@@ -131,6 +131,13 @@ pub spec fn has_no_date_in(lines: [Candidate], order: Order) -> Bool {
   any line in lines { line.is_evidence() and line.stamp.date(order) is none }
 }
 
+// True if each header in the style of its first has a date in this order.
+pub spec fn Reading.has_own_dates_in(self, order: Order) -> Bool {
+  every header in @headers {
+    header.stamp.style != @headers[0].stamp.style or header.stamp.date(order) is not none
+  }
+}
+
 // True if its headers are some of these lines, which keep the rule for which lines are headers.
 pub spec fn Reading.keeps_rule(self, lines: [Candidate]) -> Bool {
   any found: List<flow.Header> {
