@@ -70,6 +70,8 @@
   order, most often if it covers only a few days.
 - An export that runs forward in both orders is undecidable, even if one leaves shorter silences,
   unless it's being added and the saved records show its order.
+- When a given order is checked, "the export's own style" is that of its first header. When adding,
+  an export also counts as readable without the option if the saved records show its order.
 - The clock style may change within a file. If the date order does, the export is undecidable.
 - A sender is everything before the first ": ", unless a quotation is open there, by README.md's
   rule. An iPhone's notice keeps the name in its header, which may be the group's.

@@ -15,7 +15,12 @@ could be from 3 April or 4 March, so it's reported and not saved. If you know wh
 
     tmp/main --out tmp/keepsakes examples/*.txt --day-first examples/*Tonton.txt
 
-`--month-first` and `--year-first` work the same way, each for one export. The command exits with 0
+`--month-first` and `--year-first` work the same way, each for one export. An order is refused if the
+export can be read without it, and a header in the export's own style then has no date in it, such
+as 3/13/24 with `--day-first`. The error says `another date order`, and gives that line. Any other
+order is obeyed, so check it if the phone's language has changed.
+
+The command exits with 0
 if everything was saved, 1 if an export or a conversation was left unsaved, and 2 for a wrong option
 or a file that couldn't be read or written.
 
@@ -243,6 +248,9 @@ a paste stays in the message that it was pasted into, or that a typed date or li
   fewer headers, not counting repeated lines or those that may be in a typed list.
 - An export that's plain in its true order is never given other dates, unless you give the order. So
   one that's plain in two orders, with different dates, is reported.
+- An order that you give is refused if the export can be read on its own without it, and one of its
+  headers in the first one's style has no date in that order. No other such export is refused by that
+  check. The line that the error gives is only tested.
 - Unless it begins in an unknown clock, a plain export is decided whenever the calendar rules out
   the other orders, as a day above 12 does, on a line that can't be in a typed list. No line can if
   it's written just like the first. That any other export gets decided, and rightly, is only tested.

@@ -97,7 +97,7 @@ pub fn read(name: Str, text: Str, given: Order? = none) -> Export fails Undecide
   found = candidates_in(text)
   reading = match given {
     some(order) if not found.is_empty() =>
-      readings.in_order(found, order) else fail Undecided.impossible(order)
+      readings.in_order(found, order) else fail Undecided.impossible(order, found[0].line)
     else => readings.decide(found)
   }
 

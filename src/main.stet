@@ -12,7 +12,7 @@ import ./corrections
 import ./exports { Export }
 import ./readings { Undecided }
 import ./reports
-import ./saved_dates { Contradiction, SavedDates }
+import ./saved_dates { Contradiction, SavedDates, WrongOrder }
 import ./splits { Lines, Unsplittable }
 import ./stamps { Order }
 import ./titles
@@ -250,6 +250,7 @@ fn load(input: Input, dates: SavedDates) -> (Export, Bool) fails Problem {
     fail match e {
       Undecided(why) => unsaved(name, reports.undecided(why))
       Contradiction(found) => unsaved(name, reports.contradicted(found))
+      WrongOrder(found) => unsaved(name, reports.wrong_order(found))
       Unsplittable(why) => unsaved(name, reports.unsplittable(why))
     }
   }
@@ -265,12 +266,14 @@ fn export_in(text: Str, input: Input, dates: SavedDates) -> (Export, Bool) {
     if exports.read(input.file.text(), text) returns own { own.reading.has_own_dates_in(order) }
   }
 
-  (export, is_as_saved) = dates.read(input.file.text(), text, input.order)
-  if input.named.is_empty() { return (export, is_as_saved) }
+  var (export, is_as_saved) = dates.read(input.file.text(), text, input.order)
+  if not input.named.is_empty() {
+    export = splits.split_off(export, text, input.named, input.order)
+    dates.check(export)
+  }
 
-  split = splits.split_off(export, text, input.named, input.order)
-  dates.check(split)
-  (split, is_as_saved)
+  if input.order is some(order) { dates.check_order(input.file.text(), text, order) }
+  (export, is_as_saved)
 }
 
 fn save(out: cli.File, chat: titles.Chat, take plan: Plan, take group: List<Export>) fails Problem {

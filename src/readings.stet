@@ -22,7 +22,7 @@ pub type Undecided =
   | unknown_clock(line: Size)  // It has a date and a time, and comes before any header.
   | ambiguous(List<Span>)
   | order_changes(line: Size)
-  | impossible(Order)  // The user gave this order, and the first header has no date in it.
+  | impossible(Order, line: Size)  // The user gave this order. The first header has no date in it.
 
 // How much cheaper a reading has to be than another, to rule it out: 16 times as likely.
 const clear_lead = 4 * flow.halving
@@ -215,9 +215,13 @@ fn Reading.rules_out(self, other: Reading) -> Bool {
     and (@cost + clear_lead <= other.cost or @has_own_date_outside(other.order))
 }
 
-// True if a header in the export's own style has no date in this order.
 fn Reading.has_own_date_outside(self, order: Order) -> Bool {
-  @headers.any(header => {
+  @own_header_outside(order) is not none
+}
+
+// Returns the first header in the export's own style that has no date in this order.
+pub fn Reading.own_header_outside(self, order: Order) -> Header? {
+  @headers.first_where(header => {
     header.stamp.style == @headers[0].stamp.style and header.stamp.date(order) is none
   })
 }

@@ -2,7 +2,7 @@
 import ./corrections { SavedAsPasted }
 import ./exports { Export }
 import ./readings { Undecided }
-import ./saved_dates { Contradiction }
+import ./saved_dates { Contradiction, WrongOrder }
 import ./splits { Unsplittable }
 
 const max_lines_listed = 8
@@ -39,8 +39,14 @@ pub fn undecided(why: Undecided) -> Text {
     }
     :order_changes(line) => "the date order is undecidable: it seems to change at line {line + 1}. "
       + "Split the file there, or give it with --day-first, --month-first or --year-first"
-    :impossible(order) => "its first header has no date with the {order.label}"
+    :impossible(order, line) => "its first header has no date with the {order.label}, "
+      + "since line {line + 1} is in another date order"
   }
+}
+
+pub fn wrong_order(found: WrongOrder) -> Text {
+  "line {found.line} is in another date order, and has no date with the {found.given.label}. "
+    + "Without that option, the export is read {found.own.label}"
 }
 
 pub fn contradicted(found: Contradiction) -> Text {
