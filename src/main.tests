@@ -411,6 +411,28 @@ test "a saved message is known in another language, and saved doubles are left a
   })
 }
 
+test "an iPhone's attachment is saved once after a change of language, as it was exported"
+    with scenarios {
+  with_tool(() => {
+    french = """
+      [13/03/2024 10:00:00] Awa: Salut\r
+      \u{200e}[13/03/2024 10:01:00] Awa: \u{200e}<pièce jointe\u{a0}: 00000012-PHOTO.jpg>\r
+      \u{200e}[13/03/2024 10:02:00] Awa: \u{200e}<pièce jointe : 00000013-PHOTO.jpg>\r
+
+      """
+    english = """
+      [3/13/24, 10:00:00 AM] Awa: Salut\r
+      \u{200e}[3/13/24, 10:01:00 AM] Awa: \u{200e}<attached: 00000012-PHOTO.jpg>\r
+      \u{200e}[3/13/24, 10:02:00 AM] Awa: \u{200e}<attached: 00000014-PHOTO.jpg>\r
+
+      """
+    check_saves([french, english], 4)
+    photo = records_of_awa()[1]
+    expect photo.kind == :message
+    expect photo.text == "\u{200e}<pièce jointe\u{a0}: 00000012-PHOTO.jpg>"
+  })
+}
+
 // Awa sent the same thing at each of these seconds of one minute.
 const seconds_sent: [Int; 4] = [0, 5, 5, 50]
 
