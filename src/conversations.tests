@@ -138,6 +138,13 @@ test "an iPhone's deleted message and GIF are kept once, and its two photos stay
   expect merged([in_french, in_english]) == "{merged([in_french])}|\u{200e}image omitted"
 }
 
+test "an iPhone's attachment is the same with any kind of space before its colon" {
+  space = each("", " ", "\u{a0}", "\u{202f}", "\u{2009}")
+  (start, words) = ("[13/03/2024 09:00:10] Awa: ", each("pièce jointe", "attached"))
+  text = "\u{200e}<{words}{space}: 1.jpg>"
+  expect merged(["{start}{text}", "\u{200e}{start}\u{200e}<attached: 1.jpg>"]) == text
+}
+
 fn messages_of(text: Str) -> List<Message> { exports.read("chat.txt", text).messages }
 
 fn added(saved: Str, export: Str) -> Text {

@@ -349,8 +349,9 @@ fn Phone.says(self, words: Wording) -> Str {
   if @is_french() { words.french } else { words.english }
 }
 
-// Returns the texts of messages that are all different, as this phone writes them.
-fn different_texts(phone: Phone) -> List<Text> {
+// Returns the texts of messages that are all different, as this phone writes them. `space` is the
+// one that it puts before a colon in French.
+fn different_texts(phone: Phone, space: Str) -> List<Text> {
   (mark, stop) = (phone.mark(), if phone.is_iphone() { "." } else { "" })
   attached = phone.says(:attached)
   photo = match phone {
@@ -368,6 +369,22 @@ fn different_texts(phone: Phone) -> List<Text> {
     "{photo}",
   ] {
     texts.extend([first_line, "{first_line}\nLe baptême", "{first_line}\nLa Korité"])
+  }
+
+  // An iPhone's attachment ends its message, after any caption.
+  opening = if phone.is_french() { "<pièce jointe{space}: " } else { "<attached: " }
+  for caption in [
+    "",
+    "Le baptême ",
+    "La Korité ",
+    "Le baptême\nde Fatou ",
+    "{photo}\nLe baptême ",
+  ] {
+    texts.extend(["1.jpg", "2.jpg", "CV: <1>.pdf"].map(name => "{caption}{mark}{opening}{name}>"))
+  }
+
+  for typed in ["<pièce jointe : 1.jpg>", "<attached: 1.jpg>"] {
+    texts.extend(["{typed} hier", "{typed}\nhier", "Il y a {typed}."])
   }
 
   // Inside a sentence, the words were typed, and no phone translates them.
@@ -396,8 +413,8 @@ fn export_of(phone: Phone, text: Str) -> exports.Export {
 test "any two phones' exports have a message once if it's the same, and twice if it isn't" {
   phones = [Phone.french, :american, :french_iphone, :american_iphone]
   (phone, other_phone) = (each(phones), each(phones))
-  firsts = different_texts(phone).map(text => export_of(phone, text))
-  seconds = different_texts(other_phone).map(text => export_of(other_phone, text))
+  firsts = different_texts(phone, "\u{a0}").map(text => export_of(phone, text))
+  seconds = different_texts(other_phone, " ").map(text => export_of(other_phone, text))
   for at, first in firsts {
     for other_at, second in seconds {
       expected = first.messages + if at == other_at { [] } else { second.messages }
