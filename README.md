@@ -161,6 +161,7 @@ changed between them. These count as the same words, with an iPhone's marks and 
 | `Vous avez supprimé ce message` | `You deleted this message` | The whole message |
 | `<Ce message a été modifié>` | `<This message was edited>` | At the end of a message |
 | `(fichier joint)` | `(file attached)` | After a file's name |
+| `<pièce jointe : NAME>` | `<attached: NAME>` | At the end of a message, with any space before the colon and no full stop |
 | `GIF retiré` | `GIF omitted` | On an iPhone |
 
 So do the usual placeholders for media, such as `<Médias omis>` and `<Media omitted>`. All the rest
@@ -273,7 +274,7 @@ a paste stays in the message that it was pasted into, or that a typed date or li
 - Alike messages in different exports count once. The conversation has as many as the export with
   the most, and only more if their seconds show that they're different messages.
 - Apart from a media placeholder, only those words of the phone's are set aside when texts are
-  compared, with a space, marks and a full stop. That they're found where the phone wrote them, and
+  compared, with spaces, marks and a full stop. That they're found where the phone wrote them, and
   nowhere else, is only tested.
 - Each of its records is one of an export's, unchanged but for `matched_second`. Their order is only
   tested.

@@ -74,8 +74,11 @@ pub fn SavedDates.check_order(self, name: Str, text: Str, given: Order) fails Wr
 
   // A second reading takes several times as long as this.
   lines = exports.candidates_in(text)
-  undated = lines.filter(line => line.stamp.date(given) is none)
-  if not undated.any(line => line.stamp.style == lines[0].stamp.style) { return }
+  has_undated_line = lines.any(line => {
+    line.stamp.style == lines[0].stamp.style and line.stamp.date(given) is none
+  })
+
+  if not has_undated_line { return }
 
   own = exports.read(name, text) catch _ {
     @read(name, text, none).0 catch _ { return }
