@@ -1141,3 +1141,53 @@ test "an export that was saved with --split adds nothing without it" with scenar
     expect files_of_awa() == before
   })
 }
+
+// Lines 2 and 3 arrived late.
+const late_in_french = """
+  13/03/2024 18:40 - Maison: Tu es là ?
+  12/03/2024 21:15 - Awa: Je pars à Thiès
+  13/03/2024 11:02 - Awa: Bien arrivée
+  13/03/2024 18:45 - Maison: Waaw
+
+  """
+
+const late_in_english = """
+  3/13/24, 6:40 PM - Maison: Tu es là ?
+  3/12/24, 9:15 PM - Awa: Je pars à Thiès
+  3/13/24, 11:02 AM - Awa: Bien arrivée
+  3/13/24, 6:45 PM - Maison: Waaw
+
+  """
+
+test "next month's export doesn't undo a --split, even in another language" with scenarios {
+  with_tool(() => {
+    expect run_with("--add --split '{in_french}:2-3'", in_french, late_in_french).exit_code == 0
+    before = saved("o/Awa.jsonl")
+
+    next = "avril/{in_english}"
+    text = "{late_in_english}4/20/24, 10:00 AM - Awa: Je rentre demain\n"
+    expect run_with("--add", next, text) == CommandResult {
+      stdout: "{next}: month first, 2024-03-13 to 2024-04-20, 3 records; kept as pasted text: "
+        + "lines 2, 3\nadded 1 record, making 5 in o/Awa.jsonl, and o/Awa.html\n",
+    }
+
+    expect saved("o/Awa.jsonl").starts_with(before)
+      and records_of_awa()[4].text == "Je rentre demain"
+  })
+}
+
+test "naming a line in one of two overlapping exports is enough" with scenarios {
+  with_tool(() => {
+    write_file(in_french, late_in_french)
+    longer = "Discussion WhatsApp avec Awa (1).txt"
+    text = "{late_in_french}20/04/2024 10:00 - Awa: Je rentre demain\n"
+    expect run_with("--split '{longer}:2-3' '{in_french}'", longer, text) == CommandResult {
+      stdout: "{in_french}: day first, 2024-03-13 to 2024-03-13, 2 records; kept as pasted text: "
+        + "lines 2, 3\n{longer}: day first, 2024-03-12 to 2024-04-20, 5 records\n"
+        + "saved 5 records in o/Awa.jsonl, and o/Awa.html\n",
+    }
+
+    expect records_of_awa().map(record => record.text)
+      == ["Tu es là ?", "Je pars à Thiès", "Bien arrivée", "Waaw", "Je rentre demain"]
+  })
+}
