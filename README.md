@@ -200,6 +200,7 @@ Each line of `NAME.jsonl` is one JSON object.
 | `pasted_lines` | The export's lines in this text that look like headers |
 | `header`, `ending` | What the export has before and after the text |
 | `matched_second` | Only there if the header has no seconds, and another export gave them |
+| `split_off` | Only there, as `true`, if `--split` parted it from the record before it |
 
 ## What's proved
 

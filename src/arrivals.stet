@@ -3,17 +3,18 @@
 import ./exports { Message }
 import ./flow { max_lateness_minutes }
 
-// Returns each message's own time, or if it was split off for being late, that of the one before.
-// Records don't say that they were split off. But no other goes back by more than a few minutes
-// from the one before it in its export, except after a notice.
+// Returns each message's own time, or if it was split off, that of the one before. Records from
+// earlier versions don't say that they were. But no other goes back by more than a few minutes from
+// the one before it in its export, except after a notice.
 pub fn of(count: Size, message_at: fn(Size) -> read Message) -> List<Moment?> {
   var times = List<Moment?>(), is_held_up = false
   for at in 0..count {
     sent = moment_of(message_at(at))
     is_held_up = at > 0
-      and goes_back(times[at - 1], sent)
-      and (is_held_up or message_at(at - 1).kind != :notice)
-      and comes_straight_after(message_at(at), message_at(at - 1))
+      and (message_at(at).is_split_off()
+        or goes_back(times[at - 1], sent)
+          and (is_held_up or message_at(at - 1).kind != :notice)
+          and comes_straight_after(message_at(at), message_at(at - 1)))
     times.push(if is_held_up { times[at - 1] } else { sent })
   }
 

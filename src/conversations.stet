@@ -474,7 +474,9 @@ fn slots_among(known: [Entry], incoming: [Entry], twins: [Size?]) -> List<Size> 
 
   var earliest: Size = 0
   for at, twin in twins {
-    earliest = max(earliest, if twin is some(position) { position + 1 } else { slots[at] })
+    // One that was split off stays with the one before it, so that later runs find them together.
+    own = if incoming[at].message.is_split_off() { earliest } else { slots[at] }
+    earliest = max(earliest, if twin is some(position) { position + 1 } else { own })
     slots[at] = earliest
   }
 

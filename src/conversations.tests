@@ -245,3 +245,12 @@ test "late messages that were split off don't pull their export in among earlier
   expect adding(earlier.messages, later.messages) == whole
   expect adding(later.messages, earlier.messages) == whole
 }
+
+test "pieces stay together, though their first is saved from another export" {
+  (first, other) = ("13/03/2024 18:40 - Maison: un\n", "13/03/2024 18:40 - Ibou: trois\n")
+  text = "{first}12/03/2024 21:15 - Awa: deux\n"
+  pieces = splits.split_off(exports.read("b.txt", text), text, [Lines { first: 2, last: 2 }], none)
+  saved = adding(messages_of(first + other), pieces.messages)
+  expect adding(saved, messages_of("13/03/2024 08:00 - Maison: zéro")).map(one => one.text)
+    == ["zéro", "un", "deux", "trois"]
+}

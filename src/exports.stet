@@ -22,6 +22,9 @@ pub data Message {
   // The second that another export gave it, if its own header has none. The field is doubly
   // optional so that other records leave it out, where they'd otherwise have a null.
   matched_second: MinuteOrSecond?? = none,
+
+  // True if `--split` parted it from the record before it. Other records leave this out too.
+  split_off: Bool?? = none,
 }
 
 // Later runs read saved records back, to check that none would be lost.
@@ -37,6 +40,8 @@ pub fn Message.second(self) -> MinuteOrSecond? {
   stamp = try stamps.read(@header)
   if stamp.style.has_seconds { stamp.time.second } else { none }
 }
+
+pub fn Message.is_split_off(self) -> Bool { @split_off is some(some(true)) }
 
 pub data Export {
   name: Text,
@@ -166,7 +171,14 @@ spec fn has_its_sender(message: Message, stamp_size: Int) -> Bool {
     }
 }
 
-pub fn split(name: Str, text: Str, headers: [Header], found: [Candidate]) -> List<Message> {
+// `split_off` has the lines that are only headers because the user said so.
+pub fn split(
+  name: Str,
+  text: Str,
+  headers: [Header],
+  found: [Candidate],
+  split_off: Set<Size> = Set(),
+) -> List<Message> {
   claim result.flat_map(message => as_written(message)) == text.bytes
   claim every message in result { is_dated_by(headers, message) }
   claim are_records_of(headers, text, result)
@@ -180,7 +192,9 @@ pub fn split(name: Str, text: Str, headers: [Header], found: [Candidate]) -> Lis
 
     end = start_of(headers, at + 1, text)
     pasted_lines = lines_between(found, start, end)
-    messages.push(message_at(name, text[start..end], header, pasted_lines))
+    messages.push(
+      message_at(name, text[start..end], header, pasted_lines, split_off.has(header.line))
+    )
     start = end
   }
 
@@ -200,7 +214,13 @@ fn lines_between(found: [Candidate], start: Size, end: Size) -> List<Int> {
 }
 
 // Takes all of the export from this header up to the next.
-fn message_at(export: Str, written: Str, header: Header, pasted_lines: [Int]) -> Message {
+fn message_at(
+  export: Str,
+  written: Str,
+  header: Header,
+  pasted_lines: [Int],
+  is_split_off: Bool,
+) -> Message {
   claim as_written(result) == written.bytes
   claim result.ending == "" or result.ending == "\n" or result.ending == "\r\n"
   claim result.date == header.date and result.time == header.stamp.time
@@ -223,6 +243,7 @@ fn message_at(export: Str, written: Str, header: Header, pasted_lines: [Int]) ->
     pasted_lines,
     header: body[..header_size],
     ending: written[body.size..],
+    split_off: if is_split_off { some(some(true)) } else { none },
   }
 }
 

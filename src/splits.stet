@@ -70,9 +70,10 @@ pub fn split_off(export: Export, text: Str, named: [Lines], given: Order?) -> Ex
   chosen = header_lines(export.reading, found, named)
   reading = reading_with(export.reading, chosen, given)
   prove every line in found { has_header(reading, line) == is_at_one_of(chosen, line) }
+  new_headers = lines_of(reading).difference(lines_of(export.reading))
   Export {
     name: export.name,
-    messages: exports.split(export.name, text, reading.headers, found),
+    messages: exports.split(export.name, text, reading.headers, found, new_headers),
     reading,
     named_lines: chosen.map(line => line.line + 1).filter(line => is_named(named, line)),
   }
@@ -84,9 +85,11 @@ fn header_lines(reading: Reading, found: [Candidate], named: [Lines]) -> List<Ca
     is_at_one_of(result, line) == (has_header(reading, line) or is_among(named, line.line + 1))
   }
 
-  headers = Set.of(reading.headers.map(header => header.line))
+  headers = lines_of(reading)
   found.filter(line => headers.has(line.line) or is_named(named, line.line + 1))
 }
+
+fn lines_of(reading: Reading) -> Set<Size> { Set.of(reading.headers.map(header => header.line)) }
 
 spec fn is_at_one_of(lines: [Candidate], line: Candidate) -> Bool {
   any other in lines { other.line == line.line }

@@ -1,3 +1,4 @@
+import json
 import time { Date }
 import ./exports { Message }
 
@@ -110,4 +111,10 @@ test "just the named lines are split off, and all the text stays" (drawn: [Drawn
     == Set.of(before.map(message => message.line) + numbers).keys().sorted()
   expect after.flat_map(message => message.pasted_lines)
     == before.flat_map(message => message.pasted_lines).filter(line => not numbers.has(line))
+}
+
+test "a record says that it was split off, unless it was a header anyway" {
+  records = split_at(awa, 4, 5).messages.map(message => json.encode(message))
+  expect records.map(record => record.contains("split_off")) == [false, true, false, false, false]
+  expect records[1].ends_with(`"ending":"\n","split_off":true}`)
 }
