@@ -1,20 +1,12 @@
 # Notes
 
 ## Open questions
-1. Should `--add --split` correct a message that's already saved with the line inside it? That would
-   shorten a saved record, which rule 11 forbids, so today the export is refused. The correction
-   takes a run without `--add`, and so needs all of that chat's exports. If rule 11 may have this
-   exception, the one export would be enough.
-2. If two overlapping exports have a late message, should naming it in one be enough? Today it
-   isn't, by rule 15 and since the option isn't remembered. The other export's message is saved too,
-   with the line still inside it, until a rerun names the line in both.
-3. May a record say that it was split off? Today it doesn't. So to keep rule 11, any export adds
-   nothing if all of it is saved with more lines split off. Very rarely, other exports did that
-   without `--split`. The unsplit message used to be added beside its pieces then, so that's the one
-   exception to rule 15.
-4. Can lines be a typed list if the export begins and ends in their way of writing? Today they
+1. Can lines be a typed list if the export begins and ends in their way of writing? Today they
    can't. The ticket's rule would otherwise turn weeks of real messages into text, between a typed
    date that became a header and a past date that's typed or pasted later (rule 4).
+2. Should a message with late ones inside it be saved once across languages, if nobody split it?
+   Today it's saved in each language, despite rule 9, since the late lines' dates are part of its
+   text. Naming them in either export, in a rerun, leaves one copy.
 
 ## Rules that must always hold
 1. Nothing that we wrote is lost or changed: every accent, emoji and line break is kept.
@@ -39,7 +31,10 @@
     messages, each as often, as one run with all of them. README.md gives the one exception.
 13. Exports that the phone didn't name after one chat are only put together by `--add-to`.
 14. Splitting changes no text: all of the export is still in its records, once and in order.
-15. Only the lines that we name are split off, and without `--split` every answer is as before.
+15. Only the lines that we name are split off, in that export and in others with the same message. A
+    conversation that `--split` was never used on gets the answers that it would without that option.
+16. A message that's all saved in split-off pieces is never saved again whole, and no text is lost by
+    leaving it out.
 
 ## Other rules
 
@@ -58,7 +53,7 @@
 - A list's last date is read in the export's order, unless the calendar rules that out for the lines
   that are written like it. A repeat isn't a return from a list, since it may be a quotation.
 - Lines that are written like both the export's first and last header-like lines are never a typed
-  list (question 4). A line that some date order puts in a list doesn't count towards any order,
+  list (question 1). A line that some date order puts in a list doesn't count towards any order,
   unless it's written like one of those two.
 - Between a typed future date and a paste, however long, the likelier reading wins. A name that's on
   no other line counts towards a typed date. One can still become a header and hold the messages up
@@ -121,8 +116,14 @@
   makes it undecidable (rule 3). Only giving the order helps then, whatever is saved.
 - A saved record is only corrected by an export that has the same header and text, apart from line
   endings. Its path and line numbers may differ.
-- An export adds nothing if it's added again without its `--split` (rule 11). One with anything new
-  is added as it's read.
+- A message is all there in pieces if its start, and each line in it that looks like a header, is
+  alike to one in a record and those split off it, in order and with all its text. The pieces may
+  have more. They stand for one message, so if it was sent twice the second is saved whole.
+- If two exports of a run name different lines of one message, it's split at all of them.
+- Records from before `split_off` count as split off if they're more than five minutes older than
+  the message that they came straight after, and that isn't a notice.
+- An export with nothing new also adds nothing if records in a row spell out one of its messages byte
+  for byte, whether or not they were split off (rule 11). That's the one exception to rule 15.
 - When adding, a line that's split off never shows the date order, but it can contradict it.
 - If a correction that leaves fewer records is interrupted, its old keepsake may have to be moved.
 - Among another export's messages, a late one is placed by the time of the message that it came

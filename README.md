@@ -87,10 +87,13 @@ line that has no date in the export's order.
 - **A correction needs all of the chat's exports, and no `--add` or `--add-to`.** Those can split an
   export that's new, but they never change a saved record, so they refuse a line that's inside one.
   To see the lines before you add an export, first save it with another `--out` folder.
-- **The option isn't remembered.** A rerun has to repeat every earlier `--split`, or it's refused
-  for records "that these exports lack". To take one back, see "Redoing a conversation".
-- **If exports overlap, name the line in each one that has it.** Otherwise the late message is there
-  twice, once still as pasted text. A rerun that names both corrects that.
+- **A rerun has to repeat every earlier `--split`,** or it's refused for records "that these exports
+  lack". To take one back, see "Redoing a conversation".
+- **Naming a line once is enough.** A message isn't saved again whole if all of it is there in pieces
+  that were split off, in whichever language. They may be among the records that you add to, or in
+  another export of the run. Its own export's report still lists the lines as pasted text.
+- **A message with more in it than the pieces is saved whole,** beside them. So if an export has more
+  late messages in the same place, name those when you add it.
 
 ## Which lines are headers
 
@@ -167,7 +170,7 @@ changed between them. These count as the same words, with an iPhone's marks and 
 So do the usual placeholders for media, such as `<Médias omis>` and `<Media omitted>`. All the rest
 has to agree, including a file's name, any caption, and the seconds if both headers give them.
 Inside a sentence these words are ordinary text. Messages in the phone's other languages, and
-notices, may still appear twice.
+notices, may still appear twice. So does a message with late ones inside it, until they're split off.
 
 ## Redoing a conversation
 
@@ -268,6 +271,18 @@ a paste stays in the message that it was pasted into, or that a typed date or li
 - A `--split` that names no line that looks like a header is always refused, and no other is refused
   for that reason. That the export is otherwise split, if its dates allow, is only tested.
 
+**Messages that are there in pieces**
+
+Before merging or adding, a message may be swapped for pieces, from the saved records or from an
+export with `--split`. The rules in the parts below are about the messages that come out of that.
+
+- No text is lost by it. Each of an export's messages, and each line in one that looks like a header,
+  still has one alike with all its text, as many times. That's checked on every run, which would
+  crash before it saved the conversation. The check doesn't compare seconds, or tell 04/05 from 05/04.
+- Nothing is swapped in a run with no `--split` and no records to add to.
+- That the pieces are always found, so that the message isn't saved again whole, is only tested. So
+  is that no other message is swapped.
+
 **Merging and the keepsake**
 
 - The conversation has all of each export's messages, or ones alike. If an export has "waaw" three
@@ -284,13 +299,8 @@ a paste stays in the message that it was pasted into, or that a typed date or li
 
 **Adding**
 
-Before an export is added, it's compared with the saved records for lines that were split off
-differently. That step isn't proved, and it can change which messages are added. The rules here and
-under "Saving" are about the messages that come out of it, so it's only tested that every new
-message gets through. The step should refuse a named line that's inside a saved record, and add
-nothing for an export that's already saved with more lines split off. It misses some of both
-([REVIEWS.md](REVIEWS.md), bugs 1 and 2).
-
+- That an export is refused if a named line is inside a saved record is only tested. It misses some
+  ([REVIEWS.md](REVIEWS.md), bug 1).
 - Every saved record stays, in the same order and with every field. One without a second may gain
   one. Each other record is one of the exports' messages. Where those go is only tested.
 - The two rules above on alike messages hold here too, with the saved records as one more export.
@@ -313,12 +323,13 @@ nothing for an export that's already saved with more lines split off. It misses 
 - Saved records are only replaced if the new ones include them all, as many times, and with each
   second that was known.
 - The exception is a correction with `--split`. Then all of the exports' messages are saved, and
-  each old record is one that those exports would give with fewer of the named lines split off. That
-  the new records keep the old ones' seconds is only tested.
+  each old record is one that those exports would give with fewer of the named lines split off. A
+  line that's named in one export counts as named in the others that have its message. That the new
+  records keep the old ones' seconds is only tested.
 - A keepsake that's there has to be the very one being written, or have no more entries than those
   old records would give. Counting its entries is only tested, and their text isn't compared.
 - Without `--split`, the command only says that a saved file has records that the exports lack if it
-  has. With `--split`, it can say so wrongly, and refuse a correction (REVIEWS.md, bug 3).
+  has. With `--split`, that's only tested.
 - It only exits with 0 if all the exports that it read were saved.
 
 ## What's only tested

@@ -6,6 +6,7 @@ import ./conversations { Conversation }
 import ./corrections
 import ./exports { Export, Message }
 import ./keepsake
+import ./pieces
 
 part proofs/archive
 
@@ -32,9 +33,7 @@ pub fn lock(path: Path) -> Folder fails io.Error {
 // If lines were split off, `split_group` has the exports that the conversation was merged from.
 pub fn save(folder: Folder, stem: Str, conversation: Conversation, split_group: [Export])
     fails Refusal | io.Error {
-  proved require every export in split_group {
-    conversations.includes(conversation.messages, export.messages)
-  }
+  proved require every export in split_group { pieces.has_all(conversation.messages, export) }
 
   claim never uses files except [files.read, io.save]
 

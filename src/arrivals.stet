@@ -21,6 +21,14 @@ pub fn of(count: Size, message_at: fn(Size) -> read Message) -> List<Moment?> {
   times
 }
 
+// Returns, for each message, whether it was split off from the one before it.
+pub fn were_split_off(messages: [Message]) -> List<Bool> {
+  times = of(messages.size, at => messages[at])
+  List.filled_by(messages.size, at => {
+    at > 0 and messages[at].is_split_off() or times[at] != moment_of(messages[at])
+  })
+}
+
 // Some exports have no seconds, so those can't put one export's messages before another's.
 pub fn minute_of(moment: Moment) -> Int { moment.seconds().floor_div(60) }
 

@@ -13,7 +13,7 @@ const end_of_time = Moment.epoch() + 24h * 366 * 10_000  // A year has at most f
 pub data Conversation { title: Text, messages: List<Message> }
 
 // What stays the same about a message, however the phone exports it. Some exports have no seconds.
-data Identity {
+pub data Identity {
   date: Date?,
   minute: Int?,
   second: MinuteOrSecond?,
@@ -573,6 +573,9 @@ fn places_in_time(times: [Moment?]) -> List<Moment> {
 
   places.reversed()
 }
+
+// Returns what two messages have to share to be one, apart from their seconds.
+pub fn likeness(message: Message) -> Identity { identity(message).untimed() }
 
 fn identity(message: Message) -> Identity {
   claim result.said() == said_in(message) and result.second == message.second()

@@ -2,6 +2,7 @@
 import time { Date }
 import ./conversations
 import ./exports { Export, Message, as_written }
+import ./pieces { check_stands_for, in_pieces, stands_for }
 
 part proofs/corrections
 
@@ -111,15 +112,21 @@ pub fn ready_to_add(take export: Export, saved: [Message]) -> Export fails Saved
   claim if saved.size == 0 { succeeds and result == old export }
   claim if (old export).named_lines.size == 0 { succeeds }
 
-  if saved.is_empty() { return export }
-  pieces = as_saved(export, saved, is_by_line: true) else as_saved(export, saved, is_by_line: false)
-  if pieces is some(messages) { return Export { ..export, messages } }
-  if export.named_lines.is_empty() { return export }
+  // No text is lost by leaving out a message that's saved in pieces.
+  claim if succeeds { stands_for(result, old export) }
 
-  lacking = conversations.missing_from(export.messages, saved)
-  var wholes = Wholes.of(lacking)
-  run = wholes.take_named_runs(export).first() else return export
-  fail SavedAsPasted { line: export.messages[run.start + 1].line }
+  if saved.is_empty() { return export }
+  known = as_saved(export, saved, is_by_line: true) else as_saved(export, saved, is_by_line: false)
+  if known is none and not export.named_lines.is_empty() {
+    var wholes = Wholes.of(conversations.missing_from(export.messages, saved))
+    if wholes.take_named_runs(export).first() is some(run) {
+      fail SavedAsPasted { line: export.messages[run.start + 1].line }
+    }
+  }
+
+  ready = Export { ..export, messages: known else in_pieces(export.messages, saved) }
+  check_stands_for(ready, export)
+  ready
 }
 
 // If all of an export is saved, but with more lines split off, this returns its messages with those

@@ -126,9 +126,10 @@ test "adding an export again with other lines named is refused, or changes nothi
   }
 }
 
-test "an export with anything new is added as it's read" {
+test "an export with something new gets the saved pieces in place of their message" {
   export = export_of((sent + late + reply, []))
-  expect ready_to_add(export, merged([(sent + late, [2])])) == export
+  saved = merged([(sent + late, [2])])
+  expect ready_to_add(export, saved).messages == saved + export.messages[1..]
 }
 
 test "an export that's all saved isn't refused for a piece that's like one of its messages" {

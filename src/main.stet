@@ -10,6 +10,7 @@ import ./archive
 import ./conversations { Conversation }
 import ./corrections
 import ./exports { Export }
+import ./pieces
 import ./readings { Undecided }
 import ./reports
 import ./saved_dates { Contradiction, SavedDates, WrongOrder }
@@ -116,10 +117,10 @@ spec fn is_all_saved() -> Bool {
 
 spec fn was_saved(export: Export) -> Bool {
   (any archive.save(_, _, conversation, _) returned _ {
-    conversations.includes(conversation.messages, export.messages)
+    pieces.has_all(conversation.messages, export)
   })
     or any archive.add(_, _, conversation) returned _ {
-      conversations.includes(conversation.messages, export.messages)
+      pieces.has_all(conversation.messages, export)
     }
 }
 
@@ -283,8 +284,9 @@ fn save(out: cli.File, chat: titles.Chat, take plan: Plan, take group: List<Expo
 
   // Merging uses the exports up, and they're only worth a copy if they may correct saved records.
   is_split = group.any(export => not export.named_lines.is_empty())
-  split_group: List<Export> = if is_split { copy group } else { [] }
-  conversation = conversations.merge(chat.title.text, group)
+  split = pieces.split_alike(group)
+  split_group: List<Export> = if is_split { copy split } else { [] }
+  conversation = conversations.merge(chat.title.text, pieces.worded_alike(split))
   carry_out(plan, out, chat.stem, conversation, split_group) catch e {
     fail match e {
       io.Error(error) => failure(error)
@@ -310,9 +312,7 @@ fn carry_out(
   conversation: Conversation,
   split_group: [Export],
 ) {
-  proved require every export in split_group {
-    conversations.includes(conversation.messages, export.messages)
-  }
+  proved require every export in split_group { pieces.has_all(conversation.messages, export) }
 
   match take plan {
     :replace(locked) => {

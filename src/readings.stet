@@ -112,7 +112,7 @@ pub fn Reading.with_headers(self, lines: [Candidate], order: Order) -> Reading? 
   Reading { order, headers, cost: @cost }
 }
 
-fn header_at(line: Candidate, date: Date) -> Header {
+pub fn header_at(line: Candidate, date: Date) -> Header {
   Header {
     line: line.line,
     offset: line.offset,

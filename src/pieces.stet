@@ -1,0 +1,228 @@
+// Finds a message among records that have it in pieces, in whichever language. A late message's
+// header is in the phone's language even while it's in another's text, so they're compared by
+// parts.
+import time { Date, MinuteOrSecond }
+import ./arrivals
+import ./conversations { Identity, likeness }
+import ./exports { Export, Message }
+import ./parts { Part }
+
+// Records in which to look for pieces. Each can only stand for one message.
+type Stock {
+  records: [Message],
+  is_split_off: List<Bool>,
+  parts: List<List<Part>>,  // They're left out for a record that's no piece, and has just one.
+  starts: Map<Identity, List<Size>>,  // The other records by their first part, last first.
+  is_taken: List<Bool>,
+}
+
+// A record that has the parts from `start` up to `end`, among those that are looked for.
+data Match { record: Size, start: Size, end: Size, second: MinuteOrSecond? }
+
+// The records that have all of the message at `at`, whose first part is at `start`. They only fit
+// it if neither of its ends is inside one, unless that's where its export stops.
+data Found { at: Size, start: Size, matches: List<Match>, fits: Bool, is_piece: Bool }
+
+// Returns the exports of one run, each split wherever another splits the same message.
+pub fn split_alike(take group: List<Export>) -> List<Export> {
+  claim all_stand_for(result, old group)
+  claim if every export in old group { export.named_lines.size == 0 } { result == old group }
+
+  redone(group, (export, source) => with_splits_of(export, source))
+}
+
+// Returns those exports, with the same records for pieces that only differ by their language.
+pub fn worded_alike(take group: List<Export>) -> List<Export> {
+  claim all_stand_for(result, old group)
+  claim if every export in old group { export.named_lines.size == 0 } { result == old group }
+
+  redone(group, (export, source) => Export {
+    ..export,
+    messages: in_pieces(export.messages, source),
+  })
+}
+
+// Changes each export in turn, by each other one that has named lines.
+fn redone(take group: List<Export>, change: fn(Export, [Message]) -> Export) -> List<Export> {
+  sources = List.filled_by(group.size, at => at).filter(at => not group[at].named_lines.is_empty())
+  for at in 0..group.size {
+    if sources.all(other => other == at) { continue }
+    var export = copy group[at]
+    for other in sources {
+      if other != at { export = change(export, group[other].messages) }
+    }
+
+    check_stands_for(export, group[at])
+    group[at] = export
+  }
+
+  group
+}
+
+// True if the conversation has the export's messages, or pieces with all of their parts.
+pub spec fn has_all(conversation: [Message], export: Export) -> Bool {
+  any split: Export {
+    stands_for(split, export) and any worded: Export {
+      stands_for(worded, split) and conversations.includes(conversation, worded.messages)
+    }
+  }
+}
+
+spec fn all_stand_for(group: [Export], originals: [Export]) -> Bool {
+  group.size == originals.size and every at, export in group { stands_for(export, originals[at]) }
+}
+
+pub spec fn stands_for(export: Export, original: Export) -> Bool {
+  export.messages == original.messages or parts.are_all_in(original.messages, export.messages)
+}
+
+// The search isn't proved, so this stops the run before a slip in it could lose any text.
+pub fn check_stands_for(export: Export, original: Export) {
+  claim stands_for(export, original)
+
+  if export.messages == original.messages { return }
+  if not parts.are_all_in(original.messages, export.messages) {
+    panic("pieces have every part of the message that they stand for")
+  }
+}
+
+fn with_splits_of(export: Export, records: [Message]) -> Export {
+  var messages = List<Message>(), named_lines = copy export.named_lines, next: Size = 0
+  var stock = Stock.of(records)
+  for found in stock.take_for(export.messages) {
+    dates = Map.of(found.matches[1..], one => (one.start - found.start, records[one.record].date))
+    split = parts.split_off(export.messages[found.at], dates, export.reading.order)
+    named_lines.extend(split[1..].map(piece => piece.line))
+    messages.extend(export.messages[next..found.at])
+    messages.append(split)
+    next = found.at + 1
+  }
+
+  Export {
+    name: export.name,
+    reading: export.reading,
+    messages: messages + export.messages[next..],
+    named_lines,
+  }
+}
+
+// Returns the messages, with pieces from `records` in place of any that's all there. It isn't just
+// left out, so that merging still counts how many times each piece was said.
+pub fn in_pieces(messages: [Message], records: [Message]) -> List<Message> {
+  var stock = Stock.of(records), result = List<Message>(), next: Size = 0
+  for found in stock.take_for(messages) {
+    first = found.matches[0].record
+    is_ever_split = found.is_piece or stock.is_piece(first)
+    is_alike = likeness(records[first]) == likeness(messages[found.at])
+    if not found.fits or not is_ever_split or is_alike { continue }
+
+    result.extend(messages[next..found.at])
+    result.extend(found.matches.map(one => with_second(records[one.record], one.second)))
+    next = found.at + 1
+  }
+
+  result + messages[next..]
+}
+
+fn with_second(record: Message, second: MinuteOrSecond?) -> Message {
+  if second is none or record.second() is not none { return record }
+  Message { ..record, matched_second: some(second) }
+}
+
+fn Stock.of(records: [Message]) -> Stock {
+  var stock = Stock {
+    records,
+    is_split_off: arrivals.were_split_off(records),
+    parts: List.filled(records.size, []),
+    starts: Map(),
+    is_taken: List.filled(records.size, false),
+  }
+
+  for at, record in reverse records {
+    if record.pasted_lines.is_empty() and not stock.is_piece(at) { continue }
+    stock.parts[at] = parts.of(record)
+    first = stock.parts[at].first() else continue
+    stock.starts.get_or_insert(first.key, []).push(at)
+  }
+
+  stock
+}
+
+fn Stock.is_piece(self, at: Size) -> Bool { @is_split_off[at] or @is_split_off.get(at + 1) == true }
+
+// Returns the messages that are all there, in order. Each is looked for along with those that were
+// split off it, since the records may be split in other places.
+fn Stock.take_for(edit self, messages: [Message]) -> List<Found> {
+  var found = List<Found>(), first: Size = 0
+  is_split_off = arrivals.were_split_off(messages)
+  for end in 1..=messages.size {
+    if is_split_off.get(end) == true { continue }
+    if end > first + 1 or not messages[first].pasted_lines.is_empty() {
+      found.append(@take_for_chain(messages[first..end], first))
+    }
+
+    first = end
+  }
+
+  found
+}
+
+// Takes a message and those that were split off it, and the position of the first.
+fn Stock.take_for_chain(edit self, chain: [Message], position: Size) -> List<Found> {
+  own_parts = chain.map(message => parts.of(message))
+  wanted = own_parts.flat_map(own => own)
+  var found = List<Found>(), run = List<Match>(), end: Size = 0
+  for at, own in own_parts {
+    start = end
+    end += own.size
+    if own.is_empty() { continue }
+    if start >= reach_of(run) { run = @longest_run(wanted, start) }
+    if end > reach_of(run) { continue }
+
+    matches =
+      run[run.partition_point(one => one.end <= start)..run.partition_point(one => one.start < end)]
+    for one in matches { @is_taken[one.record] = true }
+    fits = matches[0].start == start and min(reach_of(matches), wanted.size) == end
+    found.push(Found { at: position + at, start, matches, fits, is_piece: chain.size > 1 })
+  }
+
+  found
+}
+
+// Returns the first records that have all the parts from `start` on, or else those with the most.
+fn Stock.longest_run(edit self, wanted: [Part], start: Size) -> List<Match> {
+  if edit @starts.get(wanted[start].key) is some(firsts) {
+    while firsts.last() is some(first) and @is_taken[first] { _ = firsts.pop() }
+  }
+
+  var longest = List<Match>()
+  firsts = @starts.get(wanted[start].key) else return longest
+  for _, first in reverse firsts {
+    run = @run_from(first, wanted, start)
+    if reach_of(run) > reach_of(longest) { longest = run }
+    if reach_of(longest) >= wanted.size { break }
+  }
+
+  longest
+}
+
+// Matches a record and those that were split off it. It passes over any of those that differs,
+// since a message that was edited or deleted later is saved in both forms.
+fn Stock.run_from(self, first: Size, wanted: [Part], start: Size) -> List<Match> {
+  var run = List<Match>(), next = start
+  for record in first..@records.size {
+    if next >= wanted.size or record > first and not @is_split_off[record] { break }
+    size = @parts[record].size
+    count = parts.common_length(@parts[record], wanted[next..])
+    if not @is_taken[record] and count > 0 and (count == size or next + count == wanted.size) {
+      run.push(Match { record, start: next, end: next + size, second: wanted[next].second })
+      next += size
+    } else if record == first {
+      break
+    }
+  }
+
+  run
+}
+
+fn reach_of(run: [Match]) -> Size { run.last()?.end else 0 }
