@@ -1193,6 +1193,24 @@ test "naming a line in one of two overlapping exports is enough" with scenarios 
   })
 }
 
+test "a line that's inside a saved record is refused, whatever was split and in any language"
+    with scenarios {
+  with_tool(() => {
+    (options, text) = each(
+      ("--split '{in_french}:3'", late_in_french),
+      ("", late_in_french),
+      ("", late_in_french.cut_text("13/03/2024 11:02").0),
+    )
+    expect run_with("--add {options}", in_french, text).exit_code == 0
+    before = files_of_awa()
+
+    again = each(late_in_french, late_in_english)
+    result = run_with("--add --split '{in_french}:{each("2", "2-3")}'", in_french, again)
+    expect result.exit_code == 1 and result.stdout == "" and files_of_awa() == before
+    expect result.stderr.contains("not added, since line 2 is saved as pasted text")
+  })
+}
+
 // A chat with three outages, a day apart. Each ends in a message of ours, and then three of Awa's
 // that arrived late. Every message has its own tag, such as "#1.2".
 const outages = 3
