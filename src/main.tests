@@ -1318,14 +1318,32 @@ test "a late message that any export of the run names is saved once, whatever wa
   })
 }
 
-test "a late message that was split off stays so, whichever exports are added later" (
+// True if the export names a line that earlier ones saved inside another message.
+fn Overlap.names_saved_text(self, added: [Overlap]) -> Bool {
+  List.filled_by(outages, outage => outage).any(outage => {
+    @has(outage)
+      and added.any(other => other.has(outage))
+      and List
+        .filled_by(late_in_outage, at => at)
+        .any(at => { @named[outage][at] and not is_named_in(added, outage, at) })
+  })
+}
+
+test "adding never saves a late message twice, and only refuses a line that's saved as text" (
   overlaps: Overlaps,
 ) with scenarios {
   with_tool(() => {
     var added = List<Overlap>()
     for drawn in overlaps {
-      // Where the outage is already saved, it only names lines that were split off then.
       var one = drawn
+      if one.names_saved_text(added) {
+        before = files_of_awa()
+        refusal = run_on_overlaps("--add", [one])
+        expect refusal.exit_code == 1 and refusal.stderr.contains("not added")
+        expect files_of_awa() == before
+      }
+
+      // Where the outage is already saved, it now only names lines that were split off then.
       for outage in 0..outages {
         if not added.any(other => other.has(outage)) { continue }
         for at in 0..late_in_outage {
