@@ -119,6 +119,8 @@
 - A message is all there in pieces if its start, and each line in it that looks like a header, is
   alike to one in a record and those split off it, in order and with all its text. The pieces may
   have more. They stand for one message, so if it was sent twice the second is saved whole.
+- A named line is inside a saved record if that has it after the same words as the export does, and
+  isn't another of the export's messages. An export with nothing new to add isn't refused for that.
 - If two exports of a run name different lines of one message, it's split at all of them.
 - Records from before `split_off` count as split off if they're more than five minutes older than
   the message that they came straight after, and that isn't a notice.

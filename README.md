@@ -85,7 +85,8 @@ looks like a header, that export is left unsaved, with `nothing to split`. So is
 line that has no date in the export's order.
 
 - **A correction needs all of the chat's exports, and no `--add` or `--add-to`.** Those can split an
-  export that's new, but they never change a saved record, so they refuse a line that's inside one.
+  export that's new, but they never change a saved record, so they refuse a line that's inside one,
+  in whichever language.
   To see the lines before you add an export, first save it with another `--out` folder.
 - **A rerun has to repeat every earlier `--split`,** or it's refused for records "that these exports
   lack". To take one back, see "Redoing a conversation".
@@ -299,8 +300,8 @@ export with `--split`. The rules in the parts below are about the messages that 
 
 **Adding**
 
-- That an export is refused if a named line is inside a saved record is only tested. It misses some
-  ([REVIEWS.md](REVIEWS.md), bug 1).
+- An export with no `--split` is never refused for a line that's inside a saved record. That one with
+  such a line named is refused, and no other, is only tested.
 - Every saved record stays, in the same order and with every field. One without a second may gain
   one. Each other record is one of the exports' messages. Where those go is only tested.
 - The two rules above on alike messages hold here too, with the saved records as one more export.

@@ -1,7 +1,8 @@
 // Compares an export with saved records that have the same text, but are split in other places.
 import time { Date }
-import ./conversations
+import ./conversations { Identity }
 import ./exports { Export, Message, as_written }
+import ./parts { Part }
 import ./pieces { check_stands_for, in_pieces, stands_for }
 
 part proofs/corrections
@@ -117,16 +118,46 @@ pub fn ready_to_add(take export: Export, saved: [Message]) -> Export fails Saved
 
   if saved.is_empty() { return export }
   known = as_saved(export, saved, is_by_line: true) else as_saved(export, saved, is_by_line: false)
-  if known is none and not export.named_lines.is_empty() {
-    var wholes = Wholes.of(conversations.missing_from(export.messages, saved))
-    if wholes.take_named_runs(export).first() is some(run) {
-      fail SavedAsPasted { line: export.messages[run.start + 1].line }
+  ready = Export { ..export, messages: known else in_pieces(export.messages, saved) }
+  check_stands_for(ready, export)
+  if export.named_lines.is_empty() { return ready }
+
+  // A record that's one of the export's own messages only has a line like the named one.
+  others = conversations.missing_from(ready.messages, saved)
+  line = named_line_inside(others, export) else return ready
+  if conversations.missing_from(saved, ready.messages).is_empty() { return ready }
+  fail SavedAsPasted { line }
+}
+
+// Returns the first named line that one of these records has as text, after the same words as in
+// the export. The record may be in another language, or stop sooner or later than that message.
+fn named_line_inside(records: [Message], export: Export) -> Int? {
+  var holders = Map<Identity, List<List<Part>>>()
+  for record in records {
+    if record.pasted_lines.is_empty() { continue }
+    held = parts.of(record)
+    if held.first() is some(first) { holders.get_or_insert(first.key, []).push(held) }
+  }
+
+  if holders.is_empty() { return none }
+  named = Set.of(export.named_lines)
+  var own = List<Part>(), lines = List<Int?>()
+  for message in export.messages {
+    lines.push(if named.has(message.line) { message.line } else { none })
+    own.append(parts.of(message))
+    lines.grow_to(own.size, none)
+  }
+
+  for at, first in own {
+    for held in holders.get(first.key) else continue {
+      count = parts.shared_headers(held, own[at..])
+      if count > 1 and lines[at + 1..at + count].filter_map(line => line).first() is some(line) {
+        return line
+      }
     }
   }
 
-  ready = Export { ..export, messages: known else in_pieces(export.messages, saved) }
-  check_stands_for(ready, export)
-  ready
+  none
 }
 
 // If all of an export is saved, but with more lines split off, this returns its messages with those

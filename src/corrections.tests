@@ -148,3 +148,21 @@ test "an export adds nothing if its pieces were saved from one with other line n
   saved = merged([("13/03/2024 18:00 - Maison: Salut\n{sent}{late}", [3])])
   expect ready_to_add(export_of((sent + late, [])), saved).messages == saved[1..]
 }
+
+test "a named line is refused if the saved record stops or goes on anywhere after it" {
+  texts = [sent + late, "{sent}{late}demain\n", "{sent}{late}demain\n{late}"]
+  saved = merged([(each(texts), [])])
+  expect ready_to_add(export_of((each(texts) + reply, [2])), saved) fails SavedAsPasted { line: 2 }
+}
+
+test "a named line isn't refused for a saved quotation of it, or for another line in its place" {
+  saved = merged([(each(reply + late, sent + late.replace("pars", "reste")), [])])
+  export = export_of((sent + late, [2]))
+  expect ready_to_add(export, saved) == export
+}
+
+test "an export is added again though a longer copy of its message has since been saved whole" {
+  export = export_of((sent + late, [2]))
+  saved = conversations.adding(export.messages, export_of((sent + late + late, [])).messages)
+  expect saved.size == 3 and ready_to_add(export, saved) == export
+}

@@ -51,9 +51,24 @@ pub fn common_length(own: [Part], others: [Part]) -> Size {
   count
 }
 
-fn Part.is_like(self, other: Part) -> Bool {
-  @key == other.key
-    and @dates.any(date => other.dates.has(date))
+// The same, with one more if the next two only differ in that one of them stops sooner.
+pub fn shared_headers(own: [Part], others: [Part]) -> Size {
+  count = common_length(own, others)
+  next = own.get(count) else return count
+  other = others.get(count) else return count
+  count + Int(next.is_start_of(other) or other.is_start_of(next))
+}
+
+fn Part.is_like(self, other: Part) -> Bool { @key == other.key and @may_be_sent_with(other) }
+
+fn Part.is_start_of(self, other: Part) -> Bool {
+  @key == Identity { ..other.key, text: @key.text, is_edited: @key.is_edited }
+    and (@key.text.is_empty() or other.key.text.starts_with("{@key.text}\n"))
+    and @may_be_sent_with(other)
+}
+
+fn Part.may_be_sent_with(self, other: Part) -> Bool {
+  @dates.any(date => other.dates.has(date))
     and (@second is none or other.second is none or @second == other.second)
 }
 
