@@ -176,7 +176,9 @@ fn Stock.take_for_chain(edit self, chain: [Message], position: Size) -> List<Fou
     start = end
     end += own.size
     if own.is_empty() { continue }
-    if start >= reach_of(run) { run = @longest_run(wanted, start) }
+
+    // One part alone is too little to go by, as any photo of that minute would do.
+    if start >= reach_of(run) and (at == 0 or own.size > 1) { run = @longest_run(wanted, start) }
     if end > reach_of(run) { continue }
 
     matches =

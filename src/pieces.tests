@@ -54,6 +54,18 @@ test "a quotation isn't left out for a piece that was split off another message"
   expect added(export_of(look + sent + late, [3]).messages, look + late) == look + late
 }
 
+test "a piece isn't left out for a like one that's split off another message" {
+  other = "13/03/2024 19:00 - Maison: Réponds\n"
+  messages = export_of(other + late, [2]).messages
+  expect in_pieces(messages, export_of(sent + late + later, [2]).messages) == messages
+}
+
+test "a piece that's in smaller pieces adds nothing, though the message before it was edited" {
+  edited = sent.replace("?", "? <Ce message a été modifié>")
+  saved = export_of(sent + late + later, [2, 3]).messages
+  expect after_adding(saved, edited + late + later, [2]).map(record => record.line) == [1, 1, 2, 3]
+}
+
 test "records that nobody split off aren't pieces" {
   typed = "20/03/2024 16:00 - Baptême chez Maam\n"
   text = "{sent}{typed}13/03/2024 18:45 - Awa: Noté\n"
