@@ -21,7 +21,7 @@ data Match { record: Size, start: Size, end: Size, second: MinuteOrSecond? }
 
 // The records that have all of the message at `at`, whose first part is at `start`. They only fit
 // it if neither of its ends is inside one, unless that's where its export stops.
-data Found { at: Size, start: Size, matches: List<Match>, fits: Bool, is_piece: Bool }
+data Found { at: Size, start: Size, matches: List<Match>, fits: Bool }
 
 // Returns the exports of one run, each split wherever another splits the same message.
 pub fn split_alike(take group: List<Export>) -> List<Export> {
@@ -111,10 +111,8 @@ fn with_splits_of(export: Export, records: [Message]) -> Export {
 pub fn in_pieces(messages: [Message], records: [Message]) -> List<Message> {
   var stock = Stock.of(records), result = List<Message>(), next: Size = 0
   for found in stock.take_for(messages) {
-    first = found.matches[0].record
-    is_ever_split = found.is_piece or stock.is_piece(first)
-    is_alike = likeness(records[first]) == likeness(messages[found.at])
-    if not found.fits or not is_ever_split or is_alike { continue }
+    is_alike = likeness(records[found.matches[0].record]) == likeness(messages[found.at])
+    if is_alike or not found.fits { continue }
 
     result.extend(messages[next..found.at])
     result.extend(found.matches.map(one => with_second(records[one.record], one.second)))
@@ -171,6 +169,7 @@ fn Stock.take_for(edit self, messages: [Message]) -> List<Found> {
 fn Stock.take_for_chain(edit self, chain: [Message], position: Size) -> List<Found> {
   own_parts = chain.map(message => parts.of(message))
   wanted = own_parts.flat_map(own => own)
+  whole = if chain.size == 1 { some(likeness(chain[0])) } else { none }
   var found = List<Found>(), run = List<Match>(), end: Size = 0
   for at, own in own_parts {
     start = end
@@ -178,21 +177,26 @@ fn Stock.take_for_chain(edit self, chain: [Message], position: Size) -> List<Fou
     if own.is_empty() { continue }
 
     // One part alone is too little to go by, as any photo of that minute would do.
-    if start >= reach_of(run) and (at == 0 or own.size > 1) { run = @longest_run(wanted, start) }
+    if start >= reach_of(run) and (at == 0 or own.size > 1) {
+      run = @longest_run(wanted, start, whole)
+    }
+
     if end > reach_of(run) { continue }
 
     matches =
       run[run.partition_point(one => one.end <= start)..run.partition_point(one => one.start < end)]
     for one in matches { @is_taken[one.record] = true }
     fits = matches[0].start == start and min(reach_of(matches), wanted.size) == end
-    found.push(Found { at: position + at, start, matches, fits, is_piece: chain.size > 1 })
+    found.push(Found { at: position + at, start, matches, fits })
   }
 
   found
 }
 
 // Returns the first records that have all the parts from `start` on, or else those with the most.
-fn Stock.longest_run(edit self, wanted: [Part], start: Size) -> List<Match> {
+// If the message was never split, `whole` is its likeness. Then a record that never was either has
+// to be alike, as it would without `--split`.
+fn Stock.longest_run(edit self, wanted: [Part], start: Size, whole: Identity?) -> List<Match> {
   if edit @starts.get(wanted[start].key) is some(firsts) {
     while firsts.last() is some(first) and @is_taken[first] { _ = firsts.pop() }
   }
@@ -200,6 +204,7 @@ fn Stock.longest_run(edit self, wanted: [Part], start: Size) -> List<Match> {
   var longest = List<Match>()
   firsts = @starts.get(wanted[start].key) else return longest
   for _, first in reverse firsts {
+    if whole is some(own) and not @is_piece(first) and likeness(@records[first]) != own { continue }
     run = @run_from(first, wanted, start)
     if reach_of(run) > reach_of(longest) { longest = run }
     if reach_of(longest) >= wanted.size { break }

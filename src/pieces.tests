@@ -66,6 +66,12 @@ test "a piece that's in smaller pieces adds nothing, though the message before i
   expect after_adding(saved, edited + late + later, [2]).map(record => record.line) == [1, 1, 2, 3]
 }
 
+test "pieces are found behind a whole copy in another language, which alone stands for nothing" {
+  english = "3/13/24, 6:40 PM - Maison: Tu es là ?\n3/12/24, 9:15 PM - Awa: Je pars\n"
+  expect added(export_of(sent + late + sent + late, [4]).messages, english) == ""
+  expect added(export_of(sent + late).messages, english) == english
+}
+
 test "records that nobody split off aren't pieces" {
   typed = "20/03/2024 16:00 - Baptême chez Maam\n"
   text = "{sent}{typed}13/03/2024 18:45 - Awa: Noté\n"
