@@ -119,14 +119,24 @@ pub fn ready_to_add(take export: Export, saved: [Message]) -> Export fails Saved
   if saved.is_empty() { return export }
   known = as_saved(export, saved, is_by_line: true) else as_saved(export, saved, is_by_line: false)
   ready = Export { ..export, messages: known else in_pieces(export.messages, saved) }
+
+  // If its own messages are all saved, leaving them as they are is sure to change nothing.
+  if known is none and ready.messages != export.messages and is_all_in(saved, export) {
+    return export
+  }
+
   check_stands_for(ready, export)
   if export.named_lines.is_empty() { return ready }
 
   // A record that's one of the export's own messages only has a line like the named one.
   others = conversations.missing_from(ready.messages, saved)
   line = named_line_inside(others, export) else return ready
-  if conversations.missing_from(saved, ready.messages).is_empty() { return ready }
+  if is_all_in(saved, ready) { return ready }
   fail SavedAsPasted { line }
+}
+
+fn is_all_in(saved: [Message], export: Export) -> Bool {
+  conversations.missing_from(saved, export.messages).is_empty()
 }
 
 // Returns the first named line that one of these records has as text, after the same words as in

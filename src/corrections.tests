@@ -166,3 +166,9 @@ test "an export is added again though a longer copy of its message has since bee
   saved = conversations.adding(export.messages, export_of((sent + late + late, [])).messages)
   expect saved.size == 3 and ready_to_add(export, saved) == export
 }
+
+test "an export whose own messages are all saved isn't given other pieces" {
+  export = export_of((sent + late, [2]))
+  saved = conversations.adding(export.messages, export_of((sent + late + late, [2])).messages)
+  expect saved.size == 3 and ready_to_add(export, saved) == export
+}

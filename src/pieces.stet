@@ -111,8 +111,8 @@ fn with_splits_of(export: Export, records: [Message]) -> Export {
 pub fn in_pieces(messages: [Message], records: [Message]) -> List<Message> {
   var stock = Stock.of(records), result = List<Message>(), next: Size = 0
   for found in stock.take_for(messages) {
-    is_alike = likeness(records[found.matches[0].record]) == likeness(messages[found.at])
-    if is_alike or not found.fits { continue }
+    if not found.fits { continue }
+    if likeness(records[found.matches[0].record]) == likeness(messages[found.at]) { continue }
 
     result.extend(messages[next..found.at])
     result.extend(found.matches.map(one => with_second(records[one.record], one.second)))

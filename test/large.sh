@@ -92,3 +92,26 @@ grep -q '^saved 102,001 records in' report
 "$PROGRAM" --out split --add "$late" > report
 grep -q '^added 0 records, making 102,001 in' report
 test "$(grep -c 'Jërëjëf 🙏🏿' split/Ndèye.html)" -eq 100000
+
+# Next month's export has them all again, in English and with no --split.
+write_late() {
+  echo "3/13/24, 6:40 PM - Maison: Enfin"
+  write_export english 1 100000
+  echo "4/20/24, 10:00 AM - Ndèye: Je rentre"
+}
+
+next="WhatsApp Chat with Ndèye (1).txt"
+write_late > "$next"
+"$PROGRAM" --out split --add "$next" > report
+grep -q '^added 1 record, making 102,002 in' report
+"$PROGRAM" --out both "$next" "$late" --split "$late:2-200000" > report
+grep -q '^saved 102,002 records in' report
+
+# Someone types a list of 100,000 dates.
+{
+  echo "13/03/2007 10:00 - Awa: Tours"
+  write_export french 1 100000 | sed -n 's/:30 - /h30 - /p'
+  echo "13/03/2007 12:30 - Maison: Waaw"
+} > list.txt
+"$PROGRAM" --out list list.txt > report
+grep -q '^saved 2 records in' report
