@@ -12,9 +12,12 @@ type Stock {
   records: [Message],
   is_split_off: List<Bool>,
   parts: List<List<Part>>,  // They're left out for a record that's no piece, and has just one.
-  starts: Map<Identity, List<Size>>,  // The other records by their first part, last first.
+  starts: Map<Start, List<Size>>,  // Where the other records are, last first.
+  wholes: Map<Identity, Int>,  // How many of those that aren't pieces are left.
   is_taken: List<Bool>,
 }
+
+data Start { first_part: Identity, is_piece: Bool }
 
 // A record that has the parts from `start` up to `end`, among those that are looked for.
 data Match { record: Size, start: Size, end: Size, second: MinuteOrSecond? }
@@ -42,16 +45,17 @@ pub fn worded_alike(take group: List<Export>) -> List<Export> {
   })
 }
 
-// Changes each export in turn, by each other one that has named lines.
+// Changes each export in turn, by each other one that has named lines and overlaps it.
 fn redone(take group: List<Export>, change: fn(Export, [Message]) -> Export) -> List<Export> {
-  sources = List.filled_by(group.size, at => at).filter(at => not group[at].named_lines.is_empty())
-  for at in 0..group.size {
-    if sources.all(other => other == at) { continue }
-    var export = copy group[at]
-    for other in sources {
-      if other != at { export = change(export, group[other].messages) }
-    }
+  named = List.filled_by(group.size, at => at).filter(at => not group[at].named_lines.is_empty())
+  if named.is_empty() { return group }
 
+  days = group.map(export => Set.of(export.messages.map(message => message.date)))
+  for at in 0..group.size {
+    sources = named.filter(other => other != at and days[other].has_any(days[at]))
+    if sources.is_empty() { continue }
+    var export = copy group[at]
+    for other in sources { export = change(export, group[other].messages) }
     check_stands_for(export, group[at])
     group[at] = export
   }
@@ -133,20 +137,21 @@ fn Stock.of(records: [Message]) -> Stock {
     is_split_off: arrivals.were_split_off(records),
     parts: List.filled(records.size, []),
     starts: Map(),
+    wholes: Map(),
     is_taken: List.filled(records.size, false),
   }
 
   for at, record in reverse records {
-    if record.pasted_lines.is_empty() and not stock.is_piece(at) { continue }
+    is_piece = stock.is_split_off[at] or stock.is_split_off.get(at + 1) == true
+    if record.pasted_lines.is_empty() and not is_piece { continue }
+    if not is_piece { stock.wholes.increment(likeness(record)) }
     stock.parts[at] = parts.of(record)
     first = stock.parts[at].first() else continue
-    stock.starts.get_or_insert(first.key, []).push(at)
+    stock.starts.get_or_insert(Start { first_part: first.key, is_piece }, []).push(at)
   }
 
   stock
 }
-
-fn Stock.is_piece(self, at: Size) -> Bool { @is_split_off[at] or @is_split_off.get(at + 1) == true }
 
 // Returns the messages that are all there, in order. Each is looked for along with those that were
 // split off it, since the records may be split in other places.
@@ -155,7 +160,8 @@ fn Stock.take_for(edit self, messages: [Message]) -> List<Found> {
   is_split_off = arrivals.were_split_off(messages)
   for end in 1..=messages.size {
     if is_split_off.get(end) == true { continue }
-    if end > first + 1 or not messages[first].pasted_lines.is_empty() {
+    if end > first + 1
+        or not messages[first].pasted_lines.is_empty() and not @take_whole(messages[first]) {
       found.append(@take_for_chain(messages[first..end], first))
     }
 
@@ -165,11 +171,17 @@ fn Stock.take_for(edit self, messages: [Message]) -> List<Found> {
   found
 }
 
+// True if a record is left that's just like this message, which then needs no pieces.
+fn Stock.take_whole(edit self, message: Message) -> Bool {
+  edit left = @wholes.get(likeness(message)) else return false
+  left -= 1
+  left >= 0
+}
+
 // Takes a message and those that were split off it, and the position of the first.
 fn Stock.take_for_chain(edit self, chain: [Message], position: Size) -> List<Found> {
   own_parts = chain.map(message => parts.of(message))
   wanted = own_parts.flat_map(own => own)
-  whole = if chain.size == 1 { some(likeness(chain[0])) } else { none }
   var found = List<Found>(), run = List<Match>(), end: Size = 0
   for at, own in own_parts {
     start = end
@@ -178,7 +190,10 @@ fn Stock.take_for_chain(edit self, chain: [Message], position: Size) -> List<Fou
 
     // One part alone is too little to go by, as any photo of that minute would do.
     if start >= reach_of(run) and (at == 0 or own.size > 1) {
-      run = @longest_run(wanted, start, whole)
+      run = @longest_run(wanted, start, is_piece: true)
+
+      // Where neither side was split, they're left to be merged as they would be without `--split`.
+      if run.is_empty() and chain.size > 1 { run = @longest_run(wanted, start, is_piece: false) }
     }
 
     if end > reach_of(run) { continue }
@@ -194,17 +209,15 @@ fn Stock.take_for_chain(edit self, chain: [Message], position: Size) -> List<Fou
 }
 
 // Returns the first records that have all the parts from `start` on, or else those with the most.
-// If the message was never split, `whole` is its likeness. Then a record that never was either has
-// to be alike, as it would without `--split`.
-fn Stock.longest_run(edit self, wanted: [Part], start: Size, whole: Identity?) -> List<Match> {
-  if edit @starts.get(wanted[start].key) is some(firsts) {
+fn Stock.longest_run(edit self, wanted: [Part], start: Size, is_piece: Bool) -> List<Match> {
+  key = Start { first_part: wanted[start].key, is_piece }
+  if edit @starts.get(key) is some(firsts) {
     while firsts.last() is some(first) and @is_taken[first] { _ = firsts.pop() }
   }
 
   var longest = List<Match>()
-  firsts = @starts.get(wanted[start].key) else return longest
+  firsts = @starts.get(key) else return longest
   for _, first in reverse firsts {
-    if whole is some(own) and not @is_piece(first) and likeness(@records[first]) != own { continue }
     run = @run_from(first, wanted, start)
     if reach_of(run) > reach_of(longest) { longest = run }
     if reach_of(longest) >= wanted.size { break }
