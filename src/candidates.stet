@@ -31,6 +31,11 @@ pub fn find(lines: [Str]) -> List<Candidate> {
   // A line is a repeat just if an earlier one is the same.
   claim are_repeats_marked(lines, result)
 
+  // A line that's written just like the first is never taken for part of a typed list.
+  claim every one in result {
+    if one.may_be_typed { one.stamp.writing() != result[0].stamp.writing() }
+  }
+
   var found = List<Candidate>(), seen = Set<Text>(), end: Size = 0
   var senders = List<Str?>()
   for at, whole_line in lines {

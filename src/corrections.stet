@@ -118,13 +118,13 @@ pub fn ready_to_add(take export: Export, saved: [Message]) -> Export fails Saved
 
   if saved.is_empty() { return export }
   known = as_saved(export, saved, is_by_line: true) else as_saved(export, saved, is_by_line: false)
-  ready = Export { ..export, messages: known else in_pieces(export.messages, saved) }
-
-  // If its own messages are all saved, leaving them as they are is sure to change nothing.
-  if known is none and ready.messages != export.messages and is_all_in(saved, export) {
-    return export
+  if known is some(messages) and parts.are_all_in(export.messages, messages) {
+    return Export { ..export, messages }
   }
 
+  // If its own messages are all saved, leaving them as they are is sure to change nothing.
+  ready = Export { ..export, messages: in_pieces(export.messages, saved) }
+  if ready.messages != export.messages and is_all_in(saved, export) { return export }
   check_stands_for(ready, export)
   if export.named_lines.is_empty() { return ready }
 
@@ -171,7 +171,9 @@ fn named_line_inside(records: [Message], export: Export) -> Int? {
 }
 
 // If all of an export is saved, but with more lines split off, this returns its messages with those
-// saved records in place of the ones that they came from. Adding them changes nothing.
+// saved records in place of the ones that they came from. Adding them changes nothing. Unlike
+// `in_pieces`, this finds pieces that nothing marks, such as one that another export had as a
+// header.
 fn as_saved(export: Export, saved: [Message], is_by_line: Bool) -> List<Message>? {
   var wholes = Wholes.of(export.messages, is_by_line)
   runs = wholes.take_runs(saved, _ => true)

@@ -172,3 +172,15 @@ test "an export whose own messages are all saved isn't given other pieces" {
   saved = conversations.adding(export.messages, export_of((sent + late + late, [2])).messages)
   expect saved.size == 3 and ready_to_add(export, saved) == export
 }
+
+test "an export that's cut off inside its last line ending is added as it's read" {
+  export = export_of(("{sent}{late.trim_end()}\r", []))
+  expect ready_to_add(export, merged([(sent + late, [2])])) == export
+}
+
+test "an export adds nothing again, though its piece was saved from one that had it as a header" {
+  photo = "13/03/2024 18:38 - Awa: <Médias omis>\n"
+  saved = conversations.adding(merged([(sent + photo, [])]), merged([(photo + sent + photo, [3])]))
+  export = export_of((photo + sent + photo, []))
+  expect conversations.adding(saved, ready_to_add(export, saved).messages) == saved
+}
