@@ -7,6 +7,9 @@
 2. Should a message with late ones inside it be saved once across languages, if nobody split it?
    Today it's saved in each language, despite rule 9, since the late lines' dates are part of its
    text. Naming them in either export, in a rerun, leaves one copy.
+3. Should alike late messages count as two if they came after different messages? Today two exports
+   that each split one off have one between them, by rule 9. That can part other pieces from their
+   message, so that it's saved whole after all, despite rules 11 and 16. README.md gives the limit.
 
 ## Rules that must always hold
 1. Nothing that we wrote is lost or changed: every accent, emoji and line break is kept.
@@ -33,8 +36,8 @@
 14. Splitting changes no text: all of the export is still in its records, once and in order.
 15. Only the lines that we name are split off, in that export and in others with the same message. A
     conversation that `--split` was never used on gets the answers that it would without that option.
-16. A message that's all saved in split-off pieces is never saved again whole, and no text is lost by
-    leaving it out.
+16. A message that's all saved in split-off pieces is never saved again whole, and no text is lost
+    by leaving it out.
 
 ## Other rules
 
@@ -124,8 +127,8 @@
 - If two exports of a run name different lines of one message, it's split at all of them.
 - Records from before `split_off` count as split off if they're more than five minutes older than
   the message that they came straight after, and that isn't a notice.
-- An export with nothing new also adds nothing if records in a row spell out one of its messages byte
-  for byte, whether or not they were split off (rule 11). That's the one exception to rule 15.
+- An export with nothing new also adds nothing if records in a row spell out one of its messages
+  byte for byte, whether or not they were split off (rule 11). That's the one exception to rule 15.
 - When adding, a line that's split off never shows the date order, but it can contradict it.
 - If a correction that leaves fewer records is interrupted, its old keepsake may have to be moved.
 - Among another export's messages, a late one is placed by the time of the message that it came

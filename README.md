@@ -15,14 +15,13 @@ could be from 3 April or 4 March, so it's reported and not saved. If you know wh
 
     tmp/main --out tmp/keepsakes examples/*.txt --day-first examples/*Tonton.txt
 
-`--month-first` and `--year-first` work the same way, each for one export. An order is refused if the
-export can be read without it, and a header in the export's own style then has no date in it, such
-as 3/13/24 with `--day-first`. The error says `another date order`, and gives that line. Any other
-order is obeyed, so check it if the phone's language has changed.
+`--month-first` and `--year-first` work the same way, each for one export. An order is refused if
+the export can be read without it, and a header in the export's own style then has no date in it,
+such as 3/13/24 with `--day-first`. The error says `another date order`, and gives that line. Any
+other order is obeyed, so check it if the phone's language has changed.
 
-The command exits with 0
-if everything was saved, 1 if an export or a conversation was left unsaved, and 2 for a wrong option
-or a file that couldn't be read or written.
+The command exits with 0 if everything was saved, 1 if an export or a conversation was left unsaved,
+and 2 for a wrong option or a file that couldn't be read or written.
 
 Exports are one conversation if the phone named them after the same chat, and "Awa (2)" counts as a
 copy of "Awa". To keep two such chats apart, run the command once for each, with different `--out`
@@ -90,11 +89,14 @@ line that has no date in the export's order.
   To see the lines before you add an export, first save it with another `--out` folder.
 - **A rerun has to repeat every earlier `--split`,** or it's refused for records "that these exports
   lack". To take one back, see "Redoing a conversation".
-- **Naming a line once is enough.** A message isn't saved again whole if all of it is there in pieces
-  that were split off, in whichever language. They may be among the records that you add to, or in
-  another export of the run. Its own export's report still lists the lines as pasted text.
-- **A message with more in it than the pieces is saved whole,** beside them. So if an export has more
-  late messages in the same place, name those when you add it.
+- **Naming a line once is enough.** A message isn't saved again whole if all of it is there in
+  pieces that were split off, in whichever language. They may be among the records that you add to,
+  or in another export of the run. Its own export's report still lists the lines as pasted text.
+- **A message with more in it than the pieces is saved whole,** beside them. So if an export has
+  more late messages in the same place, name those when you add it.
+- **Alike late messages can defeat that,** such as two photos that Awa sent in one minute, if they
+  arrived at different times and are split off in different exports. They're taken for one, which
+  can put pieces out of order, and a later export may then save their message whole.
 
 ## Which lines are headers
 
@@ -117,7 +119,7 @@ change of style that lasts is still read as messages.
 An export doesn't mark what was pasted or typed, so the rule has limits:
 
 - A list can still become messages if it ends the export, or is typed just as the phone writes. So
-  can one whose last date has passed before anyone writes again.
+  can one whose last line's date has passed before anyone writes again.
 - After a change of style, a paste in the old style can make the messages since that change look
   like a list. That takes one that's dated between them, and that the export doesn't already have.
 - A pasted or typed line that fits the rule gets a record of its own. So does a typed future date
@@ -133,7 +135,8 @@ An export doesn't mark what was pasted or typed, so the rule has limits:
   that's only a day or two ahead, or a recent paste of hundreds of lines. The same goes for a line
   in another style.
 - A notice holds no pasted text. So if the line after one looks like a header in the export's own
-  style, it is one, however old it is, and even if it's a repeat. Only a typed list stays text there.
+  style, it is one, however old it is, and even if it's a repeat. Only a typed list stays text
+  there.
 
 The report gives the lines that were kept as pasted text. Look at them if there are more than you
 expect, and name any real messages with `--split`.
@@ -171,16 +174,17 @@ changed between them. These count as the same words, with an iPhone's marks and 
 So do the usual placeholders for media, such as `<Médias omis>` and `<Media omitted>`. All the rest
 has to agree, including a file's name, any caption, and the seconds if both headers give them.
 Inside a sentence these words are ordinary text. Messages in the phone's other languages, and
-notices, may still appear twice. So does a message with late ones inside it, until they're split off.
+notices, may still appear twice. So does a message with late ones inside it, until they're split
+off.
 
 ## Redoing a conversation
 
 If a saved conversation only lacks a message, running the command again with all of its exports
 restores that, and `--split` corrects one with real messages inside someone else's. But one that was
-misread in another way isn't replaced: with real messages in a preamble, with a paste split off,
-with messages as notices or twice over, or in the wrong date order. The corrected records differ
-from the saved ones, so it says that the saved file has records "that these exports lack". `--add`
-and `--add-to` don't correct it either. To redo it:
+misread in another way isn't replaced: with real messages in a preamble, with a paste split off or a
+typed list as messages, with messages as notices or twice over, or in the wrong date order. The
+corrected records differ from the saved ones, so it says that the saved file has records "that these
+exports lack". `--add` and `--add-to` don't correct it either. To redo it:
 
 1. Move both `NAME.jsonl` and `NAME.html` out of the folder, or give a new folder with `--out`.
 2. Run the command again with all of that conversation's exports. Each saved record's `export`
@@ -255,8 +259,8 @@ a paste stays in the message that it was pasted into, or that a typed date or li
 - An export that's plain in its true order is never given other dates, unless you give the order. So
   one that's plain in two orders, with different dates, is reported.
 - An order that you give is refused if the export can be read on its own without it, and one of its
-  headers in the first one's style has no date in that order. No other such export is refused by that
-  check. The line that the error gives is only tested.
+  headers in the first one's style has no date in that order. No other such export is refused by
+  that check. The line that the error gives is only tested.
 - Unless it begins in an unknown clock, a plain export is decided whenever the calendar rules out
   the other orders, as a day above 12 does, on a line that can't be in a typed list. No line can if
   it's written just like the first. That any other export gets decided, and rightly, is only tested.
@@ -277,9 +281,10 @@ a paste stays in the message that it was pasted into, or that a typed date or li
 Before merging or adding, a message may be swapped for pieces, from the saved records or from an
 export with `--split`. The rules in the parts below are about the messages that come out of that.
 
-- No text is lost by it. Each of an export's messages, and each line in one that looks like a header,
-  still has one alike with all its text, as many times. That's checked on every run, which would
-  crash before it saved the conversation. The check doesn't compare seconds, or tell 04/05 from 05/04.
+- No text is lost by it. Each of an export's messages, and each line in one that looks like a
+  header, still has one alike with all its text, as many times. That's checked on every run, which
+  would crash before it saved the conversation. The check doesn't compare seconds, or tell 04/05
+  from 05/04, and how it cuts a message at those lines is only tested.
 - Nothing is swapped in a run with no `--split` and no records to add to.
 - That the pieces are always found, so that the message isn't saved again whole, is only tested. So
   is that no other message is swapped.
@@ -300,8 +305,8 @@ export with `--split`. The rules in the parts below are about the messages that 
 
 **Adding**
 
-- An export with no `--split` is never refused for a line that's inside a saved record. That one with
-  such a line named is refused, and no other, is only tested.
+- An export with no `--split` is never refused for a line that's inside a saved record. That one
+  with such a line named is refused, and no other, is only tested.
 - Every saved record stays, in the same order and with every field. One without a second may gain
   one. Each other record is one of the exports' messages. Where those go is only tested.
 - The two rules above on alike messages hold here too, with the saved records as one more export.
@@ -330,7 +335,8 @@ export with `--split`. The rules in the parts below are about the messages that 
 - A keepsake that's there has to be the very one being written, or have no more entries than those
   old records would give. Counting its entries is only tested, and their text isn't compared.
 - Without `--split`, the command only says that a saved file has records that the exports lack if it
-  has. With `--split`, that's only tested.
+  has. With `--split`, it can say so wrongly and refuse a correction, if alike messages share a
+  minute or one message is saved in several forms.
 - It only exits with 0 if all the exports that it read were saved.
 
 ## What's only tested
@@ -339,9 +345,10 @@ export with `--split`. The rules in the parts below are about the messages that 
   header, and which lines `pasted_lines` and the report list.
 - The choice among readings and orders. Generated chats in seven phone styles are compared with what
   was said. They have notices, repeats, late messages, quotations, old and recent pastes, typed
-  lists and future dates. A paste from the chat's own days is only drawn with up to 40 lines, and with a reply
-  within minutes unless its sender says more. A typed date is drawn with a reply within two hours,
-  and no message in the day after the event. Other cases can be misread, as NOTES.md says.
+  lists and future dates. A paste from the chat's own days is only drawn with up to 40 lines, and
+  with a reply within minutes unless its sender says more. A typed date is drawn with a reply within
+  two hours, and no message in the day after the event. Other cases can be misread, as NOTES.md
+  says.
 - That the search always ends on a reading. It checks that on every line, and would crash otherwise.
 - Reading the options and the files that they name, that all of a chat's exports do become one
   conversation, and what its files are called.
@@ -349,4 +356,4 @@ export with `--split`. The rules in the parts below are about the messages that 
   numbers that it prints.
 - That exports are added to the same saved records that their dates were checked against.
 - Saves that are interrupted, two runs at once, exports of 100,000 messages, splitting off as many,
-  and adding to 200,000 records.
+  finding them again in another language, a typed list as long, and adding to 200,000 records.
