@@ -94,9 +94,9 @@ line that has no date in the export's order.
   or in another export of the run. Its own export's report still lists the lines as pasted text.
 - **A message with more in it than the pieces is saved whole,** beside them. So if an export has
   more late messages in the same place, name those when you add it.
-- **Alike late messages can defeat that,** such as two photos that Awa sent in one minute, if they
-  arrived at different times and are split off in different exports. They're taken for one, which
-  can put pieces out of order, and a later export may then save their message whole.
+- **Two alike late messages can be taken for one,** such as photos that Awa sent in one minute, if
+  they arrived at different times and are split off in different exports. That can put pieces out of
+  order, and a later export may then save their message whole.
 
 ## Which lines are headers
 

@@ -65,6 +65,7 @@ fn redone(take group: List<Export>, change: fn(Export, [Message]) -> Export) -> 
 
 // True if the conversation has the export's messages, or pieces with all of their parts.
 pub spec fn has_all(conversation: [Message], export: Export) -> Bool {
+  opaque
   any split: Export {
     stands_for(split, export) and any worded: Export {
       stands_for(worded, split) and conversations.includes(conversation, worded.messages)
