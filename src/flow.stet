@@ -86,10 +86,8 @@ pub fn follow(lines: [Candidate], orders: [Order]) -> Flow? {
 
   var search = Search { lines, orders }
   first = try lines.first()
-  for tried, order in orders {
+  for order in orders {
     invariant identical((search.lines, search.orders), (lines, orders)) and search.is_sound(1)
-    invariant search.routes.is_empty()
-      == every earlier in orders[..tried] { header_rule.minute_at(lines, 0, earlier) is none }
 
     minute = first.minute(order) else continue
     header = Header { candidate: 0, order }

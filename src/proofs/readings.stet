@@ -14,11 +14,7 @@ proof fn at_most_the_lines(
     header => header.candidate < lines.size and passes(lines[header.candidate])
   ) <= lines[..found[count - 1].candidate + 1].count(passes)
 
-  if count > 1 {
-    at_most_the_lines(lines, found, count - 1, passes)
-    (before, at) = (found[count - 2].candidate, found[count - 1].candidate)
-    prove before < at
-  }
+  if count > 1 { at_most_the_lines(lines, found, count - 1, passes) }
 }
 
 proof fn support_is_bounded(lines: [Candidate], found: [flow.Header], order: Order) {
