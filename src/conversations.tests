@@ -237,7 +237,8 @@ test "late messages that were split off don't pull their export in among earlier
     13/03/2024 11:00 - Awa: six
     13/03/2024 17:02 - Maison: sept
     """
-  later = splits.split_off(exports.read("b.txt", text), text, [Lines { first: 1, last: 6 }], none)
+  later =
+    splits.at_named_lines(exports.read("b.txt", text), text, [Lines { first: 1, last: 6 }], none)
   expect later.messages.size == 5
 
   whole = earlier.messages + later.messages
@@ -249,7 +250,8 @@ test "late messages that were split off don't pull their export in among earlier
 test "pieces stay together, though their first is saved from another export" {
   (first, other) = ("13/03/2024 18:40 - Maison: un\n", "13/03/2024 18:40 - Ibou: trois\n")
   text = "{first}12/03/2024 21:15 - Awa: deux\n"
-  pieces = splits.split_off(exports.read("b.txt", text), text, [Lines { first: 2, last: 2 }], none)
+  pieces =
+    splits.at_named_lines(exports.read("b.txt", text), text, [Lines { first: 2, last: 2 }], none)
   saved = adding(messages_of(first + other), pieces.messages)
   expect adding(saved, messages_of("13/03/2024 08:00 - Maison: zéro")).map(one => one.text)
     == ["zéro", "un", "deux", "trois"]

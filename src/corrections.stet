@@ -2,7 +2,7 @@
 import time { Date }
 import ./conversations { Identity }
 import ./exports { Export, Message, as_written }
-import ./parts { Part }
+import ./segments { Segment }
 import ./pieces { check_stands_for, in_pieces, stands_for }
 
 part proofs/corrections
@@ -118,7 +118,7 @@ pub fn ready_to_add(take export: Export, saved: [Message]) -> Export fails Saved
 
   if saved.is_empty() { return export }
   known = as_saved(export, saved, is_by_line: true) else as_saved(export, saved, is_by_line: false)
-  if known is some(messages) and parts.are_all_in(export.messages, messages) {
+  if known is some(messages) and segments.are_all_in(export.messages, messages) {
     return Export { ..export, messages }
   }
 
@@ -142,25 +142,25 @@ fn is_all_in(saved: [Message], export: Export) -> Bool {
 // Returns the first named line that one of these records has as text, after the same words as in
 // the export. The record may be in another language, or stop sooner or later than that message.
 fn named_line_inside(records: [Message], export: Export) -> Int? {
-  var holders = Map<Identity, List<List<Part>>>()
+  var holders = Map<Identity, List<List<Segment>>>()
   for record in records {
     if record.pasted_lines.is_empty() { continue }
-    held = parts.of(record)
+    held = segments.of(record)
     if held.first() is some(first) { holders.get_or_insert(first.key, []).push(held) }
   }
 
   if holders.is_empty() { return none }
   named = Set.of(export.named_lines)
-  var own = List<Part>(), lines = List<Int?>()
+  var own = List<Segment>(), lines = List<Int?>()
   for message in export.messages {
     lines.push(if named.has(message.line) { message.line } else { none })
-    own.append(parts.of(message))
+    own.append(segments.of(message))
     lines.grow_to(own.size, none)
   }
 
   for at, first in own {
     for held in holders.get(first.key) else continue {
-      count = parts.shared_headers(held, own[at..])
+      count = segments.shared_headers(held, own[at..])
       if count > 1 and lines[at + 1..at + count].filter_map(line => line).first() is some(line) {
         return line
       }

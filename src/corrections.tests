@@ -9,7 +9,7 @@ type Given = (Text, List<Int>)
 
 fn export_of(given: Given) -> Export {
   named = given.1.map(line => Lines { first: line, last: line })
-  splits.split_off(exports.read("chat.txt", given.0), given.0, named, none)
+  splits.at_named_lines(exports.read("chat.txt", given.0), given.0, named, none)
 }
 
 fn merged(group: [Given]) -> List<Message> {

@@ -111,7 +111,7 @@ pub fn read(name: Str, text: Str, given: Order? = none) -> Export fails Undecide
     if at < found[0].line { not has_stamp(line) }
   }
 
-  Export { name, messages: split(name, text, reading.headers, found), reading }
+  Export { name, messages: cut_into_records(name, text, reading.headers, found), reading }
 }
 
 pub fn candidates_in(text: Str) -> List<Candidate> { candidates.find(text.split_inclusive('\n')) }
@@ -171,13 +171,14 @@ spec fn has_its_sender(message: Message, stamp_size: Int) -> Bool {
     }
 }
 
-// `split_off` has the lines that are only headers because the user said so.
-pub fn split(
+// Returns a record for each header. `forced_lines` has those that are only headers because the user
+// said so.
+pub fn cut_into_records(
   name: Str,
   text: Str,
   headers: [Header],
   found: [Candidate],
-  split_off: Set<Size> = Set(),
+  forced_lines: Set<Size> = Set(),
 ) -> List<Message> {
   claim result.flat_map(message => as_written(message)) == text.bytes
   claim every message in result { is_dated_by(headers, message) }
@@ -193,7 +194,7 @@ pub fn split(
     end = start_of(headers, at + 1, text)
     pasted_lines = lines_between(found, start, end)
     messages.push(
-      message_at(name, text[start..end], header, pasted_lines, split_off.has(header.line))
+      message_at(name, text[start..end], header, pasted_lines, forced_lines.has(header.line))
     )
     start = end
   }

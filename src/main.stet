@@ -269,7 +269,7 @@ fn export_in(text: Str, input: Input, dates: SavedDates) -> (Export, Bool) {
 
   var (export, is_as_saved) = dates.read(input.file.text(), text, input.order)
   if not input.named.is_empty() {
-    export = splits.split_off(export, text, input.named, input.order)
+    export = splits.at_named_lines(export, text, input.named, input.order)
     dates.check(export)
   }
 

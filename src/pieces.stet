@@ -1,29 +1,30 @@
 // Finds a message among records that have it in pieces, in whichever language. A late message's
 // header is in the phone's language even while it's in another's text, so they're compared by
-// parts.
+// segments.
 import time { Date, MinuteOrSecond }
 import ./arrivals
 import ./conversations { Identity, likeness }
 import ./exports { Export, Message }
-import ./parts { Part }
+import ./segments { Segment }
 
 // Records in which to look for pieces. Each can only stand for one message.
 type Stock {
   records: [Message],
   is_split_off: List<Bool>,
-  parts: List<List<Part>>,  // They're left out for a record that's no piece, and has just one.
+  // They're left out for a record that's no piece, and has just one.
+  segments: List<List<Segment>>,
   starts: Map<Start, List<Size>>,  // Where the other records are, last first.
-  wholes: Map<Identity, Int>,  // How many of those that aren't pieces are left.
+  wholes: Map<Identity, Int>,      // How many of those that aren't pieces are left.
   is_taken: List<Bool>,
 }
 
-data Start { first_part: Identity, is_piece: Bool }
+data Start { first_segment: Identity, is_piece: Bool }
 
-// A record that has the parts from `start` up to `end`, among those that are looked for.
+// A record that has the segments from `start` up to `end`, among those that are looked for.
 data Match { record: Size, start: Size, end: Size, second: MinuteOrSecond? }
 
-// The records that have all of the message at `at`, whose first part is at `start`. They only fit
-// it if neither of its ends is inside one, unless that's where its export stops.
+// The records that have all of the message at `at`, whose first segment is at `start`. They only
+// fit it if neither of its ends is inside one, unless that's where its export stops.
 data Found { at: Size, start: Size, matches: List<Match>, fits: Bool }
 
 // Returns the exports of one run, each split wherever another splits the same message.
@@ -63,7 +64,7 @@ fn redone(take group: List<Export>, change: fn(Export, [Message]) -> Export) -> 
   group
 }
 
-// True if the conversation has the export's messages, or pieces with all of their parts.
+// True if the conversation has the export's messages, or pieces with all of their segments.
 pub spec fn has_all(conversation: [Message], export: Export) -> Bool {
   opaque
   any split: Export {
@@ -78,7 +79,7 @@ spec fn all_stand_for(group: [Export], originals: [Export]) -> Bool {
 }
 
 pub spec fn stands_for(export: Export, original: Export) -> Bool {
-  export.messages == original.messages or parts.are_all_in(original.messages, export.messages)
+  export.messages == original.messages or segments.are_all_in(original.messages, export.messages)
 }
 
 // The search isn't proved, so this stops the run before a slip in it could lose any text.
@@ -86,8 +87,8 @@ pub fn check_stands_for(export: Export, original: Export) {
   claim stands_for(export, original)
 
   if export.messages == original.messages { return }
-  if not parts.are_all_in(original.messages, export.messages) {
-    panic("pieces have every part of the message that they stand for")
+  if not segments.are_all_in(original.messages, export.messages) {
+    panic("pieces have every segment of the message that they stand for")
   }
 }
 
@@ -96,7 +97,7 @@ fn with_splits_of(export: Export, records: [Message]) -> Export {
   var stock = Stock.of(records)
   for found in stock.take_for(export.messages) {
     dates = Map.of(found.matches[1..], one => (one.start - found.start, records[one.record].date))
-    split = parts.split_off(export.messages[found.at], dates, export.reading.order)
+    split = segments.split_at(export.messages[found.at], dates, export.reading.order)
     named_lines.extend(split[1..].map(piece => piece.line))
     messages.extend(export.messages[next..found.at])
     messages.append(split)
@@ -136,7 +137,7 @@ fn Stock.of(records: [Message]) -> Stock {
   var stock = Stock {
     records,
     is_split_off: arrivals.were_split_off(records),
-    parts: List.filled(records.size, []),
+    segments: List.filled(records.size, []),
     starts: Map(),
     wholes: Map(),
     is_taken: List.filled(records.size, false),
@@ -146,9 +147,9 @@ fn Stock.of(records: [Message]) -> Stock {
     is_piece = stock.is_split_off[at] or stock.is_split_off.get(at + 1) == true
     if record.pasted_lines.is_empty() and not is_piece { continue }
     if not is_piece { stock.wholes.increment(likeness(record)) }
-    stock.parts[at] = parts.of(record)
-    first = stock.parts[at].first() else continue
-    stock.starts.get_or_insert(Start { first_part: first.key, is_piece }, []).push(at)
+    stock.segments[at] = segments.of(record)
+    first = stock.segments[at].first() else continue
+    stock.starts.get_or_insert(Start { first_segment: first.key, is_piece }, []).push(at)
   }
 
   stock
@@ -181,15 +182,15 @@ fn Stock.take_whole(edit self, message: Message) -> Bool {
 
 // Takes a message and those that were split off it, and the position of the first.
 fn Stock.take_for_chain(edit self, chain: [Message], position: Size) -> List<Found> {
-  own_parts = chain.map(message => parts.of(message))
-  wanted = own_parts.flat_map(own => own)
+  own_segments = chain.map(message => segments.of(message))
+  wanted = own_segments.flat_map(own => own)
   var found = List<Found>(), run = List<Match>(), end: Size = 0
-  for at, own in own_parts {
+  for at, own in own_segments {
     start = end
     end += own.size
     if own.is_empty() { continue }
 
-    // One part alone is too little to go by, as any photo of that minute would do.
+    // One segment alone is too little to go by, as any photo of that minute would do.
     if start >= reach_of(run) and (at == 0 or own.size > 1) {
       run = @longest_run(wanted, start, is_piece: true)
 
@@ -209,9 +210,10 @@ fn Stock.take_for_chain(edit self, chain: [Message], position: Size) -> List<Fou
   found
 }
 
-// Returns the first records that have all the parts from `start` on, or else those with the most.
-fn Stock.longest_run(edit self, wanted: [Part], start: Size, is_piece: Bool) -> List<Match> {
-  key = Start { first_part: wanted[start].key, is_piece }
+// Returns the first records that have all the segments from `start` on, or else those with the
+// most.
+fn Stock.longest_run(edit self, wanted: [Segment], start: Size, is_piece: Bool) -> List<Match> {
+  key = Start { first_segment: wanted[start].key, is_piece }
   if edit @starts.get(key) is some(firsts) {
     while firsts.last() is some(first) and @is_taken[first] { _ = firsts.pop() }
   }
@@ -229,12 +231,12 @@ fn Stock.longest_run(edit self, wanted: [Part], start: Size, is_piece: Bool) -> 
 
 // Matches a record and those that were split off it. It passes over any of those that differs,
 // since a message that was edited or deleted later is saved in both forms.
-fn Stock.run_from(self, first: Size, wanted: [Part], start: Size) -> List<Match> {
+fn Stock.run_from(self, first: Size, wanted: [Segment], start: Size) -> List<Match> {
   var run = List<Match>(), next = start
   for record in first..@records.size {
     if next >= wanted.size or record > first and not @is_split_off[record] { break }
-    size = @parts[record].size
-    count = parts.common_length(@parts[record], wanted[next..])
+    size = @segments[record].size
+    count = segments.common_length(@segments[record], wanted[next..])
     if not @is_taken[record] and count > 0 and (count == size or next + count == wanted.size) {
       run.push(Match { record, start: next, end: next + size, second: wanted[next].second })
       next += size

@@ -6,7 +6,7 @@ const later = "13/03/2024 11:02 - Awa: Bien arrivée\n"
 
 fn export_of(text: Str, named: [Int] = []) -> Export {
   lines = named.map(line => Lines { first: line, last: line })
-  splits.split_off(exports.read("chat.txt", text), text, lines, none)
+  splits.at_named_lines(exports.read("chat.txt", text), text, lines, none)
 }
 
 fn after_adding(saved: [Message], text: Str, named: [Int] = []) -> List<Message> {
@@ -119,10 +119,10 @@ test "records that were damaged by hand stand for nothing" {
   expect in_pieces(messages, [pieces[0], damaged]) == messages
 }
 
-test "the check refuses records that lack a part, or have it too few times" {
+test "the check refuses records that lack a segment, or have it too few times" {
   whole = export_of(sent + late + late).messages
-  expect parts.are_all_in(whole, export_of(sent + late + late, [2]).messages)
-  expect not parts.are_all_in(
+  expect segments.are_all_in(whole, export_of(sent + late + late, [2]).messages)
+  expect not segments.are_all_in(
     whole,
     export_of(each(sent + late, sent + late + later), [2]).messages,
   )

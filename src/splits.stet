@@ -22,7 +22,7 @@ pub fn parse_lines(text: Str) -> Lines? {
 }
 
 // Takes an export as it was read from `text`, and the order that the user gave for it, if any.
-pub fn split_off(export: Export, text: Str, named: [Lines], given: Order?) -> Export
+pub fn at_named_lines(export: Export, text: Str, named: [Lines], given: Order?) -> Export
     fails Unsplittable | Undecided {
   // Every byte of the export is still in one of its records, in the same order.
   claim if succeeds {
@@ -70,10 +70,10 @@ pub fn split_off(export: Export, text: Str, named: [Lines], given: Order?) -> Ex
   chosen = header_lines(export.reading, found, named)
   reading = reading_with(export.reading, chosen, given)
   prove every line in found { has_header(reading, line) == is_at_one_of(chosen, line) }
-  new_headers = lines_of(reading).difference(lines_of(export.reading))
+  forced_lines = lines_of(reading).difference(lines_of(export.reading))
   Export {
     name: export.name,
-    messages: exports.split(export.name, text, reading.headers, found, new_headers),
+    messages: exports.cut_into_records(export.name, text, reading.headers, found, forced_lines),
     reading,
     named_lines: chosen.map(line => line.line + 1).filter(line => is_named(named, line)),
   }

@@ -15,7 +15,7 @@ const awa = """
   """
 
 fn split_at(text: Str, first: Int, last: Int, given: Order? = none) -> Export {
-  split_off(exports.read("chat.txt", text, given), text, [Lines { first, last }], given)
+  at_named_lines(exports.read("chat.txt", text, given), text, [Lines { first, last }], given)
 }
 
 test "a named line begins a record where it stands, with the text up to the next" {
@@ -96,7 +96,7 @@ fn numbers_in(drawn: [Drawn]) -> List<Int> {
 
 fn split_lines(text: Str, numbers: [Int]) -> Export {
   named = numbers.map(number => Lines { first: number, last: number })
-  split_off(exports.read("chat.txt", text), text, named, none)
+  at_named_lines(exports.read("chat.txt", text), text, named, none)
 }
 
 fn written(messages: [Message]) -> Text {
