@@ -1,27 +1,11 @@
 // Compares an export with saved records that have the same text, but are split in other places.
-import time { Date }
 import ./conversations { Identity }
 import ./exports { Export, Message, as_written }
 import ./segments { Segment }
 import ./pieces { check_stands_for, in_pieces, stands_for }
+import ./verbatim { Spelling, Wanted }
 
 part proofs/corrections
-
-// The records from `start` up to `end` have, between them, just the header and text of `whole`.
-data Run { start: Size, end: Size, whole: read Message }
-
-// Messages that hold pasted lines, in a tree of their lines. Node 0 is its root.
-//
-// It's best to look by line first. In the very export that was saved, that tells apart messages
-// that are alike. In any other, only the text can find them.
-type Wholes {
-  is_by_line: Bool,            // Each is only looked for at its own line number.
-  headers: Set<Text> = Set(),  // These rule most records out without a look at their lines.
-  children: Map<(Size, Text), Size> = Map(),
-  left: Map<Key, List<read Message>> = Map(),
-}
-
-data Key { node: Size, date: Date?, line: Int? }
 
 // This named line is part of a saved record.
 pub data SavedAsPasted { line: Int }
@@ -40,9 +24,9 @@ pub fn replacing(saved: [Message], messages: [Message], group: [Export]) -> (Lis
   (records, lost) = conversations.replacing(saved, messages)
   if lost == 0 or group.all(export => export.named_lines.is_empty()) { return (records, lost) }
 
-  in_place = replacing_wholes(saved, messages, group, Wholes.of(saved, is_by_line: true))
+  in_place = replacing_rejoined(saved, messages, group, Wanted.of(saved, is_by_line: true))
   if in_place.1 == 0 { return in_place }
-  replacing_wholes(saved, messages, group, Wholes.of(conversations.missing_from(messages, saved)))
+  replacing_rejoined(saved, messages, group, Wanted.of(conversations.missing_from(messages, saved)))
 }
 
 // True if lines were named, and the exports have every saved record with fewer of them split off.
@@ -78,11 +62,12 @@ spec fn begin_alike(message: Message, piece: Message) -> Bool {
     == (piece.line, piece.header, piece.date, piece.time, piece.kind, piece.sender)
 }
 
-fn replacing_wholes(
+// Does as `replacing` does, once the pieces that spell out a wanted record are joined on again.
+fn replacing_rejoined(
   saved: [Message],
   messages: [Message],
   group: [Export],
-  take wholes: Wholes,
+  take wanted: Wanted,
 ) -> (List<Message>, Size) {
   claim conversations.are_records_for(result.0, messages)
   claim if result.1 == 0 { have_all_unsplit(group, saved) }
@@ -91,12 +76,12 @@ fn replacing_wholes(
   for at, export in group {
     invariant are_unsplit(unsplit, group[..at])
 
-    runs = wholes.take_named_runs(export)
-    unsplit.push(Export { ..export, messages: rejoined(export, runs) })
-    for run in runs {
+    spellings = take_named_spellings(edit wanted, export)
+    unsplit.push(Export { ..export, messages: rejoined(export, spellings) })
+    for spelling in spellings {
       shortened.push(Message {
-        ..export.messages[run.start],
-        matched_second: run.whole.matched_second,
+        ..export.messages[spelling.start],
+        matched_second: spelling.whole.matched_second,
       })
     }
   }
@@ -175,34 +160,30 @@ fn named_line_inside(records: [Message], export: Export) -> Int? {
 // `in_pieces`, this finds pieces that nothing marks, such as one that another export had as a
 // header.
 fn as_saved(export: Export, saved: [Message], is_by_line: Bool) -> List<Message>? {
-  var wholes = Wholes.of(export.messages, is_by_line)
-  runs = wholes.take_runs(saved, _ => true)
-  if runs.is_empty() { return none }
-
-  pieces = Map.of(runs, run => (run.whole.line, (run.start, run.end)))
-  var messages = List<Message>()
-  for message in export.messages {
-    match pieces.get(message.line) {
-      some((start, end)) => messages.extend(saved[start..end])
-      none => messages.push(message)
-    }
-  }
-
+  messages = try verbatim.swapped_in(export.messages, saved, is_by_line)
   if conversations.missing_from(saved, messages).is_empty() { messages } else { none }
 }
 
-// Returns the export's records with each run made into one.
-fn rejoined(export: Export, runs: [Run]) -> List<Message> {
-  proved require are_named(runs, export)
+// Returns where the export spells out a wanted record, in pieces that were all split off by name.
+fn take_named_spellings(edit wanted: Wanted, export: Export) -> List<Spelling> {
+  claim are_named(result, export)
+
+  named = Set.of(export.named_lines)
+  wanted.take_spellings(export.messages, piece => named.has(piece.line))
+}
+
+// Returns the export's records, with those of each spelling made into one.
+fn rejoined(export: Export, spellings: [Spelling]) -> List<Message> {
+  proved require are_named(spellings, export)
   claim is_unsplit(result, export.messages, export.named_lines)
 
   var is_joined_on = List.filled(export.messages.size, false)
-  for run in runs {
+  for spelling in spellings {
     invariant every at, is_joined in is_joined_on {
       if is_joined { is_named_at(export, at) }
     }
 
-    for at in run.start + 1..run.end {
+    for at in spelling.start + 1..spelling.end {
       invariant every done, is_joined in is_joined_on {
         if is_joined { is_named_at(export, done) }
       }
@@ -216,7 +197,7 @@ fn rejoined(export: Export, runs: [Run]) -> List<Message> {
     invariant is_unsplit(messages, export.messages[..at], export.named_lines)
 
     if is_joined_on[at] {
-      last = messages.pop() else panic("a run begins with a record that isn't joined on")
+      last = messages.pop() else panic("a spelling begins with a record that isn't joined on")
       messages.push(joined(last, piece))
     } else {
       messages.push(piece)
@@ -235,86 +216,4 @@ fn joined(take message: Message, piece: Message) -> Message {
   message.pasted_lines.push(piece.line)
   message.pasted_lines.extend(piece.pasted_lines)
   message
-}
-
-fn Wholes.of(messages: [Message], is_by_line: Bool = false) -> Wholes {
-  var wholes = Wholes { is_by_line }
-  for message in messages {
-    if message.pasted_lines.is_empty() { continue }
-    wholes.headers.add(header_of(message))
-    var node: Size = 0
-    for line in lines_of(message) {
-      new_node = wholes.children.size + 1
-      node = wholes.children.get_or_insert((node, line), new_node)
-    }
-
-    wholes.left.get_or_insert(wholes.key(node, message), []).push(message)
-  }
-
-  wholes
-}
-
-fn Wholes.take_named_runs(edit self, export: Export) -> List<Run> {
-  claim are_named(result, export)
-
-  named = Set.of(export.named_lines)
-  @take_runs(export.messages, piece => named.has(piece.line))
-}
-
-// Returns the runs of these records that are one of the wholes, each of which is only found once.
-fn Wholes.take_runs(edit self, pieces: [Message], may_join_on: fn(Message) -> Bool) -> List<Run> {
-  claim every run in result { may_all_join_on(pieces, run.start, run.end, may_join_on) }
-
-  var runs = List<Run>(), start: Size = 0
-  while start < pieces.size {
-    (end, key) = @longest_run(pieces, start, may_join_on) else {
-      start += 1
-      continue
-    }
-
-    whole = @left[key].pop() else panic("a run ends where a whole is left")
-    runs.push(Run { start, end, whole })
-    start = end
-  }
-
-  runs
-}
-
-// Returns where the longest run of two or more records ends, and the key of its whole.
-fn Wholes.longest_run(
-  self,
-  pieces: [Message],
-  start: Size,
-  may_join_on: fn(Message) -> Bool,
-) -> (Size, Key)? {
-  claim if result is some((end, _)) { may_all_join_on(pieces, start, end, may_join_on) }
-
-  if not @headers.has(header_of(pieces[start])) { return none }
-  var longest: (Size, Key)? = none, node = try @below(0, pieces[start])
-  for at in start + 1..pieces.size {
-    if not may_join_on(pieces[at]) { break }
-    node = @below(node, pieces[at]) else break
-    key = @key(node, pieces[start])
-    if @left.get(key) is some(wholes) and not wholes.is_empty() { longest = (at + 1, key) }
-  }
-
-  longest
-}
-
-fn Wholes.key(self, node: Size, first: Message) -> Key {
-  Key { node, date: first.date, line: if @is_by_line { first.line } else { none } }
-}
-
-fn Wholes.below(self, node: Size, piece: Message) -> Size? {
-  var reached = node
-  for line in lines_of(piece) { reached = try @children.get((reached, line)) }
-  reached
-}
-
-// These leave out line endings and any byte-order mark, which depend on the file.
-fn header_of(message: Message) -> Str { message.header.trim_prefix("\u{feff}") }
-
-fn lines_of(message: Message) -> List<Text> {
-  ending = if message.ending.is_empty() { "\n" } else { message.ending }
-  "{message.header}{message.text}{ending}".lines().map(line => "{line}")
 }
