@@ -1,14 +1,10 @@
-// Compares an export with saved records that have the same text, but are split in other places.
-import ./conversations { Identity }
+// Lets a rerun with more lines named correct a saved conversation. Its records then differ from the
+// saved ones, but only in where they're split.
+import ./conversations
 import ./exports { Export, Message, as_written }
-import ./segments { Segment }
-import ./pieces { check_stands_for, in_pieces, stands_for }
 import ./verbatim { Spelling, Wanted }
 
 part proofs/corrections
-
-// This named line is part of a saved record.
-pub data SavedAsPasted { line: Int }
 
 // Returns the records to save in place of `saved`, and how many of those they'd lose. `messages`
 // are merged from `group`. Splitting loses nothing, so it's enough if those exports have every
@@ -89,79 +85,6 @@ fn replacing_rejoined(
   (_, lost) = conversations.replacing(saved, conversations.merge("", unsplit).messages)
   (records, _) = conversations.replacing(saved + shortened, messages)  // For their seconds.
   (records, lost)
-}
-
-// Returns the export to add to these records. Adding never changes one, so it can't correct one. It
-// would only put the pieces beside it, and their text would be there twice.
-pub fn ready_to_add(take export: Export, saved: [Message]) -> Export fails SavedAsPasted {
-  // With no saved records it's left as it is, and with no named lines it's never refused.
-  claim if saved.size == 0 { succeeds and result == old export }
-  claim if (old export).named_lines.size == 0 { succeeds }
-
-  // No text is lost by leaving out a message that's saved in pieces.
-  claim if succeeds { stands_for(result, old export) }
-
-  if saved.is_empty() { return export }
-  known = as_saved(export, saved, is_by_line: true) else as_saved(export, saved, is_by_line: false)
-  if known is some(messages) and segments.are_all_in(export.messages, messages) {
-    return Export { ..export, messages }
-  }
-
-  // If its own messages are all saved, leaving them as they are is sure to change nothing.
-  ready = Export { ..export, messages: in_pieces(export.messages, saved) }
-  if ready.messages != export.messages and is_all_in(saved, export) { return export }
-  check_stands_for(ready, export)
-  if export.named_lines.is_empty() { return ready }
-
-  // A record that's one of the export's own messages only has a line like the named one.
-  others = conversations.missing_from(ready.messages, saved)
-  line = named_line_inside(others, export) else return ready
-  if is_all_in(saved, ready) { return ready }
-  fail SavedAsPasted { line }
-}
-
-fn is_all_in(saved: [Message], export: Export) -> Bool {
-  conversations.missing_from(saved, export.messages).is_empty()
-}
-
-// Returns the first named line that one of these records has as text, after the same words as in
-// the export. The record may be in another language, or stop sooner or later than that message.
-fn named_line_inside(records: [Message], export: Export) -> Int? {
-  var holders = Map<Identity, List<List<Segment>>>()
-  for record in records {
-    if record.pasted_lines.is_empty() { continue }
-    held = segments.of(record)
-    if held.first() is some(first) { holders.get_or_insert(first.key, []).push(held) }
-  }
-
-  if holders.is_empty() { return none }
-  named = Set.of(export.named_lines)
-  var own = List<Segment>(), lines = List<Int?>()
-  for message in export.messages {
-    lines.push(if named.has(message.line) { message.line } else { none })
-    own.append(segments.of(message))
-    lines.grow_to(own.size, none)
-  }
-
-  for at, first in own {
-    for held in holders.get(first.key) else continue {
-      count = segments.shared_headers(held, own[at..])
-      if count > 1 and lines[at + 1..at + count].filter_map(line => line).first() is some(line) {
-        return line
-      }
-    }
-  }
-
-  none
-}
-
-// If all of an export is saved, but with more lines split off, this returns its messages with those
-// saved records in place of the ones that they came from. Adding them changes nothing. Unlike
-// `in_pieces`, this finds pieces that nothing marks, such as one that another export had as a
-// header.
-fn as_saved(export: Export, saved: [Message], is_by_line: Bool) -> List<Message>? {
-  messages = try verbatim.swapped_in(export.messages, saved, is_by_line)
-  if conversations.missing_from(saved, messages).is_empty() { messages } else { none }
 }
 
 // Returns where the export spells out a wanted record, in pieces that were all split off by name.

@@ -6,9 +6,9 @@ import cli
 import io
 import printf
 import system
+import ./additions
 import ./archive
 import ./conversations { Conversation }
-import ./corrections
 import ./exports { Export }
 import ./pieces
 import ./readings { Undecided }
@@ -230,7 +230,7 @@ fn has_folder(out: cli.File) -> Bool fails Problem {
 fn read_export(input: Input, dates: SavedDates) -> Export fails Problem {
   (export, is_as_saved) = load(input, dates)
   summary = "{export.name}: {reports.reading(export, is_as_saved)}"
-  ready = corrections.ready_to_add(export, dates.records) catch found {
+  ready = additions.ready_to_add(export, dates.records) catch found {
     fail unsaved(input.file.text(), reports.saved_as_pasted(found))
   }
 

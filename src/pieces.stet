@@ -42,7 +42,7 @@ pub fn worded_alike(take group: List<Export>) -> List<Export> {
 
   redone(group, (export, source) => Export {
     ..export,
-    messages: in_pieces(export.messages, source),
+    messages: swapped_in(export.messages, source),
   })
 }
 
@@ -114,7 +114,7 @@ fn with_splits_of(export: Export, records: [Message]) -> Export {
 
 // Returns the messages, with pieces from `records` in place of any that's all there. It isn't just
 // left out, so that merging still counts how many times each piece was said.
-pub fn in_pieces(messages: [Message], records: [Message]) -> List<Message> {
+pub fn swapped_in(messages: [Message], records: [Message]) -> List<Message> {
   var stock = Stock.of(records), result = List<Message>(), next: Size = 0
   for found in stock.take_for(messages) {
     if not found.fits { continue }

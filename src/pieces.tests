@@ -10,7 +10,7 @@ fn export_of(text: Str, named: [Int] = []) -> Export {
 }
 
 fn after_adding(saved: [Message], text: Str, named: [Int] = []) -> List<Message> {
-  conversations.adding(saved, in_pieces(export_of(text, named).messages, saved))
+  conversations.adding(saved, swapped_in(export_of(text, named).messages, saved))
 }
 
 // Returns what adding this export puts after the saved records, as it's written.
@@ -57,7 +57,7 @@ test "a quotation isn't left out for a piece that was split off another message"
 test "a piece isn't left out for a like one that's split off another message" {
   other = "13/03/2024 19:00 - Maison: Réponds\n"
   messages = export_of(other + late, [2]).messages
-  expect in_pieces(messages, export_of(sent + late + later, [2]).messages) == messages
+  expect swapped_in(messages, export_of(sent + late + later, [2]).messages) == messages
 }
 
 test "a piece that's in smaller pieces adds nothing, though the message before it was edited" {
@@ -76,7 +76,7 @@ test "records that nobody split off aren't pieces" {
   typed = "20/03/2024 16:00 - Baptême chez Maam\n"
   text = "{sent}{typed}13/03/2024 18:45 - Awa: Noté\n"
   messages = export_of(text).messages
-  expect messages.size == 2 and in_pieces(messages, export_of(sent + typed).messages) == messages
+  expect messages.size == 2 and swapped_in(messages, export_of(sent + typed).messages) == messages
 }
 
 test "pieces that an earlier version saved are found, though they don't say so" {
@@ -116,7 +116,7 @@ test "records that were damaged by hand stand for nothing" {
     Message { ..pieces[1], text: "Je" },
   )
   messages = export_of(sent + late).messages
-  expect in_pieces(messages, [pieces[0], damaged]) == messages
+  expect swapped_in(messages, [pieces[0], damaged]) == messages
 }
 
 test "the check refuses records that lack a segment, or have it too few times" {

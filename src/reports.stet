@@ -1,5 +1,5 @@
 // Words what happened to an export, for the person at the terminal.
-import ./corrections { SavedAsPasted }
+import ./additions { SavedAsPasted }
 import ./exports { Export }
 import ./readings { Undecided }
 import ./saved_dates { Contradiction, WrongOrder }
