@@ -6,7 +6,7 @@ import ./conversations { Conversation }
 import ./corrections
 import ./exports { Export, Message }
 import ./keepsake
-import ./pieces
+import ./shared_splits
 
 part proofs/archive
 
@@ -33,7 +33,9 @@ pub fn lock(path: Path) -> Folder fails io.Error {
 // If lines were split off, `split_group` has the exports that the conversation was merged from.
 pub fn save(folder: Folder, stem: Str, conversation: Conversation, split_group: [Export])
     fails Refusal | io.Error {
-  proved require every export in split_group { pieces.has_all(conversation.messages, export) }
+  proved require every export in split_group {
+    shared_splits.has_all(conversation.messages, export)
+  }
 
   claim never uses files except [files.read, io.save]
 

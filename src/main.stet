@@ -10,10 +10,10 @@ import ./additions
 import ./archive
 import ./conversations { Conversation }
 import ./exports { Export }
-import ./pieces
 import ./readings { Undecided }
 import ./reports
 import ./saved_dates { Contradiction, SavedDates, WrongOrder }
+import ./shared_splits
 import ./splits { Lines, Unsplittable }
 import ./stamps { Order }
 import ./titles
@@ -117,10 +117,10 @@ spec fn is_all_saved() -> Bool {
 
 spec fn was_saved(export: Export) -> Bool {
   (any archive.save(_, _, conversation, _) returned _ {
-    pieces.has_all(conversation.messages, export)
+    shared_splits.has_all(conversation.messages, export)
   })
     or any archive.add(_, _, conversation) returned _ {
-      pieces.has_all(conversation.messages, export)
+      shared_splits.has_all(conversation.messages, export)
     }
 }
 
@@ -284,9 +284,9 @@ fn save(out: cli.File, chat: titles.Chat, take plan: Plan, take group: List<Expo
 
   // Merging uses the exports up, and they're only worth a copy if they may correct saved records.
   is_split = group.any(export => not export.named_lines.is_empty())
-  split = pieces.split_alike(group)
+  split = shared_splits.split_alike(group)
   split_group: List<Export> = if is_split { copy split } else { [] }
-  conversation = conversations.merge(chat.title.text, pieces.worded_alike(split))
+  conversation = conversations.merge(chat.title.text, shared_splits.worded_alike(split))
   carry_out(plan, out, chat.stem, conversation, split_group) catch e {
     fail match e {
       io.Error(error) => failure(error)
@@ -312,7 +312,9 @@ fn carry_out(
   conversation: Conversation,
   split_group: [Export],
 ) {
-  proved require every export in split_group { pieces.has_all(conversation.messages, export) }
+  proved require every export in split_group {
+    shared_splits.has_all(conversation.messages, export)
+  }
 
   match take plan {
     :replace(locked) => {
