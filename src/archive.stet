@@ -3,10 +3,9 @@
 import io
 import json
 import ./conversations { Conversation }
-import ./corrections
-import ./exports { Export, Message }
+import ./corrections { Correction }
+import ./exports { Message }
 import ./keepsake
-import ./shared_splits
 
 part proofs/archive
 
@@ -30,12 +29,10 @@ pub fn lock(path: Path) -> Folder fails io.Error {
   Folder { path, lock: io.lock("{path}/") }
 }
 
-// If lines were split off, `split_group` has the exports that the conversation was merged from.
-pub fn save(folder: Folder, stem: Str, conversation: Conversation, split_group: [Export])
+// Replaces what's saved under this name, unless that would lose something.
+pub fn save(folder: Folder, stem: Str, conversation: Conversation, correction: Correction?)
     fails Refusal | io.Error {
-  proved require every export in split_group {
-    shared_splits.has_all(conversation.messages, export)
-  }
+  proved require corrections.is_saved_in(correction, conversation.messages)
 
   claim never uses files except [files.read, io.save]
 
@@ -46,7 +43,7 @@ pub fn save(folder: Folder, stem: Str, conversation: Conversation, split_group: 
   claim before io.save(path, contents, _) {
     any check_nothing_is_lost(_, _, _, _, _) returned records {
       conversations.are_records_for(records, conversation.messages)
-        and may_be_replaced(folder, stem, records, split_group, keepsake.page(conversation).text())
+        and may_be_replaced(folder, stem, records, correction, keepsake.page(conversation).text())
         and (path == records_path(folder, stem) and are_records_of(contents, records)
           or path == keepsake_path(folder, stem) and contents == keepsake.page(conversation).text())
     }
@@ -56,7 +53,7 @@ pub fn save(folder: Folder, stem: Str, conversation: Conversation, split_group: 
   claim if succeeds { were_both_saved(folder, stem) }
 
   page = keepsake.page(conversation).into_text()
-  records = check_nothing_is_lost(folder, stem, conversation.messages, split_group, page)
+  records = check_nothing_is_lost(folder, stem, conversation.messages, correction, page)
   write(folder, stem, records, page)
 }
 
@@ -131,11 +128,11 @@ spec fn may_be_replaced(
   folder: Folder,
   stem: Str,
   messages: [Message],
-  split_group: [Export],
+  correction: Correction?,
   page: [u8],
 ) -> Bool {
   (records, old_page) = (records_path(folder, stem), keepsake_path(folder, stem))
-  (was_missing(records) or was_included(records, messages) or was_split(records, split_group))
+  (was_missing(records) or was_included(records, messages) or was_split(records, correction))
     and (was_missing_or(old_page, page) or was_accounted_for(old_page, records))
 }
 
@@ -162,9 +159,9 @@ spec fn was_included(path: Path, messages: [Message]) -> Bool {
   }
 }
 
-spec fn was_split(path: Path, group: [Export]) -> Bool {
+spec fn was_split(path: Path, correction: Correction?) -> Bool {
   any io.read(from, _) returned file {
-    from == path and decode(file) is some(saved) and corrections.were_split_further(group, saved)
+    from == path and decode(file) is some(saved) and corrections.splits_further(correction, saved)
   }
 }
 
@@ -190,18 +187,18 @@ fn check_nothing_is_lost(
   folder: Folder,
   stem: Str,
   messages: [Message],
-  split_group: [Export],
+  correction: Correction?,
   page: Str,
 ) -> List<Message> {
   claim if succeeds { conversations.are_records_for(result, messages) }
-  claim if succeeds { may_be_replaced(folder, stem, result, split_group, page) }
+  claim if succeeds { may_be_replaced(folder, stem, result, correction, page) }
 
   // It only says that messages would be lost if some would.
   claim if fails Refusal.would_lose(_) { had_more_than(records_path(folder, stem), messages) }
 
   var entries: Int? = none
   records = if read(folder, stem) is some(saved) {
-    (kept, lost) = corrections.replacing(saved.records, messages, split_group)
+    (kept, lost) = corrections.replacing(saved.records, messages, correction)
     if lost > 0 { fail Refusal.would_lose(lost) }
     entries = keepsake.entries_for(saved.records)
     kept

@@ -2,23 +2,40 @@
 // saved ones, but only in where they're split.
 import ./conversations
 import ./exports { Export, Message, as_written }
+import ./shared_splits
 import ./verbatim { Spelling, Wanted }
 
 part proofs/corrections
 
-// Returns the records to save in place of `saved`, and how many of those they'd lose. `messages`
-// are merged from `group`. Splitting loses nothing, so it's enough if those exports have every
-// saved record once some of their named lines are joined on again.
-pub fn replacing(saved: [Message], messages: [Message], group: [Export]) -> (List<Message>, Size) {
+// The exports of a run that used `--split`. No other run can correct anything.
+pub type Correction { pub readonly group: List<Export> }
+  claim any export in @group { export.named_lines.size > 0 }
+
+// Returns none if no line was named. Merging uses the exports up, so this keeps a copy.
+pub fn of(group: [Export]) -> Correction? {
+  claim if result is some(correction) { correction.group == group }
+
+  if group.all(export => export.named_lines.is_empty()) { none } else { Correction { group } }
+}
+
+// Returns the records to save in place of `saved`, and how many of those they'd lose. Splitting
+// loses nothing, so for a correction it's enough if the exports that `messages` were merged from
+// have every saved record, once some of their named lines are joined on again.
+pub fn replacing(
+  saved: [Message],
+  messages: [Message],
+  correction: Correction?,
+) -> (List<Message>, Size) {
   claim conversations.are_records_for(result.0, messages)
   claim if result.1 == 0 {
-    conversations.includes(result.0, saved) or were_split_further(group, saved)
+    conversations.includes(result.0, saved) or splits_further(correction, saved)
   } else {
     conversations.lacks_some(messages, saved)
   }
 
   (records, lost) = conversations.replacing(saved, messages)
-  if lost == 0 or group.all(export => export.named_lines.is_empty()) { return (records, lost) }
+  if lost == 0 { return (records, lost) }
+  some(Correction { group }) = correction else return (records, lost)
 
   in_place = replacing_rejoined(saved, messages, group, Wanted.of(saved, is_by_line: true))
   if in_place.1 == 0 { return in_place }
@@ -26,8 +43,17 @@ pub fn replacing(saved: [Message], messages: [Message], group: [Export]) -> (Lis
 }
 
 // True if lines were named, and the exports have every saved record with fewer of them split off.
-pub spec fn were_split_further(group: [Export], saved: [Message]) -> Bool {
-  (any export in group { export.named_lines.size > 0 }) and have_all_unsplit(group, saved)
+pub spec fn splits_further(correction: Correction?, saved: [Message]) -> Bool {
+  correction is some(Correction { group })
+    and (any export in group { export.named_lines.size > 0 })
+    and have_all_unsplit(group, saved)
+}
+
+// True if the messages have all of the exports that a correction is judged by.
+pub spec fn is_saved_in(correction: Correction?, messages: [Message]) -> Bool {
+  if correction is some(Correction { group }) {
+    every export in group { shared_splits.has_all(messages, export) }
+  }
 }
 
 spec fn have_all_unsplit(group: [Export], saved: [Message]) -> Bool {

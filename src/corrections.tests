@@ -2,7 +2,8 @@ import ./late_chats { Given, Naming, Row, drawn, export_of, late, merged, reply,
 
 // Returns the records of a run after an earlier one, or none if it would lose some.
 fn rerun(earlier: [Given], group: [Given]) -> List<Message>? {
-  (records, lost) = replacing(merged(earlier), merged(group), group.map(given => export_of(given)))
+  correction = of(group.map(given => export_of(given)))
+  (records, lost) = replacing(merged(earlier), merged(group), correction)
   if lost == 0 { records } else { none }
 }
 

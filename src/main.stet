@@ -9,6 +9,7 @@ import system
 import ./additions
 import ./archive
 import ./conversations { Conversation }
+import ./corrections { Correction }
 import ./exports { Export }
 import ./readings { Undecided }
 import ./reports
@@ -282,12 +283,10 @@ fn save(out: cli.File, chat: titles.Chat, take plan: Plan, take group: List<Expo
     every export in old group { was_saved(export) }
   }
 
-  // Merging uses the exports up, and they're only worth a copy if they may correct saved records.
-  is_split = group.any(export => not export.named_lines.is_empty())
   split = shared_splits.split_alike(group)
-  split_group: List<Export> = if is_split { copy split } else { [] }
+  correction = corrections.of(split)
   conversation = conversations.merge(chat.title.text, shared_splits.worded_alike(split))
-  carry_out(plan, out, chat.stem, conversation, split_group) catch e {
+  carry_out(plan, out, chat.stem, conversation, correction) catch e {
     fail match e {
       io.Error(error) => failure(error)
       archive.Refusal(:would_lose(count)) => unsaved(
@@ -310,15 +309,13 @@ fn carry_out(
   out: cli.File,
   stem: Str,
   conversation: Conversation,
-  split_group: [Export],
+  correction: Correction?,
 ) {
-  proved require every export in split_group {
-    shared_splits.has_all(conversation.messages, export)
-  }
+  proved require corrections.is_saved_in(correction, conversation.messages)
 
   match take plan {
     :replace(locked) => {
-      archive.save(locked else archive.lock(out.path()), stem, conversation, split_group)
+      archive.save(locked else archive.lock(out.path()), stem, conversation, correction)
       count = conversation.messages.size.with_noun("record", "records")
       say("saved {count} in {files_of(out, stem)}")
     }
