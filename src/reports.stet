@@ -1,16 +1,32 @@
-// Words what happened to an export, for the person at the terminal.
+// Words all that the command says to the person at the terminal.
+import printf
 import ./additions { SavedAsPasted }
+import ./archive { Refusal }
 import ./exports { Export }
+import ./options { Mistake }
 import ./readings { Undecided }
 import ./saved_dates { Contradiction, WrongOrder }
 import ./splits { Unsplittable }
 
 const max_lines_listed = 8
 
+// File names come from the phone, and so from anyone who can name a group.
+pub fn say(line: Str) { Console.print(printf.replace_control_chars(line)) }
+
+pub fn mistake(why: Mistake) -> Text {
+  match why {
+    :no_exports => "give at least one export"
+    :two_orders(export) => "{export}: it's given two date orders"
+    :wrong_lines(value) => "--split {value}: give lines from 1 up, as in EXPORT:7 or EXPORT:7-26"
+    :unknown_export(value, export) =>
+      "--split {value}: no export is given as {export}. Spell it the same way"
+  }
+}
+
 pub fn reading(export: Export, is_as_saved: Bool) -> Text {
   span = export.reading.span()
   order = if export.reading.fits_either_order() { "either order" } else { span.order.label }
-  count = export.messages.size.with_noun("record", "records")
+  count = records(export.messages.size)
   source = if is_as_saved { " (as saved)" } else { "" }
   summary = "{order}{source}, {span.first} to {span.last}, {count}"
 
@@ -80,3 +96,41 @@ pub fn not_text(bytes: [u8]) -> Text {
     else panic("the bytes that aren't UTF-8 are on some line")
   "line {at + 1} isn't UTF-8 text"
 }
+
+pub fn saved(folder: Str, stem: Str, count: Int) -> Text {
+  "saved {records(count)} in {files_of(folder, stem)}"
+}
+
+pub fn added(folder: Str, stem: Str, count: Int, total: Int) -> Text {
+  "added {records(count)}, making {total.with_commas()} in {files_of(folder, stem)}"
+}
+
+pub fn not_saved(folder: Str, stem: Str) -> Text {
+  "{path_in(folder, archive.records_name(stem))}: no conversation is saved under that name"
+}
+
+pub fn file_in_the_way(folder: Str, stem: Str, why: Refusal) -> Text {
+  match why {
+    :would_lose(_) => path_in(folder, archive.records_name(stem))
+    :not_ours(name) => path_in(folder, name)
+  }
+}
+
+pub fn not_replaced(why: Refusal) -> Text {
+  match why {
+    :would_lose(count) => "not replaced, since it has {records(count)} that these exports lack. "
+      + "Give the earlier exports too, add to it with --add or --add-to NAME, "
+      + "or choose another folder"
+    :not_ours(_) => "not replaced, since it may hold something that would be lost. "
+      + "Move it, or choose another folder"
+  }
+}
+
+fn records(count: Int) -> Text { count.with_noun("record", "records") }
+
+fn files_of(folder: Str, stem: Str) -> Text {
+  records_file = path_in(folder, archive.records_name(stem))
+  "{records_file}, and {path_in(folder, archive.keepsake_name(stem))}"
+}
+
+fn path_in(folder: Str, name: Str) -> Text { "{folder.trim_suffix("/")}/{name}" }
