@@ -12,7 +12,7 @@ pub data SavedAsPasted { line: Int }
 pub fn ready_to_add(take export: Export, saved: [Message]) -> Export fails SavedAsPasted {
   // With no saved records it's left as it is, and with no named lines it's never refused.
   claim if saved.size == 0 { succeeds and result == old export }
-  claim if (old export).named_lines.size == 0 { succeeds }
+  claim if (old export).named_lines.size == 0 { succeeds and result.named_lines.size == 0 }
 
   // No text is lost by leaving out a message that's saved in pieces.
   claim if succeeds { stands_for(result, old export) }

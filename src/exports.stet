@@ -57,6 +57,8 @@ pub fn read(name: Str, text: Str, given: Order? = none) -> Export fails Undecide
     result.messages.flat_map(message => as_written(message)) == text.bytes
   }
 
+  claim if succeeds { result.named_lines.size == 0 }
+
   // Every record's date is that of its header, in the one order of the whole export.
   claim if succeeds {
     every message in result.messages {

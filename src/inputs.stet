@@ -11,6 +11,13 @@ import ./splits { Unsplittable }
 
 // Prints how the export was read, and returns it ready to add to any saved records.
 pub fn read_export(input: Input, dates: SavedDates) -> Export fails Problem {
+  // With nothing saved to add to, it's just as it was read.
+  claim if succeeds and dates.records.size == 0 {
+    any load(_, _) returned loaded { result == loaded.0 }
+  }
+
+  claim if succeeds and input.named.size == 0 { result.named_lines.size == 0 }
+
   (export, is_as_saved) = load(input, dates)
   summary = "{export.name}: {reports.reading(export, is_as_saved)}"
   ready = additions.ready_to_add(export, dates.records) catch found {
@@ -42,6 +49,8 @@ fn load(input: Input, dates: SavedDates) -> (Export, Bool) fails Problem {
 }
 
 fn export_in(text: Str, input: Input, dates: SavedDates) -> (Export, Bool) {
+  claim if succeeds and input.named.size == 0 { result.0.named_lines.size == 0 }
+
   // Splitting puts no message on two dates either.
   claim if succeeds { not saved_dates.is_on_two_dates(result.0, dates.records) }
 

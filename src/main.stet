@@ -19,7 +19,7 @@ claim never uses files except [files.read, archive.lock, archive.save, archive.a
 
 fn main() -> u8 {
   // It only exits with 0 if every export that it read was saved.
-  claim if result == 0 { is_all_saved() }
+  claim if result == 0 { is_all_saved(was_split_given()) }
 
   options = cli.read<Options>("chatkeep") catch e { return cli.report(e) }
   inputs = options.inputs() catch why {
@@ -33,6 +33,8 @@ fn main() -> u8 {
 
   var exit_code: u8 = 0
   for chat in chats {
+    invariant if exit_code == 0 { is_all_saved(options.split.size > 0) }
+
     plan = plans.for_chat(chat, options, inputs) catch problem {
       exit_code = max(exit_code, problems.report(problem))
       continue
@@ -41,9 +43,11 @@ fn main() -> u8 {
     dates = saved_dates.of(if plan is :add(_, saved) { saved.records } else { [] })
     var group = List<Export>()
     for at in chat.paths {
+      invariant options.split.size > 0 or every export in group { export.named_lines.size == 0 }
       invariant if exit_code == 0 {
-        read_export never failed
-          and after read_export(_, _) returned export { group.has(export) or was_saved(export) }
+        read_export never failed and after read_export(_, _) returned export {
+          group.has(export) or was_saved(export, options.split.size > 0)
+        }
       }
 
       group.push(read_export(inputs[at], dates)) catch problem {
@@ -60,6 +64,11 @@ fn main() -> u8 {
   exit_code
 }
 
-spec fn is_all_saved() -> Bool {
-  read_export never failed and after read_export(_, _) returned export { was_saved(export) }
+spec fn is_all_saved(is_split: Bool) -> Bool {
+  read_export never failed
+    and after read_export(_, _) returned export { was_saved(export, is_split) }
+}
+
+spec fn was_split_given() -> Bool {
+  any Options.inputs(options) returned _ { options.split.size > 0 }
 }

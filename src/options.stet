@@ -43,6 +43,10 @@ pub type Mistake =
 
 // Lists each file once, so that `*.txt --day-first short.txt` does what it seems to.
 pub fn Options.inputs(self) -> List<Input> fails Mistake {
+  claim if succeeds and @split.size == 0 {
+    every input in result { input.named.size == 0 }
+  }
+
   var asked = List<Split>()
   for value in @split { asked.push(@split_in(value)) }
 

@@ -13,7 +13,11 @@ import ./titles { Chat }
 
 pub fn save(out: cli.File, chat: Chat, take plan: Plan, take group: List<Export>) fails Problem {
   claim if succeeds {
-    every export in old group { was_saved(export) }
+    every export in old group { was_saved(export, is_split: true) }
+  }
+
+  claim if succeeds and every export in old group { export.named_lines.size == 0 } {
+    every export in old group { was_saved(export, is_split: false) }
   }
 
   split = shared_splits.split_alike(group)
@@ -51,11 +55,15 @@ fn carry_out(
   }
 }
 
-pub spec fn was_saved(export: Export) -> Bool {
-  (any archive.save(_, _, conversation, _) returned _ {
-    shared_splits.has_all(conversation.messages, export)
-  })
-    or any archive.add(_, _, conversation) returned _ {
-      shared_splits.has_all(conversation.messages, export)
-    }
+// `is_split` says whether the run has a `--split`.
+pub spec fn was_saved(export: Export, is_split: Bool) -> Bool {
+  (any archive.save(_, _, conversation, _) returned _ { has(conversation, export, is_split) })
+    or any archive.add(_, _, conversation) returned _ { has(conversation, export, is_split) }
+}
+
+// `has_all` lets pieces stand for a message, and so ignores seconds and the date order. That's only
+// needed in a run with `--split`.
+spec fn has(conversation: Conversation, export: Export, is_split: Bool) -> Bool {
+  shared_splits.has_all(conversation.messages, export)
+    and (is_split or conversations.includes(conversation.messages, export.messages))
 }
