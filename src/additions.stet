@@ -1,7 +1,8 @@
 // Gets an export ready to be added to saved records that may have its text, but split elsewhere.
 // Adding never changes a saved record, so the export has to take the saved splits, or be refused.
-import ./conversations { Identity }
+import ./conversations
 import ./exports { Export, Message }
+import ./identities { Identity }
 import ./pieces { check_stands_for, stands_for }
 import ./segments { Segment }
 import ./verbatim

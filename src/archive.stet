@@ -6,6 +6,7 @@ import ./conversations { Conversation }
 import ./corrections { Correction }
 import ./exports { Message }
 import ./keepsake
+import ./merge_rule
 
 part proofs/archive
 
@@ -42,7 +43,7 @@ pub fn save(folder: Folder, stem: Str, conversation: Conversation, correction: C
   // All that's written is this conversation's two files, with the records that passed.
   claim before io.save(path, contents, _) {
     any check_nothing_is_lost(_, _, _, _, _) returned records {
-      conversations.are_records_for(records, conversation.messages)
+      merge_rule.are_records_for(records, conversation.messages)
         and may_be_replaced(folder, stem, records, correction, keepsake.page(conversation).text())
         and (path == records_path(folder, stem) and are_records_of(contents, records)
           or path == keepsake_path(folder, stem) and contents == keepsake.page(conversation).text())
@@ -85,8 +86,8 @@ pub fn add(folder: Folder, saved: Saved, conversation: Conversation) -> Size
   claim before io.save(path, contents, _) {
     any conversations.adding(_, _) returned records {
       page = keepsake.page(Conversation { title: conversation.title, messages: records }).text()
-      conversations.keeps(records, saved.records)
-        and conversations.includes(records, conversation.messages)
+      merge_rule.keeps(records, saved.records)
+        and merge_rule.includes(records, conversation.messages)
         and (was_missing_or(keepsake_path(folder, saved.stem), page)
           or had_at_most(keepsake_path(folder, saved.stem), keepsake.entries_for(saved.records)))
         and (path == records_path(folder, saved.stem) and are_records_of(contents, records)
@@ -155,7 +156,7 @@ spec fn was_read(path: Path, records: [Message]) -> Bool {
 
 spec fn was_included(path: Path, messages: [Message]) -> Bool {
   any io.read(from, _) returned file {
-    from == path and decode(file) is some(saved) and conversations.includes(messages, saved)
+    from == path and decode(file) is some(saved) and merge_rule.includes(messages, saved)
   }
 }
 
@@ -167,7 +168,7 @@ spec fn was_split(path: Path, correction: Correction?) -> Bool {
 
 spec fn had_more_than(path: Path, messages: [Message]) -> Bool {
   any io.read(from, _) returned file {
-    from == path and decode(file) is some(saved) and conversations.lacks_some(messages, saved)
+    from == path and decode(file) is some(saved) and merge_rule.lacks_some(messages, saved)
   }
 }
 
@@ -190,7 +191,7 @@ fn check_nothing_is_lost(
   correction: Correction?,
   page: Str,
 ) -> List<Message> {
-  claim if succeeds { conversations.are_records_for(result, messages) }
+  claim if succeeds { merge_rule.are_records_for(result, messages) }
   claim if succeeds { may_be_replaced(folder, stem, result, correction, page) }
 
   // It only says that messages would be lost if some would.

@@ -2,6 +2,7 @@
 // saved ones, but only in where they're split.
 import ./conversations
 import ./exports { Export, Message, as_written }
+import ./merge_rule
 import ./shared_splits
 import ./verbatim { Spelling, Wanted }
 
@@ -26,11 +27,11 @@ pub fn replacing(
   messages: [Message],
   correction: Correction?,
 ) -> (List<Message>, Size) {
-  claim conversations.are_records_for(result.0, messages)
+  claim merge_rule.are_records_for(result.0, messages)
   claim if result.1 == 0 {
-    conversations.includes(result.0, saved) or splits_further(correction, saved)
+    merge_rule.includes(result.0, saved) or splits_further(correction, saved)
   } else {
-    conversations.lacks_some(messages, saved)
+    merge_rule.lacks_some(messages, saved)
   }
 
   (records, lost) = conversations.replacing(saved, messages)
@@ -58,7 +59,7 @@ pub spec fn is_saved_in(correction: Correction?, messages: [Message]) -> Bool {
 
 spec fn have_all_unsplit(group: [Export], saved: [Message]) -> Bool {
   any unsplit: List<Export> {
-    are_unsplit(unsplit, group) and conversations.have_all(unsplit, saved)
+    are_unsplit(unsplit, group) and merge_rule.have_all(unsplit, saved)
   }
 }
 
@@ -91,7 +92,7 @@ fn replacing_rejoined(
   group: [Export],
   take wanted: Wanted,
 ) -> (List<Message>, Size) {
-  claim conversations.are_records_for(result.0, messages)
+  claim merge_rule.are_records_for(result.0, messages)
   claim if result.1 == 0 { have_all_unsplit(group, saved) }
 
   var unsplit = List<Export>(), shortened = List<Message>()

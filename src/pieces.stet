@@ -5,8 +5,8 @@
 // while it's in another's text, so chains are compared by their segments (see segments.stet).
 import time { Date, MinuteOrSecond }
 import ./arrivals
-import ./conversations { Identity, likeness }
 import ./exports { Export, Message }
+import ./identities { Identity, likeness }
 import ./segments { Segment }
 
 // The records in which to look. Each can only stand for one message.

@@ -5,6 +5,7 @@ import ./archive
 import ./conversations { Conversation }
 import ./corrections { Correction }
 import ./exports { Export }
+import ./merge_rule
 import ./plans { Plan }
 import ./problems { Problem }
 import ./reports
@@ -65,5 +66,5 @@ pub spec fn was_saved(export: Export, is_split: Bool) -> Bool {
 // needed in a run with `--split`.
 spec fn has(conversation: Conversation, export: Export, is_split: Bool) -> Bool {
   shared_splits.has_all(conversation.messages, export)
-    and (is_split or conversations.includes(conversation.messages, export.messages))
+    and (is_split or merge_rule.includes(conversation.messages, export.messages))
 }

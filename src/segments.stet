@@ -3,8 +3,8 @@
 // Splitting a message changes its records, but leaves it with the same segments.
 import time { Date, MinuteOrSecond }
 import ./candidates { Candidate }
-import ./conversations { Identity, likeness }
 import ./exports { Message, candidates_in }
+import ./identities { Identity, likeness }
 import ./readings { Header, header_at }
 import ./stamps { Order }
 

@@ -1,7 +1,7 @@
 // Makes it enough to name a line in one export of a run. The others that have its message are split
 // the same way, so that merging finds the same records in each.
-import ./conversations
 import ./exports { Export, Message }
+import ./merge_rule
 import ./pieces { check_stands_for, stands_for }
 
 // Returns the exports, each split wherever another splits the same message.
@@ -50,7 +50,7 @@ pub spec fn has_all(conversation: [Message], export: Export) -> Bool {
   opaque
   any split: Export {
     stands_for(split, export) and any worded: Export {
-      stands_for(worded, split) and conversations.includes(conversation, worded.messages)
+      stands_for(worded, split) and merge_rule.includes(conversation, worded.messages)
     }
   }
 }
