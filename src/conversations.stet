@@ -1,7 +1,7 @@
 // Puts the exports of one chat together. A chat that was saved twice before it was cleared has
 // messages in both exports, perhaps in different languages, and those are kept once.
 import time { MinuteOrSecond }
-import ./arrivals { minute_of }
+import ./arrivals
 import ./exports { Export, Message }
 import ./identities { Identity }
 import ./merge_rule {
@@ -11,14 +11,25 @@ import ./merge_rule {
 
 part proofs/conversations
 
-const end_of_time = Moment.epoch() + 24h * 366 * 10_000  // A year has at most four digits.
-
 pub data Conversation { title: Text, messages: List<Message> }
 
 // A message that's being compared with others. Its identity may gain a second from one of them.
 type Entry { message: read Message, identity: Identity }
   claim @identity.said() == said_in(@message)
   claim @identity.second == @message.second() or @message.second() is none
+
+// Which copies of a message to take for the known ones, if more of them come in.
+type Pairing =
+  | from_first      // An export that starts earlier has the first "waaw" of a minute.
+  | lined_up_first  // Saved records may lack the first, and have the second.
+
+// What some incoming entries have in common with the known ones.
+data Overlap {
+  known: List<Entry>,  // These have any seconds that the incoming ones gave them.
+  twins: List<Size?>,  // For each incoming one, the position of the known one that stands for it.
+  new: List<Entry>,  // The incoming ones that have no twin, in order.
+  positions: List<Size>,  // Where those were among the incoming ones.
+}
 
 // The seconds of some messages, last first, under the identities that they would have without them.
 type Seconds = Map<Identity, List<MinuteOrSecond>>
@@ -37,7 +48,7 @@ pub fn merge(title: Str, take group: List<Export>) -> Conversation {
     }
   }
 
-  group.sort_by(export => start_and_end(export.messages))
+  group.sort_by(export => arrivals.start_and_end(export.messages))
 
   var entries = List<Entry>()
   for done, export in group {
@@ -47,7 +58,7 @@ pub fn merge(title: Str, take group: List<Export>) -> Conversation {
       any source in group { source.messages.has(entry.message) }
     }
 
-    entries = combined(entries, entries_of(export.messages))
+    entries = combined(entries, export.messages, :from_first)
   }
 
   Conversation { title, messages: records_of(entries) }
@@ -71,45 +82,52 @@ pub fn adding(saved: [Message], messages: [Message]) -> List<Message> {
   // So once the messages are there, adding them again changes nothing.
   claim if includes(saved, messages) { result == saved }
 
-  records_of(extended(entries_of(saved), entries_of(messages)))
+  records_of(combined(entries_of(saved), messages, :lined_up_first))
 }
 
-// It's like `combined`, but `later` may also come before the earlier entries, or between them.
-fn extended(take earlier: List<Entry>, take later: List<Entry>) -> List<Entry> {
+// Returns the earlier entries, with the messages that they lack in their places.
+fn combined(take earlier: List<Entry>, messages: [Message], pairing: Pairing) -> List<Entry> {
   claim keeps_messages(result, old earlier)
-  claim if covers(old earlier, old later) { result == old earlier }
-  claim every said: Said { is_union(result, old earlier, old later, said) }
+  claim if covers(old earlier, entries_of(messages)) { result == old earlier }
+  claim every said: Said { is_union(result, old earlier, entries_of(messages), said) }
   claim every entry in result {
-    has_message(old earlier, entry) or has_message(old later, entry)
+    has_message(old earlier, entry) or has_message(entries_of(messages), entry)
   }
 
-  // The copies of a message are paired off from the first, so those that line up go to the front.
+  Overlap { known, twins, new, positions } = match pairing {
+    :from_first => paired_from_first(earlier, entries_of(messages))
+    :lined_up_first => paired_lined_up_first(earlier, entries_of(messages))
+  }
+
+  slots = arrivals.slots_among(known.size, at => known[at].message, messages, twins)
+  interleaved(known, new, positions.map(at => slots[at]))
+}
+
+// Pairs off the copies of each message in the order that they come in.
+fn paired_from_first(take earlier: List<Entry>, take later: List<Entry>) -> Overlap {
+  claim result.is_of(old earlier, old later)
+
+  (known, incoming, missing) = compare(earlier, later)
+  twins = twins_in(known, incoming)
+  Overlap { known, twins, new: missing.map(at => incoming[at]), positions: missing }
+}
+
+// Does the same with the later entries that line up moved to the front, and then moves them back.
+fn paired_lined_up_first(take earlier: List<Entry>, take later: List<Entry>) -> Overlap {
+  claim result.is_of(old earlier, old later)
+
   ranks: List<Size> = lined_up_with(earlier, later).map(is_lined_up => Int(not is_lined_up))
   origins = List.filled_by(later.size, at => at).sorted_by(at => ranks[at])
-  ranked = sorted_by_place(later, ranks)
-  spec given = ranked
-  (known, incoming, missing) = compare(earlier, ranked)
+  ranked = paired_from_first(earlier, sorted_by_place(later, ranks))
 
-  var twins = List<Size?>.filled(later.size, none)
-  for at, twin in twins_in(known, incoming) { twins[origins[at]] = twin }
-  slots = slots_among(known, later, twins)
-
-  positions: List<Size> = missing.map(at => origins[at])
-  unsorted = missing.map(at => incoming[at])
-  spec lacking = unsorted
-  new = sorted_by_place(unsorted, positions)
-  prove every entry in lacking { has_message(given, entry) }
-  prove every entry in lacking { has_message(old later, entry) }
-  prove every entry in new { has_message(old later, entry) }
-  prove every said: Said { is_union(lacking + known, old earlier, given, said) }
-  prove every said: Said { is_union(lacking + known, old earlier, old later, said) }
-  prove every said: Said { is_union(new + known, old earlier, old later, said) }
-  interleaved(known, new, positions.sorted().map(at => slots[at]))
+  var twins = List<Size?>.filled(origins.size, none)
+  for at, twin in ranked.twins { twins[origins[at]] = twin }
+  positions: List<Size> = ranked.positions.map(at => origins[at])
+  new = sorted_by_place(take ranked.new, positions)
+  Overlap { known: take ranked.known, twins, new, positions: positions.sorted() }
 }
 
 // Returns, for each incoming message, whether a known one is like it and in the same sequence.
-// Unlike the export that starts earlier, saved records may lack the first "waaw" of a minute and
-// have the second.
 fn lined_up_with(known: [Entry], incoming: [Entry]) -> List<Bool> {
   var copies = Map<Identity, List<Size>>()
   for at, entry in reverse incoming { copies.get_or_insert(entry.identity.untimed(), []).push(at) }
@@ -163,17 +181,6 @@ fn interleaved(take known: List<Entry>, take new: List<Entry>, slots: [Size]) ->
   }
 
   whole + new[next..]
-}
-
-fn combined(take earlier: List<Entry>, take later: List<Entry>) -> List<Entry> {
-  claim every said: Said { is_union(result, old earlier, old later, said) }
-  claim every entry in result {
-    has_message(old earlier, entry) or has_message(old later, entry)
-  }
-
-  (known, incoming, missing) = compare(earlier, later)
-  slots = slots_among(known, incoming, twins_in(known, incoming))
-  interleaved(known, missing.map(at => incoming[at]), missing.map(at => slots[at]))
 }
 
 // Returns the records to save in place of `saved`, and how many of those they'd lose. They keep the
@@ -307,37 +314,6 @@ fn Entry.record(self) -> Message {
   Message { ..@message, matched_second: some(@identity.second) }
 }
 
-fn start_and_end(messages: [Message]) -> (Int, Moment) {
-  times = places_in_time(arrivals.of(messages.size, at => messages[at]))
-  (minute_of(times[0]), times[times.size - 1])
-}
-
-// Returns, for each incoming message, how many of the known ones come before it. The messages that
-// both have keep it between its neighbors, and only then does its time count.
-fn slots_among(known: [Entry], incoming: [Entry], twins: [Size?]) -> List<Size> {
-  known_times = places_in_time(arrivals.of(known.size, at => known[at].message))
-  times = places_in_time(arrivals.of(incoming.size, at => incoming[at].message))
-  var slots: List<Size> = times.map(own => {
-    known_times.partition_point(other => minute_of(other) <= minute_of(own))
-  })
-
-  var latest = known.size
-  for at, twin in reverse twins {
-    if twin is some(position) { latest = min(latest, position) }
-    slots[at] = min(slots[at], latest)
-  }
-
-  var earliest: Size = 0
-  for at, twin in twins {
-    // One that was split off stays with the one before it, so that later runs find them together.
-    own = if incoming[at].message.is_split_off() { earliest } else { slots[at] }
-    earliest = max(earliest, if twin is some(position) { position + 1 } else { own })
-    slots[at] = earliest
-  }
-
-  slots
-}
-
 // Returns, for each incoming message, the position of the known one that stands for it, if any.
 fn twins_in(known: [Entry], incoming: [Entry]) -> List<Size?> {
   var unmatched = Map<Identity, List<Size>>()
@@ -415,16 +391,4 @@ fn positions_missing_from(known: [Entry], incoming: [Entry]) -> List<Size> {
   }
 
   missing
-}
-
-// Returns, for each message's time, the earliest from there on. Those never go back, even where
-// a message arrived late or has no time. Records that have lost lines can even end with a preamble.
-fn places_in_time(times: [Moment?]) -> List<Moment> {
-  var places = List<Moment>()
-  for _, sent in reverse times {
-    later = places.last() else end_of_time
-    places.push(if sent is some(own) { min(own, later) } else { later })
-  }
-
-  places.reversed()
 }

@@ -1,5 +1,5 @@
-import ./splits { Lines }
 import ./conversations
+import ./splits { Lines }
 
 const sent = "13/03/2024 18:40 - Maison: Tu es là ?\n"
 const late = "12/03/2024 21:15 - Awa: Je pars\n"

@@ -235,3 +235,11 @@ proof fn gains_nothing(whole: [Entry], known: [Entry], incoming: [Entry], said: 
   adds_up(whole, said, 60)
   adds_up(known, said, 60)
 }
+
+// True if it has the earlier entries, and just those of the later ones that they lack.
+spec fn Overlap.is_of(self, earlier: [Entry], later: [Entry]) -> Bool {
+  have_same_messages(@known, earlier)
+    and (every entry in @new { has_message(later, entry) })
+    and (every said: Said { is_union(@new + @known, earlier, later, said) })
+    and if covers(earlier, later) { @known == earlier and @new.size == 0 }
+}
