@@ -39,16 +39,17 @@ const minutes_per_day = 24 * 60
 // How many ways of reading the lines so far are kept in the running.
 const beam_width = 32
 
-pub data Header { candidate: Size, order: Order }
-pub data Flow { headers: List<Header>, cost: Int }
+// A candidate that's picked as a header, by its position, and the order that its date is read in.
+pub data Pick { candidate: Size, order: Order }
+pub data Flow { headers: List<Pick>, cost: Int }
 
 // A line that's taken as a header.
 data Step {
-  header: Header,
+  header: Pick,
   minute: Int,
-  latest_minute: Int,                // The latest of any header up to this one.
-  previous: Size?,                   // The position in the trail of the header before it.
-  headers: ProofOnly<List<Header>>,  // All of them, up to this one.
+  latest_minute: Int,              // The latest of any header up to this one.
+  previous: Size?,                 // The position in the trail of the header before it.
+  headers: ProofOnly<List<Pick>>,  // All of them, up to this one.
 }
 
 // A way of reading the lines so far. All those since its last step are part of that message.
@@ -90,7 +91,7 @@ pub fn follow(lines: [Candidate], orders: [Order]) -> Flow? {
     invariant identical((search.lines, search.orders), (lines, orders)) and search.is_sound(1)
 
     minute = first.minute(order) else continue
-    header = Header { candidate: 0, order }
+    header = Pick { candidate: 0, order }
     step = Step {
       header,
       minute,
@@ -132,7 +133,7 @@ fn Search.advance(edit self, at: Size) {
     invariant every route in routes { route.is_sound(@lines, @orders, @trail, at + 1) }
 
     minute = line.minutes[Int(order)] else continue
-    (step, cost) = @next_step(Header { candidate: at, order }, minute) else continue
+    (step, cost) = @next_step(Pick { candidate: at, order }, minute) else continue
     routes.push(@record(step, cost))
   }
 
@@ -140,7 +141,7 @@ fn Search.advance(edit self, at: Size) {
 }
 
 // Returns the step that adds this header to the best route for it, and what they cost together.
-fn Search.next_step(self, header: Header, minute: Int) -> (Step, Int)? {
+fn Search.next_step(self, header: Pick, minute: Int) -> (Step, Int)? {
   proved require @is_sound(header.candidate) and @orders.has(header.order)
   proved require header_rule.minute_at(@lines, header.candidate, header.order) == minute
   claim if result is some((step, _)) {
@@ -194,11 +195,11 @@ fn Search.record(edit self, step: Step, cost: Int) -> Route {
   Route { last_step: @trail.size - 1, cost, list_end }
 }
 
-fn Search.headers_of(self, route: Route) -> List<Header> {
+fn Search.headers_of(self, route: Route) -> List<Pick> {
   proved require route.last_step < @trail.size
   claim result == @trail[route.last_step].headers
 
-  var headers = List<Header>(), next: Size? = route.last_step
+  var headers = List<Pick>(), next: Size? = route.last_step
   while next is some(position) {
     invariant @trail[route.last_step].headers == match next {
       some(rest) =>
@@ -214,7 +215,7 @@ fn Search.headers_of(self, route: Route) -> List<Header> {
 }
 
 // Returns the route that's cheapest with this line as its next header, with that cost added.
-fn Search.best_with_header(self, header: Header, minute: Int) -> Route? {
+fn Search.best_with_header(self, header: Pick, minute: Int) -> Route? {
   proved require minute == header_rule.minute_of(@lines, header)
   claim if result is some(best) {
     any route in @routes {

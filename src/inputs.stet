@@ -2,11 +2,12 @@
 import io
 import ./additions
 import ./exports { Export }
+import ./given_orders { WrongOrder }
 import ./options { Input }
 import ./problems { Problem }
 import ./readings { Undecided }
 import ./reports
-import ./saved_dates { Contradiction, SavedDates, WrongOrder }
+import ./saved_dates { Contradiction, SavedDates }
 import ./splits { Unsplittable }
 
 // Prints how the export was read, and returns it ready to add to any saved records.
@@ -66,6 +67,6 @@ fn export_in(text: Str, input: Input, dates: SavedDates) -> (Export, Bool) {
     dates.check(export)
   }
 
-  if input.order is some(order) { dates.check_order(input.file.text(), text, order) }
+  if input.order is some(order) { given_orders.check(input.file.text(), text, order, dates) }
   (export, is_as_saved)
 }

@@ -90,7 +90,7 @@ pub fn in_order(lines: [Candidate], order: Order) -> Reading? {
   var headers = List<Header>()
   for at, header in found.headers {
     invariant are_made_from(lines, found.headers[..at], headers)
-    invariant headers.count(done => done.is_evidence) == new_lines_among(lines, found.headers[..at])
+    invariant headers.count(done => done.is_evidence) == evidence_among(lines, found.headers[..at])
 
     line = lines[header.candidate]
     date = line.stamp.date(order) else panic("a flow's headers have dates in its order")
@@ -140,7 +140,7 @@ pub spec fn Reading.has_own_dates_in(self, order: Order) -> Bool {
 
 // True if its headers are some of these lines, which keep the rule for which lines are headers.
 pub spec fn Reading.keeps_rule(self, lines: [Candidate]) -> Bool {
-  any found: List<flow.Header> {
+  any found: List<flow.Pick> {
     header_rule.is_kept(lines, found)
       and (every header in found { header.order == @order })
       and are_made_from(lines, found, @headers)
@@ -154,7 +154,7 @@ pub spec fn Reading.has_every_line(self, lines: [Candidate], order: Order) -> Bo
   }
 }
 
-spec fn are_made_from(lines: [Candidate], found: [flow.Header], headers: [Header]) -> Bool {
+spec fn are_made_from(lines: [Candidate], found: [flow.Pick], headers: [Header]) -> Bool {
   found.size == headers.size and every at, header in found {
     lines.get(header.candidate) is some(line) and headers[at].is_made_from(line)
   }
@@ -229,7 +229,7 @@ pub fn Reading.own_header_outside(self, order: Order) -> Header? {
 // Returns the line where the order changes, if that rules out every reading in one order. Such a
 // reading would misdate the rest of the file, or take it all for pasted text.
 fn change_of_order(lines: [Candidate], readings: [Reading]) -> Size? {
-  claim if any reading in readings { reading.support() == new_lines(lines) } { result is none }
+  claim if any reading in readings { reading.support() == evidence_in(lines) } { result is none }
 
   mixed = try flow.follow(lines, Order.all)
   proof support_is_bounded(lines, mixed.headers, :day_first)

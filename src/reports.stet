@@ -3,9 +3,10 @@ import printf
 import ./additions { SavedAsPasted }
 import ./archive { Refusal }
 import ./exports { Export }
+import ./given_orders { WrongOrder }
 import ./options { Mistake }
 import ./readings { Undecided }
-import ./saved_dates { Contradiction, WrongOrder }
+import ./saved_dates { Contradiction }
 import ./splits { Unsplittable }
 
 const max_lines_listed = 8

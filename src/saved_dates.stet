@@ -12,9 +12,6 @@ pub type SavedDates { pub readonly records: [Message], dates: Map<(Text, Text), 
 // The message at this line would get `date`, but it's saved on another.
 pub data Contradiction { line: Int, date: Date, saved_date: Date }
 
-// The header at this line has no date in the order that was given.
-pub data WrongOrder { line: Int, given: Order, own: Order }
-
 pub fn of(records: [Message]) -> SavedDates {
   var dates = Map<(Text, Text), List<Date>>()
   for at, record in records {
@@ -65,27 +62,6 @@ pub fn SavedDates.check(self, export: Export) fails Contradiction {
   claim fails == is_on_two_dates(export, @records)
 
   if @contradiction_in(export) is some(contradiction) { fail contradiction }
-}
-
-// Refuses an order that the user gave, if the export can be read without it and then has a header
-// that rules it out. That order would make the header text, and misdate the messages around it.
-pub fn SavedDates.check_order(self, name: Str, text: Str, given: Order) fails WrongOrder {
-  claim if exports.read(name, text) returns own { fails == not own.reading.has_own_dates_in(given) }
-
-  // A second reading takes several times as long as this.
-  lines = exports.candidates_in(text)
-  has_undated_line = lines.any(line => {
-    line.stamp.style == lines[0].stamp.style and line.stamp.date(given) is none
-  })
-
-  if not has_undated_line { return }
-
-  own = exports.read(name, text) catch _ {
-    @read(name, text, none).0 catch _ { return }
-  }
-
-  header = own.reading.own_header_outside(given) else return
-  fail WrongOrder { line: header.line + 1, given, own: own.reading.order }
 }
 
 // Takes an export in both the orders that it fits, and returns the only one that the records show.

@@ -1,13 +1,13 @@
 // Finds the lists of dates that someone typed into a message, such as a tontine's turns. They can
 // flow as well as a chat does. But the phone writes its dates another way, and then goes back.
 import ./candidates { Candidate }
-import ./flow { Header, max_lateness_minutes }
+import ./flow { Pick, max_lateness_minutes }
 import ./header_rule
 import ./stamps { Order }
 
 // Returns the position of the first line after a typed list, if one follows the line at `at`.
 // `holder` is the header before the list, which may be that line.
-pub fn end_after(lines: [Candidate], at: Size, holder: Header) -> Size? {
+pub fn end_after(lines: [Candidate], at: Size, holder: Pick) -> Size? {
   claim if result is some(end) { header_rule.is_typed_list(lines, holder, at + 1, end) }
 
   header = lines[holder.candidate]
@@ -51,7 +51,7 @@ pub fn possible_in(lines: [Candidate]) -> List<Bool> {
   for at, line in lines {
     if not are_written_alike(line, lines[0]) { continue }
     for order in Order.all {
-      end = end_after(lines, at, Header { candidate: at, order }) else continue
+      end = end_after(lines, at, Pick { candidate: at, order }) else continue
       for listed in at + 1..end { is_listed[listed] = ends_written_like(lines, listed) == 0 }
     }
   }

@@ -28,11 +28,11 @@ spec fn Route.holds_text(self, lines: [Candidate], last: Step, end: Int) -> Bool
       or header_rule.is_pasted_from_elsewhere(lines, last.header, end - 1))
 }
 
-spec fn Route.holds_list(self, lines: [Candidate], holder: Header, end: Int) -> Bool {
+spec fn Route.holds_list(self, lines: [Candidate], holder: Pick, end: Int) -> Bool {
   every at in end..@list_end { header_rule.is_in_typed_list(lines, holder, at) }
 }
 
-spec fn is_text_until(lines: [Candidate], headers: [Header], end: Int, typed_future: Int?) -> Bool {
+spec fn is_text_until(lines: [Candidate], headers: [Pick], end: Int, typed_future: Int?) -> Bool {
   opaque
   resumes = if typed_future is some(future) { some(future - 6) } else { none }
   header_rule.may_all_be_text(lines, headers, end, resumes)
@@ -58,7 +58,7 @@ spec fn Line.is_at(self, lines: [Candidate], at: Int) -> Bool {
     and @minutes[2] == header_rule.minute_at(lines, at, :year_first)
 }
 
-spec fn Route.may_go_on_to(self, lines: [Candidate], trail: [Step], header: Header) -> Bool {
+spec fn Route.may_go_on_to(self, lines: [Candidate], trail: [Step], header: Pick) -> Bool {
   last = trail.get(@last_step) else return false
   minute = header_rule.minute_of(lines, header)
   (if @typed_future is some(future) { future - minute > 5 })

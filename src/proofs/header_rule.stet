@@ -1,6 +1,6 @@
 part of header_rule
 
-proof fn none_is_skipped(lines: [Candidate], headers: [Header], order: Order, count: Int) {
+proof fn none_is_skipped(lines: [Candidate], headers: [Pick], order: Order, count: Int) {
   require is_kept_so_far(lines, headers), has_no_paste(lines, order), 0 < count <= headers.size
   require every header in headers { header.order == order }
   decreases count
@@ -22,7 +22,7 @@ proof fn none_is_skipped(lines: [Candidate], headers: [Header], order: Order, co
   }
 }
 
-proof fn next_line_follows_on(lines: [Candidate], headers: [Header], order: Order, at: Int) {
+proof fn next_line_follows_on(lines: [Candidate], headers: [Pick], order: Order, at: Int) {
   require has_no_paste(lines, order), 0 < at < lines.size, at == headers.size
   require every position, header in headers {
     header.candidate == position and header.order == order
@@ -41,7 +41,7 @@ proof fn next_line_follows_on(lines: [Candidate], headers: [Header], order: Orde
 // five minutes at a time, so it never gets far enough below the lines that are left to resume.
 proof fn stays_ahead(
   lines: [Candidate],
-  headers: [Header],
+  headers: [Pick],
   order: Order,
   end: Int,
   resumes: Int,

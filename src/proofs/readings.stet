@@ -3,7 +3,7 @@ part of readings
 // Headers are different lines, so no more of them pass a test than the lines do.
 proof fn at_most_the_lines(
   lines: [Candidate],
-  found: [flow.Header],
+  found: [flow.Pick],
   count: Int,
   passes: fn(Candidate) -> Bool,
 ) {
@@ -17,41 +17,42 @@ proof fn at_most_the_lines(
   if count > 1 { at_most_the_lines(lines, found, count - 1, passes) }
 }
 
-proof fn support_is_bounded(lines: [Candidate], found: [flow.Header], order: Order) {
+proof fn support_is_bounded(lines: [Candidate], found: [flow.Pick], order: Order) {
   require header_rule.is_kept_so_far(lines, found)
   require every header in found { header.candidate < lines.size }
-  claim new_lines_among(lines, found) <= new_lines(lines)
+  claim evidence_among(lines, found) <= evidence_in(lines)
   claim if (every header in found { header.order == order }) and has_no_date_in(lines, order) {
-    new_lines_among(lines, found) < new_lines(lines)
+    evidence_among(lines, found) < evidence_in(lines)
   }
 
   at_most_the_lines(lines, found, found.size, line => line.is_evidence())
   if (every header in found { header.order == order }) and has_no_date_in(lines, order) {
-    at_most_the_lines(lines, found, found.size, line => is_new_and_dated(line, order))
+    at_most_the_lines(lines, found, found.size, line => is_dated_evidence(line, order))
     count_same(
       found,
-      header => header.candidate < lines.size and is_new_and_dated(lines[header.candidate], order),
+      header => header.candidate < lines.size and is_dated_evidence(lines[header.candidate], order),
       header => header.candidate < lines.size and lines[header.candidate].is_evidence(),
     )
-    prove lines.count(line => is_new_and_dated(line, order)) < new_lines(lines)
+    prove lines.count(line => is_dated_evidence(line, order)) < evidence_in(lines)
   }
 }
 
-spec fn is_new_and_dated(line: Candidate, order: Order) -> Bool {
+spec fn is_dated_evidence(line: Candidate, order: Order) -> Bool {
   line.is_evidence() and line.stamp.date(order) is not none
 }
 
-spec fn new_lines(lines: [Candidate]) -> Int { lines.count(line => line.is_evidence()) }
+spec fn evidence_in(lines: [Candidate]) -> Int { lines.count(line => line.is_evidence()) }
 
-spec fn new_lines_among(lines: [Candidate], found: [flow.Header]) -> Int {
+spec fn evidence_among(lines: [Candidate], found: [flow.Pick]) -> Int {
   found.count(header => header.candidate < lines.size and lines[header.candidate].is_evidence())
 }
 
-// A reading explains all the new lines if nothing is pasted, and fewer if one has no date.
+// A reading explains all the lines that count towards an order if nothing is pasted, and fewer if
+// one of them has no date.
 spec fn Reading.has_due_support(self, lines: [Candidate]) -> Bool {
-  @support() <= new_lines(lines) - Int(has_no_date_in(lines, @order))
+  @support() <= evidence_in(lines) - Int(has_no_date_in(lines, @order))
     and if header_rule.has_no_paste(lines, @order) {
-      @support() == new_lines(lines) and @has_every_line(lines, @order)
+      @support() == evidence_in(lines) and @has_every_line(lines, @order)
     }
 }
 
