@@ -3,8 +3,11 @@ import ./contents
 import ./stamps { Order, Stamp }
 import ./typed_lists
 
+// Every line's number counts from 1, as in the reports and the records.
+pub type LineNumber = Int where it >= 1
+
 pub data Candidate {
-  line: Size,    // Its position among the export's lines.
+  line: LineNumber,
   offset: Size,  // The byte at which that line begins.
   stamp: Stamp,
   is_notice: Bool,
@@ -18,14 +21,14 @@ pub data Candidate {
 pub fn find(lines: [Str]) -> List<Candidate> {
   // They're just the lines that begin with a stamp, in order.
   claim every at, line in lines {
-    (stamps.read(without_ending(line)) is not none) == any one in result { one.line == at }
+    (stamps.read(without_ending(line)) is not none) == any one in result { one.line == at + 1 }
   }
 
   claim every at in 1..result.size { result[at - 1].line < result[at].line }
   claim every one in result {
-    one.line < lines.size
-      and one.offset == lines[..one.line].sum(line => line.size)
-      and stamps.read(without_ending(lines[one.line])) == one.stamp
+    one.line <= lines.size
+      and one.offset == lines[..one.line - 1].sum(line => line.size)
+      and stamps.read(without_ending(lines[one.line - 1])) == one.stamp
   }
 
   // A line is a repeat just if an earlier one is the same.
@@ -40,15 +43,15 @@ pub fn find(lines: [Str]) -> List<Candidate> {
   var senders = List<Str?>()
   for at, whole_line in lines {
     invariant end == lines[..at].sum(line => line.size)
-    invariant every one in found { one.line < at }
+    invariant every one in found { one.line <= at }
     invariant every done in 0..at {
       (stamps.read(without_ending(lines[done])) is not none)
-        == any one in found { one.line == done }
+        == any one in found { one.line == done + 1 }
     }
 
     invariant every one in found {
-      one.offset == lines[..one.line].sum(line => line.size)
-        and stamps.read(without_ending(lines[one.line])) == one.stamp
+      one.offset == lines[..one.line - 1].sum(line => line.size)
+        and stamps.read(without_ending(lines[one.line - 1])) == one.stamp
     }
 
     invariant every text: Text {
@@ -64,7 +67,7 @@ pub fn find(lines: [Str]) -> List<Candidate> {
     content = contents.read(line, stamp)
     visible = line.trim_prefix("\u{feff}")
     found.push(Candidate {
-      line: at,
+      line: at + 1,
       offset,
       stamp,
       is_notice: content.kind == :notice,
@@ -101,8 +104,8 @@ spec fn are_repeats_marked(lines: [Str], found: [Candidate]) -> Bool {
 
 // Returns the candidate's line without its ending, or the byte-order mark that begins a file.
 spec fn wording(lines: [Str], candidate: Candidate) -> [u8] {
-  if candidate.line >= lines.size { return [] }
-  whole = lines[candidate.line].bytes
+  if candidate.line > lines.size { return [] }
+  whole = lines[candidate.line - 1].bytes
   line = whole.strip_suffix("\r\n") else whole.strip_suffix("\n") else whole
   line.strip_prefix("\u{feff}") else line
 }

@@ -1,7 +1,7 @@
 // Cuts an export into uniform message records.
 import json { Json }
 import time { Date, MinuteOrSecond, TimeOfDay }
-import ./candidates { Candidate, without_ending }
+import ./candidates { Candidate, LineNumber, without_ending }
 import ./contents { Kind }
 import ./header_rule
 import ./readings { Header, Reading, Undecided }
@@ -63,7 +63,7 @@ pub fn read(name: Str, text: Str, given: Order? = none) -> Export fails Undecide
   claim if succeeds {
     every message in result.messages {
       message.date is none or any header in result.reading.headers {
-        message.line == header.line + 1 and message.date == header.stamp.date(result.reading.order)
+        message.line == header.line and message.date == header.stamp.date(result.reading.order)
       }
     }
   }
@@ -94,7 +94,7 @@ pub fn read(name: Str, text: Str, given: Order? = none) -> Export fails Undecide
   // No line with a date and a time is left in a preamble, where it could be a real header.
   claim if succeeds {
     every at, line in text.split_inclusive('\n') {
-      if at < result.reading.headers[0].line { not stamps.begins_with_time(line) }
+      if at + 1 < result.reading.headers[0].line { not stamps.begins_with_time(line) }
     }
   }
 
@@ -110,7 +110,7 @@ pub fn read(name: Str, text: Str, given: Order? = none) -> Export fails Undecide
 
   prove reading.headers[0].line == found[0].line
   prove every at, line in text.split_inclusive('\n') {
-    if at < found[0].line { not has_stamp(line) }
+    if at + 1 < found[0].line { not has_stamp(line) }
   }
 
   Export { name, messages: cut_into_records(name, text, reading.headers, found), reading }
@@ -119,19 +119,19 @@ pub fn read(name: Str, text: Str, given: Order? = none) -> Export fails Undecide
 pub fn candidates_in(text: Str) -> List<Candidate> { candidates.find(text.split_inclusive('\n')) }
 
 // Returns the first line that begins with a date and a time, if its stamp can't be read.
-fn unknown_clock_in(text: Str) -> Size? {
+fn unknown_clock_in(text: Str) -> LineNumber? {
   // An export is only refused for a line like that, with no other such line or stamp before it.
   claim if result is some(first) {
-    first < text.split_inclusive('\n').size and every at, line in text.split_inclusive('\n') {
-      if at <= first {
-        not has_stamp(line) and stamps.begins_with_time(line) == (at == first)
+    first <= text.split_inclusive('\n').size and every at, line in text.split_inclusive('\n') {
+      if at + 1 <= first {
+        not has_stamp(line) and stamps.begins_with_time(line) == (at + 1 == first)
       }
     }
   }
 
   lines = text.split_inclusive('\n')
   first = try lines.find_where(line => has_stamp(line) or stamps.begins_with_time(line))
-  if has_stamp(lines[first]) { none } else { first }
+  if has_stamp(lines[first]) { none } else { first + 1 }
 }
 
 fn has_stamp(line: Str) -> Bool { stamps.read(without_ending(line)) is not none }
@@ -141,9 +141,8 @@ pub spec fn as_written(message: Message) -> List<u8> {
 }
 
 spec fn is_dated_by(headers: [Header], message: Message) -> Bool {
-  message.date is none or any header in headers {
-    message.line == header.line + 1 and message.date == header.date
-  }
+  message.date is none
+    or any header in headers { message.line == header.line and message.date == header.date }
 }
 
 // True if there's a record for each header, after at most a preamble, which names nobody.
@@ -155,7 +154,7 @@ pub spec fn are_records_of(headers: [Header], text: [u8], messages: [Message]) -
 
 spec fn is_record_of(header: Header, text: [u8], message: Message) -> Bool {
   appears_at(text, message.header, header.offset)
-    and message.line == header.line + 1
+    and message.line == header.line
     and message.date == header.date
     and message.time == header.stamp.time
     and message.kind != :preamble
@@ -180,7 +179,7 @@ pub fn cut_into_records(
   text: Str,
   headers: [Header],
   found: [Candidate],
-  forced_lines: Set<Size> = Set(),
+  forced_lines: Set<LineNumber> = Set(),
 ) -> List<Message> {
   claim result.flat_map(message => as_written(message)) == text.bytes
   claim every message in result { is_dated_by(headers, message) }
@@ -213,7 +212,7 @@ fn start_of(headers: [Header], at: Size, text: Str) -> Size {
 fn lines_between(found: [Candidate], start: Size, end: Size) -> List<Int> {
   first = found.partition_point(line => line.offset <= start)
   last = found.partition_point(line => line.offset < end)
-  found[first..last].map(line => line.line + 1)
+  found[first..last].map(line => line.line)
 }
 
 // Takes all of the export from this header up to the next.
@@ -227,7 +226,7 @@ fn message_at(
   claim as_written(result) == written.bytes
   claim result.ending == "" or result.ending == "\n" or result.ending == "\r\n"
   claim result.date == header.date and result.time == header.stamp.time
-  claim result.line == header.line + 1
+  claim result.line == header.line
   claim result.kind != :preamble and has_its_sender(result, header.stamp.size)
 
   body = without_ending(written)
@@ -242,7 +241,7 @@ fn message_at(
     sender: contents.sender(content.label),
     text: body[header_size..],
     export,
-    line: header.line + 1,
+    line: header.line,
     pasted_lines,
     header: body[..header_size],
     ending: written[body.size..],

@@ -63,7 +63,7 @@ test "the user can give the order" {
   expect read("chat.txt", text) fails Undecided.ambiguous(_)
   expect read("chat.txt", text, :day_first).messages[0].date == Date.of(2024, 4, 3)
   expect read("chat.txt", text, :month_first).messages[0].date == Date.of(2024, 3, 4)
-  expect read("chat.txt", text, :year_first) fails Undecided.impossible(:year_first, 0)
+  expect read("chat.txt", text, :year_first) fails Undecided.impossible(:year_first, 1)
   expect read("chat.txt", "Salut", :day_first) fails Undecided.no_headers
 }
 

@@ -4,7 +4,7 @@ fn check(marked: Str, order: Order = :day_first) {
   lines = marked.lines()
   found = candidates.find(lines.map(line => line[2..]))
   flow = follow(found, [order]) else panic("the first line has a date")
-  expect flow.headers.map(header => lines[found[header.candidate].line])
+  expect flow.headers.map(header => lines[found[header.candidate].line - 1])
     == lines.filter(line => line.starts_with("H "))
 }
 

@@ -1,10 +1,11 @@
 // Catches a date order that the user gave by mistake, by reading the export without it.
+import ./candidates { LineNumber }
 import ./exports
 import ./saved_dates { SavedDates }
 import ./stamps { Order }
 
 // The header at this line has no date in the order that was given.
-pub data WrongOrder { line: Int, given: Order, own: Order }
+pub data WrongOrder { line: LineNumber, given: Order, own: Order }
 
 // Refuses an order that the user gave, if the export can be read without it and then has a header
 // that rules it out. That order would make the header text, and misdate the messages around it.
@@ -25,5 +26,5 @@ pub fn check(name: Str, text: Str, given: Order, dates: SavedDates) fails WrongO
   }
 
   header = own.reading.own_header_outside(given) else return
-  fail WrongOrder { line: header.line + 1, given, own: own.reading.order }
+  fail WrongOrder { line: header.line, given, own: own.reading.order }
 }

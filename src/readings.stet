@@ -1,13 +1,13 @@
 // Chooses one date order for a whole export, or says why none can be chosen.
 import time { Date }
-import ./candidates { Candidate }
+import ./candidates { Candidate, LineNumber }
 import ./flow
 import ./header_rule
 import ./stamps { Order, Stamp }
 
 part proofs/readings
 
-pub data Header { line: Size, offset: Size, stamp: Stamp, date: Date, is_evidence: Bool }
+pub data Header { line: LineNumber, offset: Size, stamp: Stamp, date: Date, is_evidence: Bool }
 
 // An export's headers, as they are in one date order.
 pub type Reading { pub readonly order: Order, pub readonly headers: List<Header>, cost: Int }
@@ -19,10 +19,10 @@ pub data Span { order: Order, first: Date, last: Date }
 
 pub type Undecided =
   | no_headers
-  | unknown_clock(line: Size)  // It has a date and a time, and comes before any header.
+  | unknown_clock(line: LineNumber)  // It has a date and a time, and comes before any header.
   | ambiguous(List<Span>)
-  | order_changes(line: Size)
-  | impossible(Order, line: Size)  // The user gave this order. The first header has no date in it.
+  | order_changes(line: LineNumber)
+  | impossible(Order, line: LineNumber)  // The first header has no date in the order that's given.
 
 // How much cheaper a reading has to be than another, to rule it out: 16 times as likely.
 const clear_lead = 4 * flow.halving
@@ -228,7 +228,7 @@ pub fn Reading.own_header_outside(self, order: Order) -> Header? {
 
 // Returns the line where the order changes, if that rules out every reading in one order. Such a
 // reading would misdate the rest of the file, or take it all for pasted text.
-fn change_of_order(lines: [Candidate], readings: [Reading]) -> Size? {
+fn change_of_order(lines: [Candidate], readings: [Reading]) -> LineNumber? {
   claim if any reading in readings { reading.support() == evidence_in(lines) } { result is none }
 
   mixed = try flow.follow(lines, Order.all)

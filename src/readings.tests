@@ -76,7 +76,7 @@ test "a list that's typed in another order than the phone's isn't a change of or
     {turns[1]} 16h00 - Ibou: 10 000 F
     {stamp} - Ibou: Waaw
     """
-  expect decide(candidates.find(text.lines())).headers.map(header => header.line) == [0, 3]
+  expect decide(candidates.find(text.lines())).headers.map(header => header.line) == [1, 4]
 }
 
 test "there's nothing to decide if both orders give the same dates" {
@@ -86,11 +86,11 @@ test "there's nothing to decide if both orders give the same dates" {
 }
 
 test "a file whose order changes partway is reported" {
-  expect decided("13/01/24 01/14/24") fails Undecided.order_changes(1)
-  expect decided("13/01/24 2024-01-14") fails Undecided.order_changes(1)
+  expect decided("13/01/24 01/14/24") fails Undecided.order_changes(2)
+  expect decided("13/01/24 2024-01-14") fails Undecided.order_changes(2)
   expect decided(
     "27/02/24 28/02/24 03/10/24 03/11/24 03/12/24 03/13/24 03/14/24"
-  ) fails Undecided.order_changes(2)
+  ) fails Undecided.order_changes(3)
 }
 
 test "one future date in the other order is only text" {

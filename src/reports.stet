@@ -47,17 +47,17 @@ pub fn undecided(why: Undecided) -> Text {
   match why {
     :no_headers => "no line begins with a date and time, so this isn't a chat export that's known"
     :unknown_clock(line) =>
-      "line {line + 1} begins with a date and a time in a style that isn't known, "
+      "line {line} begins with a date and a time in a style that isn't known, "
         + "so the messages can't be told apart. Export the chat again with the phone in French or English"
     :ambiguous(spans) => {
       choices = spans.map(span => "{span.order.label} gives {span.first} to {span.last}")
       "the date order is undecidable: {choices.join(", and ")}. "
         + "If you know which is right, give the file with --day-first or --month-first"
     }
-    :order_changes(line) => "the date order is undecidable: it seems to change at line {line + 1}. "
+    :order_changes(line) => "the date order is undecidable: it seems to change at line {line}. "
       + "Split the file there, or give it with --day-first, --month-first or --year-first"
     :impossible(order, line) => "its first header has no date with the {order.label}, "
-      + "since line {line + 1} is in another date order"
+      + "since line {line} is in another date order"
   }
 }
 

@@ -1,14 +1,14 @@
 // Gives a record of its own to each line that the user says is a real message. One that arrives
 // hours late looks just like a paste, so only they can tell.
-import ./candidates { Candidate }
+import ./candidates { Candidate, LineNumber }
 import ./exports { Export, as_written, candidates_in }
 import ./readings { Reading, Undecided }
 import ./stamps { Order }
 
-// Some lines of an export, counted from 1 as in the report.
+// Some lines of an export, by their numbers.
 pub data Lines { first: Int, last: Int }
 
-pub type Unsplittable = no_header_in(Lines) | no_date(line: Int, order: Order)
+pub type Unsplittable = no_header_in(Lines) | no_date(line: LineNumber, order: Order)
 
 // Reads "7" or "7-26". Returns none if a number is missing, below 1 or backwards.
 pub fn parse_lines(text: Str) -> Lines? {
@@ -38,7 +38,7 @@ pub fn at_named_lines(export: Export, text: Str, named: [Lines], given: Order?) 
   claim if succeeds {
     every line in candidates_in(text) {
       has_header(result.reading, line)
-        == (has_header(export.reading, line) or is_among(named, line.line + 1))
+        == (has_header(export.reading, line) or is_among(named, line.line))
     }
   }
 
@@ -58,13 +58,13 @@ pub fn at_named_lines(export: Export, text: Str, named: [Lines], given: Order?) 
   // There's nothing to split just if some of the named lines have no header among them.
   claim if candidates_in(text) returns found {
     (fails Unsplittable.no_header_in(_)) == any lines in named {
-      every line in found { not is_among([lines], line.line + 1) }
+      every line in found { not is_among([lines], line.line) }
     }
   }
 
   found = candidates_in(text)
   for lines in named {
-    if not found.any(line => lines.has(line.line + 1)) { fail Unsplittable.no_header_in(lines) }
+    if not found.any(line => lines.has(line.line)) { fail Unsplittable.no_header_in(lines) }
   }
 
   chosen = header_lines(export.reading, found, named)
@@ -75,21 +75,23 @@ pub fn at_named_lines(export: Export, text: Str, named: [Lines], given: Order?) 
     name: export.name,
     messages: exports.cut_into_records(export.name, text, reading.headers, found, forced_lines),
     reading,
-    named_lines: chosen.map(line => line.line + 1).filter(line => is_named(named, line)),
+    named_lines: chosen.map(line => line.line).filter(line => is_named(named, line)),
   }
 }
 
 fn header_lines(reading: Reading, found: [Candidate], named: [Lines]) -> List<Candidate> {
   claim every line in result { found.has(line) }
   claim every line in found {
-    is_at_one_of(result, line) == (has_header(reading, line) or is_among(named, line.line + 1))
+    is_at_one_of(result, line) == (has_header(reading, line) or is_among(named, line.line))
   }
 
   headers = lines_of(reading)
-  found.filter(line => headers.has(line.line) or is_named(named, line.line + 1))
+  found.filter(line => headers.has(line.line) or is_named(named, line.line))
 }
 
-fn lines_of(reading: Reading) -> Set<Size> { Set.of(reading.headers.map(header => header.line)) }
+fn lines_of(reading: Reading) -> Set<LineNumber> {
+  Set.of(reading.headers.map(header => header.line))
+}
 
 spec fn is_at_one_of(lines: [Candidate], line: Candidate) -> Bool {
   any other in lines { other.line == line.line }
@@ -141,7 +143,7 @@ fn reading_with(reading: Reading, lines: [Candidate], given: Order?) -> Reading
   own else {
     undated = lines.first_where(line => line.stamp.date(reading.order) is none)
       else panic("only a line without a date rules out an order")
-    fail Unsplittable.no_date(undated.line + 1, reading.order)
+    fail Unsplittable.no_date(undated.line, reading.order)
   }
 }
 
