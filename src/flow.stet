@@ -5,33 +5,14 @@
 //
 // Those can't be judged from one line. If the time jumps forward and then back, either the jump was
 // a date that someone typed, or what follows it was pasted. So every way of reading the lines that
-// keeps the rule gets a cost for how surprising it is, and the cheapest one wins. A typed list that
-// typed_lists.stet finds is text, whatever that costs.
+// keeps the rule gets a cost for how surprising it is, from flow_costs.stet, and the cheapest one
+// wins. A typed list that typed_lists.stet finds is text, whatever that costs.
 import ./candidates { Candidate }
 import ./header_rule
 import ./stamps { Order }
 import ./typed_lists
 
-part proofs/flow
-
-// Costs are in points, and this many make something half as likely.
-pub const halving = 16
-
-// What it costs to take a line as a header.
-const late_delivery = 4 * halving  // It's a few minutes before the last header.
-const going_back_after_notice = 14 * halving
-const change_of_style = 6 * halving
-const change_of_order = 10 * halving
-
-// What it costs to take a line as part of the message before it.
-const pasting = 8 * halving
-const pasting_a_repeat = 2 * halving
-const pasting_into_notice = 32 * halving   // Only for a line in another style or order.
-const pasting_another_order = 4 * halving  // Its style suggested this export's order.
-const not_being_older = 8 * halving
-const typing_an_event = 10 * halving
-const another_older_line = 1
-const another_newer_line = halving
+part flow_costs, proofs/flow
 
 pub const max_lateness_minutes = 5
 const minutes_per_day = 24 * 60
@@ -64,6 +45,24 @@ data Route {
 
 // A candidate's time in each order, worked out once for all the routes.
 data Line { candidate: read Candidate, minutes: [Int?; 3] }
+
+// A line, as it would be inside a route's last message.
+data Inside {
+  line: read Line,
+  before: read Line,       // The candidate before it.
+  last: read Step,         // The message's header.
+  holder: read Candidate,  // That header's line.
+  is_first: Bool,          // No other candidate comes between those two.
+  is_ahead: Bool,          // It can't be older than the header.
+  is_more_text: Bool,      // It runs on from the candidate before it, which is text too.
+}
+
+// Why the rule lets a line be text.
+type Reason =
+  | in_typed_list
+  | out_of_flow                // It doesn't follow on from the header.
+  | typed_future(minute: Int)  // It's later than the header, and the chat has to go back from it.
+  | late_in_paste              // It's a little older than the header, but may be more of a paste.
 
 // `trail` has every step that any route has taken, so that routes can share their past.
 type Search {
@@ -231,11 +230,22 @@ fn Search.best_with_header(self, header: Pick, minute: Int) -> Route? {
     }
 
     last = @trail[route.last_step]
-    cost = try header_cost(line, header.order, minute, last, @lines[last.header.candidate])
-    some(Route { ..route, cost: route.cost + cost })
+    holder = @lines[last.header.candidate]
+    if not may_be_header(line, minute, last, holder) { return none }
+    some(Route {
+      ..route,
+      cost: route.cost + header_cost(line, header.order, minute, last, holder),
+    })
   })
 
   extended.min_by(route => route.cost)
+}
+
+// Only a notice, which holds no pasted text, can be followed by a header that's any older.
+fn may_be_header(line: Candidate, minute: Int, last: Step, holder: Candidate) -> Bool {
+  holder.is_notice
+    or last.minute - minute <= max_lateness_minutes
+      and not is_older_repeat(line, minute, last, holder)
 }
 
 // Returns the route with this line added to its last message, or none if it has to be a header.
@@ -244,54 +254,58 @@ fn Search.with_text(self, route: Route, at: Size, line: Line, before: Line) -> R
   proved require route.is_sound(@lines, @orders, @trail, at)
   claim if result is some(longer) { longer.is_sound(@lines, @orders, @trail, at + 1) }
 
+  inside = @inside(route, at, line, before)
+  reason = if at < route.list_end { Reason.in_typed_list } else { try @reason_for_text(inside) }
+  Route {
+    last_step: route.last_step,
+    cost: route.cost + text_cost(inside, reason, was_ahead: route.is_ahead),
+    is_ahead: inside.is_ahead,
+    is_quoting: inside.is_quoting(route),
+    typed_future: route.typed_future_after(reason),
+    list_end: typed_lists.end_after(@lines, at, inside.last.header) else route.list_end,
+  }
+}
+
+fn Search.inside(self, route: Route, at: Size, line: Line, before: Line) -> Inside {
   last = @trail[route.last_step]
-  holder = @lines[last.header.candidate]
-  is_ahead = not line.could_be_older_than(last)
-  is_first_inside = last.header.candidate == at - 1
-  is_listed = at < route.list_end
-  follows_on = not is_listed and @follows_on(line, last)
+  is_first = last.header.candidate == at - 1
+  Inside {
+    line,
+    before,
+    last,
+    holder: @lines[last.header.candidate],
+    is_first,
+    is_ahead: not line.could_be_older_than(last),
+
+    // A quotation of this chat is all repeats, so a new line isn't more of one.
+    is_more_text: not is_first
+      and line.runs_on_from(before, last)
+      and (line.candidate.is_repeat or not route.is_quoting),
+  }
+}
+
+// Takes a line that isn't in a typed list, and returns none if it has to be a header.
+fn Search.reason_for_text(self, inside: Inside) -> Reason? {
+  Inside { line, last, holder, .. } = inside
 
   // The phone writes notices, so they hold no pasted text.
-  if is_first_inside and holder.is_notice and not is_listed and @is_own(line, last) { return none }
+  if inside.is_first and holder.is_notice and @is_own(line, last) { return none }
+  if not @follows_on(line, last) { return :out_of_flow }
 
-  // A quotation of this chat is all repeats, so a new line isn't more of one.
-  is_more_text = not is_first_inside
-    and line.runs_on_from(before, last)
-    and (line.candidate.is_repeat or not route.is_quoting)
+  minute = line.nearest_minute(last.header.order)
+  if minute > last.minute { return :typed_future(minute) }
+  may_be_pasted = inside.is_more_text or holder.opens_paste
+  if minute < last.minute and may_be_pasted { :late_in_paste } else { none }
+}
 
-  var typed_future = route.typed_future
-  if follows_on {
-    minute = line.nearest_minute(last.header.order)
-    if minute > last.minute {
-      typed_future = min(minute, typed_future else minute)
-    } else if minute == last.minute or not (is_more_text or holder.opens_paste) {
-      return none
-    }
-  }
+// A repeat in the same minute as a pasted line was sent twice in that other chat.
+fn Inside.is_quoting(self, route: Route) -> Bool {
+  @line.candidate.is_repeat and (@is_first or route.is_quoting or @line.minutes != @before.minutes)
+}
 
-  var cost = opening_cost(line, last, holder, is_ahead)
-  if is_more_text {
-    cost = min(cost, continuing_cost(line, before, last.header.order, route, is_ahead))
-  }
-
-  if not is_first_inside and not is_ahead {
-    cost = min(cost, late_in_paste_cost(line, before, last.header.order) else cost)
-  }
-
-  if line.candidate.is_repeat and not follows_on { cost = min(cost, pasting_a_repeat) }
-  if is_first_inside and holder.is_notice { cost += pasting_into_notice }
-
-  // If a list cost more than as many headers, a long one would pay for misreading the line before
-  // it.
-  if is_listed {
-    cost = min(cost, silence_between(line, before, last.header.order))
-  }
-
-  // A repeat in the same minute as a pasted line was sent twice in that other chat.
-  is_quoting = line.candidate.is_repeat
-    and (is_first_inside or route.is_quoting or line.minutes != before.minutes)
-  list_end = typed_lists.end_after(@lines, at, last.header) else route.list_end
-  Route { ..route, cost: route.cost + cost, is_ahead, is_quoting, typed_future, list_end }
+fn Route.typed_future_after(self, reason: Reason) -> Int? {
+  :typed_future(minute) = reason else return @typed_future
+  min(minute, @typed_future else minute)
 }
 
 // True if the line is in the export's own style, and is either no older than the last header, or
@@ -316,69 +330,6 @@ fn Search.is_own(self, line: Line, last: Step) -> Bool {
 
 fn is_older_repeat(line: Candidate, minute: Int, last: Step, holder: Candidate) -> Bool {
   line.is_repeat and (minute, line.stamp.time.second) < (last.minute, holder.stamp.time.second)
-}
-
-// Returns the cost of taking a line as the next header, or none if it's too old to be one.
-fn header_cost(line: Candidate, order: Order, minute: Int, last: Step, holder: Candidate) -> Int? {
-  if is_older_repeat(line, minute, last, holder) and not holder.is_notice { return none }
-
-  var cost = silence(minute, last.minute)
-  if minute < last.minute {
-    if last.minute - minute <= max_lateness_minutes {
-      cost += late_delivery
-    } else if holder.is_notice {
-      // The notice about encryption comes first, but often has a later date than what follows.
-      cost += going_back_after_notice
-    } else {
-      return none
-    }
-  }
-
-  // A change of language alters the style along with the order, so that's charged once.
-  if order != last.header.order { return cost + change_of_order }
-  cost + if line.stamp.style != holder.stamp.style { change_of_style } else { 0 }
-}
-
-// Returns the cost of taking a line as the start of something pasted or typed into `holder`.
-fn opening_cost(line: Line, last: Step, holder: Candidate, is_ahead: Bool) -> Int {
-  order = last.header.order
-  distance = silence(line.nearest_minute(order), last.minute)
-  is_foreign = line.candidate.stamp.style != holder.stamp.style
-
-  // With another style and no sender, it's most likely an appointment that someone typed.
-  if is_foreign and line.candidate.is_notice { return another_older_line + distance }
-
-  // A name that's on no other line may well be an event's, as in "Baptême: chez Maam".
-  if is_ahead and not is_foreign and line.candidate.has_lone_name {
-    return typing_an_event + distance
-  }
-
-  if is_ahead { return pasting + not_being_older + distance }
-  if is_foreign or holder.opens_paste { return another_older_line + distance }
-  pasting + distance + if line.minutes[Int(order)] is none { pasting_another_order } else { 0 }
-}
-
-// Returns the cost of taking a line as more of what the line before it belongs to.
-fn continuing_cost(line: Line, before: Line, order: Order, route: Route, is_ahead: Bool) -> Int {
-  distance = silence_between(line, before, order)
-  if not is_ahead { return another_older_line + distance }
-  distance + if route.is_ahead { another_newer_line } else { not_being_older }
-}
-
-// Returns the cost of taking a line as a late message of the pasted chat, if it can be one. That's
-// no more surprising in a paste than among the headers, so lateness favors neither.
-fn late_in_paste_cost(line: Line, before: Line, order: Order) -> Int? {
-  (minute, minute_before) = (line.nearest_minute(order), before.nearest_minute(order))
-  if line.candidate.stamp.style != before.candidate.stamp.style { return none }
-  if not (0 < minute_before - minute <= max_lateness_minutes) { return none }
-  late_delivery + another_older_line + silence(minute, minute_before)
-}
-
-// In a chat, a silence of twice the length is about half as likely.
-fn silence(minute: Int, other: Int) -> Int { halving * (minute - other).abs().bit_width() }
-
-fn silence_between(line: Line, before: Line, order: Order) -> Int {
-  silence(line.nearest_minute(order), before.nearest_minute(order))
 }
 
 fn Line.of(candidate: Candidate) -> Line {

@@ -10,6 +10,8 @@ import ./stamps { Order }
 pub fn end_after(lines: [Candidate], at: Size, holder: Pick) -> Size? {
   claim if result is some(end) { header_rule.is_typed_list(lines, holder, at + 1, end) }
 
+  // A list begins where the writing changes from the header's. Most lines stop at this first test.
+  if are_written_alike(lines[at], try lines.get(at + 1)) { return none }
   header = lines[holder.candidate]
   if not are_written_alike(lines[at], header) { return none }
   length = try lines[at + 1..].find_where(line => are_written_alike(line, header))
@@ -17,7 +19,7 @@ pub fn end_after(lines: [Candidate], at: Size, holder: Pick) -> Size? {
 
   // If the export begins and ends that way, it's the phone's. Otherwise a typed date that became a
   // header, and a past one that's typed weeks later, would make a list of the messages between.
-  if length == 0 or ends_written_like(lines, end - 1) == 2 { return none }
+  if ends_written_like(lines, end - 1) == 2 { return none }
 
   since = try header.minute(holder.order)
   order = order_of(lines[at + 1..end], holder.order)
