@@ -1,8 +1,9 @@
-import ./late_chats { Given, Naming, Row, drawn, export_of, late, merged, reply, sent }
+import ./helpers { written }
+import ./late_chats { Given, Naming, Row, drawn, exports_of, late, merged, reply, sent }
 
 // Returns the records of a run after an earlier one, or none if it would lose some.
 fn rerun(earlier: [Given], group: [Given]) -> List<Message>? {
-  correction = of(group.map(given => export_of(given)))
+  correction = of(exports_of(group))
   (records, lost) = replacing(merged(earlier), merged(group), correction)
   if lost == 0 { records } else { none }
 }
@@ -70,6 +71,6 @@ test "a correction keeps every saved line, as many times" (saved: [Row], rows: [
 
   earlier = sent + saved.map(row => row.text).join("")
   records = rerun([(earlier, [])], [(text, named)]) else return
-  kept = records.map(record => record.header + record.text + record.ending).join("")
+  kept = written(records)
   for row in Row.all { expect kept.count(row.text) >= earlier.count(row.text) }
 }

@@ -1,3 +1,5 @@
+import ./helpers
+
 fn texts(export: Str) -> List<Text> {
   read("chat.txt", export).messages.map(message => message.text)
 }
@@ -78,6 +80,5 @@ test "a damaged export is refused, or read with nothing lost" (cuts: List<(u8, T
   for (position, replacement) in cuts { chars[Int(position) % chars.size] = replacement }
   text = chars.join("")
   export = read("chat.txt", text) catch _ { return }
-  expect export.messages.map(message => message.header + message.text + message.ending).join("")
-    == text
+  expect helpers.written(export.messages) == text
 }

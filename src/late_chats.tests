@@ -1,7 +1,7 @@
 // Makes short chats with late messages, for the tests of correcting and of adding.
 import ./conversations
 import ./exports { Export, Message }
-import ./splits { Lines }
+import ./helpers { export_of }
 
 pub const sent = "13/03/2024 18:40 - Maison: waaw\n"
 pub const late = "13/03/2024 09:00 - Awa: Je pars\n"
@@ -10,13 +10,12 @@ pub const reply = "13/03/2024 18:45 - Maison: Amiin\n"
 // An export's text, and the lines to split off.
 pub type Given = (Text, List<Int>)
 
-pub fn export_of(given: Given) -> Export {
-  named = given.1.map(line => Lines { first: line, last: line })
-  splits.at_named_lines(exports.read("chat.txt", given.0), given.0, named, none)
+pub fn exports_of(group: [Given]) -> List<Export> {
+  group.map(((text, named)) => export_of(text, named))
 }
 
 pub fn merged(group: [Given]) -> List<Message> {
-  conversations.merge("Awa", group.map(given => export_of(given))).messages
+  conversations.merge("Awa", exports_of(group)).messages
 }
 
 pub table Row | text: Str {

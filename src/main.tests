@@ -4,6 +4,7 @@ import random
 import server/scenarios {
   CommandResult, check_concurrent, read_file, remove_file, run_command, start_command, write_file,
 }
+import ./helpers { written }
 
 const march = "13/03/2024 10:00 - Awa: Jërëjëf 🙏🏿\n01/02/2023 09:00 - Ibou: collé\n"
 const april = "14/04/2024 10:00 - Ibou: Waaw\n"
@@ -1081,7 +1082,7 @@ test "whatever fails during a correction, the text stays and a second run finish
     correction = "--out o '{in_french}' --split '{in_french}:2-5'"
     simulate(() => { _ = start_command(correction).wait_for_exit(1m) })
 
-    expect records_of_awa().map(one => one.header + one.text + one.ending).join("") == late_march
+    expect written(records_of_awa()) == late_march
     expect saved("o/Awa.html").contains("Thiès")
     expect run_command(correction).exit_code == 0
     expect records_of_awa().size == 6 and saved("o/Awa.html").count("<article ") == 6

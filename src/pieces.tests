@@ -1,14 +1,9 @@
 import ./conversations
-import ./splits { Lines }
+import ./helpers { export_of, written }
 
 const sent = "13/03/2024 18:40 - Maison: Tu es là ?\n"
 const late = "12/03/2024 21:15 - Awa: Je pars\n"
 const later = "13/03/2024 11:02 - Awa: Bien arrivée\n"
-
-fn export_of(text: Str, named: [Int] = []) -> Export {
-  lines = named.map(line => Lines { first: line, last: line })
-  splits.at_named_lines(exports.read("chat.txt", text), text, lines, none)
-}
 
 fn after_adding(saved: [Message], text: Str, named: [Int] = []) -> List<Message> {
   conversations.adding(saved, swapped_in(export_of(text, named).messages, saved))
@@ -18,7 +13,7 @@ fn after_adding(saved: [Message], text: Str, named: [Int] = []) -> List<Message>
 fn added(saved: [Message], text: Str, named: [Int] = []) -> Text {
   records = after_adding(saved, text, named)
   expect records[..saved.size] == saved
-  records[saved.size..].map(record => record.header + record.text + record.ending).join("|")
+  records[saved.size..].map(record => written([record])).join("|")
 }
 
 test "a message is saved whole if the pieces lack any of it" {

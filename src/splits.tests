@@ -1,6 +1,6 @@
 import json
 import time { Date }
-import ./exports { Message }
+import ./helpers { export_of, written }
 
 const awa = """
   13/03/2024 18:40 - Maison: Tu es là ?
@@ -94,18 +94,9 @@ fn numbers_in(drawn: [Drawn]) -> List<Int> {
   })
 }
 
-fn split_lines(text: Str, numbers: [Int]) -> Export {
-  named = numbers.map(number => Lines { first: number, last: number })
-  at_named_lines(exports.read("chat.txt", text), text, named, none)
-}
-
-fn written(messages: [Message]) -> Text {
-  messages.map(message => message.header + message.text + message.ending).join("")
-}
-
 test "just the named lines are split off, and all the text stays" (drawn: [Drawn]) {
   (text, numbers) = (text_of(drawn), numbers_in(drawn))
-  (before, after) = (exports.read("chat.txt", text).messages, split_lines(text, numbers).messages)
+  (before, after) = (exports.read("chat.txt", text).messages, export_of(text, numbers).messages)
   expect written(after) == text
   expect after.map(message => message.line)
     == Set.of(before.map(message => message.line) + numbers).keys().sorted()
