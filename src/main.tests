@@ -1,21 +1,19 @@
-// These tests run the real main on a simulated machine.
+// These tests run the whole command. Those for each of its jobs are in scenes/.
 import json
 import random
 import server/scenarios {
   CommandResult, check_concurrent, read_file, remove_file, run_command, start_command, write_file,
 }
+import ./exports
 import ./helpers { written }
-
-const march = "13/03/2024 10:00 - Awa: Jërëjëf 🙏🏿\n01/02/2023 09:00 - Ibou: collé\n"
-const april = "14/04/2024 10:00 - Ibou: Waaw\n"
-const short = "03/04/2024 10:00 - Awa: Salut\n"
-
-fn with_tool(scene: fn()) {
-  files = [("awa.txt", march), ("later/awa.txt", april), ("short.txt", short)]
-  scenarios.run(main, autostart: false, files: files.map(x => (x.0, x.1.bytes)), scene)
+import ./scenes/command {
+  check_adds, check_saves, check_would_lose, files_of_awa, records_of_awa, run_with, saved,
+  with_tool,
 }
-
-fn saved(path: Str) -> Text { read_file(path) else panic("{path} wasn't saved") }
+import ./scenes/samples {
+  april, in_english, in_french, late_april, late_in_english, late_in_french, late_march, march,
+  short, waaw_at_05, waaw_at_50, waaw_without_seconds,
+}
 
 test "an export becomes records and a keepsake" with scenarios {
   with_tool(() => {
@@ -326,35 +324,6 @@ test "saved messages are only replaced by exports that still have them" with sce
   })
 }
 
-const waaw_at_05 = "[13/03/2024 10:00:05] Awa: waaw\n"
-const waaw_at_50 = "[13/03/2024 10:00:50] Awa: waaw\n"
-const waaw_without_seconds = "13/03/2024 10:00 - Awa: waaw\n"
-
-// Runs the command on these exports of the chat with Awa.
-fn run_on(texts: [Str]) -> CommandResult {
-  var arguments = "--out o"
-  for at, text in texts {
-    write_file("{at}/WhatsApp Chat with Awa.txt", text)
-    arguments.add(" '{at}/WhatsApp Chat with Awa.txt'")
-  }
-
-  run_command(arguments)
-}
-
-fn check_saves(texts: [Str], records: Int) {
-  result = run_on(texts)
-  count = records.with_noun("record", "records")
-  expect result.exit_code == 0
-  expect result.stdout.ends_with("\nsaved {count} in o/Awa.jsonl, and o/Awa.html\n")
-}
-
-fn check_would_lose(texts: [Str]) {
-  before = (saved("o/Awa.jsonl"), saved("o/Awa.html"))
-  result = run_on(texts)
-  expect result.exit_code == 1 and result.stderr.contains("that these exports lack")
-  expect (saved("o/Awa.jsonl"), saved("o/Awa.html")) == before
-}
-
 test "a message isn't replaced by one from another second, and all the exports give both"
     with scenarios {
   with_tool(() => {
@@ -606,22 +575,6 @@ test "whatever fails during a save, the old messages stay and a second run finis
     expect saved("o/awa.jsonl").contains("Waaw") and saved("o/awa.html").contains("Waaw")
   })
 }
-
-const in_french = "Discussion WhatsApp avec Awa.txt"
-const in_english = "WhatsApp Chat with Awa.txt"
-
-// Writes an export, and runs the command on it.
-fn run_with(options: Str, name: Str, text: Str) -> CommandResult {
-  write_file(name, text)
-  run_command("--out o {options} '{name}'")
-}
-
-fn check_adds(result: CommandResult, counts: Str) {
-  expect result.exit_code == 0 and result.stderr == ""
-  expect result.stdout.ends_with("\nadded {counts} in o/Awa.jsonl, and o/Awa.html\n")
-}
-
-fn files_of_awa() -> (Text?, Text?) { (read_file("o/Awa.jsonl"), read_file("o/Awa.html")) }
 
 test "next month's export is added under the same file name, and only once" with scenarios {
   with_tool(() => {
@@ -904,26 +857,6 @@ test "two runs at once don't put one message on two dates" with scenarios {
   })
 }
 
-// Lines 2 and 4 arrived late, and line 7 was pasted.
-const late_march = """
-  13/03/2024 18:40 - Maison: Tu es là ?
-  12/03/2024 21:15 - Awa: Je pars à Thiès
-  demain matin
-  13/03/2024 11:02 - Awa: Bien arrivée
-  13/03/2024 18:45 - Maison: Waaw
-  13/03/2024 19:00 - Awa: Regarde
-  20/01/2024 08:00 - Ibou: Jërëjëf 🙏🏿
-  13/03/2024 19:05 - Maison: Amiin
-
-  """
-
-const late_april = """
-  20/04/2024 17:00 - Maison: Enfin du réseau
-  20/04/2024 09:30 - Awa: <Médias omis>
-  20/04/2024 17:02 - Maison: Rafet na
-
-  """
-
 const b_unsplit =
   "b.txt: day first, 2024-04-20 to 2024-04-20, 2 records; kept as pasted text: line 2\n"
     + "saved 2 records in o/b.jsonl, and o/b.html\n"
@@ -1011,10 +944,6 @@ test "splitting never adds a saved message on another date" with scenarios {
     expect result.exit_code == 1 and result.stderr.contains("another date order")
     expect files_of_awa() == before
   })
-}
-
-fn records_of_awa() -> List<exports.Message> {
-  saved("o/Awa.jsonl").lines().map(line => json.decode<exports.Message>(line))
 }
 
 test "a rerun with --split corrects the saved conversation, and a new month can be split too"
@@ -1143,23 +1072,6 @@ test "an export that was saved with --split adds nothing without it" with scenar
     expect files_of_awa() == before
   })
 }
-
-// Lines 2 and 3 arrived late.
-const late_in_french = """
-  13/03/2024 18:40 - Maison: Tu es là ?
-  12/03/2024 21:15 - Awa: Je pars à Thiès
-  13/03/2024 11:02 - Awa: Bien arrivée
-  13/03/2024 18:45 - Maison: Waaw
-
-  """
-
-const late_in_english = """
-  3/13/24, 6:40 PM - Maison: Tu es là ?
-  3/12/24, 9:15 PM - Awa: Je pars à Thiès
-  3/13/24, 11:02 AM - Awa: Bien arrivée
-  3/13/24, 6:45 PM - Maison: Waaw
-
-  """
 
 test "next month's export doesn't undo a --split, even in another language" with scenarios {
   with_tool(() => {
