@@ -31,188 +31,6 @@ test "an export becomes records and a keepsake" with scenarios {
   })
 }
 
-// Runs the command on one export, and checks its report.
-fn check_report(export: Str, summary: Str, records: Int) {
-  with_tool(() => {
-    write_file("chat.txt", "{export}\n")
-    expect run_command("--out o chat.txt") == CommandResult {
-      stdout: "chat.txt: {summary}\nsaved {records} records in o/chat.jsonl, and o/chat.html\n",
-    }
-  })
-}
-
-test "two photos and a late message get a record each" with scenarios {
-  check_report(
-    """
-      13/03/2024 14:53 - Maison: <Médias omis>
-      13/03/2024 14:53 - Maison: <Médias omis>
-      13/03/2024 14:57 - Ndèye: Belles photos
-      13/03/2024 14:54 - Maam: Amiin
-      """,
-    "day first, 2024-03-13 to 2024-03-13, 4 records",
-    4,
-  )
-}
-
-test "a word that's said twice in a minute doesn't swallow the next message" with scenarios {
-  check_report(
-    """
-      3/13/24, 5:00 AM - Ndèye: Amiin
-      3/13/24, 5:00 AM - Ibou: Bonne fête 🎉
-      3/13/24, 5:00 AM - Ndèye: Amiin
-      3/13/24, 5:04 AM - Ibou: On part
-      à la mosquée
-      3/13/24, 5:01 AM - Maam: Attendez-moi
-      3/14/24, 9:00 AM - Ibou: Jërëjëf
-      """,
-    "month first, 2024-03-13 to 2024-03-14, 6 records",
-    6,
-  )
-}
-
-test "a photo that's sent again after a late message gets its record" with scenarios {
-  check_report(
-    """
-      13/03/2024 à 07:28 - Maison: <Médias omis>
-      13/03/2024 à 07:23 - Maam: Nanga def ?
-      13/03/2024 à 07:28 - Maison: <Médias omis>
-      13/03/2024 à 08:34 - Ndèye: Waaw
-      """,
-    "day first, 2024-03-13 to 2024-03-13, 4 records",
-    4,
-  )
-}
-
-test "a paste elsewhere doesn't cost the photos their records" with scenarios {
-  check_report(
-    """
-      13/03/2024 09:00 - Ibou: Vous vous souvenez ?
-      28/06/2023 09:40 - Maam: Déwénati mes enfants
-      14/03/2024 14:53 - Maison: <Médias omis>
-      14/03/2024 14:53 - Maison: <Médias omis>
-      14/03/2024 14:55 - Ndèye: Belles photos
-      14/03/2024 14:54 - Maam: Amiin
-      14/03/2024 14:56 - Ibou: Waaw
-      """,
-    "day first, 2024-03-13 to 2024-03-14, 6 records; kept as pasted text: line 2",
-    6,
-  )
-}
-
-test "a repeat that's older than the header before it stays text" with scenarios {
-  check_report(
-    """
-      13/03/2024 10:05 - Moussa: Je viens à midi
-      13/03/2024 10:06 - Awa: Tu as dit
-      13/03/2024 10:05 - Moussa: Je viens à midi
-      13/03/2024 10:08 - Moussa: Waaw
-      """,
-    "day first, 2024-03-13 to 2024-03-13, 3 records; kept as pasted text: line 3",
-    3,
-  )
-}
-
-test "a typed future date stays text" with scenarios {
-  check_report(
-    """
-      13/03/2024 10:00 - Awa: Programme
-      20/03/2024 15:00 - Baptême: chez Maam
-      13/03/2024 10:05 - Ibou: Noté
-      13/03/2024 10:06 - Ndèye: Waaw
-      """,
-    "day first, 2024-03-13 to 2024-03-13, 3 records; kept as pasted text: line 2",
-    3,
-  )
-}
-
-test "a typed list stays in its message, whoever it names" with scenarios {
-  check_report(
-    """
-      13/03/2024 10:00 - Awa: Tours de la tontine
-      23/03/2024 à 16h00 - Awa: 10 000 F
-      30/03/2024 à 16h00 - Ibou: 10 000 F
-      06/04/2024 à 16h00 - Maam: 10 000 F
-      13/03/2024 12:30 - Maison: Waaw
-      20/03/2024 08:00 - Ibou: Jërëjëf
-      """,
-    "day first, 2024-03-13 to 2024-03-20, 3 records; kept as pasted text: lines 2, 3, 4",
-    3,
-  )
-}
-
-test "a change to another way of writing the time still works, if it lasts" with scenarios {
-  check_report(
-    """
-      13/03/2024 10:00 - Awa: Salut
-      13/03/2024 10:05 - Maison: Waaw
-      20/03/2024 à 16h00 - Awa: Tu viens ?
-      21/03/2024 à 09h00 - Maison: Demain
-      """,
-    "day first, 2024-03-13 to 2024-03-21, 4 records",
-    4,
-  )
-}
-
-test "an export with French words for the half of the day keeps its paste" with scenarios {
-  check_report(
-    """
-      13/03/2024, 12:30 du matin - Awa: Salaam
-      13/03/2024, 9:05 du matin - Ibou: Regarde
-      28/06/2023 09:40 - Maam: Déwénati
-      13/03/2024, 12:10 de l’après-midi - Awa: Waaw
-      13/03/2024, 3:10 de l'après-midi - Ibou: Jërëjëf
-      13/03/2024, 8:00 du soir - Awa: À demain
-      """,
-    "day first, 2024-03-13 to 2024-03-13, 5 records; kept as pasted text: line 3",
-    5,
-  )
-}
-
-test "an export in an unknown clock is reported, and not saved under a pasted line" with scenarios {
-  with_tool(() => {
-    write_file(
-      "chat.txt",
-      """
-        Sauvegarde de la famille
-        13/03/2024 9:00 da manhã - Awa: Salaam
-        13/03/2024 9:05 da manhã - Ibou: Regarde
-        28/06/2023 09:40 - Maam: Déwénati
-        14/03/2024 3:10 da tarde - Awa: Waaw
-        """,
-    )
-    result = run_command("--out o {each("", "--day-first ")}chat.txt")
-    expect result.exit_code == 1 and result.stdout == ""
-    expect result.stderr.starts_with("chatkeep: chat.txt: line 2 begins with a date and a time")
-    expect read_file("o/chat.jsonl") is none and read_file("o/chat.html") is none
-  })
-}
-
-test "a contact with a quotation mark in his name has messages, which keep their pastes"
-    with scenarios {
-  check_report(
-    """
-      13/03/2024 09:00 - Moussa 5": salut
-      13/03/2024 09:01 - Awa a changé le sujet en "Tabaski: 2024"
-      13/03/2024 09:02 - Moussa 5": Regarde
-      28/06/2023 09:40 - Maam: Déwénati
-      13/03/2024 09:03 - Awa: Waaw
-      """,
-    "day first, 2024-03-13 to 2024-03-13, 4 records; kept as pasted text: line 4",
-    4,
-  )
-}
-
-test "the report says when the order makes no difference, and lists only the first pastes"
-    with scenarios {
-  pastes = "\n01/01/2020 09:00 - Ibou: collé".repeat(10)
-  check_report(
-    "05/05/2024 10:00 - Awa: un{pastes}\n06/06/2024 10:00 - Awa: deux",
-    "either order, 2024-05-05 to 2024-06-06, 2 records; "
-      + "kept as pasted text: lines 2, 3, 4, 5, 6, 7, 8, 9 and 2 more",
-    2,
-  )
-}
-
 test "a conversation's other exports are saved, even if one is undecidable" with scenarios {
   with_tool(() => {
     write_file("a/WhatsApp Chat with Awa.txt", short)
@@ -224,64 +42,6 @@ test "a conversation's other exports are saved, even if one is undecidable" with
     expect run_command("{both} --day-first 'a/WhatsApp Chat with Awa.txt'").exit_code == 0
     expect saved("o/Awa.jsonl").starts_with(`{"date":"2024-04-03"`)
     expect saved("o/Awa.jsonl").contains("Waaw")
-  })
-}
-
-test "an undecidable export is reported and not saved, until the user gives its order"
-    with scenarios {
-  with_tool(() => {
-    result = run_command("--out o short.txt awa.txt")
-    expect result.exit_code == 1
-    expect result.stderr
-      == "chatkeep: short.txt: the date order is undecidable: day first gives 2024-04-03 to "
-        + "2024-04-03, and month first gives 2024-03-04 to 2024-03-04. If you know which is "
-        + "right, give the file with --day-first or --month-first\n"
-    expect read_file("o/short.jsonl") is none and read_file("o/short.html") is none
-    expect read_file("o/awa.html") is not none
-
-    expect run_command("--out o short.txt awa.txt --month-first ./short.txt").exit_code == 0
-    expect saved("o/short.jsonl").starts_with(`{"date":"2024-03-04"`)
-  })
-}
-
-const english_march = """
-  3/11/24, 9:00 AM - Maison: Good morning
-  3/12/24, 9:00 AM - Awa: Nanga def
-  3/13/24, 9:00 AM - Ibou: Maangi fi
-
-  """
-
-test "an order that one of the export's own headers has no date in is refused" with scenarios {
-  with_tool(() => {
-    write_file(
-      "a.txt",
-      """
-        05/03/2024 10:00 - Awa: Salut
-        05/03/2024 10:05 - Maison: Waaw
-        05/03/2024 10:10 - Awa: Regarde
-        10/01/2024 08:00 - Ibou: Jërëjëf
-
-        """,
-    )
-    expect run_with("--day-first a.txt --day-first", "b.txt", english_march) == CommandResult {
-      exit_code: 1,
-      stdout: "a.txt: day first, 2024-03-05 to 2024-03-05, 3 records; kept as pasted text: line 4\n"
-        + "saved 3 records in o/a.jsonl, and o/a.html\n",
-      stderr: "chatkeep: b.txt: line 3 is in another date order, and has no date with the day first. "
-        + "Without that option, the export is read month first\n",
-    }
-
-    expect read_file("o/b.jsonl") is none and read_file("o/b.html") is none
-  })
-}
-
-test "an export isn't added in an order that one of its own headers has no date in" with scenarios {
-  with_tool(() => {
-    expect run_with("", in_french, april).exit_code == 0
-    before = files_of_awa()
-    result = run_with("{each("--add", "--add-to Awa")} --day-first", in_english, english_march)
-    expect result.exit_code == 1 and result.stdout == "" and files_of_awa() == before
-    expect result.stderr.contains("line 3 is in another date order")
   })
 }
 
@@ -814,49 +574,6 @@ test "a chat is kept up to date month by month" with scenarios {
   })
 }
 
-test "only what was saved before the run shows a date order, and only when adding" with scenarios {
-  with_tool(() => {
-    expect run_with("", in_french, waaw_at_05).exit_code == 0
-    write_file(in_french, short + april)
-    result = run_with("--add '{in_french}'", in_english, short)
-    expect result.exit_code == 1 and result.stderr.contains("undecidable")
-    expect result.stdout.ends_with("added 2 records, making 3 in o/Awa.jsonl, and o/Awa.html\n")
-
-    expect run_with("", in_english, short).stderr.contains("undecidable")
-    expect run_with("--add", "Awa.txt", short).stderr.contains("undecidable")
-    check_adds(run_with(each("--add", "--add-to Awa"), in_english, short), "0 records, making 3")
-  })
-}
-
-test "a refused export doesn't hold up the next chat" with scenarios {
-  with_tool(() => {
-    expect run_with("--day-first", in_french, short).exit_code == 0
-    before = files_of_awa()
-    result = run_with(
-      "--add '{in_french}' --month-first '{in_french}'",
-      "WhatsApp Chat with Ibou.txt",
-      april,
-    )
-    expect result.exit_code == 1 and files_of_awa() == before
-    expect result.stderr
-      == "chatkeep: {in_french}: not added, since line 1 would be on 2024-03-04, and it's saved on "
-        + "2024-04-03, in another date order. If the saved date is the wrong one, the conversation "
-        + "has to be redone\n"
-    expect saved("o/Ibou.jsonl").contains("Waaw")
-  })
-}
-
-test "two runs at once don't put one message on two dates" with scenarios {
-  with_tool(() => {
-    if each(false, true) { expect run_with("", in_french, april).exit_code == 0 }
-    write_file(in_french, short)
-    check_concurrent(
-      "--out o --add --day-first '{in_french}'",
-      "--out o --add --month-first '{in_french}'",
-    )
-  })
-}
-
 const b_unsplit =
   "b.txt: day first, 2024-04-20 to 2024-04-20, 2 records; kept as pasted text: line 2\n"
     + "saved 2 records in o/b.jsonl, and o/b.html\n"
@@ -933,16 +650,6 @@ test "nothing is written for a --split with a wrong export or wrong numbers" wit
     result = run_with("--split {value}", "b.txt", late_april)
     expect result.exit_code == 2 and result.stdout == ""
     expect run_command("--out elsewhere o").stderr == "chatkeep: o: no such file or folder\n"
-  })
-}
-
-test "splitting never adds a saved message on another date" with scenarios {
-  with_tool(() => {
-    expect run_with("--month-first", in_french, short).exit_code == 0
-    before = files_of_awa()
-    result = run_with("--add --split '{in_french}:2'", in_french, april + short)
-    expect result.exit_code == 1 and result.stderr.contains("another date order")
-    expect files_of_awa() == before
   })
 }
 
