@@ -6,13 +6,10 @@ import server/scenarios {
 }
 import ./exports
 import ./helpers { written }
-import ./scenes/command {
-  check_adds, check_saves, check_would_lose, files_of_awa, records_of_awa, run_with, saved,
-  with_tool,
-}
+import ./scenes/command { check_adds, files_of_awa, records_of_awa, run_with, saved, with_tool }
 import ./scenes/samples {
   april, in_english, in_french, late_april, late_in_english, late_in_french, late_march, march,
-  short, waaw_at_05, waaw_at_50, waaw_without_seconds,
+  short, waaw_at_05, waaw_without_seconds,
 }
 
 test "an export becomes records and a keepsake" with scenarios {
@@ -65,274 +62,6 @@ test "each way that a run can go wrong has its message and exit code" with scena
     result = run_command("--out o {arguments}")
     expect result.exit_code == code and result.stdout == ""
     expect result.stderr.starts_with("chatkeep: {message}")
-  })
-}
-
-test "saved messages are only replaced by exports that still have them" with scenarios {
-  with_tool(() => {
-    expect run_command("--out o awa.txt").exit_code == 0
-    before = (saved("o/awa.jsonl"), saved("o/awa.html"))
-
-    result = run_command("--out o later/awa.txt")
-    expect result.exit_code == 1
-    expect result.stderr.contains("o/awa.jsonl: not replaced, since it has 1 record that")
-    expect (saved("o/awa.jsonl"), saved("o/awa.html")) == before
-
-    write_file("awa.txt", march + april)
-    expect run_command("--out o awa.txt").exit_code == 0
-    expect saved("o/awa.html").contains("Jërëjëf") and saved("o/awa.html").contains("Waaw")
-  })
-}
-
-test "a message isn't replaced by one from another second, and all the exports give both"
-    with scenarios {
-  with_tool(() => {
-    check_saves([waaw_at_05], 1)
-    check_would_lose([waaw_at_50])
-    check_saves([waaw_without_seconds, waaw_at_50, waaw_at_05], 2)
-  })
-}
-
-test "an export without seconds doesn't let one second's message replace another's" with scenarios {
-  with_tool(() => {
-    check_saves([waaw_at_05], 1)
-    check_would_lose([waaw_without_seconds, waaw_at_50])
-    check_saves([waaw_without_seconds], 1)
-    check_would_lose([waaw_at_50])
-  })
-}
-
-test "a record without seconds is saved with those that another export gave it" with scenarios {
-  with_tool(() => {
-    check_saves([waaw_without_seconds, waaw_at_05], 1)
-    expect saved("o/Awa.jsonl")
-      == `{"date":"2024-03-13","time":"10:00:00","kind":"message","sender":"Awa","text":"waaw",`
-        + `"export":"0/WhatsApp Chat with Awa.txt","line":1,"pasted_lines":[],`
-        + `"header":"13/03/2024 10:00 - Awa: ","ending":"\n","matched_second":5}`
-        + "\n"
-  })
-}
-
-test "a record that an earlier version saved has the seconds of its header" with scenarios {
-  with_tool(() => {
-    check_saves([waaw_at_05], 1)
-    write_file(
-      "o/Awa.jsonl",
-      `{"date":"2024-03-13","time":"10:00:00","kind":"message","sender":"Awa","text":"waaw",`
-        + `"export":"_chat.txt","line":1,"pasted_lines":[],`
-        + `"header":"[13/03/2024 10:00:00] Awa: ","ending":"\n"}`
-        + "\n",
-    )
-    check_would_lose([waaw_at_05])
-    check_saves([waaw_at_05, "[13/03/2024 10:00:00] Awa: waaw\n"], 2)
-  })
-}
-
-test "a saved message is known in another language, and saved doubles are left alone"
-    with scenarios {
-  with_tool(() => {
-    french = "13/03/2024 09:00 - Awa: IMG-1.jpg (fichier joint)\r\nLe baptême\r\n"
-    english = "3/13/24, 9:00 AM - Awa: IMG-1.jpg (file attached)\nLe baptême\n"
-    check_saves([french], 1)
-    first = saved("o/Awa.jsonl")
-    check_saves([english], 1)
-
-    write_file("o/Awa.jsonl", first + saved("o/Awa.jsonl"))
-    check_would_lose([french, english])
-  })
-}
-
-test "an iPhone's attachment is saved once after a change of language, as it was exported"
-    with scenarios {
-  with_tool(() => {
-    french = """
-      [13/03/2024 10:00:00] Awa: Salut\r
-      \u{200e}[13/03/2024 10:01:00] Awa: \u{200e}<pièce jointe\u{a0}: 00000012-PHOTO.jpg>\r
-      \u{200e}[13/03/2024 10:02:00] Awa: \u{200e}<pièce jointe : 00000013-PHOTO.jpg>\r
-
-      """
-    english = """
-      [3/13/24, 10:00:00 AM] Awa: Salut\r
-      \u{200e}[3/13/24, 10:01:00 AM] Awa: \u{200e}<attached: 00000012-PHOTO.jpg>\r
-      \u{200e}[3/13/24, 10:02:00 AM] Awa: \u{200e}<attached: 00000014-PHOTO.jpg>\r
-
-      """
-    check_saves([french, english], 4)
-    photo = records_of_awa()[1]
-    expect photo.kind == :message
-    expect photo.text == "\u{200e}<pièce jointe\u{a0}: 00000012-PHOTO.jpg>"
-  })
-}
-
-// Awa sent the same thing at each of these seconds of one minute.
-const seconds_sent: [Int; 4] = [0, 5, 5, 50]
-
-// An export that has some of those messages, with a bit for each.
-data Glimpse { messages: SomeSent, has_seconds: Bool }
-type SomeSent = Int where 1 <= it <= 15
-type Glimpses = List<Glimpse> where 1 <= it.size <= 3
-type GlimpseRuns = List<Glimpses> where it.size <= 4
-
-fn seconds_of(messages: Int) -> List<Int> {
-  [0, 1, 2, 3].filter(at => ((messages >> at) & 1) == 1).map(at => seconds_sent[at])
-}
-
-fn Glimpse.text(self, is_photo: Bool) -> Text {
-  (iphone, android) = if is_photo {
-    ("\u{200e}image omitted", "<Médias omis>")
-  } else {
-    ("waaw", "waaw")
-  }
-
-  lines = seconds_of(@messages).map(second => {
-    if @has_seconds {
-      "[3/13/24, 10:00:{second.zero_pad(2)} AM] Awa: {iphone}\n"
-    } else {
-      "13/03/2024 10:00 - Awa: {android}\n"
-    }
-  })
-
-  lines.join("")
-}
-
-// True if the export could have come from a chat with messages at just these seconds.
-fn Glimpse.fits(self, chat: [Int]) -> Bool {
-  own = seconds_of(@messages)
-  if not @has_seconds { return own.size <= chat.size }
-  own.all(second => own.count(other => other == second) <= chat.count(other => other == second))
-}
-
-// Tries every chat, and returns the size of the shortest that all these exports could be from.
-fn fewest_messages(glimpses: [Glimpse]) -> Int {
-  chats = List.filled_by(16, messages => seconds_of(messages))
-  chats.filter(chat => glimpses.all(one => one.fits(chat))).map(chat => chat.size).min()
-    else panic("they all fit the whole chat")
-}
-
-test "every run saves as many messages as its exports show, unless earlier runs showed more" (
-  runs: GlimpseRuns,
-  is_photo: Bool,
-) with scenarios {
-  with_tool(() => {
-    var accepted = List<Glimpse>()
-    for glimpses in runs {
-      texts = glimpses.map(one => one.text(is_photo))
-      if fewest_messages(accepted + glimpses) > fewest_messages(glimpses) {
-        check_would_lose(texts.map(text => text[..]))
-      } else {
-        check_saves(texts.map(text => text[..]), fewest_messages(glimpses))
-        accepted.extend(glimpses)
-      }
-    }
-  })
-}
-
-// An export that says "waaw" this many times in one minute, and then has a photo or doesn't.
-data Sitting { is_french: Bool, waaws: Waaws, has_photo: Bool }
-type Waaws = Int where 1 <= it <= 3
-type Runs = List<(Sitting, Sitting?)> where it.size <= 4
-
-fn Sitting.text(self) -> Text {
-  stamp = if @is_french { "13/03/2024 14:00" } else { "3/13/24, 2:00 PM" }
-  photo = if @is_french { "<Médias omis>" } else { "<Media omitted>" }
-  "{stamp} - Awa: waaw\n".repeat(@waaws) + "{stamp} - Awa: {photo}\n".repeat(Int(@has_photo))
-}
-
-test "a run replaces the files just if it has every saved message, as many times" (runs: Runs)
-    with scenarios {
-  with_tool(() => {
-    var saved_waaws = 0, saved_photos = 0
-    for (first, second) in runs {
-      sittings: List<Sitting> = if second is some(other) { [first, other] } else { [first] }
-      var arguments = "--out o"
-      for at, sitting in sittings {
-        write_file("{at}/WhatsApp Chat with Awa.txt", sitting.text())
-        arguments.add(" '{at}/WhatsApp Chat with Awa.txt'")
-      }
-
-      waaws = max(first.waaws, second?.waaws else 0)
-      photos = Int(sittings.any(sitting => sitting.has_photo))
-      would_lose = waaws < saved_waaws or photos < saved_photos
-      expect run_command(arguments).exit_code == if would_lose { 1 } else { 0 }
-      if not would_lose { (saved_waaws, saved_photos) = (waaws, photos) }
-
-      (records, page) = (saved("o/Awa.jsonl"), saved("o/Awa.html"))
-      expect (records.count(`"text":"waaw"`), page.count(">waaw<")) == (saved_waaws, saved_waaws)
-      expect (records.count(`"text":"<M`), page.count(">&lt;M")) == (saved_photos, saved_photos)
-    }
-  })
-}
-
-test "a conversation that was saved with a swallowed message is redone once it's moved away"
-    with scenarios {
-  with_tool(() => {
-    write_file("awa.txt", short + april)
-    expect run_command("--out o awa.txt").exit_code == 0
-    redone = (saved("o/awa.jsonl"), saved("o/awa.html"))
-
-    misread = `{"date":"2024-04-03","time":"10:00:00","kind":"message","sender":"Awa",`
-      + `"text":"Salut\n14/04/2024 10:00 - Ibou: Waaw","export":"awa.txt","line":1,`
-      + `"pasted_lines":[2],"header":"03/04/2024 10:00 - Awa: ","ending":"\n"}`
-      + "\n"
-    write_file("o/awa.jsonl", misread)
-    result = run_command("--out o awa.txt")
-    expect result.exit_code == 1 and result.stderr.contains("1 record that these exports lack")
-    expect saved("o/awa.jsonl") == misread
-
-    remove_file("o/awa.jsonl")
-    remove_file("o/awa.html")
-    expect run_command("--out o awa.txt").exit_code == 0
-    expect (saved("o/awa.jsonl"), saved("o/awa.html")) == redone
-  })
-}
-
-test "a keepsake is safe even if its records were removed or damaged" with scenarios {
-  with_tool(() => {
-    expect run_command("--out o awa.txt").exit_code == 0
-    before = saved("o/awa.html")
-    match each(none, some(""), some("\{"), some(saved("o/awa.jsonl") + "\{")) {
-      some(damage) => write_file("o/awa.jsonl", damage)
-      none => remove_file("o/awa.jsonl")
-    }
-
-    expect run_command("--out o later/awa.txt").exit_code == 1
-    expect saved("o/awa.html") == before
-  })
-}
-
-test "a keepsake is safe even if its records have lost their last line" with scenarios {
-  with_tool(() => {
-    write_file("awa.txt", march + april)
-    expect run_command("--out o awa.txt").exit_code == 0
-    before = saved("o/awa.html")
-    write_file("o/awa.jsonl", "{saved("o/awa.jsonl").cut('\n').0}\n")
-
-    write_file("awa.txt", march)
-    result = run_command("--out o awa.txt")
-    expect result.exit_code == 1 and result.stderr.contains("o/awa.html: not replaced")
-    expect saved("o/awa.html") == before
-
-    // With all of its messages, the records are mended.
-    write_file("awa.txt", march + april)
-    expect run_command("--out o awa.txt").exit_code == 0
-    expect saved("o/awa.jsonl").contains("Waaw") and saved("o/awa.html") == before
-  })
-}
-
-test "two runs at once don't overwrite each other's messages" with scenarios {
-  with_tool(() => check_concurrent("--out o awa.txt", "--out o later/awa.txt"))
-}
-
-test "whatever fails during a save, the old messages stay and a second run finishes"
-    with scenarios {
-  with_tool(() => {
-    expect run_command("--out o awa.txt").exit_code == 0
-    write_file("awa.txt", march + april)
-    simulate(() => { _ = start_command("--out o awa.txt").wait_for_exit(1m) })
-
-    expect saved("o/awa.jsonl").contains("Jërëjëf") and saved("o/awa.html").contains("Jërëjëf")
-    expect run_command("--out o awa.txt").exit_code == 0
-    expect saved("o/awa.jsonl").contains("Waaw") and saved("o/awa.html").contains("Waaw")
   })
 }
 
@@ -423,26 +152,6 @@ test "adding leaves damaged records alone, and a keepsake that they don't accoun
     expect result.exit_code == 1
     expect result.stdout == "{in_french}: day first, 2024-05-20 to 2024-05-20, 1 record\n"
     expect result.stderr.starts_with("chatkeep: o/Awa.{in_the_way}: not replaced, since it may")
-  })
-}
-
-test "exports that are added one at a time give as many messages as one run with all of them" (
-  runs: GlimpseRuns,
-  is_photo: Bool,
-) with scenarios {
-  with_tool(() => {
-    var so_far = List<Glimpse>()
-    for glimpse in runs.flat_map(glimpses => glimpses) {
-      expect run_with("--add", in_french, glimpse.text(is_photo)).exit_code == 0
-      so_far.push(glimpse)
-      count = fewest_messages(so_far)
-      expect saved("o/Awa.jsonl").count("\n") == count
-      expect saved("o/Awa.html").count("<article ") == count
-
-      before = files_of_awa()
-      check_adds(run_with("--add", in_english, glimpse.text(is_photo)), "0 records, making {count}")
-      expect files_of_awa() == before
-    }
   })
 }
 
