@@ -1,5 +1,5 @@
 // These tests run the whole command. Those for each of its jobs are in scenes/.
-import server/scenarios { CommandResult, run_command, write_file }
+import server/scenarios { CommandResult, read_file, run_command, write_file }
 import ./scenes/command { saved, with_tool }
 import ./scenes/samples { april, march, short }
 
@@ -16,6 +16,39 @@ test "an export becomes records and a keepsake" with scenarios {
         + `"pasted_lines":[2],"header":"13/03/2024 10:00 - Awa: ","ending":"\n"}`
         + "\n"
     expect saved("o/awa.html").contains(">Jërëjëf 🙏🏿\n01/02/2023 09:00 - Ibou: collé</p>")
+  })
+}
+
+test "files that the phone didn't name are saved apart, even on a disk that ignores case"
+    with scenarios {
+  with_tool(() => {
+    pasted = List.filled_by(10, at => "28/06/2023 09:4{at} - Maam: Déwénati {at + 1}\n").join("")
+    write_file(
+      "mars/chat.txt",
+      "13/03/2024 10:00 - Awa: Jërëjëf 🙏🏿\n{pasted}13/03/2024 10:05 - Maison: Amiin\n",
+    )
+    write_file("avril/Chat.txt", april)
+    expect run_command("--out o mars/chat.txt avril/Chat.txt") == CommandResult {
+      stdout: "mars/chat.txt: day first, 2024-03-13 to 2024-03-13, 2 records; "
+        + "kept as pasted text: lines 2, 3, 4, 5, 6, 7, 8, 9 and 2 more\n"
+        + "saved 2 records in o/chat.jsonl, and o/chat.html\n"
+        + "avril/Chat.txt: day first, 2024-04-14 to 2024-04-14, 1 record\n"
+        + "saved 1 record in o/Chat-2.jsonl, and o/Chat-2.html\n",
+    }
+  })
+}
+
+test "a file that's missing doesn't hold up the next" with scenarios {
+  with_tool(() => {
+    write_file("a.txt", "13/03/2024 10:00 - Awa: Jërëjëf 🙏🏿\n")
+    expect run_command("--out o gone.txt a.txt") == CommandResult {
+      exit_code: 2,
+      stdout: "a.txt: day first, 2024-03-13 to 2024-03-13, 1 record\n"
+        + "saved 1 record in o/a.jsonl, and o/a.html\n",
+      stderr: "chatkeep: gone.txt: no such file or folder\n",
+    }
+
+    expect read_file("o/gone.jsonl") is none and read_file("o/gone.html") is none
   })
 }
 

@@ -1,6 +1,12 @@
 #!/bin/sh
-# Runs the built program, $PROGRAM, on two overlapping exports in different languages, of 100,000
-# messages each. That's more than WhatsApp puts in one export.
+# Runs the built program, $PROGRAM, on exports of 100,000 messages, which is more than WhatsApp puts
+# in one. The scenes come in this order, and later ones use what earlier ones saved:
+#
+# - merging two languages, and refusing a rerun that would lose messages
+# - counting one word that's said throughout a minute, with and without seconds
+# - adding to 200,000 records, and taking a date order from them
+# - splitting off late messages, and finding them again in another language
+# - keeping a typed list as text
 set -eu
 
 # Writes messages FROM to TO, one an hour. Every fiftieth has an old message pasted into it.
@@ -18,6 +24,7 @@ write_export() {
   }'
 }
 
+# A French export and an English one overlap by half.
 write_export french 1 100000 > "Discussion WhatsApp avec Famille.txt"
 write_export english 50001 150000 > "WhatsApp Chat with Famille.txt"
 

@@ -10,6 +10,36 @@ const english_march = """
 
   """
 
+test "an export may be year first, or the same in either order" with scenarios {
+  with_tool(() => {
+    write_file("a.txt", "2024-03-05 10 h 00 - Awa: Salut\n2024-04-02 09 h 30 - Maison: Waaw\n")
+    text = "Sauvegarde de la famille\n05/05/2024 10:00 - Awa: un\n06/06/2024 10:00 - Ibou: deux\n"
+    expect run_with("a.txt", "b.txt", text) == CommandResult {
+      stdout: "a.txt: year first, 2024-03-05 to 2024-04-02, 2 records\n"
+        + "saved 2 records in o/a.jsonl, and o/a.html\n"
+        + "b.txt: either order, 2024-05-05 to 2024-06-06, 3 records\n"
+        + "saved 3 records in o/b.jsonl, and o/b.html\n",
+    }
+  })
+}
+
+test "an export whose order changes with the phone's language isn't saved" with scenarios {
+  with_tool(() => {
+    text = """
+      13/03/2024 10:00 - Awa: Salut
+      14/03/2024 10:00 - Maison: Waaw
+      3/15/24, 10:00 AM - Awa: Hello
+      3/16/24, 10:00 AM - Maison: Yes
+      3/17/24, 10:00 AM - Awa: Amiin
+
+      """
+    result = run_with("", "a.txt", text)
+    expect result.exit_code == 1 and result.stdout == ""
+    expect result.stderr.contains("change at line 3")
+    expect read_file("o/a.jsonl") is none and read_file("o/a.html") is none
+  })
+}
+
 test "an undecidable export is reported and not saved, until the user gives its order"
     with scenarios {
   with_tool(() => {

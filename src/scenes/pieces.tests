@@ -1,5 +1,5 @@
 // A message is saved either whole or in pieces, however its exports were split.
-import server/scenarios { CommandResult, write_file }
+import server/scenarios { CommandResult, remove_file, run_command, write_file }
 import ./command { check_adds, files_of_awa, records_of_awa, run_with, saved, with_tool }
 import ./samples {
   april, in_english, in_french, late_april, late_in_english, late_in_french, late_march,
@@ -63,6 +63,40 @@ test "next month's export doesn't undo a --split, even in another language" with
 
     expect saved("o/Awa.jsonl").starts_with(before)
       and records_of_awa()[4].text == "Je rentre demain"
+  })
+}
+
+test "next month's export doesn't undo a --split that an earlier version saved" with scenarios {
+  with_tool(() => {
+    expect run_with("--split '{in_french}:2-3'", in_french, late_in_french).exit_code == 0
+    write_file("o/Awa.jsonl", saved("o/Awa.jsonl").replace(`,"split_off":true`, ""))
+    remove_file("o/Awa.html")
+    expect not records_of_awa().any(record => record.is_split_off())
+
+    text = "{late_in_english}4/20/24, 10:00 AM - Awa: Je rentre demain\n"
+    expect run_with("--add", in_english, text) == CommandResult {
+      stdout: "{in_english}: month first, 2024-03-13 to 2024-04-20, 3 records; kept as pasted "
+        + "text: lines 2, 3\nadded 1 record, making 5 in o/Awa.jsonl, and o/Awa.html\n",
+    }
+  })
+}
+
+test "a message with late ones inside is saved in each language, until a rerun names them"
+    with scenarios {
+  with_tool(() => {
+    write_file(in_french, late_in_french)
+    unsplit = "2024-03-13 to 2024-03-13, 2 records; kept as pasted text: lines 2, 3\n"
+    files = "in o/Awa.jsonl, and o/Awa.html\n"
+    expect run_with("'{in_french}'", in_english, late_in_english) == CommandResult {
+      stdout: "{in_french}: day first, {unsplit}{in_english}: month first, {unsplit}"
+        + "saved 3 records {files}",
+    }
+
+    expect run_command("--out o '{in_french}' '{in_english}' --split '{in_french}:2-3'")
+      == CommandResult {
+        stdout: "{in_french}: day first, 2024-03-12 to 2024-03-13, 4 records\n"
+          + "{in_english}: month first, {unsplit}saved 4 records {files}",
+      }
   })
 }
 

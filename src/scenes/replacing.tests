@@ -1,6 +1,8 @@
 // A rerun only replaces the saved files if that loses nothing.
-import server/scenarios { check_concurrent, remove_file, run_command, start_command, write_file }
-import ./command { saved, with_tool }
+import server/scenarios {
+  check_concurrent, read_file, remove_file, run_command, start_command, write_file,
+}
+import ./command { run_with, saved, with_tool }
 import ./samples { april, march, short }
 
 test "saved messages are only replaced by exports that still have them" with scenarios {
@@ -39,6 +41,16 @@ test "a conversation that was saved with a swallowed message is redone once it's
     remove_file("o/awa.html")
     expect run_command("--out o awa.txt").exit_code == 0
     expect (saved("o/awa.jsonl"), saved("o/awa.html")) == redone
+  })
+}
+
+test "someone else's page is left alone, and no records are written beside it" with scenarios {
+  with_tool(() => {
+    write_file("o/a.html", "<p>Notre album</p>\n")
+    result = run_with("", "a.txt", "13/03/2024 10:00 - Awa: Jërëjëf 🙏🏿\n")
+    expect result.exit_code == 1 and result.stderr.contains("o/a.html: not replaced")
+    expect result.stdout == "a.txt: day first, 2024-03-13 to 2024-03-13, 1 record\n"
+    expect saved("o/a.html") == "<p>Notre album</p>\n" and read_file("o/a.jsonl") is none
   })
 }
 
