@@ -1,6 +1,6 @@
 # Notes
 
-There are no open questions. README.md gives the limits of these rules.
+There are no open questions. README.md gives the limits of these rules, under "Limits".
 
 ## Rules that must always hold
 1. Nothing that we wrote is lost or changed, even by splitting: all of an export is in its records,
@@ -62,7 +62,8 @@ There are no open questions. README.md gives the limits of these rules.
   name in its header, which may be the group's.
 
 ### Date order
-- An export that runs forward in both orders is undecidable, even if one leaves shorter silences.
+- On its own, an export that runs forward in both orders is undecidable, even if one leaves shorter
+  silences.
 - The clock style may change within a file. If the date order does, the export is undecidable,
   whatever is saved.
 - A line that some date order puts in a typed list doesn't count towards any order, unless it's
@@ -105,8 +106,6 @@ There are no open questions. README.md gives the limits of these rules.
   saved conversation.
 
 ### Splitting
-- A named line that has no date in the export's order leaves the export unsaved, even in a range
-  (rule 2).
 - If two exports of a run name different lines of one message, it's split at all of them.
 - A saved record is only corrected by an export that has the same header and text, apart from line
   endings. Its path and line numbers may differ.

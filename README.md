@@ -1,31 +1,43 @@
 # chatkeep
 
-Reads the WhatsApp exports of a shared phone, whatever language it was in. For each export it works
-out the date order, and which lines are real headers and not pasted older messages. For each
-conversation it saves uniform records (`NAME.jsonl`) and a keepsake to open in a browser or print
-(`NAME.html`).
+chatkeep is a command for a family that shares a phone, and exports its WhatsApp chats as text
+before clearing space. It reads those exports, from Android or an iPhone, even if the phone's
+language was changed between them. For each conversation it saves a keepsake to open in a browser or
+print (`NAME.html`), and the same messages as uniform records (`NAME.jsonl`).
 
-## Running it
+An export doesn't say whether 03/04 is in March or April, or whether a line that looks like a
+message's header was really pasted into another. The command works both out from the flow of the
+times, and tells you if it can't decide the date order. It never guesses who was holding the phone.
+
+It's proved that an export is cut into records with none of its text lost, and that adding one keeps
+every saved record. That a paste stays inside its message is only tested. The first sections give
+the routine. Then come the [rules](#how-an-export-is-read), their [limits](#limits), and
+[what's proved](#whats-proved) in full.
+
+## Saving a chat
+
+Build the command, and give it a folder to save in and a chat's exports. From this project's folder:
 
     stet build
-    tmp/main --out tmp/keepsakes examples/*.txt
+    tmp/main --out tmp/keepsakes examples/*Diop.txt
 
-The two exports of Famille Diop, one in French and one in English, become one conversation. Tonton's
-could be from 3 April or 4 March, so it's reported and not saved. If you know which, say so:
+That prints how each export was read, and what was saved:
 
-    tmp/main --out tmp/keepsakes examples/*.txt --day-first examples/*Tonton.txt
+    examples/Discussion WhatsApp avec Famille Diop.txt: day first, 2024-03-11 to 2024-04-02, 5 records; kept as pasted text: lines 7, 8
+    examples/WhatsApp Chat with Famille Diop.txt: month first, 2024-04-02 to 2024-04-14, 4 records
+    saved 8 records in tmp/keepsakes/Famille Diop.jsonl, and tmp/keepsakes/Famille Diop.html
 
-`--month-first` and `--year-first` work the same way, each for one export. An order is refused if
-the export can be read without it, and a header in the export's own style then has no date in it,
-such as 3/13/24 with `--day-first`. The error says `another date order`, and gives that line. Any
-other order is obeyed, so check it if the phone's language has changed.
+The two exports become one conversation, since the phone named them after the same chat, and the
+photo that's in both is saved once. Open `tmp/keepsakes/Famille Diop.html` to read it.
+
+The third example could be from 3 April or 4 March, so on its own it's reported as undecidable, and
+isn't saved. If you know the order, give the export with `--day-first`, `--month-first` or
+`--year-first`:
+
+    tmp/main --out tmp/keepsakes --day-first examples/*Tonton.txt
 
 The command exits with 0 if everything was saved, 1 if an export or a conversation was left unsaved,
 and 2 for a wrong option or a file that couldn't be read or written.
-
-Exports are one conversation if the phone named them after the same chat, and "Awa (2)" counts as a
-copy of "Awa". To keep two such chats apart, run the command once for each, with different `--out`
-folders. Or rename one chat's files, or an iPhone's folders, as in `WhatsApp Chat with Awa 2.txt`.
 
 ## Adding each month
 
@@ -34,81 +46,78 @@ folders. Or rename one chat's files, or an iPhone's folders, as in `WhatsApp Cha
 
        tmp/main --out tmp/keepsakes --add "Discussion WhatsApp avec Awa.txt"
 
-3. Check that it ends with a line like this one, and reports no error. Then clear the phone.
+3. Check that it ends with a line like this one, and reports no error.
 
        added 2 records, making 6 in tmp/keepsakes/Awa.jsonl, and tmp/keepsakes/Awa.html
+
+4. Keep the export in a folder of its own, since a correction needs it. Then clear the phone.
 
 You don't need the earlier exports to add one. An old one that turns up can be added too, and adding
 one twice changes nothing. Saved records stay as they are, so a message that has since been edited
 or deleted is there in both forms.
 
-Any two files could be called chat.txt. So `--add` only adds if the phone named the export after the
-same chat as an export that one of the saved records came from. Any other export is handled as it is
-without `--add`. If the group or the file was renamed, name the conversation yourself, each time:
+`--add` only adds if the phone named the export after the same chat as one that a saved record came
+from. Any other is handled as it is without `--add`. So if the group or the file was renamed, name
+the conversation yourself, each time:
 
     tmp/main --out tmp/keepsakes --add-to Awa "WhatsApp Chat with Awa Diop.txt"
 
 That adds all the exports to `Awa.jsonl`, and titles the keepsake Awa. It exits with 2 if no such
 conversation is saved.
 
-When adding, a saved record with the very same header and text as one of the export's messages shows
-how that date was read. Dates such as 04/04 show nothing, and nor do pasted lines. If the export
-fits two orders and those records point to just one, it's used, and the report says
-`day first (as saved)` or `month first (as saved)`. An export that they show to be in
-`another date order` is refused, even if you gave its order. That has two limits:
-
-- A line that's a header in one order and pasted text in the other shows nothing, since an old paste
-  could misdate the whole export. Such an export can stay undecidable, and need `--day-first` or
-  `--month-first`.
-- Two different messages can have the very same header and text, such as "Waaw" at 10:00 on 02/04
-  from a day-first phone and from a month-first one. Adding the second is refused, though one run
-  with both exports keeps both.
-
-**Adding doesn't correct a misread conversation.** The misread records stay, and the right ones are
-put beside them or refused. See "Redoing a conversation", or for late messages the next section.
-
 ## Messages that arrived late
 
-After the phone has had no network, messages arrive hours late, and look just like a paste:
+After the phone has had no network, messages arrive hours late, and look just like a paste. So look
+at the lines that the report lists, if there are more than you expect:
 
     Awa.txt: day first, 2024-03-13 to 2024-03-13, 4 records; kept as pasted text: lines 2, 4, 7
 
-If lines 2 and 4 are real messages, run the command again and say so:
+If lines 2 and 4 are real messages, run the command again and name them:
 
     tmp/main --out tmp/keepsakes Awa.txt --split Awa.txt:2 --split Awa.txt:4
 
 Each then begins a record of its own, where it stands in the export, and the saved files are
-corrected. `--split Awa.txt:2-5` does that for every line from 2 to 5 that's kept as pasted text.
-Spell the export just as you gave it, or the command exits with 2. If a `--split` names no line that
-looks like a header, that export is left unsaved, with `nothing to split`. So is one with a named
-line that has no date in the export's order.
+corrected. The records that a message is split into are its *pieces*. `--split Awa.txt:2-5` names
+every line from 2 to 5 that's kept as pasted text.
 
+- **Spell the export just as you gave it,** or the command exits with 2. If a `--split` names no
+  line that looks like a header, or one with no date in the export's order, even in a range, that
+  export is left unsaved, with `nothing to split`.
 - **A correction needs all of the chat's exports, and no `--add` or `--add-to`.** Those can split an
-  export that's new, but they never change a saved record, so they refuse a line that's inside one,
-  in whichever language.
-  To see the lines before you add an export, first save it with another `--out` folder.
+  export that's new, but they refuse a line that's inside a saved record, in whichever language. To
+  see the lines before you add an export, first save it with another `--out` folder.
 - **A rerun has to repeat every earlier `--split`,** or it's refused for records "that these exports
-  lack". To take one back, see "Redoing a conversation".
-- **Naming a line once is enough.** A message isn't saved again whole if all of it is there in
-  pieces that were split off, in whichever language. They may be among the records that you add to,
-  or in another export of the run. Its own export's report still lists the lines as pasted text.
-- **A message with more in it than the pieces is saved whole,** beside them. So if an export has
-  more late messages in the same place, name those when you add it.
-- **Two alike late messages can be taken for one,** such as photos that Awa sent in one minute, if
-  they arrived at different times and are split off in different exports. That can put pieces out of
-  order, and a later export may then save their message whole.
+  lack". To take one back, redo the conversation.
+- **Naming a line once is enough.** A message isn't saved again whole if all of it is in pieces, in
+  whichever language, among the records that you add to or in another export of the run. Its own
+  export's report still lists the lines as pasted text.
 
-## Which lines are headers
+## Redoing a conversation
 
-Where nothing is pasted, a line in the export's own style that looks like a header is one if it's
-either:
+If a saved conversation only lacks a message, running the command again with all of its exports
+restores that. But one that was misread in a way that `--split` can't correct isn't replaced, since
+it has records "that these exports lack". It may have the wrong date order, say, or a paste or a
+typed list as messages. Adding doesn't correct it either. To redo it:
+
+1. Move both `NAME.jsonl` and `NAME.html` out of the folder, or give a new folder with `--out`.
+2. Run the command again with all of that conversation's exports. Each saved record's `export`
+   says which one it came from.
+3. Keep the old files until you've checked the new ones. If an export is gone, keep them for good,
+   since they may be the only copy of its messages.
+
+## How an export is read
+
+NOTES.md has the finer rules.
+
+### Which lines are headers
+
+A line in the export's own style that looks like a header is one if it's either:
 
 - no older than the header before it, even if it repeats an earlier line; or
 - up to five minutes older, and repeats no earlier line.
 
-That also holds when something is pasted elsewhere in the export. Three things stay as text: pastes,
-a repeat that's older than the header before it, and a typed future date from which the chat goes
-back by more than five minutes.
+The five minutes are counted without seconds, but a repeat is older even by a second. Pastes stay as
+text, and so does a typed future date from which the chat goes back by more than five minutes.
 
 So does a typed list, such as a tontine's turns, however long it is and whoever it names. That's
 lines whose date and time are written differently from the header before them: in another style, or
@@ -116,51 +125,35 @@ with just an `à` or an `h` that differs. The export then has to return to that 
 writing, at a time no older than the header and more than five minutes before the last of them. A
 change of style that lasts is still read as messages.
 
-An export doesn't mark what was pasted or typed, so the rule has limits:
-
-- A list can still become messages if it ends the export, or is typed just as the phone writes. So
-  can one whose last line's date has passed before anyone writes again.
-- After a change of style, a paste in the old style can make the messages since that change look
-  like a list. That takes one that's dated between them, and that the export doesn't already have.
-- A pasted or typed line that fits the rule gets a record of its own. So does a typed future date
-  that the chat never goes back from, unless it quotes one that was kept as text.
-- A photo that arrives late stays text if its sender already has one with that time, since it's an
-  older repeat. A message that's more than five minutes late stays text too, as do those sent while
-  the phone's clock was set back. The five minutes are counted without seconds, but a repeat is
-  older even by a second.
-- A late message can be taken for more of a paste, if it comes straight after one from the last few
-  hours of another chat, or after a message whose text begins with a pasted header.
-- When the time goes back by more than five minutes, either a future date was typed or an older
-  message was pasted. The likelier reading wins, and it can be the wrong one, above all for a date
-  that's only a day or two ahead, or a recent paste of hundreds of lines. The same goes for a line
-  in another style.
-- A notice holds no pasted text. So if the line after one looks like a header in the export's own
-  style, it is one, however old it is, and even if it's a repeat. Only a typed list stays text
-  there.
-
-The report gives the lines that were kept as pasted text. Look at them if there are more than you
-expect, and name any real messages with `--split`.
+A notice holds no pasted text. So if the line after one looks like a header in the export's own
+style, it is one, however old it is and even if it's a repeat, unless it's in a typed list.
 
 Text before the first header is kept as a preamble. But if one of its lines begins with a date and a
 time, the export is probably in a clock that the command doesn't know. It isn't saved, and the error
-gives that line's number. If the line is only a note, put a space before it. After the first header,
-a line in an unknown clock is kept as text of the message before it.
+gives that line's number. If the line is only a note, put a space before it.
 
-## Senders and notices
+### Date order
+
+An order that you give is refused if the export can be read without it, and a header in the export's
+own style then has no date in it, such as 3/13/24 with `--day-first`. The error says
+`another date order`, and gives that line. Any other order is obeyed, so check it if the phone's
+language has changed.
+
+When adding, a saved record with the very same header and text as one of the export's messages shows
+how that date was read. Dates such as 04/04 show nothing, and nor do pasted lines. If the export
+fits two orders and those records point to just one, it's used, and the report says `(as saved)`. An
+export that they show to be in `another date order` is refused, even if you gave its order.
+
+### Senders and notices
 
 A header whose first ": " is inside a quotation is a notice, as in
 `Awa a changé le sujet en "Tabaski: 2024"`. A quotation mark straight after a letter or digit may
-close a quotation, but never opens one, so `Moussa 5"` is a sender. That rule has a limit:
+close a quotation, but never opens one, so `Moussa 5"` is a sender.
 
-- A name with a lone quotation mark anywhere else, as in `Moussa "Baye` or `Awa 🌺"`, still has its
-  messages taken for notices. Rename the contact, and export the chat again.
-- A notice that opens its quotation straight after a letter or digit, and has ": " in it, is taken
-  for a message.
+### Exports that overlap
 
-## Exports that overlap
-
-A message that's in several exports is saved once, untranslated, even if the phone's language was
-changed between them. These count as the same words, with an iPhone's marks and full stops too:
+A message that's in several exports is saved once, untranslated. These count as the same words, with
+an iPhone's marks and full stops too:
 
 | French | English | Where |
 |-|-|-|
@@ -173,26 +166,78 @@ changed between them. These count as the same words, with an iPhone's marks and 
 
 So do the usual placeholders for media, such as `<Médias omis>` and `<Media omitted>`. All the rest
 has to agree, including a file's name, any caption, and the seconds if both headers give them.
-Inside a sentence these words are ordinary text. Messages in the phone's other languages, and
-notices, may still appear twice. So does a message with late ones inside it, until they're split
-off.
+Inside a sentence these words are ordinary text.
 
-## Redoing a conversation
+## Limits
 
-If a saved conversation only lacks a message, running the command again with all of its exports
-restores that, and `--split` corrects one with real messages inside someone else's. But one that was
-misread in another way isn't replaced: with real messages in a preamble, with a paste split off or a
-typed list as messages, with messages as notices or twice over, or in the wrong date order. The
-corrected records differ from the saved ones, so it says that the saved file has records "that these
-exports lack". `--add` and `--add-to` don't correct it either. To redo it:
+### File names
 
-1. Move both `NAME.jsonl` and `NAME.html` out of the folder, or give a new folder with `--out`.
-2. Run the command again with all of that conversation's exports. Each saved record's `export`
-   says which one it came from.
-3. Keep the old files until you've checked the new ones. If an export is gone, keep them for good,
-   since they may be the only copy of its messages.
+- "Awa (2)" counts as a copy of "Awa". To keep two such chats apart, save them in different `--out`
+  folders, or rename one's files or iPhone folders, as in `WhatsApp Chat with Awa 2.txt`.
+- A chat called "Classe (6)" and its copy, "Classe (6) (1)", are saved as two chats.
+- File names in languages other than French, English and Spanish aren't joined to their chat.
+- To correct a renamed group, first give its files one chat's name.
 
-So it's still worth keeping each month's export, in a folder of its own.
+### Dates and clocks
+
+- One pasted or typed line, above all the last, can tip a short export's date order, or make it
+  undecidable. When adding, one saved message can tip it too.
+- `--split` reads a line in the export's order, so it misdates one that's from another order.
+- When adding, a line that's a header in one order and pasted text in the other shows nothing. Such
+  an export can stay undecidable, and need its order given.
+- Two different messages can have the very same header and text, such as "Waaw" at 10:00 on 02/04
+  from a day-first phone and from a month-first one. Adding the second can be refused, though one
+  run with both exports keeps both.
+- Some unknown clocks, such as `[18:40, 13/03/2024]`, aren't noticed. If such an export has a paste
+  in a known clock, it's saved under that line's name and date. After the first header, a line in
+  any unknown clock is kept as text of the message before it.
+- `24-03-13` is read as a day in 2013.
+- Lines that end in a lone CR make one record.
+
+### Pastes and typed dates
+
+- A pasted or typed line that fits the rule for headers gets a record of its own. So does a typed
+  future date that the chat never goes back from, unless it quotes one that was kept as text.
+- When the time goes back by more than five minutes, either a future date was typed or an older
+  message was pasted. The likelier reading wins, and it can be the wrong one, above all for a date
+  that's only a day or two ahead, or a recent paste of hundreds of lines. The same goes for a line
+  in another style.
+- A list can become messages if it ends the export, or is typed just as the phone writes. So can one
+  whose last line's date has passed before anyone writes again.
+- After a change of style, a paste in the old style can make the messages since that change look
+  like a list. That takes one that's dated between them, and that the export doesn't already have.
+
+### Late messages
+
+- Until you name it, a message that's more than five minutes late stays text. So do those sent while
+  the phone's clock was set back, and a late photo whose sender already has one with that time.
+- A late message can be taken for more of a paste, if it comes straight after one from the last few
+  hours of another chat, or after a message whose text begins with a pasted header.
+- A message with more in it than the saved pieces is saved whole, beside them. So if an export has
+  more late messages in the same place, name those when you add it.
+- Two alike late messages, such as photos that Awa sent in one minute, are taken for one if they
+  arrived at different times and are split off in different exports. That can put pieces out of
+  order, and a later export may then save their message whole.
+- A correction can be refused wrongly, if alike messages share a minute or one message is saved in
+  several forms. The conversation then has to be redone.
+
+### Senders
+
+- A name with a lone quotation mark that isn't straight after a letter or digit, as in
+  `Moussa "Baye` or `Awa 🌺"`, has its messages taken for notices. Rename the contact, and export
+  the chat again.
+- A notice can get a made-up sender from an unquoted colon, as in `Awa a ajouté Garage: Moussa`. It
+  can also get one from nested quotations, or from one that opens straight after a letter or digit.
+
+### Several exports
+
+- Notices, and the phone's words in languages other than French and English, may be saved twice. So
+  is a message with late ones inside it, in two languages, until they're split off.
+- A late message can put other exports' messages out of order, if it comes after a notice or is only
+  a few minutes late.
+- An old export can be added after later ones, if it has the same preamble as one of them.
+- Within one minute, added messages go after the saved ones, unless the export has those too. That
+  can put an answer before its question.
 
 ## Records
 
@@ -212,148 +257,92 @@ Each line of `NAME.jsonl` is one JSON object.
 
 ## What's proved
 
-The proofs are about runs that don't crash. Two messages count as *alike* if they have the same
-date, minute, kind, sender and text, or for media the same caption. Whether a line ends in LF or
-CR LF isn't compared. Nor is the language of the phone's words under "Exports that overlap", or the
-kind of a message that has them.
+`stet prove` checks these for every run that doesn't crash. Two messages are *alike* if they have
+the same date, minute, kind, sender and text, or for media the same caption. Line endings aren't
+compared. Nor is the language of the phone's words above, or the kind of a message that has them.
 
-**Records**
+### Reading an export
 
-- Every byte of an export that's read is in the header, text or ending of one of its records, in
-  order. Each header that's chosen gets one record.
-- A record's sender is what its header has between the timestamp and the first ": ", or a colon that
-  ends the line. Nothing is taken off its ends but spaces and direction marks. A header only goes
-  without a sender if its line has no such colon, or has a quotation mark. Telling a notice that
-  quotes a colon from a name is only tested.
+The rules on headers and orders are about an export on its own, before any `--split`.
 
-**Which lines are headers** ([src/header_rule.stet](src/header_rule.stet) has the exact words)
-
-This part and the next are about an export on its own, before any `--split`. When adding, the saved
-records can also pick its date order, and that can be the wrong one.
-
-- Every line in which a timestamp is recognized is considered.
-- An export is only read if no line before its first header begins with a date and a time. If one
-  does, the first such line is the reason that's given. Recognizing those lines is only tested.
+- Every byte of an export is in one of its records, once and in order, even after `--split`. Each
+  header gets one record.
+- A record's sender is the name that its header has before the colon. A header only goes without one
+  if its line has no such colon, or has a quotation mark.
+- An export is only read if no line before its first header is recognized as beginning with a date
+  and a time.
 - Except after a notice, a header is never more than five minutes older than the one before it, and
-  is never an older repeat.
-- After a notice, the next line with a timestamp is a header if it's in the export's own style and
-  order, unless it's in a typed list.
-- A line that fits the rule above is only kept as text if:
-  - it's in a typed list;
-  - it's later than the header before it, and the next header is more than five minutes before it;
-  - it's a repeat that's later than every header so far; or
-  - it's late, and its message begins with a pasted header, or it runs on from pasted text that
-    isn't just a quotation of this chat.
-- So a *plain* export is split at every header, however many messages are late or sent again. That's
-  one in a single style, in which every line with a timestamp fits the rule, and no message begins
-  with a pasted header.
+  is never an older repeat. A line that fits the rule for headers is only kept as text if it may be
+  in a typed list, a typed future date or a quotation of one, or more of a paste.
+  [src/header_rule.stet](src/header_rule.stet) has the exact words.
+- So a *plain* export is split at every header. That's one in a single style, in which every line
+  with a timestamp fits the rule, and no message begins with a pasted header.
+- All of an export's dates are read in one order. The command only picks one if each other order
+  gives the same headers and dates, or finds fewer headers, not counting repeats and possible lists.
+- An export that's plain in its true order is never given other dates, unless you give the order.
+  If it begins in a known clock, it's decided whenever the calendar rules out the other orders, on a
+  line that's written just like the first and isn't a repeat.
+- An order that you give is refused if the export can be read without it, and a header in its own
+  style then has no date in that order.
+- After `--split`, the headers are just those that it had and the named lines that look like one.
+  Its date order stays, unless it was `either order` and the calendar now leaves just one.
 
-Where several readings keep the rule, the choice among them is only tested. So it isn't proved that
-a paste stays in the message that it was pasted into, or that a typed date or list stays text.
+### Merging and adding
 
-**Date order**
-
-- Every date in an export's records is its header's, read in the one order of the whole export.
-- The command only picks an order if each other order gives the same headers and dates, or finds
-  fewer headers, not counting repeated lines or those that may be in a typed list.
-- An export that's plain in its true order is never given other dates, unless you give the order. So
-  one that's plain in two orders, with different dates, is reported.
-- An order that you give is refused if the export can be read on its own without it, and one of its
-  headers in the first one's style has no date in that order. No other such export is refused by
-  that check. The line that the error gives is only tested.
-- Unless it begins in an unknown clock, a plain export is decided whenever the calendar rules out
-  the other orders, as a day above 12 does, on a line that can't be in a typed list. No line can if
-  it's written just like the first. That any other export gets decided, and rightly, is only tested.
-
-**Splitting**
-
-- Every byte of the export is still in its records, once and in order. Each header gets one record,
-  with its date, time and sender.
-- The headers are those that it had and the named lines that look like one, and no others. Reading
-  the option, and which export it's for, are only tested.
-- It keeps its date order. One that was in `either order`, with none given, is only split if the
-  order still makes no difference, or if the calendar now leaves just one.
-- A `--split` that names no line that looks like a header is always refused, and no other is refused
-  for that reason. That the export is otherwise split, if its dates allow, is only tested.
-
-**Messages that are there in pieces**
-
-Before merging or adding, a message may be swapped for pieces, from the saved records or from an
-export with `--split`. The rules in the parts below are about the messages that come out of that.
-
-- No text is lost by it. Each of an export's messages, and each line in one that looks like a
-  header, still has one alike with all its text, as many times. That's checked on every run, which
-  would crash before it saved the conversation. The check doesn't compare seconds, or tell 04/05
-  from 05/04, and how it cuts a message at those lines is only tested.
-- Nothing is swapped in a run with no `--split` and no records to add to.
-- That the pieces are always found, so that the message isn't saved again whole, is only tested. So
-  is that no other message is swapped.
-
-**Merging and the keepsake**
+A message may first be swapped for its pieces, from the saved records or an export with `--split`.
+It's checked on every run that this loses no text, and the command would crash before saving if it
+did. That check doesn't compare seconds, or tell 04/05 from 05/04. The rules below are about the
+messages after any swap, and nothing is swapped in a run with no `--split` and nothing to add to.
 
 - The conversation has all of each export's messages, or ones alike. If an export has "waaw" three
   times in a minute, so does the conversation, and at each second that the export gives.
-- Alike messages in different exports count once. The conversation has as many as the export with
-  the most, and only more if their seconds show that they're different messages.
-- Apart from a media placeholder, only those words of the phone's are set aside when texts are
-  compared, with spaces, marks and a full stop. That they're found where the phone wrote them, and
-  nowhere else, is only tested.
-- Each of its records is one of an export's, unchanged but for `matched_second`. Their order is only
-  tested.
-- The keepsake has an entry for each record, in order, with its whole text and its sender, escaped
-  for HTML. Only a blank preamble is left out. The days and times that it shows are only tested.
-
-**Adding**
-
-- An export with no `--split` is never refused for a line that's inside a saved record. That one
-  with such a line named is refused, and no other, is only tested.
-- Every saved record stays, in the same order and with every field. One without a second may gain
-  one. Each other record is one of the exports' messages. Where those go is only tested.
-- The two rules above on alike messages hold here too, with the saved records as one more export.
-  That adding exports one at a time gives as many as one run is only tested.
-- If the saved records already have all the messages, with their seconds, the records don't change.
-- An export is refused if one of its messages is saved on another date, with the very same header
-  and text, before or after any `--split`. Otherwise, one that can be read without the saved records
-  is read just the same.
-- An order is only taken from the saved records if none was given, and one of the export's messages
-  is saved with its date in that order. That they point to no other order, that 04/04 and pasted
-  lines show nothing, and that an order is taken whenever they show one, are only tested.
+- Alike messages in different exports, or in the saved records, count once. There are as many as in
+  the one with the most, and only more if their seconds show that they're different messages.
+- Each record is one of an export's or a saved one, unchanged but for `matched_second`.
+- Adding keeps every saved record, in the same order. If they already have all the messages, with
+  their seconds, they don't change.
+- An export isn't added if one of its messages is saved on another date, with the very same header
+  and text. An order is only taken from the saved records if none was given, and one of the export's
+  messages is saved with its date in that order.
 - Exports are only grouped by their file names if the phone named them after one chat, and `--add`
-  only picks saved records if one of them came from an export of that chat. Reading a chat's name
-  from a file's is only tested, and so is that nothing but `--add-to` goes around those two rules.
+  only picks saved records if one of them came from an export of that chat.
 
-**Saving**
+### Saving
 
-- The only files that are written are a conversation's records, with one line that reads back as
-  each record, and its keepsake.
-- Saved records are only replaced if the new ones include them all, as many times, and with each
-  second that was known.
-- The exception is a correction with `--split`. Then all of the exports' messages are saved, and
-  each old record is one that those exports would give with fewer of the named lines split off. A
-  line that's named in one export counts as named in the others that have its message. That the new
-  records keep the old ones' seconds is only tested.
-- A keepsake that's there has to be the very one being written, or have no more entries than those
-  old records would give. Counting its entries is only tested, and their text isn't compared.
-- Without `--split`, the command only says that a saved file has records that the exports lack if it
-  has. With `--split`, it can say so wrongly and refuse a correction, if alike messages share a
-  minute or one message is saved in several forms.
-- It only exits with 0 if all the exports that it read were saved.
+- The command only exits with 0 if all the exports that it read were saved. With no `--split` and
+  nothing to add to, each of their messages then has one alike, with its date and any seconds.
+- The only files that are written are a conversation's records, which read back as they were
+  written, and its keepsake. That has each record's whole text and sender, in order and escaped for
+  HTML, and only leaves out a blank preamble.
+- Saved records are only replaced if the new ones include them all, as many times and with each
+  second that was known. The exception is a correction, where each old record has to be one that the
+  exports would give with fewer of the named lines split off, in any export that has its message.
+- A keepsake is only replaced by the very same page, or if it has no more entries than the old
+  records would give. Their text isn't compared.
+- Without `--split`, the command only says that the exports lack saved records if they do.
 
 ## What's only tested
 
-- Recognizing timestamps and their seconds, notices, media and a message that begins with a pasted
-  header, and which lines `pasted_lines` and the report list.
-- The choice among readings and orders. Generated chats in seven phone styles are compared with what
-  was said. They have notices, repeats, late messages, quotations, old and recent pastes, typed
-  lists and future dates. A paste from the chat's own days is only drawn with up to 40 lines, and
-  with a reply within minutes unless its sender says more. A typed date is drawn with a reply within
-  two hours, and no message in the day after the event. Other cases can be misread, as NOTES.md
-  says.
-- That the search always ends on a reading. It checks that on every line, and would crash otherwise.
-- Reading the options and the files that they name, that all of a chat's exports do become one
-  conversation, and what its files are called.
-- That a run which would lose nothing does replace the files, correct them or add to them, and the
-  numbers that it prints.
-- That exports are added to the same saved records that their dates were checked against.
-- Saves that are interrupted, two runs at once, exports of 100,000 messages, splitting off as many,
-  finding them again in another language, a typed list as long, and adding to 200,000 records.
+`stet test --scripts` runs the tests of everything else, including:
+
+- **Recognizing things:** timestamps and their seconds, lines that begin with a date and a time,
+  notices, media, the phone's words, a message that begins with a pasted header, and a chat's name
+  in a file's.
+- **The choice among readings that keep the rule.** So it isn't proved that a paste, a typed date or
+  a list stays text, or that any other export than those above is decided, and rightly. Generated
+  chats in seven phone styles are compared with what was said. A paste from the chat's own days is
+  only drawn with up to 40 lines, and with a reply within minutes unless its sender says more. A
+  typed date is drawn with a reply within two hours, and no message in the day after the event. That
+  the search always ends on a reading is checked on every line.
+- **Splitting:** that an export is split whenever its dates allow, that a message's pieces are found
+  and no other is swapped, and how the check for lost text cuts a message up. So is that adding
+  refuses just the named lines that are inside a saved record, and that a correction keeps seconds.
+- **Merging and adding:** the order of different exports' messages, and that adding them one at a
+  time gives as many as one run. So is that the saved records give a date order just when they show
+  one, and are the same ones that the export is then added to.
+- **The command:** reading its options, that all of a chat's exports become one conversation and
+  only `--add-to` joins others, and that a run which would lose nothing does save. So are its files'
+  names, the lines and numbers that it reports, `pasted_lines`, the keepsake's days and times, and
+  counting a keepsake's entries.
+- **Hard conditions:** saves that are interrupted, two runs at once, exports of 100,000 messages,
+  and adding to 200,000 records.
