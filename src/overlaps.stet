@@ -114,11 +114,31 @@ fn with_seconds_from(take entries: List<Entry>, others: [Entry]) -> List<Entry> 
   if entries.all(entry => entry.identity.second is not none) { return entries }
   if others.all(other => other.identity.second is none) { return entries }
 
-  missing = positions_missing_from(entries, others).map(at => others[at])
+  missing = entries_missing_from(entries, others)
   if missing.all(other => other.identity.second is none) { return entries }
   prove every other in missing { other.identity.second is none or not covers(entries, others) } by {
     prove tally_at(missing, other.identity.said(), other.identity.second) > 0
   }
+
+  with_seconds_of_missing(entries, missing)
+}
+
+fn entries_missing_from(known: [Entry], incoming: [Entry]) -> List<Entry> {
+  claim every said: Said {
+    every second: Int? {
+      tally_at(result, said, second)
+        == max(tally_at(incoming, said, second) - tally_at(known, said, second), 0)
+    }
+  }
+
+  positions_missing_from(known, incoming).map(at => incoming[at])
+}
+
+// Hands the seconds of the missing entries out, each to one like it that has none.
+fn with_seconds_of_missing(take entries: List<Entry>, missing: [Entry]) -> List<Entry> {
+  from entries
+  claim have_same_messages(result, old entries)
+  claim every said: Said { has_gained_seconds(result, old entries, missing, said) }
 
   var spare = seconds_by_identity(missing), timed = List<Entry>()
   for at, entry in take entries {
@@ -130,8 +150,7 @@ fn with_seconds_from(take entries: List<Entry>, others: [Entry]) -> List<Entry> 
     timed.push(with_spare_second(entry, edit spare))
   }
 
-  // Without this step, the proof takes a long search that doesn't always end.
-  prove every said: Said { has_taken_seconds(timed, old entries, others, said) } by {
+  prove every said: Said { has_gained_seconds(timed, old entries, missing, said) } by {
     none_is_left_over(missing, spare, timed, old entries, said)
   }
 

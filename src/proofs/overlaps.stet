@@ -136,6 +136,16 @@ spec fn are_handed_out(missing: [Entry], spare: Seconds, timed: [Entry], entries
     }
 }
 
+// True if `timed` is `entries` with seconds of `missing`, and with all of them if any copy of this
+// message is left without one.
+spec fn has_gained_seconds(timed: [Entry], entries: [Entry], missing: [Entry], said: Said) -> Bool {
+  tally(timed, said) == tally(entries, said) and every second: Int {
+    gained = gain(timed, entries, said, second)
+    0 <= gained <= tally_at(missing, said, second)
+      and (tally_at(timed, said, none) == 0 or gained == tally_at(missing, said, second))
+  }
+}
+
 // An entry is only left without a second if every spare one for it has been handed out.
 proof fn none_is_left_over(
   missing: [Entry],
