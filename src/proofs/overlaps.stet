@@ -159,11 +159,6 @@ proof fn none_is_left_over(
   claim tally_at(timed, said, none) == 0 or every second: Int {
     gain(timed, entries, said, second) == tally_at(missing, said, second)
   }
-
-  if timed.first_where(one => one.identity.said() == said and one.identity.second is none)
-      is some(untimed) {
-    prove every second: Int { count_in(spare, untimed.identity, second) == 0 }
-  }
 }
 
 spec fn gain(timed: [Entry], entries: [Entry], said: Said, second: Int) -> Int {
