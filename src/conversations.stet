@@ -7,7 +7,7 @@ import ./merge_rule {
   is_record_for, keeps, lacks_some,
 }
 import ./overlaps {
-  Entry, Overlap, adds_up, are_counted_alike, compare, covers, entries_of, has_message, is_union,
+  Entry, Comparison, adds_up, are_counted_alike, compare, covers, entries_of, has_message, is_union,
   records_of, tally, tally_at,
 }
 
@@ -80,7 +80,7 @@ fn combined(take earlier: List<Entry>, messages: [Message], pairing: Pairing) ->
     has_message(old earlier, entry) or has_message(entries_of(messages), entry)
   }
 
-  Overlap { known, twins, new, positions } = match pairing {
+  Comparison { known, twins, new, positions } = match pairing {
     :from_first => overlaps.paired_from_first(earlier, entries_of(messages))
     :lined_up_first => overlaps.paired_lined_up_first(earlier, entries_of(messages))
   }

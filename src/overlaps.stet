@@ -12,7 +12,7 @@ pub type Entry { pub readonly message: read Message, pub readonly identity: Iden
   claim @identity.second == @message.second() or @message.second() is none
 
 // What some incoming entries have in common with the known ones.
-pub data Overlap {
+pub data Comparison {
   known: List<Entry>,  // These have any seconds that the incoming ones gave them.
   twins: List<Size?>,  // For each incoming one, the position of the known one that stands for it.
   new: List<Entry>,  // The incoming ones that have no twin, in order.
@@ -23,16 +23,16 @@ pub data Overlap {
 type Seconds = Map<Identity, List<MinuteOrSecond>>
 
 // Pairs off the copies of each message in the order that they come in.
-pub fn paired_from_first(take earlier: List<Entry>, take later: List<Entry>) -> Overlap {
+pub fn paired_from_first(take earlier: List<Entry>, take later: List<Entry>) -> Comparison {
   claim result.is_of(old earlier, old later)
 
   (known, incoming, missing) = compare(earlier, later)
   twins = twins_in(known, incoming)
-  Overlap { known, twins, new: missing.map(at => incoming[at]), positions: missing }
+  Comparison { known, twins, new: missing.map(at => incoming[at]), positions: missing }
 }
 
 // Does the same with the later entries that line up moved to the front, and then moves them back.
-pub fn paired_lined_up_first(take earlier: List<Entry>, take later: List<Entry>) -> Overlap {
+pub fn paired_lined_up_first(take earlier: List<Entry>, take later: List<Entry>) -> Comparison {
   claim result.is_of(old earlier, old later)
 
   ranks: List<Size> = lined_up_with(earlier, later).map(is_lined_up => Int(not is_lined_up))
@@ -43,7 +43,7 @@ pub fn paired_lined_up_first(take earlier: List<Entry>, take later: List<Entry>)
   for at, twin in ranked.twins { twins[origins[at]] = twin }
   positions: List<Size> = ranked.positions.map(at => origins[at])
   new = sorted_by_place(take ranked.new, positions)
-  Overlap { known: take ranked.known, twins, new, positions: positions.sorted() }
+  Comparison { known: take ranked.known, twins, new, positions: positions.sorted() }
 }
 
 // Returns, for each incoming message, whether a known one is like it and in the same sequence.

@@ -197,7 +197,7 @@ proof fn gains_nothing(whole: [Entry], known: [Entry], incoming: [Entry], said: 
 }
 
 // True if it has the earlier entries, and just those of the later ones that they lack.
-pub spec fn Overlap.is_of(self, earlier: [Entry], later: [Entry]) -> Bool {
+pub spec fn Comparison.is_of(self, earlier: [Entry], later: [Entry]) -> Bool {
   have_same_messages(@known, earlier)
     and (every entry in @new { has_message(later, entry) })
     and (every said: Said { is_union(@new + @known, earlier, later, said) })
