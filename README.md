@@ -134,6 +134,8 @@ gives that line's number. If the line is only a note, put a space before it.
 
 ### Date order
 
+The report gives the order that was used, or `either order` if all the dates are like 05/05.
+
 An order that you give is refused if the export can be read without it, and a header in the export's
 own style then has no date in it, such as 3/13/24 with `--day-first`. The error says
 `another date order`, and gives that line. Any other order is obeyed, so check it if the phone's
